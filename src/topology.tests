@@ -1,0 +1,52 @@
+import ./helpers { Ends, Pairs, SmallStation, all_loops_through, all_routes, ends_of }
+
+// Allowances vary, so that the best route isn't always the shortest, and often tie.
+fn allowance_of(link: Size) -> Int { 1 + link * 5 % 4 }
+
+fn topology_of(ends: Ends) -> Topology {
+  links = List.filled_by(ends.size, id => Link { id, ends: ends[id], allowance: allowance_of(id) })
+  Topology.new(5, links.reversed())
+}
+
+test "a ring has one loop, and the spur that hangs from it has none" {
+  topology = topology_of([(0, 1), (1, 2), (0, 2), (2, 3)])
+  expect topology.loops_from(0) == [[0, 1, 2]]
+  expect topology.loops_from(each(3, 4)).is_empty()
+}
+
+test "two fibers between the same stations make a loop" {
+  expect topology_of([(0, 1), (0, 1)]).loops_from(0) == [[1, 0]]
+}
+
+test "the planned loops are real, and include the most sensitive through each link" (pairs: Pairs) {
+  ends = ends_of(pairs)
+  planned = List.filled_by(5, origin => topology_of(ends).loops_from(origin)).flat_map(all => all)
+  for link in 0..ends.size {
+    real = all_loops_through(ends, link).map(route => route.sorted())
+    through = planned.filter(route => route.has(link))
+    expect through.all(route => real.has(route.sorted()))
+    expect through.map(route => route.sum(id => allowance_of(id))).min()
+      == real.map(route => route.sum(id => allowance_of(id))).min()
+  }
+}
+
+test "the best route is the best of them all" (
+  pairs: Pairs,
+  from: SmallStation,
+  to: SmallStation,
+  penalized: u16,
+) {
+  ends = ends_of(pairs)
+  penalties = List.filled_by(ends.size, id => Size((Int(penalized) >> id) & 1))
+  routes = all_routes(ends, from, to)
+  best = topology_of(ends).best_route(from, to, id => penalties[id])
+  expect (best is none) == routes.is_empty()
+  if best is some(route) {
+    expect routes.has(route)
+    expect routes.all(other => cost_of(route, penalties) <= cost_of(other, penalties))
+  }
+}
+
+fn cost_of(route: [Size], penalties: [Size]) -> (Int, Int, Int) {
+  (route.sum(id => Int(penalties[id])), route.sum(id => allowance_of(id)), route.size)
+}
