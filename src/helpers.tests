@@ -1,4 +1,6 @@
 // Small networks, and slow, obvious ways to answer questions about them.
+import ./exchange { Reading }
+import ./probe { Loop, Probe }
 
 // With only five stations, random links often form loops.
 pub type SmallStation = Size where it < 5
@@ -28,4 +30,51 @@ pub fn all_loops_through(ends: Ends, link: Size) -> List<List<Size>> {
   all_routes(ends, ends[link].1, ends[link].0)
     .filter(route => not route.has(link))
     .map(route => [link] + route)
+}
+
+// Sends a probe over a route that starts at its first link's first end. Each link has an allowance
+// of 10, and reads as its error from its first end to its second.
+pub fn probe_around(ends: Ends, errors: [Int], route: [Size]) -> Frozen<Loop> {
+  var probe = Probe.new(ends[route[0]].0)
+  for link in route {
+    reading = Reading { offset: errors[link], measurement_allowance: 10, drift_allowance: 0 }
+    (first, second) = ends[link]
+    if probe.position == first {
+      probe.cross(link, second, reading)
+    } else {
+      probe.cross(link, first, reading.reversed())
+    }
+  }
+
+  Frozen.of(probe.close())
+}
+
+// The result of every loop in the network, once each.
+pub fn probe_everything(ends: Ends, errors: [Int]) -> List<Frozen<Loop>> {
+  var loops = List<Frozen<Loop>>()
+  for link in 0..ends.size {
+    for route in all_loops_through(ends, link) {
+      if route.min() == link { loops.push(probe_around(ends, errors, route)) }
+    }
+  }
+
+  loops
+}
+
+// Errors near 0 are honest, those near 40 only show on short loops, and equal ones often cancel.
+pub table LinkError | nanos: Int {
+  exact             | 0
+  high              | 10
+  low               | -10
+  slight            | 35
+  large             | 1000
+  large_reversed    | -1000
+  huge              | 5000
+}
+
+pub type Wiring = List<(SmallStation, SmallStation, LinkError)> where it.size <= 8
+
+pub fn network_of(wiring: Wiring) -> (Ends, List<Int>) {
+  links = wiring.filter(link => link.0 != link.1)
+  (links.map(link => (link.0, link.1)), links.map(link => link.2.nanos))
 }
