@@ -1,0 +1,84 @@
+import ./helpers { Ends, LinkError, Wiring, all_loops_through, network_of, probe_everything }
+
+fn suspects(ends: Ends, errors: [Int]) -> List<Group> { find(probe_everything(ends, errors)) }
+
+fn one_of(links: [Size]) -> Group { Group { links, faults: 1 } }
+
+const square_with_diagonal: Ends = [(0, 1), (1, 2), (2, 3), (3, 0), (0, 2)]
+
+test "in a plain ring, every link is suspect" {
+  expect suspects([(0, 1), (1, 2), (2, 0)], [0, 500, 0]) == [one_of([0, 1, 2])]
+}
+
+test "a second loop narrows it to one link, or to one chain" {
+  expect suspects(square_with_diagonal, [0, 0, 0, 0, 500]) == [one_of([4])]
+  expect suspects(square_with_diagonal, [0, 500, 0, 0, 0]) == [one_of([0, 1])]
+}
+
+test "faults in separate rings are reported separately" {
+  expect suspects([(0, 1), (0, 1), (1, 2), (1, 2)], [500, 0, 0, 500])
+    == [one_of([0, 1]), one_of([2, 3])]
+}
+
+test "independent choices in one mesh stay separate" {
+  expect interchangeable([[0, 2, 4], [1, 3, 4], [0, 3, 4], [1, 2, 4]]).map(g => g.sorted()).sorted()
+    == [[0, 1], [2, 3], [4]]
+}
+
+test "two fibers rerouted together can't be told from the other two" {
+  expect suspects([(0, 1), (0, 1), (0, 1), (0, 1)], [500, 500, 0, 0])
+    == [Group { links: [0, 1, 2, 3], faults: 2 }]
+}
+
+test "two fibers rerouted together are outvoted by three, though their own loop passes" {
+  expect suspects([(0, 1), (0, 1), (0, 1), (0, 1), (0, 1)], [500, 500, 0, 0, 0])
+    == [one_of([0]), one_of([1])]
+}
+
+test "if the search gives up, every link of that mesh's flagged loops is suspect" {
+  ends: Ends = [(0, 1), (0, 1), (0, 1), (1, 2), (1, 2)]
+  expect find(probe_everything(ends, [0, 900, 300, 500, 0]), trials: 3)
+    == [Group { links: [0, 1, 2], faults: none }, one_of([3, 4])]
+}
+
+test "a lone faulty link is a suspect whenever a loop is flagged" (
+  wiring: Wiring,
+  choice: u8,
+  bias: LinkError,
+) {
+  (ends, any_errors) = network_of(wiring)
+  if ends.is_empty() { return }
+  faulty = Int(choice) % ends.size
+  var errors = any_errors.map(error => error.clamp(-10, 10))
+  errors[faulty] = bias.nanos
+  loops = probe_everything(ends, errors)
+  if loops.any(result => result.is_flagged()) {
+    expect find(loops) is [group] and group.links.has(faulty) and group.faults == 1
+  } else {
+    expect find(loops).is_empty()
+  }
+}
+
+test "whatever the faults, no flagged loop is ignored, and twins stay together" (wiring: Wiring) {
+  (ends, errors) = network_of(wiring)
+  loops = probe_everything(ends, errors)
+  groups = find(loops)
+  accused = groups.flat_map(group => group.links)
+  expect Set.of(accused).size == accused.size
+  expect groups.sum(group => Int(group.faults else 99)) <= errors.count(error => error.abs() > 10)
+  for result in loops {
+    if result.is_flagged() { expect accused.any(link => result.crosses(link)) }
+  }
+
+  for group in groups {
+    for link in group.links {
+      for other in 0..ends.size {
+        if loop_set(ends, other) == loop_set(ends, link) { expect group.links.has(other) }
+      }
+    }
+  }
+}
+
+fn loop_set(ends: Ends, link: Size) -> List<List<Size>> {
+  all_loops_through(ends, link).map(route => route.sorted()).sorted()
+}
