@@ -170,6 +170,12 @@ fn find_disjoint(intervals: [Interval]) -> (Size, Size)? {
 
   var below: Size = 0, above: Size = 0
   for at, interval in intervals {
+    invariant every done in intervals[..at] {
+      intervals[below].high <= done.high and done.low <= intervals[above].low
+    }
+
+    invariant at == 0 or intervals[above].low <= intervals[below].high
+
     if interval.high < intervals[below].high { below = at }
     if interval.low > intervals[above].low { above = at }
     if intervals[below].high < intervals[above].low { return (below, above) }

@@ -22,6 +22,8 @@ pub fn Topology.new(station_count: Size, take links: List<Link>) -> Topology {
   Topology { links, links_at }
 }
 
+pub fn Topology.station_count(self) -> Size { @links_at.size }
+
 // Routes are compared by these fields, in order.
 data Cost { penalty: Int = 0, allowance: Int = 0, hops: Int = 0 }
 Cost is Ordered

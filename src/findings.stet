@@ -1,0 +1,87 @@
+// What a round's loops say about each link, and which path to trust for the time.
+import ./probe { LinkId, Loop, StationId }
+import ./suspects { Group }
+import ./topology { Topology }
+
+pub type Verdict = checked | unverifiable | suspect
+
+pub type Findings {
+  pub readonly loops: List<Frozen<Loop>>,
+  pub readonly groups: List<Group>,
+  looped_links: Set<LinkId>,
+}
+  claim every link: LinkId { @looped_links.has(link) == is_on_a_loop(@loops, link) }
+
+spec fn is_on_a_loop(loops: [Frozen<Loop>], link: Int) -> Bool {
+  any each in loops {
+    any hop in each.hops { hop.link == link }
+  }
+}
+
+// Several stations may report the same loop. They share its readings, so one result will do.
+pub fn Findings.new(results: [Frozen<Loop>]) -> Findings {
+  var seen = Set<List<LinkId>>(), loops = List<Frozen<Loop>>()
+  for each in results {
+    if seen.add(each.links()) { loops.push(each) }
+  }
+
+  Findings { loops, groups: suspects.find(loops), looped_links: links_on(loops) }
+}
+
+fn links_on(loops: [Frozen<Loop>]) -> Set<LinkId> {
+  claim every link: LinkId { result.has(link) == is_on_a_loop(loops, link) }
+
+  var links = Set<LinkId>()
+  for each in loops {
+    for hop in each.hops { links.add(hop.link) }
+  }
+
+  links
+}
+
+pub fn Findings.verdict(self, link: LinkId) -> Verdict {
+  claim (result == :unverifiable) == not is_on_a_loop(@loops, link)
+  claim if result == :checked {
+    every group in @groups { not group.links.has(link) }
+  }
+
+  claim if result == :suspect {
+    any group in @groups { group.links.has(link) }
+  }
+
+  if not @looped_links.has(link) { return :unverifiable }
+  if @groups.any(group => group.links.has(link)) { :suspect } else { :checked }
+}
+
+// The links from a station to the reference, and the worst verdict among them.
+pub data TimingPath { links: List<LinkId>, verdict: Verdict }
+
+// Chooses the path with the fewest suspect links, then the fewest unverifiable ones, and then the
+// least allowance. Returns none if the reference can't be reached.
+pub fn Findings.timing_path(
+  self,
+  topology: Topology,
+  station: StationId,
+  reference: StationId,
+) -> TimingPath? {
+  claim if result is some(path) {
+    (path.verdict == :checked) == path.links.all(link => @verdict(link) == :checked)
+      and (path.verdict == :suspect) == path.links.any(link => @verdict(link) == :suspect)
+  }
+
+  links = try topology.best_route(station, reference, link => match @verdict(link) {
+    :checked => 0
+    :unverifiable => 1
+    :suspect => topology.station_count()  // No route has this many links.
+  })
+
+  verdict: Verdict = if links.any(link => @verdict(link) == :suspect) {
+    :suspect
+  } else if links.any(link => @verdict(link) == :unverifiable) {
+    :unverifiable
+  } else {
+    :checked
+  }
+
+  TimingPath { links, verdict }
+}

@@ -1,0 +1,43 @@
+import ./helpers { Ends, probe_around, probe_everything }
+import ./topology { Link }
+
+// A square with a diagonal from 0 to 2, a spur from 2 to 4, and a station 5 that's on its own.
+const ends: Ends = [(0, 1), (1, 2), (2, 3), (3, 0), (0, 2), (2, 4)]
+
+fn path_from(station: Size, findings: Findings) -> TimingPath? {
+  links = List.filled_by(ends.size, id => Link { id, ends: ends[id], allowance: 10 })
+  findings.timing_path(Topology.new(6, links), station, 0)
+}
+
+fn findings_for(errors: [Int]) -> Findings { Findings.new(probe_everything(ends, errors)) }
+
+test "a spur is unverifiable, however biased it is" {
+  findings = findings_for([0, 0, 0, 0, 0, each(0, 1_000_000)])
+  expect findings.verdict(5) == :unverifiable
+  expect findings.verdict(each(0..5)) == :checked
+  expect path_from(4, findings) == TimingPath { links: [5, 4], verdict: :unverifiable }
+}
+
+test "the direct link is used until it's suspect" {
+  expect path_from(2, findings_for([0; 6])) == TimingPath { links: [4], verdict: :checked }
+  expect path_from(2, findings_for([0, 0, 0, 0, 500, 0]))
+    == TimingPath { links: [1, 0], verdict: :checked }
+}
+
+test "a station in a suspect chain crosses as little of it as it can, and says so" {
+  expect path_from(1, findings_for([0, 500, 0, 0, 0, 0]))
+    == TimingPath { links: [0], verdict: :suspect }
+}
+
+test "a checked detour beats a link that no probe got around" {
+  findings = Findings.new([probe_around(ends, [0; 6], [0, 1, 2, 3])])
+  expect findings.verdict(4) == :unverifiable
+  expect path_from(2, findings) == TimingPath { links: [1, 0], verdict: :checked }
+}
+
+test "a station that's cut off has no path" { expect path_from(5, findings_for([0; 6])) is none }
+
+test "a loop that two stations report counts once" {
+  results = [probe_around(ends, [0; 6], [0, 1, 4]), probe_around(ends, [0; 6], [4, 1, 0])]
+  expect Findings.new(results).loops.size == 1
+}
