@@ -1,0 +1,177 @@
+// The rules that one station follows in a round. It knows only its own clock and its own links, and
+// acts on nothing but its timer and what its neighbors send. It takes a step at each timer:
+//
+// 1. Measure each link, and spread the news of those that work.
+// 2. Send probes around the loops that this shows.
+// 3. Share what the probes found.
+// 4. Work out the suspects, and choose a path to the reference.
+import ./exchange { DriftBound, LocalClock, Reading, Stamp }
+import ./findings { Findings, TimingPath }
+import ./probe { LinkId, Loop, Probe, StationId }
+import ./topology { Link, Topology }
+
+// `max_skew` is the most by which the link's two trips differ while it's healthy.
+pub data Port { link: LinkId, neighbor: StationId, max_skew: Size }
+
+pub data Config {
+  id: StationId,
+  reference: StationId,
+  station_count: Size,
+  drift_bound: DriftBound,
+  step_time: Size,
+  ports: List<Port>,
+}
+
+// The loops that one station's probes got around. Those that passed are evidence too.
+pub type Results = Frozen<List<Frozen<Loop>>>
+
+pub type Message =
+  | ping
+  | pong(Stamp)
+  | measured(Reading)
+  | working(Link)
+  | probe(Probe, route: Frozen<List<LinkId>>)
+  | results(origin: StationId, Results)
+
+// A timer counts on the station's own clock.
+pub type Action = send(LinkId, Message) | set_timer(Size)
+
+pub data Decision { findings: Findings, path: TimingPath? }
+
+type Step = measuring | probing | sharing | decided
+
+pub type Station {
+  config: Config,
+  clock: LocalClock,
+  step: Step = :measuring,
+  readings: Map<LinkId, Reading> = Map(),
+  working_links: Map<LinkId, Link> = Map(),
+  own_loops: List<Frozen<Loop>> = [],
+  results: Map<StationId, Results> = Map(),
+  pub readonly decision: Decision? = none,
+  pub readonly has_heard_late: Bool = false,  // whether any news missed the step that needed it
+}
+
+// Joins a round. Only one end measures a link, and tells the other, so that every loop sees the
+// same error on it even if it's rerouted partway through the round.
+pub fn Station.join(config: Config, now: Int, edit actions: List<Action>) -> Station {
+  for port in config.ports {
+    if config.id < port.neighbor { actions.push(:send(port.link, :ping)) }
+  }
+
+  actions.push(:set_timer(config.step_time))
+  Station { config, clock: LocalClock { joined_at: now, drift_bound: config.drift_bound } }
+}
+
+pub fn Station.on_timer(edit self, edit actions: List<Action>) {
+  match @step {
+    :measuring => {
+      @step = :probing
+      for route in @topology().loops_from(@config.id) {
+        @pass_on(Probe.new(@config.id), Frozen.of(route), edit actions)
+      }
+    }
+    :probing => {
+      @step = :sharing
+      @spread_results(@config.id, Frozen.of(@own_loops), none, edit actions)
+    }
+    :sharing => {
+      @step = :decided
+      @decision = @decide()
+      return
+    }
+    :decided => panic("a station that has decided sets no timer")
+  }
+
+  actions.push(:set_timer(@config.step_time))
+}
+
+pub fn Station.on_message(
+  edit self,
+  now: Int,
+  link: LinkId,
+  take message: Message,
+  edit actions: List<Action>,
+) {
+  match take message {
+    :ping => actions.push(:send(link, :pong(@clock.stamp(now))))
+    :pong(replied) => {
+      sent = @clock.stamp(@clock.joined_at)
+      reading = exchange.measure(sent, replied, @clock.stamp(now), @port(link).max_skew)
+      @readings[link] = reading
+      actions.push(:send(link, :measured(reading)))
+    }
+    :measured(reading) => {
+      @readings[link] = reading.reversed()
+      ends = (@port(link).neighbor, @config.id)
+      @spread_link(Link { id: link, ends, allowance: reading.allowance() }, none, edit actions)
+    }
+    :working(working) => @spread_link(working, link, edit actions)
+    :probe(arrived, route) => if arrived.hops.size < route.size {
+      @pass_on(arrived, route, edit actions)
+    } else if @step == :probing {
+      @own_loops.push(Frozen.of(arrived.close()))
+    } else {
+      @has_heard_late = true
+    }
+    :results(origin, results) => @spread_results(origin, results, link, edit actions)
+  }
+}
+
+// Whether this station heard that both ends have a reading of the link.
+pub fn Station.knows_link(self, link: LinkId) -> Bool { @working_links.has(link) }
+
+// Adds this station's reading of the route's next link to the probe, and sends it over that link.
+fn Station.pass_on(
+  self,
+  take onward: Probe,
+  route: Frozen<List<LinkId>>,
+  edit actions: List<Action>,
+) {
+  link = route[onward.hops.size]
+  reading =
+    @readings.get(link) else panic("a link is announced only after both ends have its reading")
+  onward.cross(link, @port(link).neighbor, reading)
+  actions.push(:send(link, :probe(onward, route)))
+}
+
+fn Station.spread_link(edit self, link: Link, came_by: LinkId?, edit actions: List<Action>) {
+  if @working_links.has(link.id) { return }
+  if @step != :measuring { @has_heard_late = true }
+  @working_links[link.id] = link
+  @flood(:working(link), came_by, edit actions)
+}
+
+fn Station.spread_results(
+  edit self,
+  origin: StationId,
+  results: Results,
+  came_by: LinkId?,
+  edit actions: List<Action>,
+) {
+  if @results.has(origin) { return }
+  if @step == :decided { @has_heard_late = true }
+  @results[origin] = results
+  @flood(:results(origin, results), came_by, edit actions)
+}
+
+fn Station.flood(self, message: Message, came_by: LinkId?, edit actions: List<Action>) {
+  for port in @config.ports {
+    if port.link != came_by { actions.push(:send(port.link, message)) }
+  }
+}
+
+fn Station.decide(self) -> Decision {
+  // With the same results in the same order, every station comes to the same findings.
+  in_order = @results.entry_list().sorted_by(entry => entry.key)
+  found = Findings.new(in_order.flat_map(entry => entry.value.value))
+  Decision { findings: found, path: found.timing_path(@topology(), @config.id, @config.reference) }
+}
+
+fn Station.topology(self) -> Topology {
+  Topology.new(@config.station_count, @working_links.values())
+}
+
+fn Station.port(self, link: LinkId) -> Port {
+  @config.ports.first_where(port => port.link == link) else panic("that link ends at this station")
+}
