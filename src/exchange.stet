@@ -5,9 +5,10 @@
 // it joined the round, for all of its links. The true offsets around a loop then cancel exactly.
 
 const billion = 1_000_000_000
+pub const max_drift = 10_000_000  // 1%, which is far worse than any crystal
 
 // The most that a clock may gain or lose, in parts per billion.
-pub type DriftBound = Int where 0 <= it <= 10_000_000
+pub type DriftBound = Int where 0 <= it <= max_drift
 
 // How far one clock is ahead of another. The two allowances add up to its greatest honest error.
 pub data Reading { offset: Int, measurement_allowance: Int, drift_allowance: Int }
