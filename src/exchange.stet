@@ -4,7 +4,7 @@
 // Clocks drift, so an offset only makes sense for given moments. Each station uses the moment when
 // it joined the round, for all of its links. The true offsets around a loop then cancel exactly.
 
-const billion = 1_000_000_000
+pub const billion = 1_000_000_000
 pub const max_drift = 10_000_000  // 1%, which is far worse than any crystal
 
 // The most that a clock may gain or lose, in parts per billion.

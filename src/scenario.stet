@@ -39,6 +39,14 @@ pub data Fiber {
   outages: List<Outage> = [],
 }
 
+pub fn Fiber.far_end(self, near: StationId) -> StationId {
+  if near == @ends.0 { @ends.1 } else { @ends.0 }
+}
+
+pub fn Fiber.way_from(self, near: StationId) -> read Way {
+  if near == @ends.0 { @out } else { @back }
+}
+
 // One direction of a link.
 pub data Way { delay: Delay, reroutes: List<Reroute> = [] }
 pub data Reroute { at: Time, delay: Delay }

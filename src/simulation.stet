@@ -1,0 +1,176 @@
+// Runs the stations on simulated clocks and links, one round at a time.
+import random
+import ./exchange { billion }
+import ./findings { Findings }
+import ./probe { LinkId, StationId }
+import ./scenario { Scenario, is_out }
+import ./station { Action, Config, Decision, Message, Port, Station }
+
+// A station takes three steps after it joins, which leaves one for late starts and slow clocks.
+const steps_per_round = 4
+
+// What an observer of every station knows when a round ends.
+pub data Round {
+  start: Int,
+  decisions: List<Decision?>,  // for each station, or none if it was down
+  findings: Findings,          // from all of their evidence together
+  is_measured: List<Bool>,     // for each link
+  was_rushed: Bool,            // whether a message came too late to be used
+}
+
+// A free-running clock that gains `drift` parts per billion.
+data Oscillator { offset: Int, drift: Int }
+
+fn Oscillator.shown_at(self, time: Int) -> Int {
+  time + @offset + Int((i128(time) * @drift).floor_div(billion))
+}
+
+fn Oscillator.time_to_count(self, span: Int) -> Int {
+  Int(i128(span) * billion / (billion + @drift))
+}
+
+pub type Simulation {
+  scenario: Scenario,
+  seed: u64,
+  clocks: List<Oscillator>,
+  configs: List<Config>,
+}
+
+pub fn Simulation.new(scenario: Scenario, seed: u64) -> Simulation {
+  var rng = random.stream(seed, 0)
+  clocks = scenario.sites.map(site => Oscillator {
+    offset: site.offset,
+    drift: site.drift else rng.between(-site.drift_bound, site.drift_bound),
+  })
+
+  Simulation { scenario, seed, clocks, configs: configs_for(scenario) }
+}
+
+// All that the stations are told. It has no delay, offset, drift or outage.
+fn configs_for(scenario: Scenario) -> List<Config> {
+  var configs = List.filled_by(scenario.sites.size, id => Config {
+    id,
+    reference: scenario.reference,
+    station_count: scenario.sites.size,
+    drift_bound: scenario.sites[id].drift_bound,
+    step_time: scenario.period / steps_per_round,
+    ports: [],
+  })
+
+  for link, fiber in scenario.fibers {
+    (first, second) = fiber.ends
+    max_skew = fiber.jitter + fiber.tolerance
+    configs[first].ports.push(Port { link, neighbor: second, max_skew })
+    configs[second].ports.push(Port { link, neighbor: first, max_skew })
+  }
+
+  configs
+}
+
+type Happening = start | timer | arrival(LinkId, Message)
+
+data Event { time: Int, order: Int, station: StationId, happening: Happening }
+
+fn is_before(a: Event, b: Event) -> Bool { (a.time, a.order) < (b.time, b.order) }
+
+// A round in progress.
+type Network {
+  simulation: read Simulation,
+  start: Int,
+  rng: random.Rng,
+  stations: List<Station?>,
+  events: Heap<Event> = Heap(),
+  event_count: Int = 0,
+}
+
+pub fn Simulation.run_round(self, index: Size) -> Round {
+  start = index * @scenario.period
+  end = start + @scenario.period
+  var network = Network {
+    simulation: self,
+    start,
+    rng: random.stream(@seed, index + 1),
+    stations: List.filled_by(@configs.size, _ => none),
+  }
+
+  // The stations share no clock, so each starts up to a tenth of a step late.
+  for config in @configs {
+    network.schedule(start + network.rng.between(0, config.step_time / 10), config.id, :start)
+  }
+
+  while network.events.pop(is_before) is some(event) {
+    if event.time >= end { return network.observe(end, has_leftovers: true) }
+    network.deliver(event)
+  }
+
+  network.observe(end, has_leftovers: false)
+}
+
+fn Network.schedule(edit self, time: Int, station: StationId, take happening: Happening) {
+  @events.push(Event { time, order: @event_count, station, happening }, is_before)
+  @event_count += 1
+}
+
+// A station that goes down loses what it knew, and sits out the rest of the round.
+fn Network.has_been_down(self, station: StationId, time: Int) -> Bool {
+  is_out(@simulation.scenario.sites[station].outages, @start, time)
+}
+
+fn Network.deliver(edit self, take event: Event) {
+  Event { time, station: id, happening, .. } = take event
+  if @has_been_down(id, time) { return }
+  clock = @simulation.clocks[id]
+  now = clock.shown_at(time)
+
+  // A station joins at its own start, or sooner if a neighbor speaks first.
+  var actions = List<Action>()
+  if @stations[id] is none {
+    @stations[id] = Station.join(@simulation.configs[id], now, edit actions)
+  }
+
+  edit node = @stations[id] else panic("it has joined")
+  match take happening {
+    :start => {}
+    :timer => node.on_timer(edit actions)
+    :arrival(link, message) => node.on_message(now, link, message, edit actions)
+  }
+
+  for action in take actions {
+    match take action {
+      :set_timer(span) => @schedule(time + clock.time_to_count(span), id, :timer)
+      :send(link, message) => @transmit(time, id, link, message)
+    }
+  }
+}
+
+// A message is lost if its link is out at any moment of its trip.
+fn Network.transmit(edit self, time: Int, from: StationId, link: LinkId, take message: Message) {
+  fiber = @simulation.scenario.fibers[link]
+  arrival = time + fiber.way_from(from).delay_at(time) + @rng.between(0, fiber.jitter)
+  if is_out(fiber.outages, time, arrival) { return }
+  @schedule(arrival, fiber.far_end(from), :arrival(link, message))
+}
+
+fn Network.observe(self, end: Int, has_leftovers: Bool) -> Round {
+  var decisions = List<Decision?>()
+  for id, node in @stations {
+    decisions.push(
+      if @has_been_down(id, end - 1) {
+        none
+      } else {
+        node?.decision else panic("a round is long enough for the slowest clock")
+      }
+    )
+  }
+
+  Round {
+    start: @start,
+    findings: Findings.new(decisions.flat_map(each => each?.findings.loops else [])),
+    decisions,
+    is_measured: List.filled_by(
+      @simulation.scenario.fibers.size,
+      link => @stations.any(each => each is some(node) and node.knows_link(link)),
+    ),
+    was_rushed: has_leftovers or @stations.any(each => each is some(node) and node.has_heard_late),
+  }
+}
