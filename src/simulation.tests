@@ -1,4 +1,6 @@
 import ./findings { TimingPath, Verdict }
+import ./helpers { Ends, Pairs, all_loops_through, all_routes, ends_of }
+import ./scenario { Fiber, Outage, Reroute, Site, Way }
 import ./scenario_file
 import ./suspects { Group }
 
@@ -65,4 +67,143 @@ test "with the reference down, nobody has a path, but loops are still checked" {
 test "a period that's too short for the delays checks nothing, and says so" {
   round = round_of("run period=8ms", 0)
   expect round.was_rushed and round.findings.loops.is_empty()
+}
+
+// The rest of the tests try the rules in NOTES.md on generated networks of five stations.
+
+const second = 1_000_000_000
+
+// Each clock drifts as fast as its bound allows, and each link uses up all of its tolerance.
+fn healthy_network(ends: Ends, edit rng: random.Rng) -> Scenario {
+  sites = List.filled_by(5, id => {
+    drift_bound = [0, 50, 20_000, 10_000_000][rng.below(4)]
+    drift = if rng.chance(0.5) { drift_bound } else { -drift_bound }
+    Site { name: "s{id}", offset: rng.between(-9 * second, 9 * second), drift, drift_bound }
+  })
+
+  fibers = ends.map(pair => {
+    delay = rng.between(1000, 10_000_000)
+    tolerance = [0, 1, 999][rng.below(3)]
+    Fiber {
+      name: "fiber",
+      ends: pair,
+      out: Way { delay },
+      back: Way { delay: if rng.chance(0.5) { delay + tolerance } else { delay - tolerance } },
+      jitter: [0, 1, 5000][rng.below(3)],
+      tolerance,
+    }
+  })
+
+  Scenario { sites, fibers, reference: rng.below(5), period: second, round_count: 1 }
+}
+
+// Makes one direction slower by anything up to 16ms, from the given time on.
+fn slow_down(edit fiber: Fiber, at: Int, edit rng: random.Rng) {
+  edit way = if rng.chance(0.5) { fiber.out } else { fiber.back }
+  way.reroutes.push(Reroute { at, delay: way.delay + (1 << rng.below(25)) })
+}
+
+// Cuts a few links and stations, often briefly, at any point of the first round.
+fn add_outages(edit network: Scenario, edit rng: random.Rng) {
+  for _ in 0..rng.below(4) {
+    from = rng.below(4) * second / 4 + rng.below(50_000_000)
+    outage = Outage { from, until: from + (1 << rng.between(15, 30)) }
+    target = rng.below(network.fibers.size + 2)
+    if target < network.fibers.size {
+      network.fibers[target].outages.push(outage)
+    } else {
+      network.sites[rng.below(5)].outages.push(outage)
+    }
+  }
+}
+
+test "a healthy network raises no alarm, and every link on a loop is checked" (
+  pairs: Pairs,
+  seed: u64,
+  index: u16,
+) {
+  var rng = random.new(seed)
+  ends = ends_of(pairs)
+  round = Simulation.new(healthy_network(ends, edit rng), seed).run_round(index)
+  expect not round.was_rushed and not round.findings.loops.any(each => each.is_flagged())
+  for link, verdict in round.verdicts() {
+    expect verdict
+      == if all_loops_through(ends, link).is_empty() { :unverifiable } else { :checked }
+  }
+}
+
+test "whatever goes out and when, no station blames others for a lone faulty link" (
+  pairs: Pairs,
+  seed: u64,
+) {
+  ends = ends_of(pairs)
+  if ends.is_empty() { return }
+  var rng = random.new(seed), network = healthy_network(ends, edit rng)
+  faulty = rng.below(ends.size)
+
+  // The reroute may come before, during or after the measurements.
+  slow_down(edit network.fibers[faulty], max(rng.between(-60_000_000, 60_000_000), 0), edit rng)
+  add_outages(edit network, edit rng)
+  round = Simulation.new(network, seed).run_round(0)
+
+  views = round.decisions.filter_map(each => each?.findings) + [round.findings]
+  for view in views {
+    flagged = view.loops.filter(each => each.is_flagged())
+    expect flagged.all(each => each.crosses(faulty))
+    expect view.groups.size == min(flagged.size, 1)
+    expect view.groups.all(group => group.links.has(faulty))
+    for link in 0..ends.size {
+      if all_loops_through(ends, link).is_empty() { expect view.verdict(link) == :unverifiable }
+    }
+  }
+}
+
+test "a large lone fault is narrowed to just the links that share all of its loops" (
+  pairs: Pairs,
+  seed: u64,
+) {
+  ends = ends_of(pairs)
+  if ends.is_empty() { return }
+  var rng = random.new(seed), network = healthy_network(ends, edit rng)
+  faulty = rng.below(ends.size)
+  network.fibers[faulty].out.delay += 30_000_000
+  groups = Simulation.new(network, seed).run_round(0).findings.groups
+
+  loops_of = List.filled_by(ends.size, link => {
+    all_loops_through(ends, link).map(route => route.sorted()).sorted()
+  })
+
+  twins =
+    List.filled_by(ends.size, link => Size(link)).filter(link => loops_of[link] == loops_of[faulty])
+  expect groups
+    == if loops_of[faulty].is_empty() { [] } else { [Group { links: twins, faults: 1 }] }
+}
+
+test "stations that are connected agree, and each avoids the suspects if it can" (
+  pairs: Pairs,
+  seed: u64,
+) {
+  ends = ends_of(pairs)
+  var rng = random.new(seed), network = healthy_network(ends, edit rng)
+  for edit fiber in network.fibers {
+    if rng.chance(0.25) { slow_down(edit fiber, 0, edit rng) }
+  }
+
+  round = Simulation.new(network, seed).run_round(0)
+  verdicts = round.verdicts()
+  for id, decided in round.decisions {
+    decision = decided else panic("no station is down")
+    for link, (end, _) in ends {
+      if not all_routes(ends, id, end).is_empty() {
+        expect decision.findings.verdict(link) == verdicts[link]
+      }
+    }
+
+    routes = all_routes(ends, id, network.reference)
+    expect (decision.path is none) == routes.is_empty()
+    path = decision.path else continue
+    expect routes.has(path.links)
+    expect path.links.count(link => verdicts[link] == :suspect)
+      == routes.map(route => route.count(link => verdicts[link] == :suspect)).min()
+  }
 }
