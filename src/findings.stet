@@ -64,10 +64,7 @@ pub fn Findings.timing_path(
   station: StationId,
   reference: StationId,
 ) -> TimingPath? {
-  claim if result is some(path) {
-    (path.verdict == :checked) == path.links.all(link => @verdict(link) == :checked)
-      and (path.verdict == :suspect) == path.links.any(link => @verdict(link) == :suspect)
-  }
+  claim if result is some(path) { path.verdict == @verdict_on_path(path.links) }
 
   links = try topology.best_route(station, reference, link => match @verdict(link) {
     :checked => 0
@@ -75,13 +72,13 @@ pub fn Findings.timing_path(
     :suspect => topology.station_count()  // No route has this many links.
   })
 
-  verdict: Verdict = if links.any(link => @verdict(link) == :suspect) {
-    :suspect
-  } else if links.any(link => @verdict(link) == :unverifiable) {
-    :unverifiable
-  } else {
-    :checked
-  }
+  TimingPath { links, verdict: @verdict_on_path(links) }
+}
 
-  TimingPath { links, verdict }
+pub fn Findings.verdict_on_path(self, links: [LinkId]) -> Verdict {
+  claim (result == :checked) == links.all(link => @verdict(link) == :checked)
+  claim (result == :suspect) == links.any(link => @verdict(link) == :suspect)
+
+  if links.any(link => @verdict(link) == :suspect) { return :suspect }
+  if links.any(link => @verdict(link) == :unverifiable) { :unverifiable } else { :checked }
 }

@@ -1,7 +1,7 @@
 // The truth about a simulated network, most of which its stations never see. Times are in
 // nanoseconds, from the start of the simulation.
 import ./exchange { DriftBound }
-import ./probe { StationId }
+import ./probe { LinkId, StationId }
 
 // The limits keep clocks and totals far from overflow. They're a year and an hour.
 pub const max_time = 31_536_000_000_000_000
@@ -16,6 +16,20 @@ pub data Scenario {
   reference: StationId,
   period: Time,
   round_count: Size,
+}
+
+// How far ahead a station's clock would be if it took its time over these links, leaving out
+// jitter.
+pub fn Scenario.bias_along(self, start: StationId, links: [LinkId], time: Int) -> Int {
+  var skew = 0, near = start
+  for link in links {
+    fiber = @fibers[link]
+    far = fiber.far_end(near)
+    skew += fiber.way_from(near).delay_at(time) - fiber.way_from(far).delay_at(time)
+    near = far
+  }
+
+  skew / 2
 }
 
 // A station and its clock. With no `drift`, the simulation picks one within the bound.

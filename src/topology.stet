@@ -81,6 +81,12 @@ pub fn Topology.best_route(
   @tree_from(to, penalty).route_to_root(from)
 }
 
+pub fn Topology.has_loop_through(self, id: LinkId) -> Bool {
+  link = @links.first_where(link => link.id == id) else return false
+  detour = @best_route(link.ends.0, link.ends.1, other => if other == id { 1 } else { 0 })
+  detour is some(route) and not route.has(id)
+}
+
 // The loops that `origin` should probe: out by a best route, over one more link, and home by
 // another. Taken over all stations, these are Horton's cycles. Any other loop is a sum of them, and
 // they include the most sensitive loop through each link.

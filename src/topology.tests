@@ -24,6 +24,7 @@ test "the planned loops are real, and include the most sensitive through each li
   for link in 0..ends.size {
     real = all_loops_through(ends, link).map(route => route.sorted())
     through = planned.filter(route => route.has(link))
+    expect topology_of(ends).has_loop_through(link) == not real.is_empty()
     expect through.all(route => real.has(route.sorted()))
     expect through.map(route => route.sum(id => allowance_of(id))).min()
       == real.map(route => route.sum(id => allowance_of(id))).min()

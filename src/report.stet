@@ -1,0 +1,134 @@
+// Words a round's outcome for the person who runs the simulation.
+import unicode
+import ./findings { Findings, TimingPath }
+import ./probe { LinkId, Loop, StationId }
+import ./scenario { Scenario }
+import ./simulation { Round }
+import ./suspects { Group }
+import ./topology { Link, Topology }
+import ./units { show_time }
+
+pub type Reporter { scenario: read Scenario, as_built: Topology }
+
+pub fn Reporter.new(scenario: read Scenario) -> Reporter {
+  links = List.filled_by(scenario.fibers.size, id => {
+    Link { id, ends: scenario.fibers[id].ends, allowance: 0 }
+  })
+
+  Reporter { scenario, as_built: Topology.new(scenario.sites.size, links) }
+}
+
+// The part of a round's report that jitter and drift normally leave alone.
+pub fn Reporter.conclusions(self, round: Round) -> Text {
+  warning = if round.was_rushed {
+    "  Some messages came too late. Try a longer period.\n"
+  } else {
+    ""
+  }
+
+  section("Suspect links", round.findings.groups.map(group => [@group_text(group)]))
+    + section("Unverifiable links", @unverifiable_rows(round))
+    + section("Timing paths to {@scenario.sites[@scenario.reference].name}", @path_rows(round))
+    + warning
+}
+
+// Lists every loop, or else just the shortest flagged one through each group of suspects.
+pub fn Reporter.evidence(self, found: Findings, lists_all: Bool) -> Text {
+  flagged = found.loops.filter(each => each.is_flagged())
+  shown = if lists_all { found.loops } else { witnesses(flagged, found.groups) }
+  rows: List<List<Text>> = shown.map(each => [
+    if each.is_flagged() { "flagged" } else { "passed" },
+    "total {show_time(each.total)}",
+    "allowance {show_time(each.allowance)}",
+    @route_text(each.origin, each.hops.map(hop => hop.link)),
+  ])
+  part = if 0 < shown.size < flagged.size { ", including" } else { "" }
+  "  Loops: {found.loops.size} probed, {flagged.size} flagged{part}\n" + indented(rows)
+}
+
+fn witnesses(flagged: [Frozen<Loop>], groups: [Group]) -> List<Frozen<Loop>> {
+  shortest_first = flagged.sorted_by(each => each.hops.size)
+  var chosen = List<Frozen<Loop>>()
+  for group in groups {
+    witness = shortest_first.first_where(each => group.links.any(link => each.crosses(link)))
+    if witness is some(each) { chosen.push_unique(each) }
+  }
+
+  chosen
+}
+
+fn Reporter.group_text(self, group: Group) -> Text {
+  names = group.links.map(link => @scenario.fibers[link].name).join(", ")
+  faults = group.faults else return "any of {names} (too many faults to narrow down)"
+  if group.links.size == 1 { names } else { "at least {faults} of {names} (can't be told apart)" }
+}
+
+fn Reporter.unverifiable_rows(self, round: Round) -> List<List<Text>> {
+  var rows = List<List<Text>>()
+  for link, fiber in @scenario.fibers {
+    if round.findings.verdict(link) != :unverifiable { continue }
+    rows.push([
+      fiber.name,
+      why_unverifiable(@as_built.has_loop_through(link), round.is_measured[link]),
+    ])
+  }
+
+  rows
+}
+
+table why_unverifiable(is_on_loop: Bool, is_measured: Bool) -> Str {
+  false | true  => "on no loop"
+  false | false => "on no loop, and didn't answer"
+  true  | false => "didn't answer"
+  true  | true  => "no probe got around any of its loops"
+}
+
+fn Reporter.path_rows(self, round: Round) -> List<List<Text>> {
+  var rows = List<List<Text>>()
+  for id, site in @scenario.sites {
+    match round.decisions[id] {
+      none => rows.push([site.name, "down"])
+      some(_) if id == @scenario.reference => {}
+      some(decision) => rows.push(match decision.path {
+        none => [site.name, "no path"]
+        some(path) => [
+          site.name,
+          trust_text(path, round.findings),
+          "true bias {show_time(@scenario.bias_along(id, path.links, round.start))}",
+          @route_text(id, path.links),
+        ]
+      })
+    }
+  }
+
+  rows
+}
+
+// An outage can keep results from a station, and then its own verdict may not be the best one.
+fn trust_text(path: TimingPath, pooled: Findings) -> Text {
+  verdict = pooled.verdict_on_path(path.links)
+  if verdict == path.verdict {
+    verdict.name
+  } else {
+    "{verdict.name} (it believes {path.verdict.name})"
+  }
+}
+
+// Such as "A -cable- B -spur- C".
+fn Reporter.route_text(self, start: StationId, links: [LinkId]) -> Text {
+  var text = @scenario.sites[start].name, station = start
+  for link in links {
+    station = @scenario.fibers[link].far_end(station)
+    text.add(" -{@scenario.fibers[link].name}- {@scenario.sites[station].name}")
+  }
+
+  text
+}
+
+fn section(title: Str, rows: [List<Text>]) -> Text {
+  if rows.is_empty() { "  {title}: none\n" } else { "  {title}:\n" + indented(rows) }
+}
+
+fn indented(rows: [List<Text>]) -> Text {
+  unicode.format_table(rows, []).lines().map(line => "    {line}\n").join("")
+}
