@@ -57,7 +57,7 @@ pub fn Findings.verdict(self, link: LinkId) -> Verdict {
 pub data TimingPath { links: List<LinkId>, verdict: Verdict }
 
 // Chooses the path with the fewest suspect links, then the fewest unverifiable ones, and then the
-// least allowance. Returns none if the reference can't be reached.
+// least measurement allowance. Returns none if the reference can't be reached.
 pub fn Findings.timing_path(
   self,
   topology: Topology,

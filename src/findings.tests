@@ -5,7 +5,7 @@ import ./topology { Link }
 const ends: Ends = [(0, 1), (1, 2), (2, 3), (3, 0), (0, 2), (2, 4)]
 
 fn path_from(station: Size, findings: Findings) -> TimingPath? {
-  links = List.filled_by(ends.size, id => Link { id, ends: ends[id], allowance: 10 })
+  links = List.filled_by(ends.size, id => Link { id, ends: ends[id], measurement_allowance: 10 })
   findings.timing_path(Topology.new(6, links), station, 0)
 }
 

@@ -63,3 +63,20 @@ test "a reader that goes away ends the tool with 141" with scenarios {
     expect process.wait_for_exit(1m) == 141
   })
 }
+
+test "a tie between paths isn't broken anew in each round" with scenarios {
+  input = """
+    run until=30s
+    station A reference drift-bound=2ppm
+    station B drift-bound=2ppm
+    station C drift-bound=2ppm
+    station D drift-bound=2ppm
+    link ab A B delay=1ms jitter=200ns
+    link bc B C delay=1ms jitter=200ns
+    link cd C D delay=1ms jitter=200ns
+    link da D A delay=1ms jitter=200ns
+    """
+  with_tool(() => {
+    expect run_command("", input: input).stdout.count("Round") == 1
+  })
+}

@@ -11,9 +11,7 @@ import ./units { show_time }
 pub type Reporter { scenario: read Scenario, as_built: Topology }
 
 pub fn Reporter.new(scenario: read Scenario) -> Reporter {
-  links = List.filled_by(scenario.fibers.size, id => {
-    Link { id, ends: scenario.fibers[id].ends, allowance: 0 }
-  })
+  links = List.filled_by(scenario.fibers.size, id => Link { id, ends: scenario.fibers[id].ends })
 
   Reporter { scenario, as_built: Topology.new(scenario.sites.size, links) }
 }

@@ -103,13 +103,20 @@ pub fn Station.on_message(
     }
     :measured(reading) => {
       @readings[link] = reading.reversed()
-      ends = (@port(link).neighbor, @config.id)
-      @spread_link(Link { id: link, ends, allowance: reading.allowance() }, none, edit actions)
+      working = Link {
+        id: link,
+        ends: (@port(link).neighbor, @config.id),
+        measurement_allowance: reading.measurement_allowance,
+        drift_allowance: reading.drift_allowance,
+      }
+
+      @spread_link(working, none, edit actions)
     }
     :working(working) => @spread_link(working, link, edit actions)
     :probe(arrived, route) => if arrived.hops.size < route.size {
       @pass_on(arrived, route, edit actions)
     } else if @step == :probing {
+      // allow(slow-guard): A probe comes home once, and checking its hops is cheaper than its trip.
       @own_loops.push(Frozen.of(arrived.close()))
     } else {
       @has_heard_late = true

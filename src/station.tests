@@ -22,7 +22,9 @@ fn reading(offset: Int) -> Reading {
   Reading { offset, measurement_allowance: 11, drift_allowance: 0 }
 }
 
-fn news_of(link: LinkId) -> Message { :working(Link { id: link, ends: (0, 1), allowance: 11 }) }
+fn news_of(link: LinkId) -> Message {
+  :working(Link { id: link, ends: (0, 1), measurement_allowance: 11 })
+}
 
 // Station 0, which has measured offsets of 500 and 800, and the probe that it has just sent out.
 fn probing_station() -> (Station, Message) {

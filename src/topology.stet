@@ -1,8 +1,13 @@
 // A station's map of the links that are working, and the routes that it plans over them.
 import ./probe { LinkId, StationId }
 
-// A link that has been measured in this round, with the allowance of its reading.
-pub data Link { id: LinkId, ends: (StationId, StationId), allowance: Int }
+// A link that has been measured in this round, with the allowances of its reading.
+pub data Link {
+  id: LinkId,
+  ends: (StationId, StationId),
+  measurement_allowance: Int = 0,
+  drift_allowance: Int = 0,
+}
 
 fn Link.far_end(self, near: StationId) -> StationId {
   if @ends.0 == near { @ends.1 } else { @ends.0 }
@@ -28,6 +33,14 @@ pub fn Topology.station_count(self) -> Size { @links_at.size }
 data Cost { penalty: Int = 0, allowance: Int = 0, hops: Int = 0 }
 Cost is Ordered
 
+fn Cost.plus(self, other: Cost) -> Cost {
+  Cost {
+    penalty: @penalty + other.penalty,
+    allowance: @allowance + other.allowance,
+    hops: @hops + other.hops,
+  }
+}
+
 // The best way found from a root to a station. `last_link` is none at the root itself.
 data Arrival { cost: Cost, station: StationId, last_link: Link? }
 
@@ -37,7 +50,7 @@ fn is_before(a: Arrival, b: Arrival) -> Bool { (a.cost, a.station) < (b.cost, b.
 type Tree { arrivals: List<Arrival?> }
 
 // This is Dijkstra's search. The graph library's takes one u32 for a cost, which can't hold a Cost.
-fn Topology.tree_from(self, root: StationId, penalty: fn(LinkId) -> Size) -> Tree {
+fn Topology.tree_from(self, root: StationId, cost_of: fn(Link) -> Cost) -> Tree {
   var arrivals = List<Arrival?>(), frontier = Heap<Arrival>()
   arrivals.grow_to(@links_at.size, none)
   frontier.push(Arrival { cost: Cost {}, station: root, last_link: none }, is_before)
@@ -47,11 +60,7 @@ fn Topology.tree_from(self, root: StationId, penalty: fn(LinkId) -> Size) -> Tre
     for link in @links_at[arrival.station] {
       station = link.far_end(arrival.station)
       if arrivals[station] is not none { continue }
-      cost = Cost {
-        penalty: arrival.cost.penalty + penalty(link.id),
-        allowance: arrival.cost.allowance + link.allowance,
-        hops: arrival.cost.hops + 1,
-      }
+      cost = arrival.cost.plus(cost_of(link))
 
       frontier.push(Arrival { cost, station, last_link: link }, is_before)
     }
@@ -71,14 +80,19 @@ fn Tree.route_to_root(self, start: StationId) -> List<LinkId>? {
   route
 }
 
-// The links from `from` to `to` with the least total penalty, and then the least allowance.
+// The links from `from` to `to` with the least total penalty, and then the least measurement
+// allowance. The drift allowance varies from round to round, so counting it would make paths flap.
 pub fn Topology.best_route(
   self,
   from: StationId,
   to: StationId,
   penalty: fn(LinkId) -> Size,
 ) -> List<LinkId>? {
-  @tree_from(to, penalty).route_to_root(from)
+  tree = @tree_from(to, link => {
+    Cost { penalty: penalty(link.id), allowance: link.measurement_allowance, hops: 1 }
+  })
+
+  tree.route_to_root(from)
 }
 
 pub fn Topology.has_loop_through(self, id: LinkId) -> Bool {
@@ -91,7 +105,10 @@ pub fn Topology.has_loop_through(self, id: LinkId) -> Bool {
 // another. Taken over all stations, these are Horton's cycles. Any other loop is a sum of them, and
 // they include the most sensitive loop through each link.
 pub fn Topology.loops_from(self, origin: StationId) -> List<List<LinkId>> {
-  tree = @tree_from(origin, _ => 0)
+  tree = @tree_from(origin, link => {
+    Cost { allowance: link.measurement_allowance + link.drift_allowance, hops: 1 }
+  })
+
   routes_home = List.filled_by(@links_at.size, station => tree.route_to_root(station))
   @links.filter_map(link => {
     out = try routes_home[link.ends.0]

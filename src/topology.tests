@@ -1,16 +1,24 @@
 import ./helpers { Ends, Pairs, SmallStation, all_loops_through, all_routes, ends_of }
 
 // Allowances vary, so that the best route isn't always the shortest, and often tie.
-fn allowance_of(link: Size) -> Int { 1 + link * 5 % 4 }
+fn measurement_of(link: Size) -> Int { 1 + link * 5 % 4 }
+fn drift_of(link: Size) -> Int { link % 3 }
+fn allowance_of(link: Size) -> Int { measurement_of(link) + drift_of(link) }
 
 fn topology_of(ends: Ends) -> Topology {
-  links = List.filled_by(ends.size, id => Link { id, ends: ends[id], allowance: allowance_of(id) })
+  links = List.filled_by(ends.size, id => Link {
+    id,
+    ends: ends[id],
+    measurement_allowance: measurement_of(id),
+    drift_allowance: drift_of(id),
+  })
+
   Topology.new(5, links.reversed())
 }
 
 test "a ring has one loop, and the spur that hangs from it has none" {
   topology = topology_of([(0, 1), (1, 2), (0, 2), (2, 3)])
-  expect topology.loops_from(0) == [[0, 1, 2]]
+  expect topology.loops_from(0) == [[2, 1, 0]]
   expect topology.loops_from(each(3, 4)).is_empty()
 }
 
@@ -49,5 +57,5 @@ test "the best route is the best of them all" (
 }
 
 fn cost_of(route: [Size], penalties: [Size]) -> (Int, Int, Int) {
-  (route.sum(id => Int(penalties[id])), route.sum(id => allowance_of(id)), route.size)
+  (route.sum(id => Int(penalties[id])), route.sum(id => measurement_of(id)), route.size)
 }
