@@ -6,10 +6,10 @@ SPEC.md is a brief. These are the choices that its owner might want otherwise.
 - **How many faults should be assumed?** Loops can't tell two equal faults on two of three parallel
   routes from one opposite fault on the third, and can't see faults that cancel on every loop. The
   stations take the explanations with the fewest faulty links, and suspect every link in any of them.
-- **What if every path to the reference crosses a suspect?** The station still names the path with
-  the fewest suspects, and labels it suspect. Real protection gear might block instead.
-- **Should a suspect be remembered?** It isn't: each round stands on its own evidence. A suspect
-  whose loops an outage has cut is on no loop, so it's labeled unverifiable, as the brief demands.
+- **What if every path to the reference crosses a suspect?** The station still names its least bad
+  path, and labels it suspect. Real protection gear might block instead.
+- **Should a suspect be remembered?** Only in choosing paths. Labels come from one round's evidence,
+  so a suspect whose loops an outage has cut is labeled unverifiable, as the brief demands.
 
 ## Rules that must always hold
 1. A loop is flagged exactly when its total exceeds its measurement and drift allowance, so healthy
@@ -17,8 +17,8 @@ SPEC.md is a brief. These are the choices that its owner might want otherwise.
 2. A link on no loop is always labeled unverifiable, and so is one that no probe got around.
 3. If one link is faulty and a loop is flagged, that link is among the suspects.
 4. Links that the evidence can't tell apart are reported together, and none is singled out.
-5. No station takes its time over a suspect link if it knows a way around, and a path is only called
-   checked if every link on it is.
+5. No station takes its time over a suspect link if it knows a checked path, and a path is only
+   called checked if every link on it is.
 6. Stations that can hear each other for a whole round reach the same findings.
 
 ## Other rules

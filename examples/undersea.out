@@ -31,10 +31,10 @@ Round 5, at 4s
     ferry  didn't answer
     spur   on no loop
   Timing paths to Grid:
-    Shore   checked  true bias 0s      Shore -feeder- Grid
-    Coast   checked  true bias 0s      Coast -inland- Grid
-    Island  suspect  true bias -200us  Island -sea1- Shore -feeder- Grid
-    Wind    suspect  true bias -200us  Wind -spur- Island -sea1- Shore -feeder- Grid
+    Shore   checked  true bias 0s  Shore -feeder- Grid
+    Coast   checked  true bias 0s  Coast -inland- Grid
+    Island  suspect  true bias 0s  Island -sea2- Shore -feeder- Grid
+    Wind    suspect  true bias 0s  Wind -spur- Island -sea2- Shore -feeder- Grid
 
 Round 7, at 6s
   Loops: 4 probed, 3 flagged, including

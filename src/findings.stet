@@ -56,20 +56,39 @@ pub fn Findings.verdict(self, link: LinkId) -> Verdict {
 // The links from a station to the reference, and the worst verdict among them.
 pub data TimingPath { links: List<LinkId>, verdict: Verdict }
 
-// Chooses the path with the fewest suspect links, then the fewest unverifiable ones, and then the
-// least measurement allowance. Returns none if the reference can't be reached.
+// The links that a station has had the best reason to suspect, and hasn't seen checked since. When
+// an outage widens a group around one of them, the newcomers aren't added, so a station doesn't
+// return to the link that it has already caught.
+pub fn Findings.distrusted(self, before: Set<LinkId>) -> Set<LinkId> {
+  var links = before.filter(link => @verdict(link) != :checked)
+  for group in @groups {
+    // It takes as many known links as there are faults to account for the group.
+    is_explained =
+      group.faults is some(faults) and group.links.count(link => before.has(link)) >= faults
+    if not is_explained { links.extend(group.links) }
+  }
+
+  links
+}
+
+// Chooses the path with the fewest distrusted links, then the fewest other suspects, then the
+// fewest unverifiable links, and then the least measurement allowance. Returns none if the
+// reference can't be reached.
 pub fn Findings.timing_path(
   self,
   topology: Topology,
+  distrusted: Set<LinkId>,
   station: StationId,
   reference: StationId,
 ) -> TimingPath? {
   claim if result is some(path) { path.verdict == @verdict_on_path(path.links) }
 
+  tier = topology.station_count()  // No route has this many links.
   links = try topology.best_route(station, reference, link => match @verdict(link) {
     :checked => 0
+    _ if distrusted.has(link) => tier * tier
+    :suspect => tier
     :unverifiable => 1
-    :suspect => topology.station_count()  // No route has this many links.
   })
 
   TimingPath { links, verdict: @verdict_on_path(links) }

@@ -4,9 +4,9 @@ import ./topology { Link }
 // A square with a diagonal from 0 to 2, a spur from 2 to 4, and a station 5 that's on its own.
 const ends: Ends = [(0, 1), (1, 2), (2, 3), (3, 0), (0, 2), (2, 4)]
 
-fn path_from(station: Size, findings: Findings) -> TimingPath? {
+fn path_from(station: Size, findings: Findings, distrusted: [Size] = []) -> TimingPath? {
   links = List.filled_by(ends.size, id => Link { id, ends: ends[id], measurement_allowance: 10 })
-  findings.timing_path(Topology.new(6, links), station, 0)
+  findings.timing_path(Topology.new(6, links), findings.distrusted(Set.of(distrusted)), station, 0)
 }
 
 fn findings_for(errors: [Int]) -> Findings { Findings.new(probe_everything(ends, errors)) }
@@ -40,4 +40,18 @@ test "a station that's cut off has no path" { expect path_from(5, findings_for([
 test "a loop that two stations report counts once" {
   results = [probe_around(ends, [0; 6], [0, 1, 4]), probe_around(ends, [0; 6], [4, 1, 0])]
   expect Findings.new(results).loops.size == 1
+}
+
+test "a link that was caught stays distrusted when its group widens, and is avoided" {
+  // Only the loop of links 0, 1 and 4 is left.
+  findings = Findings.new([probe_around(ends, [0, 0, 0, 0, 500, 0], [0, 1, 4])])
+  expect findings.distrusted(Set()) == Set.of([0, 1, 4])
+  expect findings.distrusted(Set.of([4])) == Set.of([4])
+  expect path_from(2, findings, [4]) == TimingPath { links: [2, 3], verdict: :unverifiable }
+  expect path_from(2, Findings.new([]), [4]) == TimingPath { links: [1, 0], verdict: :unverifiable }
+}
+
+test "a link is trusted again once it's checked" {
+  expect findings_for([0; 6]).distrusted(Set.of([4])).is_empty()
+  expect findings_for([0, 0, 0, 0, 500, 0]).distrusted(Set.of([0, 1, 4])) == Set.of([4])
 }

@@ -27,7 +27,7 @@ fn read_scenario(file: cli.FileOrDash?) -> Scenario {
 
 // Prints each round whose conclusions differ from those of the round before.
 fn print_rounds(network: Scenario, options: Options, print: fn([u8]) fails io.Error) {
-  simulated = Simulation.new(network, options.seed)
+  var simulated = Simulation.new(network, options.seed)
   reporter = Reporter.new(network)
   var previous = "", last_printed = 0
   for index in 0..network.round_count {

@@ -34,6 +34,7 @@ pub type Simulation {
   seed: u64,
   clocks: List<Oscillator>,
   configs: List<Config>,
+  distrusted: List<Set<LinkId>>,  // what each station remembers between rounds
 }
 
 pub fn Simulation.new(scenario: Scenario, seed: u64) -> Simulation {
@@ -43,7 +44,13 @@ pub fn Simulation.new(scenario: Scenario, seed: u64) -> Simulation {
     drift: site.drift else rng.between(-site.drift_bound, site.drift_bound),
   })
 
-  Simulation { scenario, seed, clocks, configs: configs_for(scenario) }
+  Simulation {
+    scenario,
+    seed,
+    clocks,
+    configs: configs_for(scenario),
+    distrusted: List.filled(clocks.size, Set<LinkId>()),
+  }
 }
 
 // All that the stations are told. It has no delay, offset, drift or outage.
@@ -83,7 +90,14 @@ type Network {
   event_count: Int = 0,
 }
 
-pub fn Simulation.run_round(self, index: Size) -> Round {
+// Rounds should be run in order. A station that's down in one forgets the earlier ones.
+pub fn Simulation.run_round(edit self, index: Size) -> Round {
+  round = @play(index)
+  @distrusted = round.decisions.map(each => each?.distrusted else Set())
+  round
+}
+
+fn Simulation.play(self, index: Size) -> Round {
   start = index * @scenario.period
   end = start + @scenario.period
   var network = Network {
@@ -125,7 +139,8 @@ fn Network.deliver(edit self, take event: Event) {
   // A station joins at its own start, or sooner if a neighbor speaks first.
   var actions = List<Action>()
   if @stations[id] is none {
-    @stations[id] = Station.join(@simulation.configs[id], now, edit actions)
+    @stations[id] =
+      Station.join(@simulation.configs[id], @simulation.distrusted[id], now, edit actions)
   }
 
   edit node = @stations[id] else panic("it has joined")

@@ -69,6 +69,15 @@ test "a period that's too short for the delays checks nothing, and says so" {
   expect round.was_rushed and round.findings.loops.is_empty()
 }
 
+test "a station keeps off a link that it caught, when an outage blurs the evidence" {
+  changes = "link twin A C delay=3ms jitter=300ns\nreroute ac at=0s out=4ms\noutage B from=1s\noutage D from=1s"
+  var simulated = Simulation.new(scenario_file.parse("{square}\n{changes}"), 1)
+  expect simulated.run_round(0).findings.groups == [Group { links: [4], faults: 1 }]
+  blurred = simulated.run_round(1)
+  expect blurred.findings.groups == [Group { links: [4, 5], faults: 1 }]
+  expect blurred.path_of(2) == TimingPath { links: [5], verdict: :suspect }
+}
+
 // The rest of the tests try the rules in NOTES.md on generated networks of five stations.
 
 const second = 1_000_000_000

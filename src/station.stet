@@ -36,13 +36,15 @@ pub type Message =
 // A timer counts on the station's own clock.
 pub type Action = send(LinkId, Message) | set_timer(Size)
 
-pub data Decision { findings: Findings, path: TimingPath? }
+// `distrusted` is all that a station carries into the next round.
+pub data Decision { findings: Findings, path: TimingPath?, distrusted: Set<LinkId> }
 
 type Step = measuring | probing | sharing | decided
 
 pub type Station {
   config: Config,
   clock: LocalClock,
+  distrusted: Set<LinkId>,
   step: Step = :measuring,
   readings: Map<LinkId, Reading> = Map(),
   working_links: Map<LinkId, Link> = Map(),
@@ -54,13 +56,22 @@ pub type Station {
 
 // Joins a round. Only one end measures a link, and tells the other, so that every loop sees the
 // same error on it even if it's rerouted partway through the round.
-pub fn Station.join(config: Config, now: Int, edit actions: List<Action>) -> Station {
+pub fn Station.join(
+  config: Config,
+  distrusted: Set<LinkId>,
+  now: Int,
+  edit actions: List<Action>,
+) -> Station {
   for port in config.ports {
     if config.id < port.neighbor { actions.push(:send(port.link, :ping)) }
   }
 
   actions.push(:set_timer(config.step_time))
-  Station { config, clock: LocalClock { joined_at: now, drift_bound: config.drift_bound } }
+  Station {
+    config,
+    clock: LocalClock { joined_at: now, drift_bound: config.drift_bound },
+    distrusted,
+  }
 }
 
 pub fn Station.on_timer(edit self, edit actions: List<Action>) {
@@ -172,7 +183,9 @@ fn Station.decide(self) -> Decision {
   // With the same results in the same order, every station comes to the same findings.
   in_order = @results.entry_list().sorted_by(entry => entry.key)
   found = Findings.new(in_order.flat_map(entry => entry.value.value))
-  Decision { findings: found, path: found.timing_path(@topology(), @config.id, @config.reference) }
+  distrusted = found.distrusted(@distrusted)
+  path = found.timing_path(@topology(), distrusted, @config.id, @config.reference)
+  Decision { findings: found, path, distrusted }
 }
 
 fn Station.topology(self) -> Topology {
