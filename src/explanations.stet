@@ -1,61 +1,52 @@
 // Finds the smallest sets of faults that would explain the loops' totals.
 //
-// A set explains them if every flagged loop has a fault on it, and the loops that cross just one of
-// the faults agree on its bias. That's safer than clearing each link of a loop that passed, since a
-// long loop's allowance can hide a bias that a short one shows.
-import ./probe { LinkId, Loop }
+// A set explains them if no loop that avoids it would be flagged, whether or not that loop was
+// probed. That's safer than clearing each link of a loop that passed, since two biases can cancel,
+// and a long loop's allowance can hide a bias that a short one shows.
+import ./consistency
+import ./probe { Hop, LinkId, Loop }
 
 // Links that lie on exactly the same loops, as those in a chain do. No total can tell them apart.
 pub type Segment = List<LinkId>
 
-// A segment's place on one of the loops. A bias counts toward that loop's total times `sign`.
-data Crossing { check: Size, sign: Int }
-
-// A loop's result, and the segments that it crosses.
-data Check { total: Int, allowance: Int, is_flagged: Bool, segments: List<Size> }
-
 pub type Evidence {
-  pub readonly segments: List<Segment>,
-  crossings: List<List<Crossing>>,  // for each segment
-  checks: List<Check>,
+  pub readonly segments: List<Segment> = [],
+  segment_of: Map<LinkId, Size> = Map(),
+  flagged: List<List<Size>> = [],  // the segments of each flagged loop
+  hops: List<Hop> = [],            // one for each link, since every probe gets the same reading
 }
 
 pub fn Evidence.new(loops: [Frozen<Loop>]) -> Evidence {
-  var evidence = Evidence { segments: [], crossings: [], checks: [] }
-  var crossings_of = Map<LinkId, List<Crossing>>()
+  var evidence = Evidence {}, loops_through = Map<LinkId, List<Size>>()
+  for index, each in loops {
+    for hop in each.hops {
+      edit through = loops_through.get_or_insert(hop.link, [])
+      if through.is_empty() { evidence.hops.push(hop) }
+      through.push(index)
+    }
+  }
+
+  var links_on = Map<List<Size>, List<LinkId>>()
+  for link, through in loops_through { links_on.get_or_insert(through, []).push(link) }
+  for _, links in links_on {
+    for link in links { evidence.segment_of[link] = evidence.segments.size }
+    evidence.segments.push(links)
+  }
 
   // Short loops come first, since they leave the search the fewest choices.
-  for check, result in loops.sorted_by(result => result.hops.size) {
-    evidence.checks.push(Check {
-      total: result.total,
-      allowance: result.allowance,
-      is_flagged: result.is_flagged(),
-      segments: [],
-    })
-
-    for hop in result.hops {
-      sign = if hop.from < hop.to { 1 } else { -1 }
-      crossings_of.get_or_insert(hop.link, []).push(Crossing { check, sign })
-    }
-  }
-
-  var links_with = Map<List<Crossing>, Segment>()
-  for link, crossings in crossings_of {
-    // Which way a link counts as forward is arbitrary, so take the way that it was first crossed.
-    aligned = crossings.map(each => Crossing { ..each, sign: each.sign * crossings[0].sign })
-    links_with.get_or_insert(aligned, []).push(link)
-  }
-
-  for crossings, links in links_with {
-    for crossing in crossings {
-      evidence.checks[crossing.check].segments.push(evidence.segments.size)
-    }
-
-    evidence.segments.push(links)
-    evidence.crossings.push(crossings)
-  }
-
+  evidence.flagged = loops
+    .filter(each => each.is_flagged())
+    .map(each => evidence.segments_with(each.links()))
+    .sorted_by(segments => segments.size)
   evidence
+}
+
+fn Evidence.segment_with(self, link: LinkId) -> Size {
+  @segment_of.get(link) else panic("each link of the evidence is in a segment")
+}
+
+fn Evidence.segments_with(self, links: [LinkId]) -> List<Size> {
+  Set.of(links.map(link => @segment_with(link))).keys()
 }
 
 // The segments that are taken to be faulty, by their places in `Evidence.segments`.
@@ -66,8 +57,7 @@ pub fn Evidence.smallest_explanations(self, max_trials: Size) -> List<Explanatio
   var search = Search {
     evidence: self,
     trials_left: max_trials,
-    is_open: List.filled(@segments.size, true),
-    faults_on: List.filled(@checks.size, 0),
+    standings: List.filled(@segments.size, Standing.open),
   }
 
   for fault_count in 0..=@segments.size {
@@ -80,12 +70,13 @@ pub fn Evidence.smallest_explanations(self, max_trials: Size) -> List<Explanatio
 
 type OutOfTrials {}
 
+// A segment is cleared while the search looks for the explanations that leave it out.
+type Standing = open | faulty | cleared
+
 type Search {
   evidence: read Evidence,
   trials_left: Size,
-  faults: Explanation = [],
-  is_open: List<Bool>,   // for each segment, whether it may still be added to the faults
-  faults_on: List<Int>,  // for each check
+  standings: List<Standing>,  // for each segment
   found: List<Explanation> = [],
 }
 
@@ -96,90 +87,45 @@ fn Search.extend(edit self, room: Int) {
 
   conflicts = @separate_conflicts()
   if conflicts.size > room { return }
-  candidates = conflicts.min_by(conflict => conflict.size) else {
-    @found.push(@faults)
+  candidates = conflicts.min_by(conflict => conflict.size) else @unprobed_conflict() else {
+    segments = List.filled_by(@standings.size, segment => Size(segment))
+    @found.push(segments.filter(segment => @standings[segment] == :faulty))
     return
   }
 
-  // A candidate stays closed while the later ones are tried, so that no set is found twice.
+  if room == 0 { return }
+
+  // A candidate stays cleared while the later ones are tried, so that no set is found twice.
   for segment in candidates {
-    @is_open[segment] = false
-    @faults.push(segment)
-    for crossing in @evidence.crossings[segment] { @faults_on[crossing.check] += 1 }
+    @standings[segment] = :faulty
     @extend(room - 1)
-    for crossing in @evidence.crossings[segment] { @faults_on[crossing.check] -= 1 }
-    _ = @faults.pop()
+    @standings[segment] = :cleared
   }
 
-  for segment in candidates { @is_open[segment] = true }
+  for segment in candidates { @standings[segment] = :open }
 }
 
-// Returns what the present faults leave unexplained, as sets of open segments that each need one
-// more fault. The sets don't overlap, so their number is a lower bound on the faults to be added.
+// Returns the open segments of flagged loops that have no fault on them yet. These conflicts each
+// need one more fault, and don't overlap, so their number is a lower bound on the faults to be
+// added.
 fn Search.separate_conflicts(self) -> List<List<Size>> {
-  var conflicts = List<List<Size>>(), is_taken = List.filled(@is_open.size, false)
-  for index, check in @evidence.checks {
-    if check.is_flagged and @faults_on[index] == 0 {
-      @add_conflict(edit conflicts, edit is_taken, check.segments)
-    }
-  }
-
-  for segment in @faults {
-    (first, second) = @disagreement_about(segment) else continue
-    either = Set.of(@evidence.checks[first].segments + @evidence.checks[second].segments)
-    @add_conflict(edit conflicts, edit is_taken, either.keys())
+  var conflicts = List<List<Size>>(), is_taken = List.filled(@standings.size, false)
+  for segments in @evidence.flagged {
+    if segments.any(segment => is_taken[segment] or @standings[segment] == :faulty) { continue }
+    open = @open_among(segments)
+    for segment in open { is_taken[segment] = true }
+    conflicts.push(open)
   }
 
   conflicts
 }
 
-fn Search.add_conflict(
-  self,
-  edit conflicts: List<List<Size>>,
-  edit is_taken: List<Bool>,
-  segments: [Size],
-) {
-  if segments.any(segment => is_taken[segment]) { return }
-  open = segments.filter(segment => @is_open[segment])
-  for segment in open { is_taken[segment] = true }
-  conflicts.push(open)
+// Returns the open segments of any loop that avoids the faults, and would have been flagged.
+fn Search.unprobed_conflict(self) -> List<Size>? {
+  trusted = @evidence.hops.filter(hop => @standings[@evidence.segment_with(hop.link)] != :faulty)
+  @open_among(@evidence.segments_with(try consistency.find_contradiction(trusted)))
 }
 
-// Returns two checks that cross no fault but `segment`, and that no one bias on it would satisfy.
-fn Search.disagreement_about(self, segment: Size) -> (Size, Size)? {
-  alone = @evidence.crossings[segment].filter(crossing => @faults_on[crossing.check] == 1)
-  (first, second) = try find_disjoint(alone.map(crossing => {
-    check = @evidence.checks[crossing.check]
-    bias = check.total * crossing.sign
-    Interval { low: bias - check.allowance, high: bias + check.allowance }
-  }))
-
-  (alone[first].check, alone[second].check)
-}
-
-data Interval { low: Int, high: Int }
-
-// Returns the places of an interval and of one that's wholly above it, as early as there are two.
-fn find_disjoint(intervals: [Interval]) -> (Size, Size)? {
-  claim match result {
-    some((below, above)) => intervals[below].high < intervals[above].low
-    none => every a in intervals {
-      every b in intervals { b.low <= a.high }
-    }
-  }
-
-  var below: Size = 0, above: Size = 0
-  for at, interval in intervals {
-    invariant every done in intervals[..at] {
-      intervals[below].high <= done.high and done.low <= intervals[above].low
-    }
-
-    invariant at == 0 or intervals[above].low <= intervals[below].high
-
-    if interval.high < intervals[below].high { below = at }
-    if interval.low > intervals[above].low { above = at }
-    if intervals[below].high < intervals[above].low { return (below, above) }
-  }
-
-  none
+fn Search.open_among(self, segments: [Size]) -> List<Size> {
+  segments.filter(segment => @standings[segment] == :open)
 }

@@ -1,8 +1,18 @@
 import ./helpers { Ends, Wiring, network_of, probe_everything }
+import ./topology { Link, Topology }
+
+// The results of just the loops that the stations would probe.
+fn probe_as_planned(ends: Ends, errors: [Int]) -> List<Frozen<Loop>> {
+  map = Topology.new(5, List.filled_by(ends.size, id => Link { id, ends: ends[id] }))
+  planned = List
+    .filled_by(5, origin => map.loops_from(origin))
+    .flat_map(routes => routes.map(route => route.sorted()))
+  probe_everything(ends, errors).filter(each => planned.has(each.links()))
+}
 
 // Each smallest explanation as links, with every choice of one link from each of its segments.
 fn explain(ends: Ends, errors: [Int]) -> List<List<Size>> {
-  evidence = Evidence.new(probe_everything(ends, errors))
+  evidence = Evidence.new(probe_as_planned(ends, errors))
   found = evidence.smallest_explanations(100_000) else panic("these networks are small")
   found
     .flat_map(explanation => choices(explanation.map(segment => evidence.segments[segment])))
@@ -35,18 +45,18 @@ test "the search gives up when it's out of trials" {
   expect evidence.smallest_explanations(3) is none
 }
 
-// The definition at the top of the module, tried on one set of links.
-fn explains(faults: [Size], loops: [Frozen<Loop>]) -> Bool {
-  var biases = List<(Size, Int, Int)>()
-  for result in loops {
-    match result.hops.filter(hop => faults.has(hop.link)) {
-      [] => if result.total.abs() > result.allowance { return false }
-      [hop] => biases.push((hop.link, result.total * (hop.to - hop.from).sign(), result.allowance))
-      else => {}
-    }
-  }
+test "a small set that's on every flagged loop isn't enough, if no biases on it would fit" {
+  ends: Ends = [(0, 1), (1, 2), (2, 3), (3, 0), (0, 1), (3, 2), (2, 0), (2, 1)]
+  found = explain(ends, [0, 0, 5398, 8211, 0, 1807, 2495, 0])
+  expect found.all(links => links.size == 3)
+  expect [2, 3, 5].all(faulty => found.any(links => links.has(faulty)))
+}
 
-  biases.all(a => biases.all(b => a.0 != b.0 or (a.1 - b.1).abs() <= a.2 + b.2))
+// The definition at the top of the module, tried on one set of links and every loop.
+fn explains(faults: [Size], loops: [Frozen<Loop>]) -> Bool {
+  loops.all(
+    each => each.total.abs() <= each.allowance or each.hops.any(hop => faults.has(hop.link))
+  )
 }
 
 test "the search finds what trying every set of links does" (wiring: Wiring) {
