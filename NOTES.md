@@ -19,6 +19,20 @@ SPEC.md is a brief. These are the choices that its owner might want otherwise.
 4. Links that the evidence can't tell apart are reported together, and none is singled out.
 5. No station takes its time over a suspect link if it knows a checked path, and a path is only
    called checked if every link on it is.
-6. Stations that can hear each other for a whole round reach the same findings.
+6. Stations that can hear each other in time, for a whole round, reach the same findings.
 
 ## Other rules
+- A link is measured once in a round, near its start. Later changes show in the next round, so a
+  path may cross a link that has gone out since. Nothing that's lost is sent again within a round.
+- A station that's out for any part of a round takes no further part in it, is reported as down, and
+  forgets which links it distrusted.
+- Paths are ranked by the fewest distrusted links, then other suspects, then unverifiable links, and
+  then by the least jitter and tolerance, and the fewest hops. A link is distrusted from when it's
+  suspected until it's next checked, unless links that were distrusted already account for its group.
+- The report's suspects and verdicts pool the evidence of every running station. If a station missed
+  some of it and would label its own path differently, its line says what it believes.
+- Suspects are only sought among loops that are joined, by shared links, to one that was flagged.
+- If 2,000 trials don't find the smallest explanations, every link of that mesh's flagged loops is
+  suspect, and the report says that there were too many faults.
+- A clock whose drift is beyond its own bound is refused, since no allowance would then be honest.
+- Clocks run free. Stations choose a path, but the simulation doesn't steer their clocks by it.
