@@ -50,8 +50,8 @@ Times are in `ns`, `us`, `ms` or `s`, up to a year, or an hour for a link's. Rat
 the report says so if that's too short.
 
 A station knows its drift bound, and its own links' jitter and tolerance, but no delay, offset or
-outage. src/station.stet has the rules that it follows. A round takes under a second to simulate for
-100 stations, and about 20 seconds for 400.
+outage. src/station.stet has the rules that it follows. With a few faults, a round takes under a
+second to simulate for 100 stations, and about 20 seconds for 400.
 
 ## What's proved, and what's tested
 Proved, for every call that returns:
