@@ -78,6 +78,47 @@ test "a station keeps off a link that it caught, when an outage blurs the eviden
   expect blurred.path_of(2) == TimingPath { links: [5], verdict: :suspect }
 }
 
+test "a station that was down, however briefly, forgets the link that it caught" {
+  changes = """
+    link twin A C delay=3ms jitter=300ns
+    reroute ac at=0s out=4ms
+    outage B from=2s
+    outage D from=2s
+    outage C from={each(1_000_000_000, 1_999_999_999)}ns until=2s
+    """
+  var simulated = Simulation.new(scenario_file.parse("{square}\n{changes}"), 1)
+  expect simulated.run_round(0).decisions[2]?.distrusted == Set.of([4])
+  expect simulated.run_round(1).decisions[2] is none
+  back = simulated.run_round(2)
+  expect back.decisions[0]?.distrusted == Set.of([4])
+  expect back.decisions[2]?.distrusted == Set.of([4, 5])
+  expect back.path_of(2) == TimingPath { links: [4], verdict: :suspect }
+}
+
+// When a message that's sent at 1s, over a link that takes 1ms, arrives despite this outage.
+fn arrival_despite(outage: Str) -> Int? {
+  text = "station A reference\nstation B\nlink x A B delay=1ms\noutage x {outage}"
+  simulation = Simulation.new(scenario_file.parse(text), 1)
+  var network = Network { simulation, start: 0, rng: random.new(1), stations: [] }
+  network.transmit(second, 0, 0, :ping)
+  network.events.peek()?.time
+}
+
+test arrival_despite {
+  "until=1s"                   => 1_001_000_000
+  "until=1.000000001s"         => none
+  "from=1.0004s until=1.0005s" => none
+  "from=1.001s"                => none
+  "from=1.001000001s"          => 1_001_000_000
+}
+
+test "results that come after a station has decided make the round a rushed one" {
+  // The spur slows down once it has been measured. Every message still arrives within the round.
+  round = round_of("station E\nlink de D E delay=1ms\nreroute de at=400ms out=300ms", 0)
+  expect round.was_rushed
+  expect round.decisions[4]?.findings.loops.size == 0 and round.findings.loops.size == 3
+}
+
 // The rest of the tests try the rules in NOTES.md on generated networks of five stations.
 
 const second = 1_000_000_000

@@ -78,3 +78,46 @@ test "a probe that's too late to be shared isn't used" {
   expect station.decision?.path == TimingPath { links: [0], verdict: :unverifiable }
   expect station.has_heard_late
 }
+
+test "news of a link is late once the probes have been planned" {
+  var actions = List<Action>(), station = join_as(0, edit actions)
+  _ = station.hear(4000, 0, news_of(0))
+  steps = each(1..=3)
+  for _ in 0..steps { _ = station.tick() }
+
+  // A second copy of the same news isn't needed, so it can't be late.
+  _ = station.hear(9000 * steps + 1, 1, news_of(0))
+  expect not station.has_heard_late
+  expect station.hear(9000 * steps + 2, 1, news_of(1)) == [:send(0, news_of(1))]
+  expect station.has_heard_late
+}
+
+// What station `origin` shares, after a probe to station 0 and back over links of its own.
+fn results_of(origin: StationId) -> Message {
+  var probe = Probe.new(origin)
+  probe.cross(2 * origin, 0, reading(100 * origin))
+  probe.cross(2 * origin + 1, origin, reading(0))
+  :results(origin, Frozen.of([Frozen.of(probe.close())]))
+}
+
+test "results count until the station decides, and are late after that" {
+  var actions = List<Action>(), station = join_as(0, edit actions)
+  steps = each(0..=3)
+  for _ in 0..steps { _ = station.tick() }
+  expect station.hear(9000 * steps + 1, 0, results_of(1)) == [:send(1, results_of(1))]
+  for _ in steps..3 { _ = station.tick() }
+  expect station.hear(28_000, 1, results_of(1)).is_empty()
+  expect station.has_heard_late == (steps == 3)
+  expect station.decision?.findings.loops.size == if steps == 3 { 0 } else { 1 }
+}
+
+test "the findings don't depend on the order in which results arrive" {
+  var actions = List<Action>(), station = join_as(0, edit actions)
+  for origin in each([1, 2, 3], [3, 2, 1], [2, 3, 1]) {
+    _ = station.hear(100, 0, results_of(origin))
+  }
+
+  for _ in 0..3 { _ = station.tick() }
+  decision = station.decision else panic("it has taken every step")
+  expect decision.findings.loops.map(each => Int(each.origin)) == [1, 2, 3]
+}
