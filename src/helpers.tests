@@ -61,6 +61,13 @@ pub fn probe_everything(ends: Ends, errors: [Int]) -> List<Frozen<Loop>> {
   loops
 }
 
+// The loops of parallel fibers that all disagree. The search takes 1,957 trials to explain 44 of
+// them, and 2,047 to explain 45.
+pub fn discordant_fibers(count: Size) -> List<Frozen<Loop>> {
+  ends: Ends = List.filled(count, (Size(0), Size(1)))
+  probe_everything(ends, List.filled_by(count, link => 500 * link))
+}
+
 // Errors near 0 are honest, those near 40 only show on short loops, and equal ones often cancel.
 pub table LinkError | nanos: Int {
   exact             | 0

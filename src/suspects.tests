@@ -1,4 +1,6 @@
-import ./helpers { Ends, LinkError, Wiring, all_loops_through, network_of, probe_everything }
+import ./helpers {
+  Ends, LinkError, Wiring, all_loops_through, discordant_fibers, network_of, probe_everything,
+}
 
 fn suspects(ends: Ends, errors: [Int]) -> List<Group> { find(probe_everything(ends, errors)) }
 
@@ -39,6 +41,12 @@ test "if the search gives up, every link of that mesh's flagged loops is suspect
   ends: Ends = [(0, 1), (0, 1), (0, 1), (1, 2), (1, 2)]
   expect find(probe_everything(ends, [0, 900, 300, 500, 0]), trials: 3)
     == [Group { links: [0, 1, 2], faults: none }, one_of([3, 4])]
+}
+
+test "the search gets 2,000 trials" {
+  expect max_trials == 2000
+  expect find(discordant_fibers(44)) is [group] and group.faults == 43
+  expect find(discordant_fibers(45)) is [group] and group.faults is none and group.links.size == 45
 }
 
 test "a lone faulty link is a suspect whenever a loop is flagged" (
