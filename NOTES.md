@@ -24,6 +24,8 @@ SPEC.md is a brief. These are the choices that its owner might want otherwise.
 ## Other rules
 - A link is measured once in a round, near its start. Later changes show in the next round, so a
   path may cross a link that has gone out since. Nothing that's lost is sent again within a round.
+- A message is lost if its link is out at any moment of its trip. If it's still on its way when the
+  round ends, the report says that messages came too late.
 - A station that's out for any part of a round takes no further part in it, is reported as down, and
   forgets which links it distrusted.
 - Paths are ranked by the fewest distrusted links, then other suspects, then unverifiable links, and

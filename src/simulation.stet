@@ -84,6 +84,7 @@ fn is_before(a: Event, b: Event) -> Bool { (a.time, a.order) < (b.time, b.order)
 type Network {
   simulation: read Simulation,
   start: Int,
+  end: Int,
   rng: random.Rng,
   stations: List<Station?>,
   events: Heap<Event> = Heap(),
@@ -99,10 +100,10 @@ pub fn Simulation.run_round(edit self, index: Size) -> Round {
 
 fn Simulation.play(self, index: Size) -> Round {
   start = index * @scenario.period
-  end = start + @scenario.period
   var network = Network {
     simulation: self,
     start,
+    end: start + @scenario.period,
     rng: random.stream(@seed, index + 1),
     stations: List.filled_by(@configs.size, _ => none),
   }
@@ -113,11 +114,11 @@ fn Simulation.play(self, index: Size) -> Round {
   }
 
   while network.events.pop(is_before) is some(event) {
-    if event.time >= end { return network.observe(end, has_leftovers: true) }
+    if event.time >= network.end { return network.observe(has_leftovers: true) }
     network.deliver(event)
   }
 
-  network.observe(end, has_leftovers: false)
+  network.observe(has_leftovers: false)
 }
 
 fn Network.schedule(edit self, time: Int, station: StationId, take happening: Happening) {
@@ -158,19 +159,20 @@ fn Network.deliver(edit self, take event: Event) {
   }
 }
 
-// A message is lost if its link is out at any moment of its trip.
+// A message is lost if its link is out at any moment of its trip. One that's still on its way when
+// the round ends was too late, whatever becomes of its link after that.
 fn Network.transmit(edit self, time: Int, from: StationId, link: LinkId, take message: Message) {
   fiber = @simulation.scenario.fibers[link]
   arrival = time + fiber.way_from(from).delay_at(time) + @rng.between(0, fiber.jitter)
-  if is_out(fiber.outages, time, arrival) { return }
+  if is_out(fiber.outages, time, min(arrival, @end - 1)) { return }
   @schedule(arrival, fiber.far_end(from), :arrival(link, message))
 }
 
-fn Network.observe(self, end: Int, has_leftovers: Bool) -> Round {
+fn Network.observe(self, has_leftovers: Bool) -> Round {
   var decisions = List<Decision?>()
   for id, node in @stations {
     decisions.push(
-      if @has_been_down(id, end - 1) {
+      if @has_been_down(id, @end - 1) {
         none
       } else {
         node?.decision else panic("a round is long enough for the slowest clock")

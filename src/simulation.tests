@@ -69,6 +69,12 @@ test "a period that's too short for the delays checks nothing, and says so" {
   expect round.was_rushed and round.findings.loops.is_empty()
 }
 
+test "a message that outlasts its round is late, even if its link goes out in the next one" {
+  round = round_of("link slow A C delay=600ms\noutage slow from=1s", 0)
+  expect round.was_rushed and not round.is_measured[5]
+  expect not round_of("link slow A C delay=600ms\noutage slow from=0.999999999s", 0).was_rushed
+}
+
 test "a station keeps off a link that it caught, when an outage blurs the evidence" {
   changes = "link twin A C delay=3ms jitter=300ns\nreroute ac at=0s out=4ms\noutage B from=1s\noutage D from=1s"
   var simulated = Simulation.new(scenario_file.parse("{square}\n{changes}"), 1)
@@ -99,7 +105,14 @@ test "a station that was down, however briefly, forgets the link that it caught"
 fn arrival_despite(outage: Str) -> Int? {
   text = "station A reference\nstation B\nlink x A B delay=1ms\noutage x {outage}"
   simulation = Simulation.new(scenario_file.parse(text), 1)
-  var network = Network { simulation, start: 0, rng: random.new(1), stations: [] }
+  var network = Network {
+    simulation,
+    start: second,
+    end: 2 * second,
+    rng: random.new(1),
+    stations: [],
+  }
+
   network.transmit(second, 0, 0, :ping)
   network.events.peek()?.time
 }
