@@ -26,6 +26,8 @@ SPEC.md is a brief. These are the choices that its owner might want otherwise.
   path may cross a link that has gone out since. Nothing that's lost is sent again within a round.
 - A message is lost if its link is out at any moment of its trip. If it's still on its way when the
   round ends, the report says that messages came too late.
+- A reroute that falls between a ping and its reply biases that one reading, even if it slows both
+  ways alike. The link then counts as faulty for that round.
 - A station that's out for any part of a round takes no further part in it, is reported as down, and
   forgets which links it distrusted.
 - Paths are ranked by the fewest distrusted links, then other suspects, then unverifiable links, and

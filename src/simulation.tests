@@ -1,6 +1,7 @@
 import ./findings { TimingPath, Verdict }
 import ./helpers { Ends, Pairs, all_loops_through, all_routes, ends_of }
-import ./scenario { Fiber, Outage, Reroute, Site, Way }
+import ./networks { healthy_network, second, slow_down }
+import ./scenario { Outage }
 import ./scenario_file
 import ./suspects { Group }
 
@@ -42,6 +43,12 @@ test "a reroute is caught in the next round, and the path moves off it" {
 
 test "a reroute that slows both ways alike does no harm" {
   expect round_of("reroute ac at=1s delay=9ms", 1).verdicts() == [Verdict.checked; 5]
+}
+
+test "even that biases an exchange that it comes in the middle of, for one round" {
+  changes = "link slow A C delay=40ms\nreroute slow at=30ms delay=50ms"
+  expect round_of(changes, 0).findings.groups == [Group { links: [5], faults: 1 }]
+  expect round_of(changes, 1).verdicts() == [Verdict.checked; 6]
 }
 
 test "an outage leaves the rest of its chain unverifiable, until it ends" {
@@ -132,39 +139,8 @@ test "results that come after a station has decided make the round a rushed one"
   expect round.decisions[4]?.findings.loops.size == 0 and round.findings.loops.size == 3
 }
 
-// The rest of the tests try the rules in NOTES.md on generated networks of five stations.
-
-const second = 1_000_000_000
-
-// Each clock drifts as fast as its bound allows, and each link uses up all of its tolerance.
-fn healthy_network(ends: Ends, edit rng: random.Rng) -> Scenario {
-  sites = List.filled_by(5, id => {
-    drift_bound = [0, 50, 20_000, 10_000_000][rng.below(4)]
-    drift = if rng.chance(0.5) { drift_bound } else { -drift_bound }
-    Site { name: "s{id}", offset: rng.between(-9 * second, 9 * second), drift, drift_bound }
-  })
-
-  fibers = ends.map(pair => {
-    delay = rng.between(1000, 10_000_000)
-    tolerance = [0, 1, 999][rng.below(3)]
-    Fiber {
-      name: "fiber",
-      ends: pair,
-      out: Way { delay },
-      back: Way { delay: if rng.chance(0.5) { delay + tolerance } else { delay - tolerance } },
-      jitter: [0, 1, 5000][rng.below(3)],
-      tolerance,
-    }
-  })
-
-  Scenario { sites, fibers, reference: rng.below(5), period: second, round_count: 1 }
-}
-
-// Makes one direction slower by anything up to 16ms, from the given time on.
-fn slow_down(edit fiber: Fiber, at: Int, edit rng: random.Rng) {
-  edit way = if rng.chance(0.5) { fiber.out } else { fiber.back }
-  way.reroutes.push(Reroute { at, delay: way.delay + (1 << rng.below(25)) })
-}
+// The rest of the tests try the rules in NOTES.md on one round of five stations. rounds.tests has
+// larger networks, and longer runs.
 
 // Cuts a few links and stations, often briefly, at any point of the first round.
 fn add_outages(edit network: Scenario, edit rng: random.Rng) {
@@ -187,7 +163,7 @@ test "a healthy network raises no alarm, and every link on a loop is checked" (
 ) {
   var rng = random.new(seed)
   ends = ends_of(pairs)
-  round = Simulation.new(healthy_network(ends, edit rng), seed).run_round(index)
+  round = Simulation.new(healthy_network(5, ends, edit rng), seed).run_round(index)
   expect not round.was_rushed and not round.findings.loops.any(each => each.is_flagged())
   for link, verdict in round.verdicts() {
     expect verdict
@@ -201,7 +177,7 @@ test "whatever goes out and when, no station blames others for a lone faulty lin
 ) {
   ends = ends_of(pairs)
   if ends.is_empty() { return }
-  var rng = random.new(seed), network = healthy_network(ends, edit rng)
+  var rng = random.new(seed), network = healthy_network(5, ends, edit rng)
   faulty = rng.below(ends.size)
 
   // The reroute may come before, during or after the measurements.
@@ -227,7 +203,7 @@ test "a large lone fault is narrowed to just the links that share all of its loo
 ) {
   ends = ends_of(pairs)
   if ends.is_empty() { return }
-  var rng = random.new(seed), network = healthy_network(ends, edit rng)
+  var rng = random.new(seed), network = healthy_network(5, ends, edit rng)
   faulty = rng.below(ends.size)
   network.fibers[faulty].out.delay += 30_000_000
   groups = Simulation.new(network, seed).run_round(0).findings.groups
@@ -247,7 +223,7 @@ test "stations that are connected agree, and each avoids the suspects if it can"
   seed: u64,
 ) {
   ends = ends_of(pairs)
-  var rng = random.new(seed), network = healthy_network(ends, edit rng)
+  var rng = random.new(seed), network = healthy_network(5, ends, edit rng)
   for edit fiber in network.fibers {
     if rng.chance(0.25) { slow_down(edit fiber, 0, edit rng) }
   }

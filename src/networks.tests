@@ -1,0 +1,36 @@
+// Random scenarios, for the tests that run the stations.
+import random
+import ./helpers { Ends }
+import ./scenario { Fiber, Reroute, Scenario, Site, Way }
+
+pub const second = 1_000_000_000
+
+// Each clock drifts as fast as its bound allows, and each link uses up all of its tolerance.
+pub fn healthy_network(station_count: Size, ends: Ends, edit rng: random.Rng) -> Scenario {
+  sites = List.filled_by(station_count, id => {
+    drift_bound = [0, 50, 20_000, 10_000_000][rng.below(4)]
+    drift = if rng.chance(0.5) { drift_bound } else { -drift_bound }
+    Site { name: "s{id}", offset: rng.between(-9 * second, 9 * second), drift, drift_bound }
+  })
+
+  fibers = ends.map(pair => {
+    delay = rng.between(1000, 10_000_000)
+    tolerance = [0, 1, 999][rng.below(3)]
+    Fiber {
+      name: "fiber",
+      ends: pair,
+      out: Way { delay },
+      back: Way { delay: if rng.chance(0.5) { delay + tolerance } else { delay - tolerance } },
+      jitter: [0, 1, 5000][rng.below(3)],
+      tolerance,
+    }
+  })
+
+  Scenario { sites, fibers, reference: rng.below(station_count), period: second, round_count: 1 }
+}
+
+// Makes one direction slower by anything up to 16ms, from the given time on.
+pub fn slow_down(edit fiber: Fiber, at: Int, edit rng: random.Rng) {
+  edit way = if rng.chance(0.5) { fiber.out } else { fiber.back }
+  way.reroutes.push(Reroute { at, delay: way.delay + (1 << rng.below(25)) })
+}

@@ -1,0 +1,227 @@
+// The rules in NOTES.md, over runs of several rounds on up to twelve stations. Links break and
+// mend, anything may go out, and the period is often too short for the messages.
+import random
+import ./findings { Findings }
+import ./helpers { Ends, all_loops_through, all_routes }
+import ./networks { healthy_network, second, slow_down }
+import ./scenario { Outage, Reroute, Scenario }
+import ./simulation { Round, Simulation }
+
+const round_count = 8
+
+// A quarter of this is enough for a probe to cross twelve of the slowest links.
+const ample_period = 2 * second
+
+// Most stations are linked to an earlier one, and the other links make loops.
+fn random_ends(station_count: Size, edit rng: random.Rng) -> Ends {
+  var ends = Ends()
+  for station in 1..station_count {
+    if rng.chance(0.95) {
+      ends.push((station, rng.between(max(station - 3, 0), station - 1)))
+    }
+  }
+
+  for _ in 0..rng.between(1, 7) {
+    first = rng.below(station_count)
+    ends.push((first, (first + rng.between(1, station_count - 1)) % station_count))
+  }
+
+  rng.shuffle(edit ends)
+  ends
+}
+
+// Half of these are as a round starts. The others are mostly just after one of its steps, when
+// messages are on their way.
+fn random_time(period: Int, edit rng: random.Rng) -> Int {
+  start = rng.below(round_count) * period
+  if rng.chance(0.5) { start } else { start + rng.below(4) * period / 4 + rng.below(60_000_000) }
+}
+
+// Returns a network, and the links that are faulty in it at some time.
+fn random_run(seed: u64, max_faults: Size) -> (Scenario, List<Size>) {
+  var rng = random.new(seed)
+  station_count = Size(rng.between(2, 12))
+  var network = healthy_network(station_count, random_ends(station_count, edit rng), edit rng)
+  network.period = if rng.chance(0.5) { ample_period } else { rng.between(1, 300) * 1_000_000 }
+  network.round_count = round_count
+
+  faulty = List.filled_by(max_faults, _ => Size(rng.below(network.fibers.size)))
+  for link in faulty {
+    at = random_time(network.period, edit rng) / 2
+    edit fiber = network.fibers[link]
+    slow_down(edit fiber, at, edit rng)
+    mended_at = at + random_time(network.period, edit rng)
+    fiber.out.reroutes.push(Reroute { at: mended_at, delay: fiber.out.delay })
+    fiber.back.reroutes.push(Reroute { at: mended_at, delay: fiber.back.delay })
+  }
+
+  for _ in 0..rng.below(6) {
+    from = random_time(network.period, edit rng)
+    length = if rng.chance(0.7) { rng.between(1, 3) * network.period } else { 1 << rng.below(25) }
+    outage = Outage { from, until: from + length }
+    if rng.chance(0.6) {
+      network.fibers[rng.below(network.fibers.size)].outages.push(outage)
+    } else {
+      network.sites[rng.below(station_count)].outages.push(outage)
+    }
+  }
+
+  (network, faulty)
+}
+
+fn play(network: Scenario, seed: u64) -> List<Round> {
+  var simulated = Simulation.new(network, seed)
+  List.filled_by(network.round_count, index => simulated.run_round(index))
+}
+
+// Each running station's findings, and the pooled ones.
+fn views_of(round: Round) -> List<Findings> {
+  round.decisions.filter_map(each => each?.findings) + [round.findings]
+}
+
+type Service = up | out | interrupted
+
+fn service_in(round: Round, period: Int, outages: [Outage]) -> Service {
+  end = round.start + period
+  spans = outages.map(outage => (outage.from, outage.until else end))
+  if spans.any(((from, until)) => from <= round.start and end <= until) { return :out }
+  if spans.any(((from, until)) => from < end and round.start < until) { :interrupted } else { :up }
+}
+
+// The ends of the links that worked, or none if some messages were late or an outage began or ended
+// during the round. A link that didn't work is moved to a pair of stations that don't exist.
+fn steady_ends(network: Scenario, round: Round) -> Ends? {
+  sites = network.sites.map(site => service_in(round, network.period, site.outages))
+  fibers = network.fibers.map(fiber => service_in(round, network.period, fiber.outages))
+  if round.was_rushed or (sites + fibers).has(:interrupted) { return none }
+  List.filled_by(fibers.size, link => {
+    (first, last) = network.fibers[link].ends
+    works = [fibers[link], sites[first], sites[last]].all(service => service == :up)
+    if works { (first, last) } else { (Size(100 + link), Size(200 + link)) }
+  })
+}
+
+test "however late the messages are, a healthy network raises no alarm" (seed: u64) {
+  (network, _) = random_run(seed, 0)
+  for round in play(network, seed) {
+    for view in views_of(round) {
+      expect view.groups.is_empty() and not view.loops.any(each => each.is_flagged())
+    }
+
+    expect round.decisions.all(each => each is none or each?.distrusted.size == 0)
+  }
+}
+
+test "however late the messages are, a lone faulty link is the one that's blamed" (seed: u64) {
+  (network, faulty) = random_run(seed, 1)
+  for round in play(network, seed) {
+    for view in views_of(round) {
+      flagged = view.loops.filter(each => each.is_flagged())
+      expect flagged.all(each => each.crosses(faulty[0]))
+      expect view.groups.size == min(flagged.size, 1)
+      expect view.groups.all(group => group.links.has(faulty[0]) and group.faults == 1)
+    }
+  }
+}
+
+test "every loop and path is real, and just the stations that were out are down" (seed: u64) {
+  (network, _) = random_run(seed, 3)
+  ends = network.fibers.map(fiber => fiber.ends)
+  real = List.filled_by(ends.size, link => all_loops_through(ends, link).map(all => all.sorted()))
+  for round in play(network, seed) {
+    if network.period == ample_period { expect not round.was_rushed }
+    for view in views_of(round) {
+      expect view.loops.all(each => real[each.hops[0].link].has(each.links()))
+      for link in 0..ends.size {
+        if real[link].is_empty() { expect view.verdict(link) == :unverifiable }
+      }
+    }
+
+    for id, decided in round.decisions {
+      expect (decided is none)
+        == (service_in(round, network.period, network.sites[id].outages) != :up)
+      path = decided?.path else continue
+      expect all_routes(ends, id, network.reference).has(path.links)
+    }
+  }
+}
+
+test "unless a round says that it was rushed, it misses no loop, and stations agree" (seed: u64) {
+  (network, _) = random_run(seed, 3)
+  for round in play(network, seed) {
+    ends = steady_ends(network, round) else continue
+    for link, (first, last) in ends {
+      is_working = first < network.sites.size
+      expect round.is_measured[link] == is_working
+      expect (round.findings.verdict(link) == :unverifiable)
+        == all_loops_through(ends, link).is_empty()
+      if not is_working { continue }
+      expect round.decisions[first]?.findings.loops == round.decisions[last]?.findings.loops
+      expect round.decisions[first]?.findings.groups == round.decisions[last]?.findings.groups
+      expect round.decisions[first]?.findings.verdict(link) == round.findings.verdict(link)
+    }
+  }
+}
+
+// Whether a station distrusts a link after a round, as NOTES.md words it.
+fn is_distrusted(link: Size, before: [Size], view: Findings) -> Bool {
+  if view.verdict(link) == :checked { return false }
+  if before.has(link) { return true }
+  group = view.groups.first_where(group => group.links.has(link)) else return false
+  faults = group.faults else return true
+  before.count(known => group.links.has(known)) < faults
+}
+
+fn rank(route: [Size], distrusted: [Size], view: Findings, network: Scenario) -> List<Int> {
+  others = route.filter(link => not distrusted.has(link))
+  [
+    route.size - others.size,
+    others.count(link => view.verdict(link) == :suspect),
+    others.count(link => view.verdict(link) == :unverifiable),
+    route.sum(link => (network.fibers[link].jitter + network.fibers[link].tolerance) / 2 + 1),
+    route.size,
+  ]
+}
+
+test "stations remember what a plain list does, and take the best path by it" (seed: u64) {
+  (network, _) = random_run(seed, 4)
+  links = List.filled_by(network.fibers.size, link => Size(link))
+  var memories = List.filled(network.sites.size, List<Size>())
+  for round in play(network, seed) {
+    for id, decided in round.decisions {
+      decision = decided else {
+        memories[id] = []
+        continue
+      }
+
+      view = decision.findings
+      memories[id] = links.filter(link => is_distrusted(link, memories[id], view))
+      expect decision.distrusted == Set.of(memories[id])
+
+      routes = all_routes(steady_ends(network, round) else continue, id, network.reference)
+      expect decision.path.map(path => rank(path.links, memories[id], view, network))
+        == routes.map(route => rank(route, memories[id], view, network)).min()
+    }
+  }
+}
+
+test "the runs have late news, outages, and suspects that are remembered" {
+  var rushed = 0, steady = 0, interrupted = 0, remembered = 0, several_faults = 0
+  for seed in 0..100 {
+    (network, _) = random_run(u64(seed), 4)
+    for round in play(network, u64(seed)) {
+      is_steady = steady_ends(network, round) is not none
+      if round.was_rushed and not round.findings.loops.is_empty() { rushed += 1 }
+      if is_steady and network.period != ample_period { steady += 1 }
+      if not is_steady and not round.was_rushed { interrupted += 1 }
+      if round.findings.groups.any(group => (group.faults else 0) > 1) { several_faults += 1 }
+      for decision in round.decisions.filter_map(each => each) {
+        if decision.distrusted.any(link => decision.findings.verdict(link) == :unverifiable) {
+          remembered += 1
+        }
+      }
+    }
+  }
+
+  expect [rushed, steady, interrupted, remembered].all(count => count >= 50) and several_faults > 0
+}
