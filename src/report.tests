@@ -65,6 +65,13 @@ test "a cut-off station and a rushed round are mentioned" {
   expect report_of("run period=8ms").contains("Try a longer period")
 }
 
+test "a path's true bias is as of the round's start" {
+  parsed =
+    scenario_file.parse("{network}\nreroute spur at=1s out=1.6ms\nreroute spur at=1.5s delay=1ms")
+  round = Simulation.new(parsed, 1).run_round(1)
+  expect Reporter.new(parsed).conclusions(round).contains("C  unverifiable  true bias -300us")
+}
+
 test "a group that couldn't be narrowed says so" {
   parsed = scenario_file.parse(network)
   expect Reporter.new(parsed).group_text(Group { links: [0, 2], faults: none })

@@ -41,6 +41,28 @@ test "a reroute is caught in the next round, and the path moves off it" {
   }
 }
 
+test "each station's clock has its offset, and drifts within its bound" {
+  clocks = Simulation.new(scenario_file.parse(square), each(u64(1), 2, 3)).clocks
+  expect clocks.map(clock => clock.shown_at(0)) == [0, 40_000_000, -7 * second, 0]
+  expect clocks[0].shown_at(second) == second and clocks[3].shown_at(second) == second + 2000
+  expect clocks[1].drift != clocks[2].drift and clocks.all(clock => clock.drift.abs() <= 2000)
+}
+
+test "a timer counts on its station's own clock" {
+  text = "station A reference drift=-10000ppm drift-bound=10000ppm\nrun period=3.96s"
+  simulation = Simulation.new(scenario_file.parse(text), 1)
+  var network = Network {
+    simulation,
+    start: 0,
+    end: 3 * second,
+    rng: random.new(1),
+    stations: [none],
+  }
+
+  network.deliver(Event { time: 0, order: 0, station: 0, happening: :start })
+  expect network.events.peek()?.time == second
+}
+
 test "a reroute that slows both ways alike does no harm" {
   expect round_of("reroute ac at=1s delay=9ms", 1).verdicts() == [Verdict.checked; 5]
 }

@@ -54,6 +54,13 @@ test "the higher end answers, and announces the link once it has the reading" {
   expect station.hear(90, 0, :measured(reading(5))) == [:send(0, news_of(0)), :send(1, news_of(0))]
 }
 
+test "the news of a link has both of its allowances" {
+  var actions = List<Action>(), station = join_as(1, edit actions)
+  measured = Reading { offset: 5, measurement_allowance: 11, drift_allowance: 7 }
+  expect station.hear(90, 0, :measured(measured)) is [:send(_, :working(link)), _]
+    and link == Link { id: 0, ends: (0, 1), measurement_allowance: 11, drift_allowance: 7 }
+}
+
 test "news is passed on once, and not back the way that it came" {
   var actions = List<Action>(), station = join_as(0, edit actions)
   expect station.hear(10, 0, news_of(0)) == [:send(1, news_of(0))]

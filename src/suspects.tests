@@ -22,6 +22,11 @@ test "faults in separate rings are reported separately" {
     == [one_of([0, 1]), one_of([2, 3])]
 }
 
+test "groups are in the order of their first links, whichever loop came first" {
+  loops = probe_everything([(0, 1), (0, 1), (1, 2), (1, 2)], [500, 0, 0, 500])
+  expect find(loops.reversed()) == [one_of([0, 1]), one_of([2, 3])]
+}
+
 test "independent choices in one mesh stay separate" {
   expect interchangeable([[0, 2, 4], [1, 3, 4], [0, 3, 4], [1, 2, 4]]).map(g => g.sorted()).sorted()
     == [[0, 1], [2, 3], [4]]
@@ -41,6 +46,12 @@ test "if the search gives up, every link of that mesh's flagged loops is suspect
   ends: Ends = [(0, 1), (0, 1), (0, 1), (1, 2), (1, 2)]
   expect find(probe_everything(ends, [0, 900, 300, 500, 0]), trials: 3)
     == [Group { links: [0, 1, 2], faults: none }, one_of([3, 4])]
+}
+
+test "even then, a link whose loops all passed isn't" {
+  loops = probe_everything(square_with_diagonal, [0, 0, 0, 0, 500])
+    .filter(each => each.hops.size == 4 or each.crosses(0))
+  expect find(loops, trials: 0) == [Group { links: [0, 1, 4], faults: none }]
 }
 
 test "the search gets 2,000 trials" {

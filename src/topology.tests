@@ -1,3 +1,4 @@
+import random
 import ./helpers { Ends, Pairs, SmallStation, all_loops_through, all_routes, ends_of }
 
 // Allowances vary, so that the best route isn't always the shortest, and often tie.
@@ -53,6 +54,18 @@ test "the best route is the best of them all" (
   if best is some(route) {
     expect routes.has(route)
     expect routes.all(other => cost_of(route, penalties) <= cost_of(other, penalties))
+  }
+}
+
+test "ties don't depend on the order in which news of the links arrived" (pairs: Pairs, seed: u64) {
+  ends = ends_of(pairs)
+  var links = List.filled_by(ends.size, id => Link { id, ends: ends[id] }), rng = random.new(seed)
+  in_order = Topology.new(5, links)
+  rng.shuffle(edit links)
+  shuffled = Topology.new(5, links)
+  for station in 0..5 {
+    expect shuffled.loops_from(station) == in_order.loops_from(station)
+    expect shuffled.best_route(station, 0, _ => 0) == in_order.best_route(station, 0, _ => 0)
   }
 }
 
