@@ -84,9 +84,10 @@ pub fn Findings.timing_path(
   claim if result is some(path) { path.verdict == @verdict_on_path(path.links) }
 
   tier = topology.station_count()  // No route has this many links.
+  top_tier: Size = tier * tier
   links = try topology.best_route(station, reference, link => match @verdict(link) {
     :checked => 0
-    _ if distrusted.has(link) => tier * tier
+    _ if distrusted.has(link) => top_tier
     :suspect => tier
     :unverifiable => 1
   })

@@ -1,6 +1,8 @@
 // A station's map of the links that are working, and the routes that it plans over them.
 import ./probe { LinkId, StationId }
 
+part proofs/topology
+
 // A link that has been measured in this round, with the allowances of its reading.
 pub data Link {
   id: LinkId,
@@ -13,13 +15,30 @@ fn Link.far_end(self, near: StationId) -> StationId {
   if @ends.0 == near { @ends.1 } else { @ends.0 }
 }
 
-pub type Topology { links: List<Link>, links_at: List<List<Link>> }
+spec fn Link.ends_at(self, station: Int) -> Bool { @ends.0 == station or @ends.1 == station }
+
+// Whether the route leads from one station to the other over these links, with no gap.
+pub spec fn is_route(links: [Link], route: [LinkId], from: StationId, to: StationId) -> Bool {
+  last = route.last() else return from == to
+  any link in links {
+    link.id == last
+      and link.ends_at(to)
+      and is_route(links, route[..route.size - 1], from, link.far_end(to))
+  }
+}
+
+pub type Topology { pub readonly links: List<Link>, links_at: List<List<Link>> }
+  claim is_indexed(@links, @links_at)
 
 pub fn Topology.new(station_count: Size, take links: List<Link>) -> Topology {
+  claim is_permutation(result.links, old links) and result.station_count() == station_count
+
   // Ties between routes mustn't depend on the order in which news of the links arrived.
   links.sort_by(link => link.id)
   var links_at = List.filled(station_count, List<Link>())
-  for link in links {
+  for at, link in links {
+    invariant links_at.size == station_count and is_indexed(links[..at], links_at)
+
     links_at[link.ends.0].push(link)
     links_at[link.ends.1].push(link)
   }
@@ -50,17 +69,63 @@ fn is_before(a: Arrival, b: Arrival) -> Bool { (a.cost, a.station) < (b.cost, b.
 type Tree { arrivals: List<Arrival?> }
 
 // This is Dijkstra's search. The graph library's takes one u32 for a cost, which can't hold a Cost.
-fn Topology.tree_from(self, root: StationId, cost_of: fn(Link) -> Cost) -> Tree {
+fn Topology.tree_from(
+  self,
+  root: StationId,
+  penalty: fn(LinkId) -> Size,
+  allowance: fn(Link) -> Int,
+) -> Tree {
+  claim result.arrivals.size == @links_at.size and is_tree(result.arrivals, @links, root, penalty)
+  claim is_within(root, 0, result.arrivals, [])
+  claim every station, listed in @links_at {
+    is_explored(station, listed, result.arrivals, [], penalty)
+  }
+
   var arrivals = List<Arrival?>(), frontier = Heap<Arrival>()
   arrivals.grow_to(@links_at.size, none)
   frontier.push(Arrival { cost: Cost {}, station: root, last_link: none }, is_before)
   while frontier.pop(is_before) is some(arrival) {
+    invariant arrivals.size == @links_at.size and is_heap(frontier.items(), is_before)
+    invariant is_tree(arrivals, @links, root, penalty)
+    invariant every waiting in frontier.items() {
+      is_linked(waiting, arrivals, @links, root, penalty)
+    }
+
+    invariant every found in arrivals {
+      every waiting in frontier.items() {
+        if found is some(done) { done.cost.penalty <= waiting.cost.penalty }
+      }
+    }
+
+    invariant root >= arrivals.size or is_within(root, 0, arrivals, frontier.items())
+    invariant every station, listed in @links_at {
+      is_explored(station, listed, arrivals, frontier.items(), penalty)
+    }
+
     if arrivals[arrival.station] is not none { continue }
     arrivals[arrival.station] = arrival
-    for link in @links_at[arrival.station] {
+    for at, link in @links_at[arrival.station] {
+      invariant is_heap(frontier.items(), is_before)
+      invariant every waiting in frontier.items() {
+        is_linked(waiting, arrivals, @links, root, penalty)
+          and arrival.cost.penalty <= waiting.cost.penalty
+      }
+
+      invariant root >= arrivals.size or is_within(root, 0, arrivals, frontier.items())
+      invariant every other, listed in @links_at {
+        is_explored(
+          other,
+          if other == arrival.station { listed[..at] } else { listed },
+          arrivals,
+          frontier.items(),
+          penalty,
+        )
+      }
+
       station = link.far_end(arrival.station)
       if arrivals[station] is not none { continue }
-      cost = arrival.cost.plus(cost_of(link))
+      cost =
+        arrival.cost.plus(Cost { penalty: penalty(link.id), allowance: allowance(link), hops: 1 })
 
       frontier.push(Arrival { cost, station, last_link: link }, is_before)
     }
@@ -71,8 +136,20 @@ fn Topology.tree_from(self, root: StationId, cost_of: fn(Link) -> Cost) -> Tree 
 
 // The links that lead from `start` back to the root, or none if the root can't reach it.
 fn Tree.route_to_root(self, start: StationId) -> List<LinkId>? {
+  claim if has_no_dead_end(@arrivals) { (result is none) == (@arrivals[start] is none) }
+  claim if result is some(route) {
+    any top, found in @arrivals {
+      found is some(arrival) and arrival.last_link is none and climbs(@arrivals, route, start, top)
+    }
+  }
+
   var route = List<LinkId>(), station = start
   while (try @arrivals[station]).last_link is some(link) {
+    invariant climbs(@arrivals, route, start, station)
+    invariant if has_no_dead_end(@arrivals) and station != start {
+      @arrivals.get(station) is some(some(_)) and @arrivals.get(start) is some(some(_))
+    }
+
     route.push(link.id)
     station = link.far_end(station)
   }
@@ -88,11 +165,30 @@ pub fn Topology.best_route(
   to: StationId,
   penalty: fn(LinkId) -> Size,
 ) -> List<LinkId>? {
-  tree = @tree_from(to, link => {
-    Cost { penalty: penalty(link.id), allowance: link.measurement_allowance, hops: 1 }
-  })
+  claim if result is some(route) { is_route(@links, route, from, to) }
+  claim every other: List<LinkId> {
+    if is_route(@links, other, from, to) {
+      result is some(route) and route.sum(penalty) <= other.sum(penalty)
+    }
+  }
 
-  tree.route_to_root(from)
+  tree = @tree_from(to, penalty, link => link.measurement_allowance)
+  prove every other: List<LinkId> {
+    if is_route(@links, other, from, to) { is_within(from, other.sum(penalty), tree.arrivals, []) }
+  } by {
+    no_route_is_better(tree.arrivals, self, penalty, other, from, to, 0)
+  }
+
+  best = try tree.route_to_root(from)
+  prove every top in 0..tree.arrivals.size {
+    if climbs(tree.arrivals, best, from, top) {
+      is_route(@links, best, from, top) and costs_more(tree.arrivals, from, top, best.sum(penalty))
+    }
+  } by {
+    climb_is_route(tree.arrivals, @links, to, penalty, best, from, top)
+  }
+
+  best
 }
 
 pub fn Topology.has_loop_through(self, id: LinkId) -> Bool {
@@ -105,10 +201,7 @@ pub fn Topology.has_loop_through(self, id: LinkId) -> Bool {
 // another. Taken over all stations, these are Horton's cycles. Any other loop is a sum of them, and
 // they include the most sensitive loop through each link.
 pub fn Topology.loops_from(self, origin: StationId) -> List<List<LinkId>> {
-  tree = @tree_from(origin, link => {
-    Cost { allowance: link.measurement_allowance + link.drift_allowance, hops: 1 }
-  })
-
+  tree = @tree_from(origin, _ => 0, link => link.measurement_allowance + link.drift_allowance)
   routes_home = List.filled_by(@links_at.size, station => tree.route_to_root(station))
   @links.filter_map(link => {
     out = try routes_home[link.ends.0]

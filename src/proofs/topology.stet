@@ -1,0 +1,164 @@
+// Why Dijkstra's search finds a real route with the least penalty, whenever there is one.
+part of topology
+
+// Whether each station lists just the links that end at it.
+spec fn is_indexed(links: [Link], links_at: [List<Link>]) -> Bool {
+  lists_all = every link in links {
+    link.ends.0 < links_at.size
+      and links_at[link.ends.0].has(link)
+      and link.ends.1 < links_at.size
+      and links_at[link.ends.1].has(link)
+  }
+
+  lists_all and every station, listed in links_at {
+    every link in listed { links.has(link) and link.ends_at(station) }
+  }
+}
+
+// Whether an arrival is the root's, or is one link on from a station that has been reached.
+spec fn is_linked(
+  arrival: Arrival,
+  arrivals: [Arrival?],
+  links: [Link],
+  root: StationId,
+  penalty: fn(LinkId) -> Size,
+) -> Bool {
+  link = arrival.last_link else return arrival.station == root and arrival.cost.penalty == 0
+  near = link.far_end(arrival.station)
+  links.has(link)
+    and link.ends_at(arrival.station)
+    and near < arrivals.size
+    and arrivals[near] is some(before)
+    and arrival.cost.penalty == before.cost.penalty + penalty(link.id)
+}
+
+spec fn is_tree(
+  arrivals: [Arrival?],
+  links: [Link],
+  root: StationId,
+  penalty: fn(LinkId) -> Size,
+) -> Bool {
+  every station, found in arrivals {
+    if found is some(arrival) {
+      arrival.station == station and is_linked(arrival, arrivals, links, root, penalty)
+    }
+  }
+}
+
+// Whether a station has been reached with a penalty of at most `most`, or is waiting to be.
+spec fn is_within(station: StationId, most: Int, arrivals: [Arrival?], waiting: [Arrival]) -> Bool {
+  station < arrivals.size and match arrivals[station] {
+    some(arrival) => arrival.cost.penalty <= most
+    none => any arrival in waiting { arrival.station == station and arrival.cost.penalty <= most }
+  }
+}
+
+// Whether each of these links has been tried from the station, if it has been reached.
+spec fn is_explored(
+  station: StationId,
+  links: [Link],
+  arrivals: [Arrival?],
+  waiting: [Arrival],
+  penalty: fn(LinkId) -> Size,
+) -> Bool {
+  if arrivals.get(station) is some(some(arrival)) {
+    every link in links {
+      is_within(link.far_end(station), arrival.cost.penalty + penalty(link.id), arrivals, waiting)
+    }
+  }
+}
+
+// Whether each station's last link leads back to one that has been reached.
+spec fn has_no_dead_end(arrivals: [Arrival?]) -> Bool {
+  every station, found in arrivals {
+    if found is some(arrival) and arrival.last_link is some(link) {
+      arrivals.get(link.far_end(station)) is some(some(_))
+    }
+  }
+}
+
+spec fn steps_to(arrivals: [Arrival?], station: Int, id: LinkId, next: Int) -> Bool {
+  0 <= station < arrivals.size
+    and arrivals[station] is some(arrival)
+    and arrival.last_link is some(link)
+    and link.id == id
+    and link.far_end(station) == next
+}
+
+// Whether following each station's last link gives this route.
+spec fn climbs(arrivals: [Arrival?], route: [LinkId], start: StationId, end: Int) -> Bool {
+  last = route.last() else return start == end
+  any station in 0..arrivals.size {
+    steps_to(arrivals, station, last, end)
+      and climbs(arrivals, route[..route.size - 1], start, station)
+  }
+}
+
+// Whether `start` was reached with a penalty of just this much more than `end` was.
+spec fn costs_more(arrivals: [Arrival?], start: StationId, end: StationId, more: Int) -> Bool {
+  if arrivals.get(end) is some(some(top)) {
+    arrivals.get(start) is some(some(bottom)) and bottom.cost.penalty == top.cost.penalty + more
+  }
+}
+
+proof fn climb_is_route(
+  arrivals: [Arrival?],
+  links: [Link],
+  root: StationId,
+  penalty: fn(LinkId) -> Size,
+  route: [LinkId],
+  start: StationId,
+  end: StationId,
+) {
+  require is_tree(arrivals, links, root, penalty), climbs(arrivals, route, start, end)
+  claim is_route(links, route, start, end) and costs_more(arrivals, start, end, route.sum(penalty))
+
+  if route.last() is some(last) {
+    rest = route[..route.size - 1]
+    before = range_list(0, arrivals.size).first_where(
+      station => steps_to(arrivals, station, last, end) and climbs(arrivals, rest, start, station)
+    )
+    if before is some(station) {
+      climb_is_route(arrivals, links, root, penalty, rest, start, station)
+      prove route.sum(penalty) == rest.sum(penalty) + penalty(last)
+    }
+  }
+}
+
+// Once every link has been tried, no route can beat the tree.
+proof fn no_route_is_better(
+  arrivals: [Arrival?],
+  topology: Topology,
+  penalty: fn(LinkId) -> Size,
+  route: [LinkId],
+  start: StationId,
+  end: StationId,
+  so_far: Int,
+) {
+  require every station, listed in topology.links_at {
+    is_explored(station, listed, arrivals, [], penalty)
+  }
+
+  require is_route(topology.links, route, start, end), is_within(end, so_far, arrivals, [])
+  claim is_within(start, so_far + route.sum(penalty), arrivals, [])
+
+  if route.last() is some(last) {
+    rest = route[..route.size - 1]
+    crossed = topology.links.first_where(
+      link => link.id == last
+        and link.ends_at(end)
+        and is_route(topology.links, rest, start, link.far_end(end))
+    )
+    if crossed is some(link) {
+      no_route_is_better(
+        arrivals,
+        topology,
+        penalty,
+        rest,
+        start,
+        link.far_end(end),
+        so_far + penalty(last),
+      )
+    }
+  }
+}
