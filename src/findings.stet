@@ -1,7 +1,9 @@
 // What a round's loops say about each link, and which path to trust for the time.
 import ./probe { LinkId, Loop, StationId }
 import ./suspects { Group }
-import ./topology { Topology }
+import ./topology { Topology, is_route }
+
+part proofs/findings
 
 pub type Verdict = checked | unverifiable | suspect
 
@@ -60,6 +62,15 @@ pub data TimingPath { links: List<LinkId>, verdict: Verdict }
 // an outage widens a group around one of them, the newcomers aren't added, so a station doesn't
 // return to the link that it has already caught.
 pub fn Findings.distrusted(self, before: Set<LinkId>) -> Set<LinkId> {
+  claim every link: LinkId {
+    result.has(link)
+      == ((before.has(link) and @verdict(link) != :checked)
+        or any group in @groups { group.links.has(link) and is_news(group, before) })
+  }
+
+  // A link that has been mended isn't shunned.
+  claim every link in result { @verdict(link) != :checked }
+
   var links = before.filter(link => @verdict(link) != :checked)
   for group in @groups {
     // It takes as many known links as there are faults to account for the group.
@@ -69,6 +80,12 @@ pub fn Findings.distrusted(self, before: Set<LinkId>) -> Set<LinkId> {
   }
 
   links
+}
+
+// Whether a group has more faults than the links that were known could account for.
+spec fn is_news(group: Group, known: Set<LinkId>) -> Bool {
+  faults = group.faults else return true
+  group.links.count(link => known.has(link)) < faults
 }
 
 // Chooses the path with the fewest distrusted links, then the fewest other suspects, then the
@@ -82,6 +99,21 @@ pub fn Findings.timing_path(
   reference: StationId,
 ) -> TimingPath? {
   claim if result is some(path) { path.verdict == @verdict_on_path(path.links) }
+  claim if result is some(path) { is_route(topology.links, path.links, station, reference) }
+  claim every other: List<LinkId> {
+    if is_route(topology.links, other, station, reference) {
+      result is some(path)
+        and if other.all(link => @verdict(link) == :checked) { path.verdict == :checked }
+    }
+  }
+
+  // Only a route that visits some station twice can have as many links as there are stations.
+  claim every other: List<LinkId> {
+    if is_route(topology.links, other, station, reference)
+        and other.size < topology.station_count() {
+      result is some(path) and @risks(path.links, distrusted) <= @risks(other, distrusted)
+    }
+  }
 
   tier = topology.station_count()  // No route has this many links.
   top_tier: Size = tier * tier
@@ -92,7 +124,24 @@ pub fn Findings.timing_path(
     :unverifiable => 1
   })
 
+  prove every other: List<LinkId> {
+    if is_route(topology.links, other, station, reference) and other.size < tier {
+      @risks(links, distrusted) <= @risks(other, distrusted)
+    }
+  } by {
+    tiers_keep_order(self, distrusted, tier, links, other)
+  }
+
   TimingPath { links, verdict: @verdict_on_path(links) }
+}
+
+// How many of the links are distrusted, and how many of the others are suspect, and unverifiable.
+spec fn Findings.risks(self, links: [LinkId], distrusted: Set<LinkId>) -> (Int, Int, Int) {
+  (
+    links.count(link => distrusted.has(link) and @verdict(link) != :checked),
+    links.count(link => not distrusted.has(link) and @verdict(link) == :suspect),
+    links.count(link => not distrusted.has(link) and @verdict(link) == :unverifiable),
+  )
 }
 
 pub fn Findings.verdict_on_path(self, links: [LinkId]) -> Verdict {
