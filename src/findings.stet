@@ -1,4 +1,5 @@
 // What a round's loops say about each link, and which path to trust for the time.
+import ./layout { Layout, are_real, is_bridge }
 import ./probe { LinkId, Loop, StationId }
 import ./suspects { Group }
 import ./topology { Topology, is_route }
@@ -22,8 +23,24 @@ spec fn is_on_a_loop(loops: [Frozen<Loop>], link: Int) -> Bool {
 
 // Several stations may report the same loop. They share its readings, so one result will do.
 pub fn Findings.new(results: [Frozen<Loop>]) -> Findings {
+  claim every kept in result.loops { results.has(kept) }
+  claim every each in results {
+    any kept in result.loops { kept.links() == each.links() }
+  }
+
+  claim every link: LinkId {
+    is_on_a_loop(result.loops, link) == is_on_a_loop(results, link)
+  }
+
   var seen = Set<List<LinkId>>(), loops = List<Frozen<Loop>>()
-  for each in results {
+  for at, each in results {
+    invariant every kept in loops { results.has(kept) }
+    invariant every links in seen {
+      any kept in loops { kept.links() == links }
+    }
+
+    invariant every done in results[..at] { seen.has(done.links()) }
+
     if seen.add(each.links()) { loops.push(each) }
   }
 
@@ -53,6 +70,16 @@ pub fn Findings.verdict(self, link: LinkId) -> Verdict {
 
   if not @looped_links.has(link) { return :unverifiable }
   if @groups.any(group => group.links.has(link)) { :suspect } else { :checked }
+}
+
+// Whatever the readings were, a link that's on no loop of the real network is unverifiable.
+pub proof fn bridge_is_unverifiable(found: Findings, network: Layout, link: LinkId) {
+  require are_real(found.loops, network), is_bridge(network, link)
+  claim found.verdict(link) == :unverifiable
+
+  prove every each in found.loops { not each.crosses(link) } by {
+    layout.no_loop_crosses_a_bridge(network, link, each)
+  }
 }
 
 // The links from a station to the reference, and the worst verdict among them.

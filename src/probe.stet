@@ -39,7 +39,7 @@ pub type Loop {
   pub readonly total: Int,
   pub readonly allowance: Int,
 }
-  claim is_walk(@hops, @origin, @origin)
+  claim is_walk(@hops, @origin, @origin) and @hops.all_distinct(hop => hop.link)
   claim @total == total_of(@hops) and @allowance == allowance_of(@hops)
 
 pub fn Probe.close(take self) -> Loop {
@@ -49,6 +49,8 @@ pub fn Probe.close(take self) -> Loop {
   require Set.of(@hops.map(hop => hop.link)).size == @hops.size
   claim result.hops == old @hops
 
+  spec links = @hops.map(hop => hop.link)
+  proof pigeonhole(Set.of(links).keys(), link => link, links)
   Loop { origin: @origin, hops: @hops, total: @total, allowance: @allowance }
 }
 
@@ -61,7 +63,11 @@ pub fn Loop.is_flagged(self) -> Bool {
 pub fn Loop.crosses(self, link: LinkId) -> Bool { @hops.any(hop => hop.link == link) }
 
 // The links in rising order, which is the same wherever a probe started and whichever way it went.
-pub fn Loop.links(self) -> List<LinkId> { @hops.map(hop => hop.link).sorted() }
+pub fn Loop.links(self) -> List<LinkId> {
+  claim every link: LinkId { result.has(link) == @crosses(link) }
+
+  @hops.map(hop => hop.link).sorted()
+}
 
 spec fn total_of(hops: [Hop]) -> Int { hops.sum(hop => hop.reading.offset) }
 
@@ -69,7 +75,7 @@ spec fn allowance_of(hops: [Hop]) -> Int {
   hops.sum(hop => hop.reading.measurement_allowance + hop.reading.drift_allowance)
 }
 
-spec fn is_walk(hops: [Hop], start: Int, end: Int) -> Bool {
+pub spec fn is_walk(hops: [Hop], start: Int, end: Int) -> Bool {
   last = hops.last() else return start == end
   last.to == end and is_walk(hops[..hops.size - 1], start, last.from)
 }

@@ -1,0 +1,55 @@
+// The network as it's built, for claims about what the stations make of it. No station knows it.
+import ./probe { Hop, LinkId, Loop, StationId, is_walk }
+
+// The two ends of each link, in the order of their ids.
+pub type Layout = List<(StationId, StationId)>
+
+pub spec fn joins(layout: Layout, link: LinkId, near: StationId, far: StationId) -> Bool {
+  layout.get(link) is some(ends) and (ends == (near, far) or ends == (far, near))
+}
+
+pub spec fn follows(hops: [Hop], layout: Layout) -> Bool {
+  every hop in hops { joins(layout, hop.link, hop.from, hop.to) }
+}
+
+pub spec fn are_real(loops: [Frozen<Loop>], layout: Layout) -> Bool {
+  every each in loops { follows(each.hops, layout) }
+}
+
+// Whether the stations fall into two sides that no other link joins. That's what it means for a
+// link to be on no loop, since nothing that crosses it can come back another way.
+pub spec fn is_bridge(layout: Layout, link: LinkId) -> Bool {
+  any side: Set<StationId> { is_only_way_out(layout, link, side) }
+}
+
+spec fn is_only_way_out(layout: Layout, link: LinkId, side: Set<StationId>) -> Bool {
+  every id, ends in layout { (side.has(ends.0) != side.has(ends.1)) == (id == link) }
+}
+
+pub proof fn no_loop_crosses_a_bridge(layout: Layout, link: LinkId, each: Loop) {
+  require is_bridge(layout, link), follows(each.hops, layout)
+  claim not each.crosses(link)
+
+  prove every side: Set<StationId> {
+    if is_only_way_out(layout, link, side) { not each.crosses(link) }
+  } by {
+    crossing_changes_sides(layout, link, side, each.hops, each.origin, each.origin)
+  }
+}
+
+proof fn crossing_changes_sides(
+  layout: Layout,
+  link: LinkId,
+  side: Set<StationId>,
+  hops: [Hop],
+  start: StationId,
+  end: StationId,
+) {
+  require is_only_way_out(layout, link, side), follows(hops, layout)
+  require is_walk(hops, start, end), hops.all_distinct(hop => hop.link)
+  claim (side.has(start) != side.has(end)) == hops.any(hop => hop.link == link)
+
+  if hops.last() is some(last) {
+    crossing_changes_sides(layout, link, side, hops[..hops.size - 1], start, last.from)
+  }
+}
