@@ -7,8 +7,11 @@
 // 4. Work out the suspects, and choose a path to the reference.
 import ./exchange { DriftBound, LocalClock, Reading, Stamp }
 import ./findings { Findings, TimingPath }
+import ./layout { Layout, are_real, follows, joins }
 import ./probe { LinkId, Loop, Probe, StationId }
 import ./topology { Link, Topology }
+
+part proofs/station
 
 // `max_skew` is the most by which the link's two trips differ while it's healthy.
 pub data Port { link: LinkId, neighbor: StationId, max_skew: Size }
@@ -62,6 +65,12 @@ pub fn Station.join(
   now: Int,
   edit actions: List<Action>,
 ) -> Station {
+  claim every network: Layout {
+    if config.fits(network) and all_fit(old actions, network, config.id) {
+      result.fits(network, config.id) and all_fit(actions, network, config.id)
+    }
+  }
+
   for port in config.ports {
     if config.id < port.neighbor { actions.push(:send(port.link, :ping)) }
   }
@@ -75,6 +84,12 @@ pub fn Station.join(
 }
 
 pub fn Station.on_timer(edit self, edit actions: List<Action>) {
+  claim every network: Layout, id: StationId {
+    if (old self).fits(network, id) and all_fit(old actions, network, id) {
+      @fits(network, id) and all_fit(actions, network, id)
+    }
+  }
+
   match @step {
     :measuring => {
       @step = :probing
@@ -104,6 +119,14 @@ pub fn Station.on_message(
   take message: Message,
   edit actions: List<Action>,
 ) {
+  claim every network: Layout, id: StationId {
+    if (old self).fits(network, id)
+        and (old message).fits(network, id)
+        and all_fit(old actions, network, id) {
+      @fits(network, id) and all_fit(actions, network, id)
+    }
+  }
+
   match take message {
     :ping => actions.push(:send(link, :pong(@clock.stamp(now))))
     :pong(replied) => {
