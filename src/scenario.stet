@@ -1,6 +1,7 @@
 // The truth about a simulated network, most of which its stations never see. Times are in
 // nanoseconds, from the start of the simulation.
 import ./exchange { DriftBound }
+import ./layout { Layout }
 import ./probe { LinkId, StationId }
 
 // The limits keep clocks and totals far from overflow. They're a year and an hour.
@@ -17,6 +18,8 @@ pub data Scenario {
   period: Time,
   round_count: Size,
 }
+
+pub spec fn Scenario.layout(self) -> Layout { @fibers.map(fiber => fiber.ends) }
 
 // How far ahead a station's clock would be if it took its time over these links, leaving out
 // jitter.

@@ -2,9 +2,12 @@
 import random
 import ./exchange { billion }
 import ./findings { Findings }
+import ./layout { Layout, are_real, is_bridge }
 import ./probe { LinkId, StationId }
 import ./scenario { Scenario, is_out }
-import ./station { Action, Config, Decision, Message, Port, Station }
+import ./station { Action, Config, Decision, Message, Port, Station, all_fit }
+
+part proofs/simulation
 
 // A station takes three steps after it joins, which leaves one for late starts and slow clocks.
 const steps_per_round = 4
@@ -16,6 +19,13 @@ pub data Round {
   findings: Findings,          // from all of their evidence together
   is_measured: List<Bool>,     // for each link
   was_rushed: Bool,            // whether a message came too late to be used
+}
+
+// Whether the loops in everyone's findings are made of the network's links.
+pub spec fn Round.is_real(self, network: Layout) -> Bool {
+  are_real(@findings.loops, network) and every decided in @decisions {
+    if decided is some(decision) { are_real(decision.findings.loops, network) }
+  }
 }
 
 // A free-running clock that gains `drift` parts per billion.
@@ -30,14 +40,17 @@ fn Oscillator.time_to_count(self, span: Int) -> Int {
 }
 
 pub type Simulation {
-  scenario: Scenario,
+  pub readonly scenario: Scenario,
   seed: u64,
   clocks: List<Oscillator>,
   configs: List<Config>,
   distrusted: List<Set<LinkId>>,  // what each station remembers between rounds
 }
+  claim configs_fit(@configs, @scenario.layout())
 
 pub fn Simulation.new(scenario: Scenario, seed: u64) -> Simulation {
+  claim result.scenario == scenario
+
   var rng = random.stream(seed, 0)
   clocks = scenario.sites.map(site => Oscillator {
     offset: site.offset,
@@ -55,6 +68,8 @@ pub fn Simulation.new(scenario: Scenario, seed: u64) -> Simulation {
 
 // All that the stations are told. It has no delay, offset, drift or outage.
 fn configs_for(scenario: Scenario) -> List<Config> {
+  claim configs_fit(result, scenario.layout())
+
   var configs = List.filled_by(scenario.sites.size, id => Config {
     id,
     reference: scenario.reference,
@@ -65,6 +80,8 @@ fn configs_for(scenario: Scenario) -> List<Config> {
   })
 
   for link, fiber in scenario.fibers {
+    invariant configs_fit(configs, scenario.layout())
+
     (first, second) = fiber.ends
     max_skew = fiber.jitter + fiber.tolerance
     configs[first].ports.push(Port { link, neighbor: second, max_skew })
@@ -93,12 +110,33 @@ type Network {
 
 // Rounds should be run in order. A station that's down in one forgets the earlier ones.
 pub fn Simulation.run_round(edit self, index: Size) -> Round {
+  claim @scenario == old @scenario and result.is_real(@scenario.layout())
+
+  // Whatever goes out or comes late, nobody takes a link that's on no loop for one that's checked.
+  claim every link: LinkId {
+    if is_bridge(@scenario.layout(), link) {
+      result.findings.verdict(link) == :unverifiable and every decided in result.decisions {
+        if decided is some(decision) { decision.findings.verdict(link) == :unverifiable }
+      }
+    }
+  }
+
   round = @play(index)
+  prove every found: Findings, link: LinkId {
+    if are_real(found.loops, @scenario.layout()) and is_bridge(@scenario.layout(), link) {
+      found.verdict(link) == :unverifiable
+    }
+  } by {
+    findings.bridge_is_unverifiable(found, @scenario.layout(), link)
+  }
+
   @distrusted = round.decisions.map(each => each?.distrusted else Set())
   round
 }
 
 fn Simulation.play(self, index: Size) -> Round {
+  claim result.is_real(@scenario.layout())
+
   start = index * @scenario.period
   var network = Network {
     simulation: self,
@@ -110,10 +148,14 @@ fn Simulation.play(self, index: Size) -> Round {
 
   // The stations share no clock, so each starts up to a tenth of a step late.
   for config in @configs {
+    invariant network.fits() and identical(network.simulation, self)
+
     network.schedule(start + network.rng.between(0, config.step_time / 10), config.id, :start)
   }
 
   while network.events.pop(is_before) is some(event) {
+    invariant network.fits() and identical(network.simulation, self)
+
     if event.time >= network.end { return network.observe(has_leftovers: true) }
     network.deliver(event)
   }
@@ -132,6 +174,9 @@ fn Network.has_been_down(self, station: StationId, time: Int) -> Bool {
 }
 
 fn Network.deliver(edit self, take event: Event) {
+  proved require @fits(), event.fits(@simulation.scenario.layout())
+  claim @fits() and identical(@simulation, old @simulation)
+
   Event { time, station: id, happening, .. } = take event
   if @has_been_down(id, time) { return }
   clock = @simulation.clocks[id]
@@ -151,7 +196,10 @@ fn Network.deliver(edit self, take event: Event) {
     :arrival(link, message) => node.on_message(now, link, message, edit actions)
   }
 
+  prove all_fit(actions, @simulation.scenario.layout(), id)
   for action in take actions {
+    invariant @fits() and identical(@simulation, old @simulation)
+
     match take action {
       :set_timer(span) => @schedule(time + clock.time_to_count(span), id, :timer)
       :send(link, message) => @transmit(time, id, link, message)
@@ -169,8 +217,17 @@ fn Network.transmit(edit self, time: Int, from: StationId, link: LinkId, take me
 }
 
 fn Network.observe(self, has_leftovers: Bool) -> Round {
+  proved require @fits()
+  claim result.is_real(@simulation.scenario.layout())
+
   var decisions = List<Decision?>()
   for id, node in @stations {
+    invariant every decided in decisions {
+      if decided is some(decision) {
+        are_real(decision.findings.loops, @simulation.scenario.layout())
+      }
+    }
+
     decisions.push(
       if @has_been_down(id, @end - 1) {
         none
