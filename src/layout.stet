@@ -1,5 +1,6 @@
 // The network as it's built, for claims about what the stations make of it. No station knows it.
 import ./probe { Hop, LinkId, Loop, StationId, is_walk }
+import ./topology { Link, is_route }
 
 // The two ends of each link, in the order of their ids.
 pub type Layout = List<(StationId, StationId)>
@@ -14,6 +15,35 @@ pub spec fn follows(hops: [Hop], layout: Layout) -> Bool {
 
 pub spec fn are_real(loops: [Frozen<Loop>], layout: Layout) -> Bool {
   every each in loops { follows(each.hops, layout) }
+}
+
+pub spec fn has_link(layout: Layout, link: Link) -> Bool {
+  joins(layout, link.id, link.ends.0, link.ends.1)
+}
+
+// Whether the route leads from one station to the other, with no gap.
+pub spec fn leads(layout: Layout, route: [LinkId], from: Int, to: Int) -> Bool {
+  last = route.last() else return from == to
+  (first, second) = layout.get(last) else return false
+  rest = route[..route.size - 1]
+  if to == first {
+    leads(layout, rest, from, second)
+  } else {
+    to == second and leads(layout, rest, from, first)
+  }
+}
+
+// A route on a station's map is a real one, if the map has only real links.
+pub proof fn route_is_real(
+  layout: Layout,
+  links: [Link],
+  route: [LinkId],
+  from: StationId,
+  to: StationId,
+) {
+  require every link in links { has_link(layout, link) }
+  require is_route(links, route, from, to)
+  claim leads(layout, route, from, to)
 }
 
 // Whether the stations fall into two sides that no other link joins. That's what it means for a

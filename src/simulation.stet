@@ -21,10 +21,14 @@ pub data Round {
   was_rushed: Bool,            // whether a message came too late to be used
 }
 
-// Whether the loops in everyone's findings are made of the network's links.
-pub spec fn Round.is_real(self, network: Layout) -> Bool {
-  are_real(@findings.loops, network) and every decided in @decisions {
-    if decided is some(decision) { are_real(decision.findings.loops, network) }
+// Whether everyone's loops are made of the scenario's links, and each path leads to its reference.
+pub spec fn Round.is_real(self, truth: Scenario) -> Bool {
+  are_real(@findings.loops, truth.layout()) and decisions_are_real(@decisions, truth)
+}
+
+spec fn decisions_are_real(decisions: [Decision?], truth: Scenario) -> Bool {
+  every id, decided in decisions {
+    if decided is some(decision) { decision.is_real(truth.layout(), id, truth.reference) }
   }
 }
 
@@ -46,7 +50,7 @@ pub type Simulation {
   configs: List<Config>,
   distrusted: List<Set<LinkId>>,  // what each station remembers between rounds
 }
-  claim configs_fit(@configs, @scenario.layout())
+  claim configs_fit(@configs, @scenario)
 
 pub fn Simulation.new(scenario: Scenario, seed: u64) -> Simulation {
   claim result.scenario == scenario
@@ -68,7 +72,7 @@ pub fn Simulation.new(scenario: Scenario, seed: u64) -> Simulation {
 
 // All that the stations are told. It has no delay, offset, drift or outage.
 fn configs_for(scenario: Scenario) -> List<Config> {
-  claim configs_fit(result, scenario.layout())
+  claim configs_fit(result, scenario)
 
   var configs = List.filled_by(scenario.sites.size, id => Config {
     id,
@@ -80,7 +84,7 @@ fn configs_for(scenario: Scenario) -> List<Config> {
   })
 
   for link, fiber in scenario.fibers {
-    invariant configs_fit(configs, scenario.layout())
+    invariant configs_fit(configs, scenario)
 
     (first, second) = fiber.ends
     max_skew = fiber.jitter + fiber.tolerance
@@ -110,7 +114,7 @@ type Network {
 
 // Rounds should be run in order. A station that's down in one forgets the earlier ones.
 pub fn Simulation.run_round(edit self, index: Size) -> Round {
-  claim @scenario == old @scenario and result.is_real(@scenario.layout())
+  claim @scenario == old @scenario and result.is_real(@scenario)
 
   // Whatever goes out or comes late, nobody takes a link that's on no loop for one that's checked.
   claim every link: LinkId {
@@ -135,7 +139,7 @@ pub fn Simulation.run_round(edit self, index: Size) -> Round {
 }
 
 fn Simulation.play(self, index: Size) -> Round {
-  claim result.is_real(@scenario.layout())
+  claim result.is_real(@scenario)
 
   start = index * @scenario.period
   var network = Network {
@@ -218,15 +222,11 @@ fn Network.transmit(edit self, time: Int, from: StationId, link: LinkId, take me
 
 fn Network.observe(self, has_leftovers: Bool) -> Round {
   proved require @fits()
-  claim result.is_real(@simulation.scenario.layout())
+  claim result.is_real(@simulation.scenario)
 
   var decisions = List<Decision?>()
   for id, node in @stations {
-    invariant every decided in decisions {
-      if decided is some(decision) {
-        are_real(decision.findings.loops, @simulation.scenario.layout())
-      }
-    }
+    invariant decisions.size == id and decisions_are_real(decisions, @simulation.scenario)
 
     decisions.push(
       if @has_been_down(id, @end - 1) {

@@ -7,7 +7,7 @@
 // 4. Work out the suspects, and choose a path to the reference.
 import ./exchange { DriftBound, LocalClock, Reading, Stamp }
 import ./findings { Findings, TimingPath }
-import ./layout { Layout, are_real, follows, joins }
+import ./layout { Layout, are_real, follows, has_link, joins, leads }
 import ./probe { LinkId, Loop, Probe, StationId }
 import ./topology { Link, Topology }
 
@@ -42,6 +42,12 @@ pub type Action = send(LinkId, Message) | set_timer(Size)
 // `distrusted` is all that a station carries into the next round.
 pub data Decision { findings: Findings, path: TimingPath?, distrusted: Set<LinkId> }
 
+// Whether its loops are made of the network's links, and its path leads over them to the reference.
+pub spec fn Decision.is_real(self, network: Layout, station: Int, reference: StationId) -> Bool {
+  are_real(@findings.loops, network)
+    and if @path is some(path) { leads(network, path.links, station, reference) }
+}
+
 type Step = measuring | probing | sharing | decided
 
 pub type Station {
@@ -67,7 +73,7 @@ pub fn Station.join(
 ) -> Station {
   claim every network: Layout {
     if config.fits(network) and all_fit(old actions, network, config.id) {
-      result.fits(network, config.id) and all_fit(actions, network, config.id)
+      result.fits(network, config) and all_fit(actions, network, config.id)
     }
   }
 
@@ -84,9 +90,9 @@ pub fn Station.join(
 }
 
 pub fn Station.on_timer(edit self, edit actions: List<Action>) {
-  claim every network: Layout, id: StationId {
-    if (old self).fits(network, id) and all_fit(old actions, network, id) {
-      @fits(network, id) and all_fit(actions, network, id)
+  claim every network: Layout, config: Config {
+    if (old self).fits(network, config) and all_fit(old actions, network, config.id) {
+      @fits(network, config) and all_fit(actions, network, config.id)
     }
   }
 
@@ -119,11 +125,11 @@ pub fn Station.on_message(
   take message: Message,
   edit actions: List<Action>,
 ) {
-  claim every network: Layout, id: StationId {
-    if (old self).fits(network, id)
-        and (old message).fits(network, id)
-        and all_fit(old actions, network, id) {
-      @fits(network, id) and all_fit(actions, network, id)
+  claim every network: Layout, config: Config {
+    if (old self).fits(network, config)
+        and (old message).fits(network, config.id)
+        and all_fit(old actions, network, config.id) {
+      @fits(network, config) and all_fit(actions, network, config.id)
     }
   }
 
@@ -203,11 +209,24 @@ fn Station.flood(self, message: Message, came_by: LinkId?, edit actions: List<Ac
 }
 
 fn Station.decide(self) -> Decision {
+  claim every network: Layout {
+    if @fits(network, @config) { result.is_real(network, @config.id, @config.reference) }
+  }
+
   // With the same results in the same order, every station comes to the same findings.
   in_order = @results.entry_list().sorted_by(entry => entry.key)
   found = Findings.new(in_order.flat_map(entry => entry.value.value))
   distrusted = found.distrusted(@distrusted)
-  path = found.timing_path(@topology(), distrusted, @config.id, @config.reference)
+  known = @topology()
+  path = found.timing_path(known, distrusted, @config.id, @config.reference)
+  if path is some(chosen) {
+    prove every network: Layout {
+      if @fits(network, @config) { leads(network, chosen.links, @config.id, @config.reference) }
+    } by {
+      layout.route_is_real(network, known.links, chosen.links, @config.id, @config.reference)
+    }
+  }
+
   Decision { findings: found, path, distrusted }
 }
 

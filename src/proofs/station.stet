@@ -1,17 +1,20 @@
 // What it means for a station and its messages to be true to the network. If they all start out so,
-// they stay so, and every loop that's reported is a real one.
+// they stay so, and every loop and path that's reported is a real one.
 part of station
 
 pub spec fn Config.fits(self, network: Layout) -> Bool {
   every port in @ports { joins(network, port.link, @id, port.neighbor) }
 }
 
-pub spec fn Station.fits(self, network: Layout, id: Int) -> Bool {
-  @config.id == id
-    and @config.fits(network)
+pub spec fn Station.fits(self, network: Layout, config: Config) -> Bool {
+  knows_real_links = every _, link in @working_links { has_link(network, link) }
+  knows_real_loops = every _, shared in @results { are_real(shared.value, network) }
+  @config == config
+    and config.fits(network)
+    and knows_real_links
+    and knows_real_loops
     and are_real(@own_loops, network)
-    and (every _, shared in @results { are_real(shared.value, network) })
-    and if @decision is some(decision) { are_real(decision.findings.loops, network) }
+    and if @decision is some(decision) { decision.is_real(network, config.id, config.reference) }
 }
 
 // Whether a message is true to the network, as it reaches `receiver`.
@@ -19,7 +22,8 @@ pub spec fn Message.fits(self, network: Layout, receiver: Int) -> Bool {
   match self {
     :probe(sent, _) => follows(sent.hops, network) and sent.position == receiver
     :results(_, shared) => are_real(shared.value, network)
-    :ping | :pong(_) | :measured(_) | :working(_) => true
+    :working(link) => has_link(network, link)
+    :ping | :pong(_) | :measured(_) => true
   }
 }
 
