@@ -86,6 +86,10 @@ spec fn true_offset(hop: Hop, leads: [Int]) -> Int {
   (leads.get(hop.to) else 0) - (leads.get(hop.from) else 0)
 }
 
+pub spec fn is_true_to(hop: Hop, leads: [Int]) -> Bool {
+  is_close(hop.reading, true_offset(hop, leads))
+}
+
 // Whether each reading is within its allowance, apart from a bias on the hop at `faulty`.
 spec fn has_one_bias(hops: [Hop], leads: [Int], faulty: Int, bias: Int) -> Bool {
   every at, hop in hops {
@@ -95,7 +99,7 @@ spec fn has_one_bias(hops: [Hop], leads: [Int], faulty: Int, bias: Int) -> Bool 
 
 // However far apart the clocks are, a loop of healthy readings isn't flagged.
 pub proof fn healthy_loop_is_not_flagged(checked: Loop, leads: [Int]) {
-  require every hop in checked.hops { is_close(hop.reading, true_offset(hop, leads)) }
+  require every hop in checked.hops { is_true_to(hop, leads) }
   claim not checked.is_flagged()
 
   walk_total(checked.hops, checked.origin, checked.origin, leads, 0, 0)
