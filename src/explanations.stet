@@ -4,7 +4,9 @@
 // probed. That's safer than clearing each link of a loop that passed, since two biases can cancel,
 // and a long loop's allowance can hide a bias that a short one shows.
 import ./consistency
-import ./probe { Hop, LinkId, Loop }
+import ./probe { Hop, LinkId, Loop, are_twins, keeps_twins }
+
+part proofs/explanations
 
 // Links that lie on exactly the same loops, as those in a chain do. No total can tell them apart.
 pub type Segment = List<LinkId>
@@ -17,9 +19,33 @@ pub type Evidence {
 }
 
 pub fn Evidence.new(loops: [Frozen<Loop>]) -> Evidence {
+  claim every segment in result.segments { keeps_twins(segment, loops) }
+
   var evidence = Evidence {}, loops_through = Map<LinkId, List<Size>>()
   for index, each in loops {
-    for hop in each.hops {
+    invariant evidence.segments.is_empty()
+    invariant every link: LinkId {
+      loops_through.has(link) == loops[..index].any(done => done.crosses(link))
+    }
+
+    invariant every link: LinkId {
+      (loops_through.get(link) else []) == places(loops[..index], link)
+    }
+
+    for at, hop in each.hops {
+      invariant evidence.segments.is_empty()
+      invariant every link: LinkId {
+        loops_through.has(link)
+          == (loops[..index].any(done => done.crosses(link))
+            or each.hops[..at].any(done => done.link == link))
+      }
+
+      invariant every link: LinkId {
+        (loops_through.get(link) else [])
+          == places(loops[..index], link)
+            + if each.hops[..at].any(done => done.link == link) { [index] } else { [] }
+      }
+
       edit through = loops_through.get_or_insert(hop.link, [])
       if through.is_empty() { evidence.hops.push(hop) }
       through.push(index)
@@ -27,8 +53,29 @@ pub fn Evidence.new(loops: [Frozen<Loop>]) -> Evidence {
   }
 
   var links_on = Map<List<Size>, List<LinkId>>()
-  for link, through in loops_through { links_on.get_or_insert(through, []).push(link) }
+  for link, through in loops_through {
+    invariant every key, links in links_on {
+      every member in links { loops_through.get(member) == key }
+    }
+
+    invariant every member, key in loops_through {
+      _rest.has(member) or (links_on.get(key) is some(links) and links.has(member))
+    }
+
+    links_on.get_or_insert(through, []).push(link)
+  }
+
+  prove every first: LinkId, second: LinkId {
+    if are_twins(loops, first, second) { loops_through.get(first) == loops_through.get(second) }
+  } by {
+    twins_have_same_places(loops, first, second)
+  }
+
+  prove every _, links in links_on { keeps_twins(links, loops) }
+
   for _, links in links_on {
+    invariant every segment in evidence.segments { keeps_twins(segment, loops) }
+
     for link in links { evidence.segment_of[link] = evidence.segments.size }
     evidence.segments.push(links)
   }
@@ -39,6 +86,14 @@ pub fn Evidence.new(loops: [Frozen<Loop>]) -> Evidence {
     .map(each => evidence.segments_with(each.links()))
     .sorted_by(segments => segments.size)
   evidence
+}
+
+pub fn Evidence.links_in(self, segments: [Size]) -> List<LinkId> {
+  claim every link: LinkId {
+    result.has(link) == segments.any(at => at < @segments.size and @segments[at].has(link))
+  }
+
+  segments.flat_map(segment => @segments[segment]).sorted()
 }
 
 fn Evidence.segment_with(self, link: LinkId) -> Size {

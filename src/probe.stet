@@ -69,6 +69,20 @@ pub fn Loop.links(self) -> List<LinkId> {
   @hops.map(hop => hop.link).sorted()
 }
 
+// Whether two links lie on exactly the same loops, so that no total can tell them apart.
+pub spec fn are_twins(loops: [Frozen<Loop>], first: LinkId, second: LinkId) -> Bool {
+  every each in loops { each.crosses(first) == each.crosses(second) }
+}
+
+// Whether these links are all on some loop, and include every twin of each.
+pub spec fn keeps_twins(links: [LinkId], loops: [Frozen<Loop>]) -> Bool {
+  every link in links {
+    loops.any(each => each.crosses(link)) and every other: LinkId {
+      if are_twins(loops, link, other) { links.has(other) }
+    }
+  }
+}
+
 spec fn total_of(hops: [Hop]) -> Int { hops.sum(hop => hop.reading.offset) }
 
 spec fn allowance_of(hops: [Hop]) -> Int {

@@ -1,7 +1,7 @@
 // Turns the loops' results into groups of suspect links.
 import graph { UnionFind }
 import ./explanations { Evidence, Explanation }
-import ./probe { LinkId, Loop }
+import ./probe { LinkId, Loop, are_twins, keeps_twins }
 
 // The search can take exponential time, and a station has to decide within its round.
 const max_trials = 2000
@@ -12,6 +12,9 @@ pub data Group { links: List<LinkId>, faults: Size? }
 
 // No link is in two of the groups, which are in the order of their first links.
 pub fn find(loops: [Frozen<Loop>], trials: Size = max_trials) -> List<Group> {
+  claim every group in result { keeps_twins(group.links, loops) }
+  claim if every each in loops { each.total.abs() <= each.allowance } { result.is_empty() }
+
   meshes(loops)
     .filter(mesh => mesh.any(result => result.is_flagged()))
     .flat_map(mesh => find_in_mesh(mesh, trials))
@@ -20,6 +23,14 @@ pub fn find(loops: [Frozen<Loop>], trials: Size = max_trials) -> List<Group> {
 
 // Splits the loops into sets that share no link, since faults in one say nothing about another.
 fn meshes(loops: [Frozen<Loop>]) -> List<List<Frozen<Loop>>> {
+  claim every mesh in result {
+    every each in mesh { loops.has(each) }
+  }
+
+  claim every each in loops {
+    any mesh in result { mesh.has(each) }
+  }
+
   var joined = UnionFind.new(), by_root = Map<Size, List<Frozen<Loop>>>()
   for result in loops {
     for hop in result.hops { _ = joined.union(result.hops[0].link, hop.link) }
@@ -33,16 +44,25 @@ fn meshes(loops: [Frozen<Loop>]) -> List<List<Frozen<Loop>>> {
 }
 
 fn find_in_mesh(loops: [Frozen<Loop>], trials: Size) -> List<Group> {
+  claim every group in result { keeps_twins(group.links, loops) }
+
   evidence = Evidence.new(loops)
-  explanations = evidence.smallest_explanations(trials) else {
-    accused = loops.filter(result => result.is_flagged()).flat_map(result => result.links())
-    return [Group { links: Set.of(accused).keys().sorted(), faults: none }]
-  }
+  explanations = evidence.smallest_explanations(trials)
+    else return [Group { links: flagged_links(loops), faults: none }]
 
   interchangeable(explanations).map(segments => Group {
-    links: segments.flat_map(segment => evidence.segments[segment]).sorted(),
+    links: evidence.links_in(segments),
     faults: count_in(explanations[0], segments),
   })
+}
+
+fn flagged_links(loops: [Frozen<Loop>]) -> List<LinkId> {
+  claim every link: LinkId {
+    result.has(link) == loops.any(each => each.is_flagged() and each.crosses(link))
+  }
+
+  accused = loops.filter(each => each.is_flagged()).flat_map(each => each.links())
+  Set.of(accused).keys().sorted()
 }
 
 // Groups the segments so that each explanation takes the same number of faults from any one group.
