@@ -4,7 +4,7 @@
 // probed. That's safer than clearing each link of a loop that passed, since two biases can cancel,
 // and a long loop's allowance can hide a bias that a short one shows.
 import ./consistency
-import ./probe { Hop, LinkId, Loop, are_twins, keeps_twins }
+import ./probe { Hop, LinkId, Loop, are_twins, is_lone_fault, is_true_to, keeps_twins }
 
 part proofs/explanations
 
@@ -18,12 +18,33 @@ pub type Evidence {
   hops: List<Hop> = [],            // one for each link, since every probe gets the same reading
 }
 
+// Whether the link is on every flagged loop, there is one, and the other readings are healthy.
+pub spec fn Evidence.points_to(self, faulty: LinkId, leads: [Int]) -> Bool {
+  segment = @segment_of.get(faulty) else return false
+  segment < @segments.size
+    and @segments[segment].has(faulty)
+    and @flagged.size > 0
+    and (every segments in @flagged { segments.has(segment) })
+    and every hop in @hops { hop.link == faulty or is_true_to(hop, leads) }
+}
+
+pub spec fn Evidence.blames(self, found: [Explanation], link: LinkId) -> Bool {
+  any explanation in found {
+    any at in explanation { at < @segments.size and @segments[at].has(link) }
+  }
+}
+
 pub fn Evidence.new(loops: [Frozen<Loop>]) -> Evidence {
   claim every segment in result.segments { keeps_twins(segment, loops) }
+  claim every faulty: LinkId, leads: List<Int> {
+    if is_lone_fault(loops, leads, faulty) { result.points_to(faulty, leads) }
+  }
 
   var evidence = Evidence {}, loops_through = Map<LinkId, List<Size>>()
   for index, each in loops {
     invariant evidence.segments.is_empty()
+      and evidence.segment_of.is_empty()
+      and are_among(evidence.hops, loops)
     invariant every link: LinkId {
       loops_through.has(link) == loops[..index].any(done => done.crosses(link))
     }
@@ -34,6 +55,8 @@ pub fn Evidence.new(loops: [Frozen<Loop>]) -> Evidence {
 
     for at, hop in each.hops {
       invariant evidence.segments.is_empty()
+        and evidence.segment_of.is_empty()
+        and are_among(evidence.hops, loops)
       invariant every link: LinkId {
         loops_through.has(link)
           == (loops[..index].any(done => done.crosses(link))
@@ -76,16 +99,48 @@ pub fn Evidence.new(loops: [Frozen<Loop>]) -> Evidence {
   for _, links in links_on {
     invariant every segment in evidence.segments { keeps_twins(segment, loops) }
 
-    for link in links { evidence.segment_of[link] = evidence.segments.size }
+    invariant are_among(evidence.hops, loops)
+    invariant every link, at in evidence.segment_of {
+      at < evidence.segments.size and evidence.segments[at].has(link)
+    }
+
+    for link in links {
+      invariant every other, at in evidence.segment_of {
+        if at == evidence.segments.size {
+          links.has(other)
+        } else {
+          at < evidence.segments.size and evidence.segments[at].has(other)
+        }
+      }
+
+      evidence.segment_of[link] = evidence.segments.size
+    }
+
     evidence.segments.push(links)
   }
 
   // Short loops come first, since they leave the search the fewest choices.
-  evidence.flagged = loops
-    .filter(each => each.is_flagged())
-    .map(each => evidence.segments_with(each.links()))
-    .sorted_by(segments => segments.size)
+  evidence.flagged = evidence.segments_of_flagged(loops).sorted_by(segments => segments.size)
+  prove every faulty: LinkId, leads: List<Int> {
+    if is_lone_fault(loops, leads, faulty) { evidence.points_to(faulty, leads) }
+  } by {
+    probe.lone_fault_is_on_flagged_loops(loops, leads, faulty)
+  }
+
   evidence
+}
+
+fn Evidence.segments_of_flagged(self, loops: [Frozen<Loop>]) -> List<List<Size>> {
+  claim if any each in loops { each.total.abs() > each.allowance } { result.size > 0 }
+  claim every link: LinkId {
+    if every each in loops { each.crosses(link) or each.total.abs() <= each.allowance } {
+      every segments in result {
+        @segment_of.get(link) is some(segment) and segments.has(segment)
+      }
+    }
+  }
+
+  loops.filter(each => each.is_flagged()).map(each => @segments_with(each.links()))
 }
 
 pub fn Evidence.links_in(self, segments: [Size]) -> List<LinkId> {
@@ -101,6 +156,10 @@ fn Evidence.segment_with(self, link: LinkId) -> Size {
 }
 
 fn Evidence.segments_with(self, links: [LinkId]) -> List<Size> {
+  claim every link in links {
+    @segment_of.get(link) is some(segment) and result.has(segment)
+  }
+
   Set.of(links.map(link => @segment_with(link))).keys()
 }
 
@@ -109,6 +168,10 @@ pub type Explanation = List<Size>
 
 // Returns every smallest explanation, or none if that takes more than `max_trials` sets of faults.
 pub fn Evidence.smallest_explanations(self, max_trials: Size) -> List<Explanation>? {
+  claim every faulty: LinkId, leads: List<Int> {
+    if @points_to(faulty, leads) and result is some(found) { @blames(found, faulty) }
+  }
+
   var search = Search {
     evidence: self,
     trials_left: max_trials,
@@ -116,6 +179,11 @@ pub fn Evidence.smallest_explanations(self, max_trials: Size) -> List<Explanatio
   }
 
   for fault_count in 0..=@segments.size {
+    invariant identical(search.evidence, self) and search.found.is_empty() and search.is_all_open()
+    invariant every faulty: LinkId, leads: List<Int> {
+      if @points_to(faulty, leads) { fault_count <= 1 }
+    }
+
     search.extend(fault_count) catch OutOfTrials {} { return none }
     if not search.found.is_empty() { return search.found }
   }
@@ -137,35 +205,109 @@ type Search {
 
 // Finds the explanations that add at most `room` faults to the present ones.
 fn Search.extend(edit self, room: Int) {
+  claim identical(@evidence, old @evidence)
+  claim if succeeds {
+    @standings == old @standings and every each in old @found { @found.has(each) }
+  }
+
+  // With no room, the search doesn't pass over a flagged loop. With some, it finds a lone fault.
+  claim if succeeds and room == 0 and (old self).is_all_open() and @evidence.flagged.size > 0 {
+    @found == old @found
+  }
+
+  claim every faulty: LinkId, leads: List<Int> {
+    if succeeds
+        and @evidence.points_to(faulty, leads)
+        and ((room >= 0 and (old self).takes_as_faulty(faulty))
+          or (room >= 1 and (old self).is_all_open())) {
+      @evidence.blames(@found, faulty)
+    }
+  }
+
   if @trials_left == 0 { fail OutOfTrials {} }
   @trials_left -= 1
 
   conflicts = @separate_conflicts()
   if conflicts.size > room { return }
   candidates = conflicts.min_by(conflict => conflict.size) else @unprobed_conflict() else {
-    segments = List.filled_by(@standings.size, segment => Size(segment))
-    @found.push(segments.filter(segment => @standings[segment] == :faulty))
+    @found.push(@faults())
     return
   }
 
   if room == 0 { return }
 
   // A candidate stays cleared while the later ones are tried, so that no set is found twice.
-  for segment in candidates {
+  for at, segment in candidates {
+    invariant identical(@evidence, old @evidence) and every each in old @found { @found.has(each) }
+    invariant @standings.size == old @standings.size and every other, standing in old @standings {
+      candidates.has(other) or @standings[other] == standing
+    }
+
+    invariant every faulty: LinkId, leads: List<Int> {
+      if room >= 1
+          and @evidence.points_to(faulty, leads)
+          and @evidence.segment_of.get(faulty) is some(own)
+          and candidates[..at].has(own) {
+        @evidence.blames(@found, faulty)
+      }
+    }
+
     @standings[segment] = :faulty
     @extend(room - 1)
     @standings[segment] = :cleared
   }
 
-  for segment in candidates { @standings[segment] = :open }
+  for at, segment in candidates {
+    invariant @standings.size == old @standings.size and every other, standing in old @standings {
+      candidates[at..].has(other) or @standings[other] == standing
+    }
+
+    @standings[segment] = :open
+  }
+}
+
+fn Search.faults(self) -> Explanation {
+  claim every segment, standing in @standings { result.has(segment) == (standing == :faulty) }
+
+  segments = List.filled_by(@standings.size, segment => Size(segment))
+  segments.filter(segment => @standings[segment] == :faulty)
 }
 
 // Returns the open segments of flagged loops that have no fault on them yet. These conflicts each
 // need one more fault, and don't overlap, so their number is a lower bound on the faults to be
 // added.
 fn Search.separate_conflicts(self) -> List<List<Size>> {
+  claim every conflict in result { @are_open(conflict) }
+  claim if @is_all_open() and @evidence.flagged.size > 0 { result.size > 0 }
+  claim every shared in 0..@standings.size {
+    if every segments in @evidence.flagged { segments.has(shared) } {
+      if @standings[shared] == :faulty {
+        result.is_empty()
+      } else if @standings[shared] == :open {
+        result.size <= 1 and every conflict in result { conflict.has(shared) }
+      }
+    }
+  }
+
   var conflicts = List<List<Size>>(), is_taken = List.filled(@standings.size, false)
-  for segments in @evidence.flagged {
+  for at, segments in @evidence.flagged {
+    invariant is_taken.size == @standings.size
+      and every conflict in conflicts { @are_open(conflict) }
+    invariant every segment, taken in is_taken {
+      taken == conflicts.any(conflict => conflict.has(segment))
+    }
+
+    invariant if @is_all_open() and at > 0 { conflicts.size > 0 }
+    invariant every shared in 0..@standings.size {
+      if every each in @evidence.flagged { each.has(shared) } {
+        if @standings[shared] == :faulty {
+          conflicts.is_empty()
+        } else if @standings[shared] == :open {
+          conflicts.size <= 1 and every conflict in conflicts { conflict.has(shared) }
+        }
+      }
+    }
+
     if segments.any(segment => is_taken[segment] or @standings[segment] == :faulty) { continue }
     open = @open_among(segments)
     for segment in open { is_taken[segment] = true }
@@ -177,10 +319,20 @@ fn Search.separate_conflicts(self) -> List<List<Size>> {
 
 // Returns the open segments of any loop that avoids the faults, and would have been flagged.
 fn Search.unprobed_conflict(self) -> List<Size>? {
+  claim if result is some(conflict) { @are_open(conflict) }
+  claim every faulty: LinkId, leads: List<Int> {
+    if @evidence.points_to(faulty, leads) and @takes_as_faulty(faulty) { result is none }
+  }
+
   trusted = @evidence.hops.filter(hop => @standings[@evidence.segment_with(hop.link)] != :faulty)
   @open_among(@evidence.segments_with(try consistency.find_contradiction(trusted)))
 }
 
 fn Search.open_among(self, segments: [Size]) -> List<Size> {
+  claim @are_open(result)
+  claim every segment in segments {
+    if @standings.get(segment) == Standing.open { result.has(segment) }
+  }
+
   segments.filter(segment => @standings[segment] == :open)
 }

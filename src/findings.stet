@@ -1,6 +1,6 @@
 // What a round's loops say about each link, and which path to trust for the time.
 import ./layout { Layout, are_real, is_bridge }
-import ./probe { LinkId, Loop, StationId }
+import ./probe { LinkId, Loop, StationId, are_twins, is_lone_fault, is_true_to, keeps_twins }
 import ./suspects { Group }
 import ./topology { Topology, is_route }
 
@@ -14,6 +14,13 @@ pub type Findings {
   looped_links: Set<LinkId>,
 }
   claim every link: LinkId { @looped_links.has(link) == is_on_a_loop(@loops, link) }
+  claim every group in @groups { keeps_twins(group.links, @loops) }
+  claim if every each in @loops { each.total.abs() <= each.allowance } { @groups.is_empty() }
+  claim every faulty: LinkId, leads: List<Int> {
+    if is_lone_fault(@loops, leads, faulty) {
+      any group in @groups { group.links.has(faulty) }
+    }
+  }
 
 spec fn is_on_a_loop(loops: [Frozen<Loop>], link: Int) -> Bool {
   any each in loops {
@@ -70,6 +77,30 @@ pub fn Findings.verdict(self, link: LinkId) -> Verdict {
 
   if not @looped_links.has(link) { return :unverifiable }
   if @groups.any(group => group.links.has(link)) { :suspect } else { :checked }
+}
+
+// The rules about suspects, in terms of the labels that a reader sees.
+pub proof fn lone_fault_is_suspect(found: Findings, leads: List<Int>, faulty: LinkId) {
+  require is_lone_fault(found.loops, leads, faulty)
+  claim found.verdict(faulty) == :suspect
+}
+
+pub proof fn twins_share_a_verdict(found: Findings, first: LinkId, second: LinkId) {
+  require are_twins(found.loops, first, second)
+  claim found.verdict(first) == found.verdict(second)
+  claim every group in found.groups { group.links.has(first) == group.links.has(second) }
+}
+
+pub proof fn healthy_links_are_not_suspect(found: Findings, leads: [Int], link: LinkId) {
+  require every each in found.loops {
+    every hop in each.hops { is_true_to(hop, leads) }
+  }
+
+  claim found.verdict(link) != :suspect
+
+  prove every each in found.loops { each.total.abs() <= each.allowance } by {
+    probe.healthy_loop_is_not_flagged(each, leads)
+  }
 }
 
 // Whatever the readings were, a link that's on no loop of the real network is unverifiable.

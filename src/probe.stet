@@ -104,6 +104,13 @@ pub spec fn is_true_to(hop: Hop, leads: [Int]) -> Bool {
   is_close(hop.reading, true_offset(hop, leads))
 }
 
+// Whether some loop is flagged, though every reading apart from those of `faulty` is healthy.
+pub spec fn is_lone_fault(loops: [Frozen<Loop>], leads: [Int], faulty: LinkId) -> Bool {
+  (any each in loops { each.total.abs() > each.allowance }) and every each in loops {
+    every hop in each.hops { hop.link == faulty or is_true_to(hop, leads) }
+  }
+}
+
 // Whether each reading is within its allowance, apart from a bias on the hop at `faulty`.
 spec fn has_one_bias(hops: [Hop], leads: [Int], faulty: Int, bias: Int) -> Bool {
   every at, hop in hops {
@@ -117,6 +124,17 @@ pub proof fn healthy_loop_is_not_flagged(checked: Loop, leads: [Int]) {
   claim not checked.is_flagged()
 
   walk_total(checked.hops, checked.origin, checked.origin, leads, 0, 0)
+}
+
+pub proof fn lone_fault_is_on_flagged_loops(loops: [Frozen<Loop>], leads: [Int], faulty: LinkId) {
+  require is_lone_fault(loops, leads, faulty)
+  claim every each in loops { each.crosses(faulty) or each.total.abs() <= each.allowance }
+
+  prove every each in loops {
+    if not each.crosses(faulty) { each.total.abs() <= each.allowance }
+  } by {
+    walk_total(each.hops, each.origin, each.origin, leads, 0, 0)
+  }
 }
 
 // If one link of a loop is biased, the total is that bias, to within the allowance. So a bias of

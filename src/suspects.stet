@@ -1,7 +1,7 @@
 // Turns the loops' results into groups of suspect links.
 import graph { UnionFind }
 import ./explanations { Evidence, Explanation }
-import ./probe { LinkId, Loop, are_twins, keeps_twins }
+import ./probe { LinkId, Loop, is_lone_fault, keeps_twins }
 
 // The search can take exponential time, and a station has to decide within its round.
 const max_trials = 2000
@@ -14,11 +14,33 @@ pub data Group { links: List<LinkId>, faults: Size? }
 pub fn find(loops: [Frozen<Loop>], trials: Size = max_trials) -> List<Group> {
   claim every group in result { keeps_twins(group.links, loops) }
   claim if every each in loops { each.total.abs() <= each.allowance } { result.is_empty() }
+  claim every faulty: LinkId, leads: List<Int> {
+    if is_lone_fault(loops, leads, faulty) {
+      any group in result { group.links.has(faulty) }
+    }
+  }
 
-  meshes(loops)
-    .filter(mesh => mesh.any(result => result.is_flagged()))
-    .flat_map(mesh => find_in_mesh(mesh, trials))
-    .sorted_by(group => group.links[0])
+  var groups = List<Group>()
+  parts = meshes(loops)
+  for at, mesh in parts {
+    invariant every group in groups { keeps_twins(group.links, loops) }
+    invariant if every each in loops { each.total.abs() <= each.allowance } { groups.is_empty() }
+    invariant every faulty: LinkId, leads: List<Int> {
+      if any done in parts[..at] { is_lone_fault(done, leads, faulty) } {
+        any group in groups { group.links.has(faulty) }
+      }
+    }
+
+    if mesh.any(each => each.is_flagged()) { groups.append(find_in_mesh(mesh, trials)) }
+  }
+
+  prove every faulty: LinkId, leads: List<Int> {
+    if is_lone_fault(loops, leads, faulty) {
+      any mesh in parts { is_lone_fault(mesh, leads, faulty) }
+    }
+  }
+
+  groups.sorted_by(group => group.links[0])
 }
 
 // Splits the loops into sets that share no link, since faults in one say nothing about another.
@@ -45,6 +67,19 @@ fn meshes(loops: [Frozen<Loop>]) -> List<List<Frozen<Loop>>> {
 
 fn find_in_mesh(loops: [Frozen<Loop>], trials: Size) -> List<Group> {
   claim every group in result { keeps_twins(group.links, loops) }
+  claim every faulty: LinkId, leads: List<Int> {
+    if is_lone_fault(loops, leads, faulty) {
+      any group in result { group.links.has(faulty) }
+    }
+  }
+
+  prove every faulty: LinkId, leads: List<Int> {
+    if is_lone_fault(loops, leads, faulty) {
+      loops.any(each => each.is_flagged() and each.crosses(faulty))
+    }
+  } by {
+    probe.lone_fault_is_on_flagged_loops(loops, leads, faulty)
+  }
 
   evidence = Evidence.new(loops)
   explanations = evidence.smallest_explanations(trials)
@@ -68,12 +103,28 @@ fn flagged_links(loops: [Frozen<Loop>]) -> List<LinkId> {
 // Groups the segments so that each explanation takes the same number of faults from any one group.
 // So where the blame can move from one segment to another, the two end up together.
 fn interchangeable(explanations: [Explanation]) -> List<List<Size>> {
+  claim every explanation in explanations {
+    every segment in explanation {
+      any group in result { group.has(segment) }
+    }
+  }
+
   first = explanations[0]
-  var groups =
-    Set.of(explanations.flat_map(all => all)).keys().map(segment => List.filled(1, segment))
+  blamed = Set.of(explanations.flat_map(all => all)).keys()
+  var groups = blamed.map(segment => List.filled(1, segment))
+  prove every at, segment in blamed { groups[at].has(segment) }
+  prove every explanation in explanations {
+    every segment in explanation { blamed.has(segment) }
+  }
 
   // Those most like the first come first, or two independent choices would be taken for one.
   for other in explanations.sorted_by(each => -count_in(each, first)) {
+    invariant every explanation in explanations {
+      every segment in explanation {
+        any group in groups { group.has(segment) }
+      }
+    }
+
     uneven = groups.filter(group => count_in(other, group) != count_in(first, group))
     if uneven.is_empty() { continue }
     groups.retain(group => not uneven.has(group))

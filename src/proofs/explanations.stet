@@ -11,3 +11,23 @@ proof fn twins_have_same_places(loops: [Frozen<Loop>], first: LinkId, second: Li
   require are_twins(loops, first, second)
   claim places(loops, first) == places(loops, second)
 }
+
+spec fn are_among(hops: [Hop], loops: [Frozen<Loop>]) -> Bool {
+  every hop in hops {
+    any each in loops { each.hops.has(hop) }
+  }
+}
+
+spec fn Search.is_all_open(self) -> Bool {
+  @standings.size == @evidence.segments.size and every standing in @standings { standing == :open }
+}
+
+spec fn Search.are_open(self, segments: [Size]) -> Bool {
+  every segment in segments { segment < @standings.size and @standings[segment] == :open }
+}
+
+spec fn Search.takes_as_faulty(self, link: LinkId) -> Bool {
+  @evidence.segment_of.get(link) is some(segment)
+    and segment < @standings.size
+    and @standings[segment] == :faulty
+}
