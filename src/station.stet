@@ -208,14 +208,34 @@ fn Station.flood(self, message: Message, came_by: LinkId?, edit actions: List<Ac
   }
 }
 
+fn loops_in(results: Map<StationId, Results>) -> List<Frozen<Loop>> {
+  results.entry_list().sorted_by(entry => entry.key).flat_map(entry => entry.value.value)
+}
+
+// A station's findings come from these loops alone. So stations that heard the same results agree,
+// in whatever order they heard them.
+pub proof fn order_of_arrival_is_ignored(
+  first: Map<StationId, Results>,
+  second: Map<StationId, Results>,
+) {
+  require first == second
+  claim if loops_in(first) returns one and loops_in(second) returns other { one == other }
+
+  permutation_of_equal_maps(first, second)
+  prove first.entry_list().sorted_by(entry => entry.key)
+    == second.entry_list().sorted_by(entry => entry.key)
+}
+
 fn Station.decide(self) -> Decision {
+  claim if loops_in(@results) returns loops and Findings.new(loops) returns expected {
+    identical(result.findings, expected)
+  }
+
   claim every network: Layout {
     if @fits(network, @config) { result.is_real(network, @config.id, @config.reference) }
   }
 
-  // With the same results in the same order, every station comes to the same findings.
-  in_order = @results.entry_list().sorted_by(entry => entry.key)
-  found = Findings.new(in_order.flat_map(entry => entry.value.value))
+  found = Findings.new(loops_in(@results))
   distrusted = found.distrusted(@distrusted)
   known = @topology()
   path = found.timing_path(known, distrusted, @config.id, @config.reference)
