@@ -1,4 +1,4 @@
-import ./helpers { Ends, Wiring, network_of, probe_everything }
+import ./helpers { Ends, Wiring, all_explanations, network_of, probe_everything }
 import ./topology { Link, Topology }
 
 // The results of just the loops that the stations would probe.
@@ -52,19 +52,10 @@ test "a small set that's on every flagged loop isn't enough, if no biases on it 
   expect [2, 3, 5].all(faulty => found.any(links => links.has(faulty)))
 }
 
-// The definition at the top of the module, tried on one set of links and every loop.
-fn explains(faults: [Size], loops: [Frozen<Loop>]) -> Bool {
-  loops.all(
-    each => each.total.abs() <= each.allowance or each.hops.any(hop => faults.has(hop.link))
-  )
-}
-
 test "the search finds what trying every set of links does" (wiring: Wiring) {
   (ends, errors) = network_of(wiring)
-  loops = probe_everything(ends, errors)
   links = List.filled_by(ends.size, link => Size(link))
-  sets = List.filled_by(1 << ends.size, bits => links.filter(link => ((bits >> link) & 1) == 1))
-  valid = sets.filter(faults => explains(faults, loops))
+  valid = all_explanations(ends, errors)
   fewest = valid.map(faults => faults.size).min()
   expect explain(ends, errors) == valid.filter(faults => faults.size == fewest).sorted()
 

@@ -61,6 +61,14 @@ pub fn probe_everything(ends: Ends, errors: [Int]) -> List<Frozen<Loop>> {
   loops
 }
 
+// Every set of links that's on all of the loops whose totals exceed their allowances.
+pub fn all_explanations(ends: Ends, errors: [Int]) -> List<List<Size>> {
+  flagged = probe_everything(ends, errors).filter(each => each.total.abs() > each.allowance)
+  links = List.filled_by(ends.size, link => Size(link))
+  sets = List.filled_by(1 << ends.size, bits => links.filter(link => ((bits >> link) & 1) == 1))
+  sets.filter(faults => flagged.all(each => each.hops.any(hop => faults.has(hop.link))))
+}
+
 // The loops of parallel fibers that all disagree. The search takes 1,957 trials to explain 44 of
 // them, and 2,047 to explain 45.
 pub fn discordant_fibers(count: Size) -> List<Frozen<Loop>> {

@@ -1,9 +1,11 @@
 // The rules in NOTES.md, over runs of several rounds on up to twelve stations. Links break and
 // mend, anything may go out, and the period is often too short for the messages.
 import random
+import ./exchange { Reading }
 import ./findings { Findings }
 import ./helpers { Ends, all_loops_through, all_routes }
 import ./networks { healthy_network, second, slow_down }
+import ./report { Reporter }
 import ./scenario { Outage, Reroute, Scenario }
 import ./simulation { Round, Simulation }
 
@@ -44,6 +46,7 @@ fn random_run(seed: u64, max_faults: Size) -> (Scenario, List<Size>) {
   var network = healthy_network(station_count, random_ends(station_count, edit rng), edit rng)
   network.period = if rng.chance(0.5) { ample_period } else { rng.between(1, 300) * 1_000_000 }
   network.round_count = round_count
+  for link in 0..network.fibers.size { network.fibers[link].name = "link{link}" }
 
   faulty = List.filled_by(max_faults, _ => Size(rng.below(network.fibers.size)))
   for link in faulty {
@@ -146,6 +149,18 @@ test "every loop and path is real, and just the stations that were out are down"
   }
 }
 
+// So it doesn't matter which of the reports of a loop the findings keep.
+test "every probe in a round gets the same reading of a link" (seed: u64) {
+  (network, _) = random_run(seed, 3)
+  for round in play(network, seed) {
+    var readings = Map<Size, Reading>()
+    for hop in views_of(round).flat_map(view => view.loops.flat_map(each => each.hops)) {
+      reading = if hop.from < hop.to { hop.reading } else { hop.reading.reversed() }
+      expect readings.get_or_insert(hop.link, reading) == reading
+    }
+  }
+}
+
 test "unless a round says that it was rushed, it misses no loop, and stations agree" (seed: u64) {
   (network, _) = random_run(seed, 3)
   for round in play(network, seed) {
@@ -201,6 +216,49 @@ test "stations remember what a plain list does, and take the best path by it" (s
       routes = all_routes(steady_ends(network, round) else continue, id, network.reference)
       expect decision.path.map(path => rank(path.links, memories[id], view, network))
         == routes.map(route => rank(route, memories[id], view, network)).min()
+    }
+  }
+}
+
+// The words on each line of the report's section that has this title.
+fn rows_under(title: Str, report: Str) -> List<List<Text>> {
+  var rows = List<List<Text>>(), is_inside = false
+  for line in report.lines() {
+    if not line.starts_with("    ") {
+      is_inside = line.contains(title)
+    } else if is_inside {
+      rows.push(line.replace(",", "").words().map(word => Text(word)))
+    }
+  }
+
+  rows
+}
+
+test "the report says what was found" (seed: u64) {
+  (network, _) = random_run(seed, 3)
+  ends = network.fibers.map(fiber => fiber.ends)
+  reporter = Reporter.new(network)
+  for round in play(network, seed) {
+    text = reporter.conclusions(round)
+    expect text.contains("too late") == round.was_rushed
+    expect rows_under("Suspect", text).map(row => row.filter(word => word.starts_with("link")))
+      == round.findings.groups.map(group => group.links.map(link => "link{link}"))
+
+    unverifiable = rows_under("Unverifiable", text)
+    for link in 0..ends.size {
+      row = unverifiable.first_where(row => row[0] == "link{link}")
+      expect (row is not none) == (round.findings.verdict(link) == :unverifiable)
+      expect (row is some(words) and words.join(" ").contains("on no loop"))
+        == all_loops_through(ends, link).is_empty()
+    }
+
+    for row in rows_under("Timing paths", text) {
+      if row[1] == "down" or row[1] == "no" { continue }
+      crossed = row.filter_map(word => word.strip_prefix("-link")?.trim_suffix("-").to_int())
+      verdicts = crossed.map(link => round.findings.verdict(link))
+      expect (row[1] == "checked") == verdicts.all(verdict => verdict == :checked)
+      expect (row[1] == "suspect") == verdicts.has(:suspect)
+      expect row.last() == network.sites[network.reference].name
     }
   }
 }

@@ -1,5 +1,6 @@
 import ./helpers {
-  Ends, LinkError, Wiring, all_loops_through, discordant_fibers, network_of, probe_everything,
+  Ends, LinkError, Wiring, all_explanations, all_loops_through, discordant_fibers, network_of,
+  probe_everything,
 }
 
 fn suspects(ends: Ends, errors: [Int]) -> List<Group> { find(probe_everything(ends, errors)) }
@@ -95,6 +96,23 @@ test "whatever the faults, no flagged loop is ignored, and twins stay together" 
         if loop_set(ends, other) == loop_set(ends, link) { expect group.links.has(other) }
       }
     }
+  }
+}
+
+test "no link is singled out if the blame could move to another" (wiring: Wiring) {
+  (ends, errors) = network_of(wiring)
+  groups = suspects(ends, errors)
+  valid = all_explanations(ends, errors)
+  fewest = valid.map(faults => faults.size).min()
+  smallest = valid.filter(faults => faults.size == fewest)
+  expect Set.of(groups.flat_map(group => group.links)) == Set.of(smallest.flat_map(all => all))
+  for group in groups {
+    expect smallest.all(faults => faults.count(link => group.links.has(link)) == group.faults)
+  }
+
+  // And a link that every explanation blames isn't hidden in a larger group.
+  for link in 0..ends.size {
+    if smallest.all(faults => faults.has(link)) { expect groups.has(one_of([link])) }
   }
 }
 
