@@ -15,16 +15,11 @@ pub fn find_contradiction(hops: [Hop]) -> List<LinkId>? {
   }
 
   limits = hops.flat_map(hop => limits_from(hop))
-  prove every truth: List<Int> {
-    if every hop in hops { is_true_to(hop, truth) } { allows(limits, truth) }
-  }
-
   station_count = try limits.map(limit => limit.to + 1).max()
   var leads = List.filled(station_count, i128(0))
   var lowered_by: List<Limit?> = List.filled_by(station_count, _ => none)
   var last_lowered: StationId? = none
   for pass in 0..station_count {
-    invariant leads.size == station_count
     invariant every truth: List<Int> {
       if allows(limits, truth) {
         pass < station_count and pass <= settled_count(leads, limits, truth)

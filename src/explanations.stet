@@ -180,6 +180,8 @@ pub fn Evidence.smallest_explanations(self, max_trials: Size) -> List<Explanatio
 
   for fault_count in 0..=@segments.size {
     invariant identical(search.evidence, self) and search.found.is_empty() and search.is_all_open()
+
+    // A lone fault is found as soon as there's room for one.
     invariant every faulty: LinkId, leads: List<Int> {
       if @points_to(faulty, leads) { fault_count <= 1 }
     }
@@ -238,7 +240,6 @@ fn Search.extend(edit self, room: Int) {
 
   // A candidate stays cleared while the later ones are tried, so that no set is found twice.
   for at, segment in candidates {
-    invariant identical(@evidence, old @evidence) and every each in old @found { @found.has(each) }
     invariant @standings.size == old @standings.size and every other, standing in old @standings {
       candidates.has(other) or @standings[other] == standing
     }

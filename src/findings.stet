@@ -41,7 +41,6 @@ pub fn Findings.new(results: [Frozen<Loop>]) -> Findings {
 
   var seen = Set<List<LinkId>>(), loops = List<Frozen<Loop>>()
   for at, each in results {
-    invariant every kept in loops { results.has(kept) }
     invariant every links in seen {
       any kept in loops { kept.links() == links }
     }

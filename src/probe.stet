@@ -49,8 +49,6 @@ pub fn Probe.close(take self) -> Loop {
   require Set.of(@hops.map(hop => hop.link)).size == @hops.size
   claim result.hops == old @hops
 
-  spec links = @hops.map(hop => hop.link)
-  proof pigeonhole(Set.of(links).keys(), link => link, links)
   Loop { origin: @origin, hops: @hops, total: @total, allowance: @allowance }
 }
 

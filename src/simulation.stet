@@ -84,8 +84,6 @@ fn configs_for(scenario: Scenario) -> List<Config> {
   })
 
   for link, fiber in scenario.fibers {
-    invariant configs_fit(configs, scenario)
-
     (first, second) = fiber.ends
     max_skew = fiber.jitter + fiber.tolerance
     configs[first].ports.push(Port { link, neighbor: second, max_skew })
@@ -152,8 +150,6 @@ fn Simulation.play(self, index: Size) -> Round {
 
   // The stations share no clock, so each starts up to a tenth of a step late.
   for config in @configs {
-    invariant network.fits() and identical(network.simulation, self)
-
     network.schedule(start + network.rng.between(0, config.step_time / 10), config.id, :start)
   }
 

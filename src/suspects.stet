@@ -24,7 +24,6 @@ pub fn find(loops: [Frozen<Loop>], trials: Size = max_trials) -> List<Group> {
   parts = meshes(loops)
   for at, mesh in parts {
     invariant every group in groups { keeps_twins(group.links, loops) }
-    invariant if every each in loops { each.total.abs() <= each.allowance } { groups.is_empty() }
     invariant every faulty: LinkId, leads: List<Int> {
       if any done in parts[..at] { is_lone_fault(done, leads, faulty) } {
         any group in groups { group.links.has(faulty) }

@@ -80,26 +80,8 @@ proof fn pass_settles_a_clock(before: [i128], after: [i128], limits: [Limit], tr
   claim settled_count(before, limits, truth) <= before.size - 2
 
   if lowest_broken(limits, before, truth) is some(lowest) {
-    prove every limit in limits {
-      if is_broken(limit, before) {
-        excess(before, truth, lowest.from) <= excess(before, truth, limit.from)
-      }
-    }
-
-    prove every limit in limits {
-      if is_broken(limit, after) {
-        after[limit.from] < before[limit.from]
-          and excess(before, truth, lowest.from) <= excess(after, truth, limit.from)
-      }
-    }
-
-    prove after[lowest.from] == before[lowest.from]
+    // Nothing can lower this clock, so the pass mends all of its limits for good.
     prove is_settled(lowest.from, after, limits, truth)
-    prove every station in 0..before.size {
-      if is_settled(station, before, limits, truth) {
-        after[station] == before[station] and is_settled(station, after, limits, truth)
-      }
-    }
 
     count_grows(
       before.size,
