@@ -9,7 +9,7 @@ import ./exchange { DriftBound, LocalClock, Reading, Stamp }
 import ./findings { Findings, TimingPath }
 import ./layout { Layout, are_real, follows, has_link, joins, leads }
 import ./probe { LinkId, Loop, Probe, StationId }
-import ./topology { Link, Topology }
+import ./topology { Link, Topology, is_route }
 
 part proofs/station
 
@@ -209,6 +209,10 @@ fn Station.flood(self, message: Message, came_by: LinkId?, edit actions: List<Ac
 }
 
 fn loops_in(results: Map<StationId, Results>) -> List<Frozen<Loop>> {
+  claim every _, shared in results {
+    every each in shared.value { result.has(each) }
+  }
+
   results.entry_list().sorted_by(entry => entry.key).flat_map(entry => entry.value.value)
 }
 
@@ -235,6 +239,17 @@ fn Station.decide(self) -> Decision {
     if @fits(network, @config) { result.is_real(network, @config.id, @config.reference) }
   }
 
+  // If it knows a checked path to the reference, it takes one. It never mislabels the one it takes.
+  claim if result.path is some(path) { path.verdict == result.findings.verdict_on_path(path.links) }
+  claim if @topology() returns map {
+    every other: List<LinkId> {
+      if is_route(map.links, other, @config.id, @config.reference)
+          and other.all(link => result.findings.verdict(link) == :checked) {
+        result.path is some(path) and path.verdict == :checked
+      }
+    }
+  }
+
   found = Findings.new(loops_in(@results))
   distrusted = found.distrusted(@distrusted)
   known = @topology()
@@ -251,6 +266,8 @@ fn Station.decide(self) -> Decision {
 }
 
 fn Station.topology(self) -> Topology {
+  claim is_permutation(result.links, @working_links.values())
+
   Topology.new(@config.station_count, @working_links.values())
 }
 
