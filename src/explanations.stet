@@ -40,42 +40,31 @@ pub fn Evidence.new(loops: [Frozen<Loop>]) -> Evidence {
     if is_lone_fault(loops, leads, faulty) { result.points_to(faulty, leads) }
   }
 
-  var evidence = Evidence {}, loops_through = Map<LinkId, List<Size>>()
-  for index, each in loops {
-    invariant evidence.segments.is_empty()
-      and evidence.segment_of.is_empty()
-      and are_among(evidence.hops, loops)
-    invariant every link: LinkId {
-      loops_through.has(link) == loops[..index].any(done => done.crosses(link))
-    }
+  segments = segments_in(loops)
+  var evidence = Evidence { segments, segment_of: index_of(segments), hops: first_hops(loops) }
 
-    invariant every link: LinkId {
-      (loops_through.get(link) else []) == places(loops[..index], link)
-    }
-
-    for at, hop in each.hops {
-      invariant evidence.segments.is_empty()
-        and evidence.segment_of.is_empty()
-        and are_among(evidence.hops, loops)
-      invariant every link: LinkId {
-        loops_through.has(link)
-          == (loops[..index].any(done => done.crosses(link))
-            or each.hops[..at].any(done => done.link == link))
-      }
-
-      invariant every link: LinkId {
-        (loops_through.get(link) else [])
-          == places(loops[..index], link)
-            + if each.hops[..at].any(done => done.link == link) { [index] } else { [] }
-      }
-
-      edit through = loops_through.get_or_insert(hop.link, [])
-      if through.is_empty() { evidence.hops.push(hop) }
-      through.push(index)
-    }
+  // Short loops come first, since they leave the search the fewest choices.
+  evidence.flagged = evidence.segments_of_flagged(loops).sorted_by(each => each.size)
+  prove every faulty: LinkId, leads: List<Int> {
+    if is_lone_fault(loops, leads, faulty) { evidence.points_to(faulty, leads) }
+  } by {
+    probe.lone_fault_is_on_flagged_loops(loops, leads, faulty)
   }
 
-  var links_on = Map<List<Size>, List<LinkId>>()
+  evidence
+}
+
+fn segments_in(loops: [Frozen<Loop>]) -> List<Segment> {
+  claim every segment in result { keeps_twins(segment, loops) }
+
+  loops_through = loops_by_link(loops)
+  prove every first: LinkId, second: LinkId {
+    if are_twins(loops, first, second) { loops_through.get(first) == loops_through.get(second) }
+  } by {
+    twins_have_same_places(loops, first, second)
+  }
+
+  var links_on = Map<List<Size>, Segment>()
   for link, through in loops_through {
     invariant every key, links in links_on {
       every member in links { loops_through.get(member) == key }
@@ -88,46 +77,50 @@ pub fn Evidence.new(loops: [Frozen<Loop>]) -> Evidence {
     links_on.get_or_insert(through, []).push(link)
   }
 
-  prove every first: LinkId, second: LinkId {
-    if are_twins(loops, first, second) { loops_through.get(first) == loops_through.get(second) }
-  } by {
-    twins_have_same_places(loops, first, second)
-  }
-
   prove every _, links in links_on { keeps_twins(links, loops) }
+  links_on.values()
+}
 
-  for _, links in links_on {
-    invariant every segment in evidence.segments { keeps_twins(segment, loops) }
+// For each link, the places in the list of the loops that cross it.
+fn loops_by_link(loops: [Frozen<Loop>]) -> Map<LinkId, List<Size>> {
+  claim has_places(result, loops, [])
 
-    invariant are_among(evidence.hops, loops)
-    invariant every link, at in evidence.segment_of {
-      at < evidence.segments.size and evidence.segments[at].has(link)
+  var through = Map<LinkId, List<Size>>()
+  for index, each in loops {
+    invariant has_places(through, loops[..index], [])
+
+    for at, hop in each.hops {
+      invariant has_places(through, loops[..index], each.hops[..at])
+
+      through.get_or_insert(hop.link, []).push(index)
     }
-
-    for link in links {
-      invariant every other, at in evidence.segment_of {
-        if at == evidence.segments.size {
-          links.has(other)
-        } else {
-          at < evidence.segments.size and evidence.segments[at].has(other)
-        }
-      }
-
-      evidence.segment_of[link] = evidence.segments.size
-    }
-
-    evidence.segments.push(links)
   }
 
-  // Short loops come first, since they leave the search the fewest choices.
-  evidence.flagged = evidence.segments_of_flagged(loops).sorted_by(segments => segments.size)
-  prove every faulty: LinkId, leads: List<Int> {
-    if is_lone_fault(loops, leads, faulty) { evidence.points_to(faulty, leads) }
-  } by {
-    probe.lone_fault_is_on_flagged_loops(loops, leads, faulty)
+  through
+}
+
+fn index_of(segments: [Segment]) -> Map<LinkId, Size> {
+  claim every link, at in result { at < segments.size and segments[at].has(link) }
+
+  var segment_of = Map<LinkId, Size>()
+  for at, links in segments {
+    for link in links { segment_of[link] = at }
   }
 
-  evidence
+  segment_of
+}
+
+fn first_hops(loops: [Frozen<Loop>]) -> List<Hop> {
+  claim are_among(result, loops)
+
+  var seen = Set<LinkId>(), hops = List<Hop>()
+  for each in loops {
+    for hop in each.hops {
+      if seen.add(hop.link) { hops.push(hop) }
+    }
+  }
+
+  hops
 }
 
 fn Evidence.segments_of_flagged(self, loops: [Frozen<Loop>]) -> List<List<Size>> {
@@ -280,15 +273,7 @@ fn Search.faults(self) -> Explanation {
 fn Search.separate_conflicts(self) -> List<List<Size>> {
   claim every conflict in result { @are_open(conflict) }
   claim if @is_all_open() and @evidence.flagged.size > 0 { result.size > 0 }
-  claim every shared in 0..@standings.size {
-    if every segments in @evidence.flagged { segments.has(shared) } {
-      if @standings[shared] == :faulty {
-        result.is_empty()
-      } else if @standings[shared] == :open {
-        result.size <= 1 and every conflict in result { conflict.has(shared) }
-      }
-    }
-  }
+  claim @finds_what_loops_share(result)
 
   var conflicts = List<List<Size>>(), is_taken = List.filled(@standings.size, false)
   for at, segments in @evidence.flagged {
@@ -299,15 +284,7 @@ fn Search.separate_conflicts(self) -> List<List<Size>> {
     }
 
     invariant if @is_all_open() and at > 0 { conflicts.size > 0 }
-    invariant every shared in 0..@standings.size {
-      if every each in @evidence.flagged { each.has(shared) } {
-        if @standings[shared] == :faulty {
-          conflicts.is_empty()
-        } else if @standings[shared] == :open {
-          conflicts.size <= 1 and every conflict in conflicts { conflict.has(shared) }
-        }
-      }
-    }
+    invariant @finds_what_loops_share(conflicts)
 
     if segments.any(segment => is_taken[segment] or @standings[segment] == :faulty) { continue }
     open = @open_among(segments)

@@ -91,12 +91,7 @@ fn Topology.tree_from(
       is_linked(waiting, arrivals, @links, root, penalty)
     }
 
-    invariant every found in arrivals {
-      every waiting in frontier.items() {
-        if found is some(done) { done.cost.penalty <= waiting.cost.penalty }
-      }
-    }
-
+    invariant is_in_order(arrivals, frontier.items())
     invariant root >= arrivals.size or is_within(root, 0, arrivals, frontier.items())
     invariant every station, listed in @links_at {
       is_explored(station, listed, arrivals, frontier.items(), penalty)
@@ -124,10 +119,8 @@ fn Topology.tree_from(
 
       station = link.far_end(arrival.station)
       if arrivals[station] is not none { continue }
-      cost =
-        arrival.cost.plus(Cost { penalty: penalty(link.id), allowance: allowance(link), hops: 1 })
-
-      frontier.push(Arrival { cost, station, last_link: link }, is_before)
+      step = Cost { penalty: penalty(link.id), allowance: allowance(link), hops: 1 }
+      frontier.push(Arrival { cost: arrival.cost.plus(step), station, last_link: link }, is_before)
     }
   }
 

@@ -45,6 +45,15 @@ spec fn is_tree(
   }
 }
 
+// Whether no arrival that's waiting has a smaller penalty than one that's done.
+spec fn is_in_order(arrivals: [Arrival?], waiting: [Arrival]) -> Bool {
+  every found in arrivals {
+    every later in waiting {
+      if found is some(done) { done.cost.penalty <= later.cost.penalty }
+    }
+  }
+}
+
 // Whether a station has been reached with a penalty of at most `most`, or is waiting to be.
 spec fn is_within(station: StationId, most: Int, arrivals: [Arrival?], waiting: [Arrival]) -> Bool {
   station < arrivals.size and match arrivals[station] {
