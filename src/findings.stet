@@ -82,6 +82,10 @@ pub fn Findings.verdict(self, link: LinkId) -> Verdict {
 pub proof fn lone_fault_is_suspect(found: Findings, leads: List<Int>, faulty: LinkId) {
   require is_lone_fault(found.loops, leads, faulty)
   claim found.verdict(faulty) == :suspect
+
+  // The link is in a group, and so it's on some loop.
+  prove found.groups.any(group => group.links.has(faulty))
+  prove is_on_a_loop(found.loops, faulty)
 }
 
 pub proof fn twins_share_a_verdict(found: Findings, first: LinkId, second: LinkId) {
@@ -129,7 +133,13 @@ pub fn Findings.distrusted(self, before: Set<LinkId>) -> Set<LinkId> {
   claim every link in result { @verdict(link) != :checked }
 
   var links = before.filter(link => @verdict(link) != :checked)
-  for group in @groups {
+  for at, group in @groups {
+    invariant every link: LinkId {
+      links.has(link)
+        == ((before.has(link) and @verdict(link) != :checked)
+          or any done in @groups[..at] { done.links.has(link) and is_news(done, before) })
+    }
+
     // It takes as many known links as there are faults to account for the group.
     is_explained =
       group.faults is some(faults) and group.links.count(link => before.has(link)) >= faults

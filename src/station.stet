@@ -175,6 +175,15 @@ fn Station.pass_on(
   route: Frozen<List<LinkId>>,
   edit actions: List<Action>,
 ) {
+  claim every network: Layout {
+    if @config.fits(network)
+        and follows(old onward.hops, network)
+        and old onward.position == @config.id
+        and all_fit(old actions, network, @config.id) {
+      all_fit(actions, network, @config.id)
+    }
+  }
+
   link = route[onward.hops.size]
   reading =
     @readings.get(link) else panic("a link is announced only after both ends have its reading")
@@ -213,7 +222,15 @@ fn loops_in(results: Map<StationId, Results>) -> List<Frozen<Loop>> {
     every each in shared.value { result.has(each) }
   }
 
-  results.entry_list().sorted_by(entry => entry.key).flat_map(entry => entry.value.value)
+  claim every each in result {
+    any _, shared in results { shared.value.has(each) }
+  }
+
+  by_origin(results).flat_map(entry => entry.value.value)
+}
+
+fn by_origin(results: Map<StationId, Results>) -> List<MapEntry<StationId, Results>> {
+  results.entry_list().sorted_by(entry => entry.key)
 }
 
 // A station's findings come from these loops alone. So stations that heard the same results agree,
@@ -226,8 +243,7 @@ pub proof fn order_of_arrival_is_ignored(
   claim if loops_in(first) returns one and loops_in(second) returns other { one == other }
 
   permutation_of_equal_maps(first, second)
-  prove first.entry_list().sorted_by(entry => entry.key)
-    == second.entry_list().sorted_by(entry => entry.key)
+  prove identical(by_origin(first), by_origin(second))
 }
 
 fn Station.decide(self) -> Decision {
@@ -251,6 +267,12 @@ fn Station.decide(self) -> Decision {
   }
 
   found = Findings.new(loops_in(@results))
+
+  // The findings add no loop to those that were heard.
+  prove every network: Layout {
+    if @fits(network, @config) { are_real(found.loops, network) }
+  }
+
   distrusted = found.distrusted(@distrusted)
   known = @topology()
   path = found.timing_path(known, distrusted, @config.id, @config.reference)

@@ -108,7 +108,7 @@ proof fn count_grows(size: Int, before: fn(Int) -> Bool, after: fn(Int) -> Bool,
     <= range_list(0, size).count(after)
 }
 
-proof fn count_misses_two(size: Size, test: fn(Int) -> Bool, first: Int, second: Int) {
-  require first != second, not test(first), not test(second)
+proof fn count_misses_two(size: Int, test: fn(Int) -> Bool, first: Int, second: Int) {
+  require size >= 0, first != second, not test(first), not test(second)
   claim range_list(0, size).count(test) + Int(0 <= first < size) + Int(0 <= second < size) <= size
 }
