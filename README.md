@@ -54,21 +54,56 @@ outage. src/station.stet has the rules that it follows. With a few faults, a rou
 second to simulate for 100 stations, and about 20 seconds for 400.
 
 ## What's proved, and what's tested
-Proved, for every call that returns:
-- If both clocks keep within their drift bounds, and a link's trips differ by no more than its
-  jitter and tolerance, its reading is within its allowance of the true offset.
-- A loop is flagged exactly when the size of its readings' total exceeds the sum of their
+The proofs cover every call that returns. That the program never panics or hangs is only tested.
+
+**Alarms**
+- Proved: if both clocks keep within their drift bounds, and a link's trips differ by no more than
+  its jitter and tolerance, its reading is within its allowance of the true offset. Such a reading
+  is called healthy below.
+- Proved: a loop is flagged exactly when the size of its readings' total exceeds the sum of their
   allowances. A loop of healthy readings is never flagged, and a loop with one biased link always
   is, if the bias is more than twice the loop's allowance.
-- A link is labeled unverifiable exactly when it's on none of the loops in the findings.
-- A path is labeled checked exactly when all of its links are, and suspect exactly when one is.
+- Proved: if no loop is flagged, no link is suspect.
+- Only tested: stations give those functions the right stamps and readings, and every probe in a
+  round gets the same reading of a link.
 
-Checked at run time, for every probe that counts: it ends where it began, and crosses no link twice.
+**Unverifiable links**
+- Proved: in every round, whatever goes out or comes late, each loop in anyone's findings is made of
+  the scenario's links. A link that's on no loop of the scenario is unverifiable, both to each
+  station and in the pooled findings that are reported.
+- Proved: the findings keep a result for each loop that they're given, and add none. A link is
+  unverifiable exactly when it's on none of those loops.
+- Checked at run time, for every probe that counts: it ends where it began, and crosses no link
+  twice. The proofs above rely on that check.
+- Only tested: if no message is late and no outage begins or ends in a round, every link that's on a
+  loop of working links is probed.
 
-Only tested, mostly against slow models on generated networks:
-- Stations give those functions the right stamps and readings, so healthy networks raise no alarm.
-- With no outage and enough time, every link on a loop is probed, and connected stations agree.
-- A lone faulty link is among the suspects whenever a loop is flagged, whatever goes out.
-- The suspects are those of the smallest explanations, and links on the same loops stay together.
-- Paths are real, and avoid suspects where they can.
-- Reading scenarios, the simulated network, and the wording of the report.
+**Suspects**
+- Proved: if a loop in the findings is flagged, and all of their readings but one link's are
+  healthy, that link is suspect, even if the search runs out of trials.
+- Proved: links that lie on exactly the same loops of the findings get the same label, and a group
+  of suspects that has one of them has them all.
+- Only tested: the suspects are just the links of the smallest explanations, so a lone fault is
+  narrowed as far as it can be. Links on different loops are also grouped if the blame could move
+  between them, each group's number of faults is right, and no link is in two groups.
+
+**Timing paths**
+- Proved: a station's path leads from it to the reference, over the scenario's links. The station
+  labels it checked exactly when all of its links are, and suspect exactly when one is.
+- Proved: if the links that a station has heard of include a checked path, it takes a checked one.
+- Proved of the function that chooses a path: it finds one whenever its map has one, and no path on
+  the map has fewer distrusted links, or then other suspects, or then unverifiable links.
+- Proved of the function that updates the distrusted links: it does just what NOTES.md says, and
+  never leaves a checked link among them.
+- Only tested: stations hear of the links that work, give those two functions what they remember,
+  and forget it when they're down. Ties go to the least jitter and tolerance, then the fewest hops.
+
+**Agreement**
+- Proved: a station's findings come from all of the results that it has heard, and don't depend on
+  the order in which it heard them.
+- Only tested: if no outage begins or ends in a round, connected stations agree, or else the report
+  says that messages came too late.
+
+Reading scenarios, the simulated clocks, delays and outages, and the wording of the report are only
+tested. Most of the tests above compare with slow models, on generated runs of eight rounds and up
+to twelve stations (src/rounds.tests) or on networks of five. The longer proofs are in src/proofs/.
