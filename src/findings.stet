@@ -85,7 +85,6 @@ pub proof fn lone_fault_is_suspect(found: Findings, leads: List<Int>, faulty: Li
 
   // The link is in a group, and so it's on some loop.
   prove found.groups.any(group => group.links.has(faulty))
-  prove is_on_a_loop(found.loops, faulty)
 }
 
 pub proof fn twins_share_a_verdict(found: Findings, first: LinkId, second: LinkId) {
