@@ -80,3 +80,18 @@ test "a tie between paths isn't broken anew in each round" with scenarios {
     expect run_command("", input: input).stdout.count("Round") == 1
   })
 }
+
+test "a fault stays caught when the rounds are a minute apart" with scenarios {
+  input = """
+    run period=60s until=600s
+    station A reference drift-bound=20ppm
+    station B drift-bound=20ppm
+    link x A B out=1.04ms back=1ms
+    link y A B delay=1ms
+    link z A B delay=1ms
+    """
+  with_tool(() => {
+    report = run_command("", input: input).stdout
+    expect report.contains("Suspect links:\n    x\n") and report.count("Round") == 1
+  })
+}
