@@ -1,12 +1,12 @@
 // The rules in NOTES.md, over runs of several rounds on up to twelve stations. Links break and
 // mend, anything may go out, and the period is often too short for the messages.
 import random
-import ./exchange { Reading }
+import ./exchange { Reading, billion }
 import ./findings { Findings }
 import ./helpers { Ends, all_loops_through, all_routes }
 import ./networks { healthy_network, second, slow_down }
 import ./report { Reporter }
-import ./scenario { Outage, Reroute, Scenario }
+import ./scenario { Fiber, Outage, Reroute, Scenario }
 import ./simulation { Round, Simulation }
 
 const round_count = 8
@@ -174,6 +174,38 @@ test "unless a round says that it was rushed, it misses no loop, and stations ag
       expect round.decisions[first]?.findings.loops == round.decisions[last]?.findings.loops
       expect round.decisions[first]?.findings.groups == round.decisions[last]?.findings.groups
       expect round.decisions[first]?.findings.verdict(link) == round.findings.verdict(link)
+    }
+  }
+}
+
+// The most that a link's reading needs: half of its jitter and tolerance, and what both clocks can
+// drift in one round trip. The 3% is for a clock that counts that trip wrongly, and the 4 rounds
+// up.
+fn fair_allowance(fiber: Fiber, network: Scenario) -> Int {
+  round_trip = fiber.out.delay + fiber.back.delay + 2 * fiber.jitter
+  bounds = network.sites[fiber.ends.0].drift_bound + network.sites[fiber.ends.1].drift_bound
+  (fiber.jitter + fiber.tolerance) / 2 + round_trip * bounds / billion * 103 / 100 + 4
+}
+
+test "however long the period is, a fault that a loop could show is caught in every round" (
+  seed: u64,
+) {
+  var rng = random.new(seed)
+  station_count = Size(rng.between(2, 12))
+  ends = random_ends(station_count, edit rng)
+  var network = healthy_network(station_count, ends, edit rng)
+  network.period = ample_period << rng.below(20)
+  network.round_count = round_count
+  faulty = Size(rng.below(ends.size))
+  network.fibers[faulty].out.delay += 1 << rng.below(25)
+
+  fair = network.fibers.map(fiber => fair_allowance(fiber, network))
+  bias = (network.fibers[faulty].out.delay - network.fibers[faulty].back.delay).abs() / 2
+  can_show = all_loops_through(ends, faulty).any(route => bias > 2 * route.sum(link => fair[link]))
+  for round in play(network, seed) {
+    if can_show { expect round.findings.verdict(faulty) == :suspect }
+    for hop in round.findings.loops.flat_map(each => each.hops) {
+      expect hop.reading.allowance() <= fair[hop.link]
     }
   }
 }
