@@ -24,6 +24,7 @@ SPEC.md is a brief. These are the choices that its owner might want otherwise.
 ## Other rules
 - A link is measured once in a round, near its start. Later changes show in the next round, so a
   path may cross a link that has gone out since. Nothing that's lost is sent again within a round.
+- A station that joins a round wakes its neighbors, so a longer period doesn't widen the allowances.
 - A message is lost if its link is out at any moment of its trip. If it's still on its way when the
   round ends, the report says that messages came too late.
 - A reroute that falls between a ping and its reply biases that one reading, even if it slows both

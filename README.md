@@ -12,7 +12,7 @@ In that example, one direction of `sea1` gets 400us slower after two seconds:
 
     Round 3, at 2s
       Loops: 4 probed, 3 flagged, including
-        flagged  total -200.062us  allowance 268ns  Shore -sea2- Island -sea1- Shore
+        flagged  total -200.089us  allowance 285ns  Shore -sea2- Island -sea1- Shore
       Suspect links:
         sea1
       Unverifiable links:
@@ -66,6 +66,9 @@ The proofs cover every call that returns. That the program never panics or hangs
 - Proved: if no loop is flagged, no link is suspect.
 - Only tested: stations give those functions the right stamps and readings, and every probe in a
   round gets the same reading of a link.
+- Only tested: the allowances aren't needlessly large. Unless an outage begins or ends in the round,
+  a link's is at most half of its jitter and tolerance, plus about what its two clocks can drift in
+  one round trip, however long the period is.
 
 **Unverifiable links**
 - Proved: in every round, whatever goes out or comes late, each loop in anyone's findings is made of

@@ -11,7 +11,7 @@ Round 1, at 0s
 
 Round 3, at 2s
   Loops: 4 probed, 3 flagged, including
-    flagged  total -200.062us  allowance 268ns  Shore -sea2- Island -sea1- Shore
+    flagged  total -200.089us  allowance 285ns  Shore -sea2- Island -sea1- Shore
   Suspect links:
     sea1
   Unverifiable links:
@@ -24,7 +24,7 @@ Round 3, at 2s
 
 Round 5, at 4s
   Loops: 2 probed, 1 flagged
-    flagged  total -200.121us  allowance 273ns  Shore -sea2- Island -sea1- Shore
+    flagged  total -199.976us  allowance 273ns  Shore -sea2- Island -sea1- Shore
   Suspect links:
     at least 1 of sea1, sea2 (can't be told apart)
   Unverifiable links:
@@ -38,7 +38,7 @@ Round 5, at 4s
 
 Round 7, at 6s
   Loops: 4 probed, 3 flagged, including
-    flagged  total -200us  allowance 268ns  Shore -sea2- Island -sea1- Shore
+    flagged  total -200.014us  allowance 268ns  Shore -sea2- Island -sea1- Shore
   Suspect links:
     sea1
   Unverifiable links:

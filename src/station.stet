@@ -29,6 +29,7 @@ pub data Config {
 pub type Results = Frozen<List<Frozen<Loop>>>
 
 pub type Message =
+  | wake
   | ping
   | pong(Stamp)
   | measured(Reading)
@@ -64,7 +65,8 @@ pub type Station {
 }
 
 // Joins a round. Only one end measures a link, and tells the other, so that every loop sees the
-// same error on it even if it's rerouted partway through the round.
+// same error on it even if it's rerouted partway through the round. The other end wakes it, since
+// a clock drifts for as long as it waits to be measured, and that would add to the allowance.
 pub fn Station.join(
   config: Config,
   distrusted: Set<LinkId>,
@@ -78,7 +80,7 @@ pub fn Station.join(
   }
 
   for port in config.ports {
-    if config.id < port.neighbor { actions.push(:send(port.link, :ping)) }
+    actions.push(:send(port.link, if config.id < port.neighbor { :ping } else { :wake }))
   }
 
   actions.push(:set_timer(config.step_time))
@@ -134,6 +136,7 @@ pub fn Station.on_message(
   }
 
   match take message {
+    :wake => {}  // Hearing it has made this station join.
     :ping => actions.push(:send(link, :pong(@clock.stamp(now))))
     :pong(replied) => {
       sent = @clock.stamp(@clock.joined_at)

@@ -47,9 +47,9 @@ test "the lower end pings, and tells the other what it measured" {
     == [:send(1, :measured(reading(500)))]
 }
 
-test "the higher end answers, and announces the link once it has the reading" {
+test "the higher end wakes the other, answers, and announces the link once it has the reading" {
   var actions = List<Action>(), station = join_as(1, edit actions)
-  expect actions == [:set_timer(9000)]
+  expect actions == [:send(0, :wake), :send(1, :wake), :set_timer(9000)]
   expect station.hear(70, 0, :ping) == [:send(0, :pong(Stamp { time: 70, drift_allowance: 0 }))]
   expect station.hear(90, 0, :measured(reading(5))) == [:send(0, news_of(0)), :send(1, news_of(0))]
 }

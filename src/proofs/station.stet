@@ -23,7 +23,7 @@ pub spec fn Message.fits(self, network: Layout, receiver: Int) -> Bool {
     :probe(sent, _) => follows(sent.hops, network) and sent.position == receiver
     :results(_, shared) => are_real(shared.value, network)
     :working(link) => has_link(network, link)
-    :ping | :pong(_) | :measured(_) => true
+    :wake | :ping | :pong(_) | :measured(_) => true
   }
 }
 
