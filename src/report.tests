@@ -77,3 +77,15 @@ test "a group that couldn't be narrowed says so" {
   expect Reporter.new(parsed).group_text(Group { links: [0, 2], faults: none })
     == "any of x, z (too many faults to narrow down)"
 }
+
+test "a faulty link isn't called checked because the search gave up" {
+  // Two fibers are rerouted alike, so their own loop passes, and no other probe crosses the second.
+  var changes = "link first A B out=1.4ms back=1ms\nlink second A B out=1.4ms back=1ms\n"
+  for extra in 1..=20 {
+    changes.add("link f{extra} A B out={1 + extra}ms back=1ms jitter=1us\n")
+  }
+
+  report = report_of(changes + "outage x")
+  expect report.contains("too many faults") and report.contains(" first, second, ")
+  expect report.contains("B  suspect")
+}
