@@ -1,3 +1,4 @@
+import random
 import ./helpers {
   Ends, LinkError, Wiring, all_explanations, all_loops_through, discordant_fibers, network_of,
   probe_everything,
@@ -59,6 +60,23 @@ test "the search gets 2,000 trials" {
   expect max_trials == 2000
   expect find(discordant_fibers(44)) is [group] and group.faults == 43
   expect find(discordant_fibers(45)) is [group] and group.faults is none and group.links.size == 45
+}
+
+test "whichever loops were probed, giving up clears no link that a full search suspects" (
+  wiring: Wiring,
+  seed: u64,
+) {
+  (ends, errors) = network_of(wiring)
+  var rng = random.new(seed), loops = List<Frozen<Loop>>()
+  for each in probe_everything(ends, errors) {
+    if rng.chance(0.5) { loops.push(each) }
+  }
+
+  in_full = find(loops, trials: 100_000).flat_map(group => group.links)
+  for trials in 0..8 {
+    accused = find(loops, trials).flat_map(group => group.links)
+    expect in_full.all(link => accused.has(link))
+  }
 }
 
 test "a lone faulty link is a suspect whenever a loop is flagged" (
