@@ -37,7 +37,7 @@ SPEC.md is a brief. These are the choices that its owner might want otherwise.
 - The report's suspects and verdicts pool the evidence of every running station. If a station missed
   some of it and would label its own path differently, its line says what it believes.
 - Suspects are only sought among loops that are joined, by shared links, to one that was flagged.
-- If 2,000 trials don't find the smallest explanations, every link of that mesh's flagged loops is
-  suspect, and the report says that there were too many faults.
+- If 2,000 trials don't find the smallest explanations, every link of those joined loops is suspect,
+  and the report says that there were too many faults.
 - A clock whose drift is beyond its own bound is refused, since no allowance would then be honest.
 - Clocks run free. Stations choose a path, but the simulation doesn't steer their clocks by it.

@@ -28,7 +28,8 @@ A round is printed when its conclusions change, and `--loops` prints every loop 
 exit code is 0 whatever is found, 2 for bad input, and 3 if output was lost.
 
 - **Suspect** links are those in any smallest set of faults that would explain the totals. Links
-  that the evidence can't tell apart share a line.
+  that the evidence can't tell apart share a line. If there are too many faults to work that out,
+  the report says so, and every link in that part of the network is suspect.
 - **Unverifiable** links are on no loop that a probe got around.
 - **Checked** links are the rest. A bias that's within the allowances can still hide on one, and so
   can faults that cancel, or that look just like fewer faults elsewhere.
@@ -88,7 +89,8 @@ The proofs cover every call that returns. That the program never panics or hangs
   of suspects that has one of them has them all.
 - Only tested: the suspects are just the links of the smallest explanations, so a lone fault is
   narrowed as far as it can be. Links on different loops are also grouped if the blame could move
-  between them, each group's number of faults is right, and no link is in two groups.
+  between them, each group's number of faults is right, and no link is in two groups. A search that
+  runs out of trials clears no link that a full one would suspect.
 
 **Timing paths**
 - Proved: a station's path leads from it to the reference, over the scenario's links. The station

@@ -80,9 +80,10 @@ fn find_in_mesh(loops: [Frozen<Loop>], trials: Size) -> List<Group> {
     probe.lone_fault_is_on_flagged_loops(loops, leads, faulty)
   }
 
+  // If the search gives up, no link can be cleared. Biases may have canceled on a loop that passed.
   evidence = Evidence.new(loops)
   explanations = evidence.smallest_explanations(trials)
-    else return [Group { links: flagged_links(loops), faults: none }]
+    else return [Group { links: all_links(loops), faults: none }]
 
   interchangeable(explanations).map(segments => Group {
     links: evidence.links_in(segments),
@@ -90,13 +91,10 @@ fn find_in_mesh(loops: [Frozen<Loop>], trials: Size) -> List<Group> {
   })
 }
 
-fn flagged_links(loops: [Frozen<Loop>]) -> List<LinkId> {
-  claim every link: LinkId {
-    result.has(link) == loops.any(each => each.is_flagged() and each.crosses(link))
-  }
+fn all_links(loops: [Frozen<Loop>]) -> List<LinkId> {
+  claim every link: LinkId { result.has(link) == loops.any(each => each.crosses(link)) }
 
-  accused = loops.filter(each => each.is_flagged()).flat_map(each => each.links())
-  Set.of(accused).keys().sorted()
+  Set.of(loops.flat_map(each => each.links())).keys().sorted()
 }
 
 // Groups the segments so that each explanation takes the same number of faults from any one group.

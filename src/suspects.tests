@@ -44,16 +44,16 @@ test "two fibers rerouted together are outvoted by three, though their own loop 
     == [one_of([0]), one_of([1])]
 }
 
-test "if the search gives up, every link of that mesh's flagged loops is suspect" {
+test "if the search gives up, every link of that mesh is suspect" {
   ends: Ends = [(0, 1), (0, 1), (0, 1), (1, 2), (1, 2)]
   expect find(probe_everything(ends, [0, 900, 300, 500, 0]), trials: 3)
     == [Group { links: [0, 1, 2], faults: none }, one_of([3, 4])]
 }
 
-test "even then, a link whose loops all passed isn't" {
+test "that includes a link whose loops all passed" {
   loops = probe_everything(square_with_diagonal, [0, 0, 0, 0, 500])
     .filter(each => each.hops.size == 4 or each.crosses(0))
-  expect find(loops, trials: 0) == [Group { links: [0, 1, 4], faults: none }]
+  expect find(loops, trials: 0) == [Group { links: [0, 1, 2, 3, 4], faults: none }]
 }
 
 test "the search gets 2,000 trials" {
