@@ -1,5 +1,6 @@
 // The truth about a simulated network, most of which its stations never see. Times are in
 // nanoseconds, from the start of the simulation.
+import cost
 import ./exchange { DriftBound }
 import ./layout { Layout }
 import ./probe { LinkId, StationId }
@@ -34,6 +35,9 @@ pub fn Scenario.bias_along(self, start: StationId, links: [LinkId], time: Int) -
 
   skew / 2
 }
+
+// Each message looks up a delay and some outages, so that mustn't slow down as their history grows.
+const max_lookup_steps = 1000
 
 // A station and its clock. With no `drift`, the simulation picks one within the bound.
 pub data Site {
@@ -70,6 +74,8 @@ pub data Reroute { at: Time, delay: Delay }
 
 // Of two reroutes at the same time, the one that's listed later wins.
 pub fn Way.delay_at(self, time: Int) -> Delay {
+  claim cost.steps() <= max_lookup_steps
+
   var latest = Reroute { at: 0, delay: @delay }
   for reroute in @reroutes {
     if latest.at <= reroute.at <= time { latest = reroute }
@@ -83,6 +89,8 @@ pub data Outage { from: Time, until: Time? }
 
 // Whether any of the outages covers any moment from `first` to `last`.
 pub fn is_out(outages: [Outage], first: Int, last: Int) -> Bool {
+  claim cost.steps() <= max_lookup_steps
+
   outages.any(outage => outage.from <= last and not (outage.until is some(end) and end <= first))
 }
 
