@@ -1,7 +1,7 @@
 // Random scenarios, for the tests that run the stations.
 import random
 import ./helpers { Ends }
-import ./scenario { Fiber, Reroute, Scenario, Site, Way }
+import ./scenario { Fiber, Outage, Outages, Reroute, Scenario, Site, Way }
 
 pub const second = 1_000_000_000
 
@@ -19,8 +19,8 @@ pub fn healthy_network(station_count: Size, ends: Ends, edit rng: random.Rng) ->
     Fiber {
       name: "fiber",
       ends: pair,
-      out: Way { delay },
-      back: Way { delay: if rng.chance(0.5) { delay + tolerance } else { delay - tolerance } },
+      out: Way.new(delay),
+      back: Way.new(if rng.chance(0.5) { delay + tolerance } else { delay - tolerance }),
       jitter: [0, 1, 5000][rng.below(3)],
       tolerance,
     }
@@ -32,5 +32,13 @@ pub fn healthy_network(station_count: Size, ends: Ends, edit rng: random.Rng) ->
 // Makes one direction slower by anything up to 16ms, from the given time on.
 pub fn slow_down(edit fiber: Fiber, at: Int, edit rng: random.Rng) {
   edit way = if rng.chance(0.5) { fiber.out } else { fiber.back }
-  way.reroutes.push(Reroute { at, delay: way.delay + (1 << rng.below(25)) })
+  reroute(edit way, at, way.delay + (1 << rng.below(25)))
+}
+
+pub fn reroute(edit way: Way, at: Int, delay: Int) {
+  way = Way.new(way.delay, way.reroutes + [Reroute { at, delay }])
+}
+
+pub fn add_outage(edit outages: Outages, outage: Outage) {
+  outages = Outages.new(outages.by_start + [outage])
 }

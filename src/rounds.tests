@@ -4,9 +4,9 @@ import random
 import ./exchange { Reading, billion }
 import ./findings { Findings }
 import ./helpers { Ends, all_loops_through, all_routes }
-import ./networks { healthy_network, second, slow_down }
+import ./networks { add_outage, healthy_network, reroute, second, slow_down }
 import ./report { Reporter }
-import ./scenario { Fiber, Outage, Reroute, Scenario }
+import ./scenario { Fiber, Outage, Outages, Scenario, Way }
 import ./simulation { Round, Simulation }
 
 const round_count = 8
@@ -54,8 +54,8 @@ fn random_run(seed: u64, max_faults: Size) -> (Scenario, List<Size>) {
     edit fiber = network.fibers[link]
     slow_down(edit fiber, at, edit rng)
     mended_at = at + random_time(network.period, edit rng)
-    fiber.out.reroutes.push(Reroute { at: mended_at, delay: fiber.out.delay })
-    fiber.back.reroutes.push(Reroute { at: mended_at, delay: fiber.back.delay })
+    reroute(edit fiber.out, mended_at, fiber.out.delay)
+    reroute(edit fiber.back, mended_at, fiber.back.delay)
   }
 
   for _ in 0..rng.below(6) {
@@ -63,9 +63,9 @@ fn random_run(seed: u64, max_faults: Size) -> (Scenario, List<Size>) {
     length = if rng.chance(0.7) { rng.between(1, 3) * network.period } else { 1 << rng.below(25) }
     outage = Outage { from, until: from + length }
     if rng.chance(0.6) {
-      network.fibers[rng.below(network.fibers.size)].outages.push(outage)
+      add_outage(edit network.fibers[rng.below(network.fibers.size)].outages, outage)
     } else {
-      network.sites[rng.below(station_count)].outages.push(outage)
+      add_outage(edit network.sites[rng.below(station_count)].outages, outage)
     }
   }
 
@@ -84,9 +84,9 @@ fn views_of(round: Round) -> List<Findings> {
 
 type Service = up | out | interrupted
 
-fn service_in(round: Round, period: Int, outages: [Outage]) -> Service {
+fn service_in(round: Round, period: Int, outages: Outages) -> Service {
   end = round.start + period
-  spans = outages.map(outage => (outage.from, outage.until else end))
+  spans = outages.by_start.map(outage => (outage.from, outage.until else end))
   if spans.any(((from, until)) => from <= round.start and end <= until) { return :out }
   if spans.any(((from, until)) => from < end and round.start < until) { :interrupted } else { :up }
 }
@@ -197,7 +197,7 @@ test "however long the period is, a fault that a loop could show is caught in ev
   network.period = ample_period << rng.below(20)
   network.round_count = round_count
   faulty = Size(rng.below(ends.size))
-  network.fibers[faulty].out.delay += 1 << rng.below(25)
+  network.fibers[faulty].out = Way.new(network.fibers[faulty].out.delay + (1 << rng.below(25)))
 
   fair = network.fibers.map(fiber => fair_allowance(fiber, network))
   bias = (network.fibers[faulty].out.delay - network.fibers[faulty].back.delay).abs() / 2

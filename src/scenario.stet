@@ -36,16 +36,13 @@ pub fn Scenario.bias_along(self, start: StationId, links: [LinkId], time: Int) -
   skew / 2
 }
 
-// Each message looks up a delay and some outages, so that mustn't slow down as their history grows.
-const max_lookup_steps = 1000
-
 // A station and its clock. With no `drift`, the simulation picks one within the bound.
 pub data Site {
   name: Text,
   offset: Int = 0,
   drift: Int? = none,
   drift_bound: DriftBound = 0,
-  outages: List<Outage> = [],
+  outages: Outages = Outages.new([]),
 }
 
 // A link. `out` is the way from its first end to its second. Each trip takes up to `jitter` longer,
@@ -57,7 +54,7 @@ pub data Fiber {
   back: Way,
   jitter: Delay = 0,
   tolerance: Delay = 0,
-  outages: List<Outage> = [],
+  outages: Outages = Outages.new([]),
 }
 
 pub fn Fiber.far_end(self, near: StationId) -> StationId {
@@ -68,48 +65,66 @@ pub fn Fiber.way_from(self, near: StationId) -> read Way {
   if near == @ends.0 { @out } else { @back }
 }
 
-// One direction of a link.
-pub data Way { delay: Delay, reroutes: List<Reroute> = [] }
+// Each message looks up a delay and some outages, so that mustn't slow down as their history grows.
+const max_lookup_steps = 1000
+
+// One direction of a link. `delay` is what it starts with, and the reroutes are in order of time.
+pub type Way { pub readonly delay: Delay, pub readonly reroutes: List<Reroute> }
 pub data Reroute { at: Time, delay: Delay }
 
 // Of two reroutes at the same time, the one that's listed later wins.
+pub fn Way.new(delay: Delay, reroutes: [Reroute] = []) -> Way {
+  Way { delay, reroutes: reroutes.sorted_by(reroute => reroute.at) }
+}
+
 pub fn Way.delay_at(self, time: Int) -> Delay {
   claim cost.steps() <= max_lookup_steps
 
-  var latest = Reroute { at: 0, delay: @delay }
-  for reroute in @reroutes {
-    if latest.at <= reroute.at <= time { latest = reroute }
-  }
-
-  latest.delay
+  made = @reroutes.partition_point(reroute => reroute.at <= time)
+  if made == 0 { @delay } else { @reroutes[made - 1].delay }
 }
 
 // It includes `from` but not `until`, and never ends if that's none.
 pub data Outage { from: Time, until: Time? }
 
-// Whether any of the outages covers any moment from `first` to `last`.
-pub fn is_out(outages: [Outage], first: Int, last: Int) -> Bool {
+// The outages of one link or station, which may overlap.
+pub type Outages {
+  pub readonly by_start: List<Outage>,
+  all_over_at: List<Int>,  // when each of them, and all of those before it, have ended
+}
+
+pub fn Outages.new(outages: [Outage]) -> Outages {
+  by_start = outages.sorted_by(outage => outage.from)
+  var all_over_at = List<Int>(), latest = 0
+  for outage in by_start {
+    latest = max(latest, outage.until else Int.max_value())
+    all_over_at.push(latest)
+  }
+
+  Outages { by_start, all_over_at }
+}
+
+// Whether any of them covers any moment from `first` to `last`.
+pub fn Outages.touch(self, first: Int, last: Int) -> Bool {
   claim cost.steps() <= max_lookup_steps
 
-  outages.any(outage => outage.from <= last and not (outage.until is some(end) and end <= first))
+  begun = @by_start.partition_point(outage => outage.from <= last)
+  begun > 0 and first < @all_over_at[begun - 1]
 }
 
 test "an outage includes its start but not its end" {
-  outages = [Outage { from: 10, until: 20 }, Outage { from: 50, until: none }]
-  expect is_out(outages, 5, 10) and is_out(outages, 19, 19) and is_out(outages, 5, 25)
-  expect not is_out(outages, 5, 9) and not is_out(outages, 20, 49)
-  expect is_out(outages, max_time, max_time)
+  outages = Outages.new([Outage { from: 10, until: 20 }, Outage { from: 50, until: none }])
+  expect outages.touch(5, 10) and outages.touch(19, 19) and outages.touch(5, 25)
+  expect not outages.touch(5, 9) and not outages.touch(20, 49)
+  expect outages.touch(max_time, max_time)
 }
 
 test "the latest reroute applies, in whatever order they're listed" {
-  way = Way {
-    delay: 1,
-    reroutes: [
-      Reroute { at: 20, delay: 4 },
-      Reroute { at: 10, delay: 2 },
-      Reroute { at: 10, delay: 3 },
-    ],
-  }
+  way = Way.new(1, [
+    Reroute { at: 20, delay: 4 },
+    Reroute { at: 10, delay: 2 },
+    Reroute { at: 10, delay: 3 },
+  ])
 
   expect [9, 10, 19, 20].map(time => Int(way.delay_at(time))) == [1, 3, 3, 4]
 }

@@ -1,7 +1,9 @@
 // Reads a scenario from the lines that README.md describes.
 import ./exchange
 import ./probe { LinkId, StationId }
-import ./scenario { Delay, Fiber, Outage, Reroute, Scenario, Site, Time, Way, max_delay, max_time }
+import ./scenario {
+  Delay, Fiber, Outage, Outages, Reroute, Scenario, Site, Time, Way, max_delay, max_time,
+}
 import ./units { Unit }
 
 const default_period = 1_000_000_000
@@ -22,6 +24,8 @@ pub fn parse(text: Str) -> Scenario {
     else fail Invalid { line: none, reason: "no station is the reference" }
   run = draft.run else Run { period: default_period, until: none }
 
+  draft.attach_changes()
+
   // By default, the last round is the first that sees all of the changes.
   until = run.until else (draft.last_change + run.period)
   Scenario {
@@ -37,10 +41,14 @@ type Named = station(StationId) | link(LinkId)
 
 data Run { period: Time, until: Int? }
 
+// The reroutes and outages of one link or station, as they're listed.
+type Changes { out: List<Reroute> = [], back: List<Reroute> = [], outages: List<Outage> = [] }
+
 type Draft {
   sites: List<Site> = [],
   fibers: List<Fiber> = [],
   names: Map<Text, Named> = Map(),
+  changes: Map<Named, Changes> = Map(),
   reference: StationId? = none,
   run: Run? = none,
   last_change: Time = 0,
@@ -106,8 +114,8 @@ fn Draft.add_link(edit self, name: Str, first: Str, second: Str, edit settings: 
   @fibers.push(Fiber {
     name,
     ends,
-    out: Way { delay: out },
-    back: Way { delay: back },
+    out: Way.new(out),
+    back: Way.new(back),
     jitter: settings.delay("jitter") else 0,
     tolerance: settings.delay("tolerance") else 0,
   })
@@ -121,8 +129,9 @@ fn Draft.add_reroute(edit self, name: Str, edit settings: Settings) {
     fail Mistake { reason: "a reroute needs delay=, out= or back=" }
   }
 
-  if out is some(delay) { @fibers[link].out.reroutes.push(Reroute { at, delay }) }
-  if back is some(delay) { @fibers[link].back.reroutes.push(Reroute { at, delay }) }
+  edit changes = @changes.get_or_insert(:link(link), Changes {})
+  if out is some(delay) { changes.out.push(Reroute { at, delay }) }
+  if back is some(delay) { changes.back.push(Reroute { at, delay }) }
   @last_change = max(@last_change, at)
 }
 
@@ -132,12 +141,23 @@ fn Draft.add_outage(edit self, name: Str, edit settings: Settings) {
     fail Mistake { reason: "until= has to be after from=" }
   }
 
-  match @look_up(name) {
-    :station(station) => @sites[station].outages.push(outage)
-    :link(link) => @fibers[link].outages.push(outage)
-  }
-
+  @changes.get_or_insert(@look_up(name), Changes {}).outages.push(outage)
   @last_change = max(@last_change, outage.until else outage.from)
+}
+
+// This waits for the last line, so that each history is only sorted once.
+fn Draft.attach_changes(edit self) {
+  for named, changes in @changes {
+    match named {
+      :station(station) => @sites[station].outages = Outages.new(changes.outages)
+      :link(link) => {
+        edit fiber = @fibers[link]
+        fiber.out = Way.new(fiber.out.delay, changes.out)
+        fiber.back = Way.new(fiber.back.delay, changes.back)
+        fiber.outages = Outages.new(changes.outages)
+      }
+    }
+  }
 }
 
 fn Draft.declare(edit self, name: Str, named: Named) {

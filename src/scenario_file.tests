@@ -18,7 +18,7 @@ test "every kind of line is read" {
         offset: -3_000_000,
         drift: -1500,
         drift_bound: 2000,
-        outages: [Outage { from: 8_000_000_000, until: none }],
+        outages: Outages.new([Outage { from: 8_000_000_000, until: none }]),
       },
       Site { name: "Ø" },
     ],
@@ -26,11 +26,11 @@ test "every kind of line is read" {
       Fiber {
         name: "cable",
         ends: (0, 1),
-        out: Way { delay: 3_000_000, reroutes: [Reroute { at: 4_000_000_000, delay: 5_000_000 }] },
-        back: Way { delay: 3_100_000 },
+        out: Way.new(3_000_000, [Reroute { at: 4_000_000_000, delay: 5_000_000 }]),
+        back: Way.new(3_100_000),
         jitter: 1000,
         tolerance: 2000,
-        outages: [Outage { from: 6_000_000_000, until: 7_000_000_000 }],
+        outages: Outages.new([Outage { from: 6_000_000_000, until: 7_000_000_000 }]),
       },
     ],
     reference: 1,

@@ -4,7 +4,7 @@ import ./exchange { billion }
 import ./findings { Findings }
 import ./layout { Layout, are_real, is_bridge }
 import ./probe { LinkId, StationId }
-import ./scenario { Scenario, is_out }
+import ./scenario { Scenario }
 import ./station { Action, Config, Decision, Message, Port, Station, all_fit }
 
 part proofs/simulation
@@ -170,7 +170,7 @@ fn Network.schedule(edit self, time: Int, station: StationId, take happening: Ha
 
 // A station that goes down loses what it knew, and sits out the rest of the round.
 fn Network.has_been_down(self, station: StationId, time: Int) -> Bool {
-  is_out(@simulation.scenario.sites[station].outages, @start, time)
+  @simulation.scenario.sites[station].outages.touch(@start, time)
 }
 
 fn Network.deliver(edit self, take event: Event) {
@@ -212,7 +212,7 @@ fn Network.deliver(edit self, take event: Event) {
 fn Network.transmit(edit self, time: Int, from: StationId, link: LinkId, take message: Message) {
   fiber = @simulation.scenario.fibers[link]
   arrival = time + fiber.way_from(from).delay_at(time) + @rng.between(0, fiber.jitter)
-  if is_out(fiber.outages, time, min(arrival, @end - 1)) { return }
+  if fiber.outages.touch(time, min(arrival, @end - 1)) { return }
   @schedule(arrival, fiber.far_end(from), :arrival(link, message))
 }
 

@@ -1,7 +1,7 @@
 import ./findings { TimingPath, Verdict }
 import ./helpers { Ends, Pairs, all_loops_through, all_routes, ends_of }
-import ./networks { healthy_network, second, slow_down }
-import ./scenario { Outage }
+import ./networks { add_outage, healthy_network, second, slow_down }
+import ./scenario { Outage, Way }
 import ./scenario_file
 import ./suspects { Group }
 
@@ -171,9 +171,9 @@ fn add_outages(edit network: Scenario, edit rng: random.Rng) {
     outage = Outage { from, until: from + (1 << rng.between(15, 30)) }
     target = rng.below(network.fibers.size + 2)
     if target < network.fibers.size {
-      network.fibers[target].outages.push(outage)
+      add_outage(edit network.fibers[target].outages, outage)
     } else {
-      network.sites[rng.below(5)].outages.push(outage)
+      add_outage(edit network.sites[rng.below(5)].outages, outage)
     }
   }
 }
@@ -227,7 +227,7 @@ test "a large lone fault is narrowed to just the links that share all of its loo
   if ends.is_empty() { return }
   var rng = random.new(seed), network = healthy_network(5, ends, edit rng)
   faulty = rng.below(ends.size)
-  network.fibers[faulty].out.delay += 30_000_000
+  network.fibers[faulty].out = Way.new(network.fibers[faulty].out.delay + 30_000_000)
   groups = Simulation.new(network, seed).run_round(0).findings.groups
 
   loops_of = List.filled_by(ends.size, link => {
