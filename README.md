@@ -32,8 +32,10 @@ exit code is 0 whatever is found, 2 for bad input, and 3 if output was lost.
   the report says so, and every link in that part of the network is suspect.
 - **Unverifiable** links are on no loop that a probe got around.
 - **Checked** links are the rest. A bias that's within the allowances can still hide on one, and so
-  can faults that cancel, or that look just like fewer faults elsewhere.
-- **True bias** is how far ahead a path would put the station's clock. Only the simulator knows it.
+  can faults that cancel, or that look just like fewer faults elsewhere, as when two fibers in one
+  cable are rerouted alike.
+- **True bias** is how far ahead a path would put the station's clock, as the round starts. Only
+  the simulator knows it.
 
 ## Scenarios
 Each line is one of these. `#` starts a comment, and a name has to be declared before it's used.
@@ -52,10 +54,13 @@ the report says so if that's too short.
 
 A station knows its drift bound, and its own links' jitter and tolerance, but no delay, offset or
 outage. src/station.stet has the rules that it follows. With a few faults, a round takes under a
-second to simulate for 100 stations, and about 20 seconds for 400.
+second to simulate for 100 stations, and about 20 seconds for 400. Long chains of parallel fibers
+are slower: a doubled ring of 400 with eight faults takes over two minutes. Every round is
+simulated, even if nothing changes, so give a scenario that spans months a long period.
 
 ## What's proved, and what's tested
 The proofs cover every call that returns. That the program never panics or hangs is only tested.
+Looking up a delay or an outage is proved to take a bounded number of steps, however many there are.
 
 **Alarms**
 - Proved: if both clocks keep within their drift bounds, and a link's trips differ by no more than
