@@ -60,7 +60,6 @@ simulated, even if nothing changes, so give a scenario that spans months a long 
 
 ## What's proved, and what's tested
 The proofs cover every call that returns. That the program never panics or hangs is only tested.
-Looking up a delay or an outage is proved to take a bounded number of steps, however many there are.
 
 **Alarms**
 - Proved: if both clocks keep within their drift bounds, and a link's trips differ by no more than

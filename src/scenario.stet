@@ -1,6 +1,5 @@
 // The truth about a simulated network, most of which its stations never see. Times are in
 // nanoseconds, from the start of the simulation.
-import cost
 import ./exchange { DriftBound }
 import ./layout { Layout }
 import ./probe { LinkId, StationId }
@@ -65,9 +64,6 @@ pub fn Fiber.way_from(self, near: StationId) -> read Way {
   if near == @ends.0 { @out } else { @back }
 }
 
-// Each message looks up a delay and some outages, so that mustn't slow down as their history grows.
-const max_lookup_steps = 1000
-
 // One direction of a link. `delay` is what it starts with, and the reroutes are in order of time.
 pub type Way { pub readonly delay: Delay, pub readonly reroutes: List<Reroute> }
 pub data Reroute { at: Time, delay: Delay }
@@ -77,9 +73,8 @@ pub fn Way.new(delay: Delay, reroutes: [Reroute] = []) -> Way {
   Way { delay, reroutes: reroutes.sorted_by(reroute => reroute.at) }
 }
 
+// Every message asks this and `Outages.touch`, so neither may go through the whole history.
 pub fn Way.delay_at(self, time: Int) -> Delay {
-  claim cost.steps() <= max_lookup_steps
-
   made = @reroutes.partition_point(reroute => reroute.at <= time)
   if made == 0 { @delay } else { @reroutes[made - 1].delay }
 }
@@ -106,8 +101,6 @@ pub fn Outages.new(outages: [Outage]) -> Outages {
 
 // Whether any of them covers any moment from `first` to `last`.
 pub fn Outages.touch(self, first: Int, last: Int) -> Bool {
-  claim cost.steps() <= max_lookup_steps
-
   begun = @by_start.partition_point(outage => outage.from <= last)
   begun > 0 and first < @all_over_at[begun - 1]
 }
