@@ -2,7 +2,7 @@
 import ./layout { Layout, are_real, is_bridge }
 import ./probe { LinkId, Loop, StationId, are_twins, is_lone_fault, is_true_to, keeps_twins }
 import ./suspects { Group }
-import ./topology { Topology, is_route }
+import ./topology { Penalty, Topology, is_route, no_penalty, total_penalty }
 
 part proofs/findings
 
@@ -173,32 +173,29 @@ pub fn Findings.timing_path(
     }
   }
 
-  // Only a route that visits some station twice can have as many links as there are stations.
   claim every other: List<LinkId> {
-    if is_route(topology.links, other, station, reference)
-        and other.size < topology.station_count() {
+    if is_route(topology.links, other, station, reference) {
       result is some(path) and @risks(path.links, distrusted) <= @risks(other, distrusted)
     }
   }
 
-  tier = topology.station_count()  // No route has this many links.
-  top_tier: Size = tier * tier
-  links = try topology.best_route(station, reference, link => match @verdict(link) {
-    :checked => 0
-    _ if distrusted.has(link) => top_tier
-    :suspect => tier
-    :unverifiable => 1
-  })
-
-  prove every other: List<LinkId> {
-    if is_route(topology.links, other, station, reference) and other.size < tier {
-      @risks(links, distrusted) <= @risks(other, distrusted)
-    }
+  links = try topology.best_route(station, reference, link => @penalty(link, distrusted))
+  prove every route: List<LinkId> {
+    total_penalty(route, link => @penalty(link, distrusted)) == @risks(route, distrusted)
   } by {
-    tiers_keep_order(self, distrusted, tier, links, other)
+    penalty_counts_risks(self, distrusted, route)
   }
 
   TimingPath { links, verdict: @verdict_on_path(links) }
+}
+
+fn Findings.penalty(self, link: LinkId, distrusted: Set<LinkId>) -> Penalty {
+  match @verdict(link) {
+    :checked => no_penalty
+    _ if distrusted.has(link) => (1, 0, 0)
+    :suspect => (0, 1, 0)
+    :unverifiable => (0, 0, 1)
+  }
 }
 
 // How many of the links are distrusted, and how many of the others are suspect, and unverifiable.

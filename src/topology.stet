@@ -48,13 +48,25 @@ pub fn Topology.new(station_count: Size, take links: List<Link>) -> Topology {
 
 pub fn Topology.station_count(self) -> Size { @links_at.size }
 
+// How many links there are of each kind that's best avoided, with the worst kind first. No number
+// of a lesser kind outweighs one of a worse kind.
+pub type Penalty = (Size, Size, Size)
+
+pub const no_penalty: Penalty = (0, 0, 0)
+
+pub spec fn total_penalty(route: [LinkId], penalty: fn(LinkId) -> Penalty) -> Counts {
+  last = route.last() else return no_penalty
+  added(total_penalty(route[..route.size - 1], penalty), penalty(last))
+}
+
 // Routes are compared by these fields, in order.
-data Cost { penalty: Int = 0, allowance: Int = 0, hops: Int = 0 }
+data Cost { penalty: Penalty = no_penalty, allowance: Int = 0, hops: Int = 0 }
 Cost is Ordered
 
 fn Cost.plus(self, other: Cost) -> Cost {
+  (a, b) = (@penalty, other.penalty)
   Cost {
-    penalty: @penalty + other.penalty,
+    penalty: (a.0 + b.0, a.1 + b.1, a.2 + b.2),
     allowance: @allowance + other.allowance,
     hops: @hops + other.hops,
   }
@@ -72,11 +84,11 @@ type Tree { arrivals: List<Arrival?> }
 fn Topology.tree_from(
   self,
   root: StationId,
-  penalty: fn(LinkId) -> Size,
+  penalty: fn(LinkId) -> Penalty,
   allowance: fn(Link) -> Int,
 ) -> Tree {
   claim result.arrivals.size == @links_at.size and is_tree(result.arrivals, @links, root, penalty)
-  claim is_within(root, 0, result.arrivals, [])
+  claim is_within(root, no_penalty, result.arrivals, [])
   claim every station, listed in @links_at {
     is_explored(station, listed, result.arrivals, [], penalty)
   }
@@ -92,7 +104,7 @@ fn Topology.tree_from(
     }
 
     invariant is_in_order(arrivals, frontier.items())
-    invariant root >= arrivals.size or is_within(root, 0, arrivals, frontier.items())
+    invariant root >= arrivals.size or is_within(root, no_penalty, arrivals, frontier.items())
     invariant every station, listed in @links_at {
       is_explored(station, listed, arrivals, frontier.items(), penalty)
     }
@@ -106,7 +118,7 @@ fn Topology.tree_from(
           and arrival.cost.penalty <= waiting.cost.penalty
       }
 
-      invariant root >= arrivals.size or is_within(root, 0, arrivals, frontier.items())
+      invariant root >= arrivals.size or is_within(root, no_penalty, arrivals, frontier.items())
       invariant every other, listed in @links_at {
         is_explored(
           other,
@@ -156,26 +168,29 @@ pub fn Topology.best_route(
   self,
   from: StationId,
   to: StationId,
-  penalty: fn(LinkId) -> Size,
+  penalty: fn(LinkId) -> Penalty,
 ) -> List<LinkId>? {
   claim if result is some(route) { is_route(@links, route, from, to) }
   claim every other: List<LinkId> {
     if is_route(@links, other, from, to) {
-      result is some(route) and route.sum(penalty) <= other.sum(penalty)
+      result is some(route) and total_penalty(route, penalty) <= total_penalty(other, penalty)
     }
   }
 
   tree = @tree_from(to, penalty, link => link.measurement_allowance)
   prove every other: List<LinkId> {
-    if is_route(@links, other, from, to) { is_within(from, other.sum(penalty), tree.arrivals, []) }
+    if is_route(@links, other, from, to) {
+      is_within(from, total_penalty(other, penalty), tree.arrivals, [])
+    }
   } by {
-    no_route_is_better(tree.arrivals, self, penalty, other, from, to, 0)
+    no_route_is_better(tree.arrivals, self, penalty, other, from, to, no_penalty)
   }
 
   best = try tree.route_to_root(from)
   prove every top in 0..tree.arrivals.size {
     if climbs(tree.arrivals, best, from, top) {
-      is_route(@links, best, from, top) and costs_more(tree.arrivals, from, top, best.sum(penalty))
+      is_route(@links, best, from, top)
+        and costs_more(tree.arrivals, from, top, total_penalty(best, penalty))
     }
   } by {
     climb_is_route(tree.arrivals, @links, to, penalty, best, from, top)
@@ -186,7 +201,8 @@ pub fn Topology.best_route(
 
 pub fn Topology.has_loop_through(self, id: LinkId) -> Bool {
   link = @links.first_where(link => link.id == id) else return false
-  detour = @best_route(link.ends.0, link.ends.1, other => if other == id { 1 } else { 0 })
+  detour =
+    @best_route(link.ends.0, link.ends.1, other => if other == id { (1, 0, 0) } else { no_penalty })
   detour is some(route) and not route.has(id)
 }
 
@@ -194,7 +210,8 @@ pub fn Topology.has_loop_through(self, id: LinkId) -> Bool {
 // another. Taken over all stations, these are Horton's cycles. Any other loop is a sum of them, and
 // they include the most sensitive loop through each link.
 pub fn Topology.loops_from(self, origin: StationId) -> List<List<LinkId>> {
-  tree = @tree_from(origin, _ => 0, link => link.measurement_allowance + link.drift_allowance)
+  tree =
+    @tree_from(origin, _ => no_penalty, link => link.measurement_allowance + link.drift_allowance)
   routes_home = List.filled_by(@links_at.size, station => tree.route_to_root(station))
   @links.filter_map(link => {
     out = try routes_home[link.ends.0]

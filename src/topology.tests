@@ -40,14 +40,17 @@ test "the planned loops are real, and include the most sensitive through each li
   }
 }
 
+const kinds: List<Penalty> = [(1, 0, 0), (0, 1, 0), (0, 0, 1)]
+
 test "the best route is the best of them all" (
   pairs: Pairs,
   from: SmallStation,
   to: SmallStation,
-  penalized: u16,
+  seed: u64,
 ) {
   ends = ends_of(pairs)
-  penalties = List.filled_by(ends.size, id => Size((Int(penalized) >> id) & 1))
+  var rng = random.new(seed)
+  penalties = ends.map(_ => if rng.chance(0.5) { kinds[rng.below(kinds.size)] } else { no_penalty })
   routes = all_routes(ends, from, to)
   best = topology_of(ends).best_route(from, to, id => penalties[id])
   expect (best is none) == routes.is_empty()
@@ -65,10 +68,12 @@ test "ties don't depend on the order in which news of the links arrived" (pairs:
   shuffled = Topology.new(5, links)
   for station in 0..5 {
     expect shuffled.loops_from(station) == in_order.loops_from(station)
-    expect shuffled.best_route(station, 0, _ => 0) == in_order.best_route(station, 0, _ => 0)
+    expect shuffled.best_route(station, 0, _ => no_penalty)
+      == in_order.best_route(station, 0, _ => no_penalty)
   }
 }
 
-fn cost_of(route: [Size], penalties: [Size]) -> (Int, Int, Int) {
-  (route.sum(id => Int(penalties[id])), route.sum(id => measurement_of(id)), route.size)
+fn cost_of(route: [Size], penalties: [Penalty]) -> List<Int> {
+  kinds.map(kind => Int(route.count(id => penalties[id] == kind)))
+    + [route.sum(id => measurement_of(id)), route.size]
 }

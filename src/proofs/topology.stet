@@ -1,6 +1,11 @@
 // Why Dijkstra's search finds a real route with the least penalty, whenever there is one.
 part of topology
 
+// A penalty with no limit on its numbers.
+pub type Counts = (Int, Int, Int)
+
+spec fn added(a: Counts, b: Counts) -> Counts { (a.0 + b.0, a.1 + b.1, a.2 + b.2) }
+
 // Whether each station lists just the links that end at it.
 spec fn is_indexed(links: [Link], links_at: [List<Link>]) -> Bool {
   lists_all = every link in links {
@@ -21,22 +26,23 @@ spec fn is_linked(
   arrivals: [Arrival?],
   links: [Link],
   root: StationId,
-  penalty: fn(LinkId) -> Size,
+  penalty: fn(LinkId) -> Penalty,
 ) -> Bool {
-  link = arrival.last_link else return arrival.station == root and arrival.cost.penalty == 0
+  link =
+    arrival.last_link else return arrival.station == root and arrival.cost.penalty == no_penalty
   near = link.far_end(arrival.station)
   links.has(link)
     and link.ends_at(arrival.station)
     and near < arrivals.size
     and arrivals[near] is some(before)
-    and arrival.cost.penalty == before.cost.penalty + penalty(link.id)
+    and arrival.cost.penalty == added(before.cost.penalty, penalty(link.id))
 }
 
 spec fn is_tree(
   arrivals: [Arrival?],
   links: [Link],
   root: StationId,
-  penalty: fn(LinkId) -> Size,
+  penalty: fn(LinkId) -> Penalty,
 ) -> Bool {
   every station, found in arrivals {
     if found is some(arrival) {
@@ -55,7 +61,12 @@ spec fn is_in_order(arrivals: [Arrival?], waiting: [Arrival]) -> Bool {
 }
 
 // Whether a station has been reached with a penalty of at most `most`, or is waiting to be.
-spec fn is_within(station: StationId, most: Int, arrivals: [Arrival?], waiting: [Arrival]) -> Bool {
+spec fn is_within(
+  station: StationId,
+  most: Counts,
+  arrivals: [Arrival?],
+  waiting: [Arrival],
+) -> Bool {
   station < arrivals.size and match arrivals[station] {
     some(arrival) => arrival.cost.penalty <= most
     none => any arrival in waiting { arrival.station == station and arrival.cost.penalty <= most }
@@ -68,11 +79,16 @@ spec fn is_explored(
   links: [Link],
   arrivals: [Arrival?],
   waiting: [Arrival],
-  penalty: fn(LinkId) -> Size,
+  penalty: fn(LinkId) -> Penalty,
 ) -> Bool {
   if arrivals.get(station) is some(some(arrival)) {
     every link in links {
-      is_within(link.far_end(station), arrival.cost.penalty + penalty(link.id), arrivals, waiting)
+      is_within(
+        link.far_end(station),
+        added(arrival.cost.penalty, penalty(link.id)),
+        arrivals,
+        waiting,
+      )
     }
   }
 }
@@ -104,9 +120,10 @@ spec fn climbs(arrivals: [Arrival?], route: [LinkId], start: StationId, end: Int
 }
 
 // Whether `start` was reached with a penalty of just this much more than `end` was.
-spec fn costs_more(arrivals: [Arrival?], start: StationId, end: StationId, more: Int) -> Bool {
+spec fn costs_more(arrivals: [Arrival?], start: StationId, end: StationId, more: Counts) -> Bool {
   if arrivals.get(end) is some(some(top)) {
-    arrivals.get(start) is some(some(bottom)) and bottom.cost.penalty == top.cost.penalty + more
+    arrivals.get(start) is some(some(bottom))
+      and bottom.cost.penalty == added(top.cost.penalty, more)
   }
 }
 
@@ -114,13 +131,14 @@ proof fn climb_is_route(
   arrivals: [Arrival?],
   links: [Link],
   root: StationId,
-  penalty: fn(LinkId) -> Size,
+  penalty: fn(LinkId) -> Penalty,
   route: [LinkId],
   start: StationId,
   end: StationId,
 ) {
   require is_tree(arrivals, links, root, penalty), climbs(arrivals, route, start, end)
-  claim is_route(links, route, start, end) and costs_more(arrivals, start, end, route.sum(penalty))
+  claim is_route(links, route, start, end)
+    and costs_more(arrivals, start, end, total_penalty(route, penalty))
 
   if route.last() is some(last) {
     rest = route[..route.size - 1]
@@ -129,7 +147,6 @@ proof fn climb_is_route(
     )
     if before is some(station) {
       climb_is_route(arrivals, links, root, penalty, rest, start, station)
-      prove route.sum(penalty) == rest.sum(penalty) + penalty(last)
     }
   }
 }
@@ -138,18 +155,18 @@ proof fn climb_is_route(
 proof fn no_route_is_better(
   arrivals: [Arrival?],
   topology: Topology,
-  penalty: fn(LinkId) -> Size,
+  penalty: fn(LinkId) -> Penalty,
   route: [LinkId],
   start: StationId,
   end: StationId,
-  so_far: Int,
+  so_far: Counts,
 ) {
   require every station, listed in topology.links_at {
     is_explored(station, listed, arrivals, [], penalty)
   }
 
   require is_route(topology.links, route, start, end), is_within(end, so_far, arrivals, [])
-  claim is_within(start, so_far + route.sum(penalty), arrivals, [])
+  claim is_within(start, added(so_far, total_penalty(route, penalty)), arrivals, [])
 
   if route.last() is some(last) {
     rest = route[..route.size - 1]
@@ -166,7 +183,7 @@ proof fn no_route_is_better(
         rest,
         start,
         link.far_end(end),
-        so_far + penalty(last),
+        added(so_far, penalty(last)),
       )
     }
   }
