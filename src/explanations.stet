@@ -4,7 +4,8 @@
 // probed. That's safer than clearing each link of a loop that passed, since two biases can cancel,
 // and a long loop's allowance can hide a bias that a short one shows.
 import ./consistency
-import ./probe { Hop, LinkId, Loop, are_twins, is_lone_fault, is_true_to, keeps_twins }
+import ./probe { Hop, LinkId, Loop, Probe, are_twins, is_lone_fault, is_true_to, keeps_twins }
+import ./topology { Link, Topology, no_penalty }
 
 part proofs/explanations
 
@@ -184,6 +185,49 @@ pub fn Evidence.smallest_explanations(self, max_trials: Size) -> List<Explanatio
   }
 
   panic("a fault on every segment explains any totals")
+}
+
+// Returns the size of the fault on a link of a smallest explanation, or none if a flagged loop
+// shows it already. An equal fault can cancel it on every loop that was probed, so this takes the
+// total of the tightest loop through the link that avoids the other faults. Some such loop would
+// have been flagged, so the size is more than the tightest one's allowance, even if it would pass.
+pub fn Evidence.inferred_size(self, link: LinkId, faults: Explanation) -> Int? {
+  if @flagged.any(segments => segments.has(@segment_with(link))) { return none }
+  trusted = @hops.filter(hop => not faults.has(@segment_with(hop.link)))
+  start = @hop_over(link)
+  way_back = map_of(trusted).best_route(start.to, start.from, _ => no_penalty)
+    else panic("without such a loop, a smaller explanation would leave the link out")
+
+  var around = Probe.new(start.from)
+  for id in [link] + way_back {
+    hop = @hop_over(id)
+    if around.position == hop.from {
+      around.cross(id, hop.to, hop.reading)
+    } else {
+      around.cross(id, hop.from, hop.reading.reversed())
+    }
+  }
+
+  max(around.total.abs(), around.allowance + 1)
+}
+
+fn Evidence.hop_over(self, link: LinkId) -> Hop {
+  @hops.first_where(hop => hop.link == link) else panic("each link of the evidence has a reading")
+}
+
+// A map whose best routes have the least allowance, including that for drift.
+fn map_of(hops: [Hop]) -> Topology {
+  var station_count: Size = 0, links = List<Link>()
+  for hop in hops {
+    station_count = max(station_count, max(hop.from, hop.to) + 1)
+    links.push(Link {
+      id: hop.link,
+      ends: (hop.from, hop.to),
+      measurement_allowance: hop.reading.allowance(),
+    })
+  }
+
+  Topology.new(station_count, links)
 }
 
 type OutOfTrials {}

@@ -115,6 +115,20 @@ pub proof fn bridge_is_unverifiable(found: Findings, network: Layout, link: Link
   }
 }
 
+// The size of the fault on each link that's a group of suspects by itself.
+pub fn Findings.fault_sizes(self) -> Map<LinkId, Int> {
+  var sizes = Map<LinkId, Int>()
+  for group in @groups {
+    [link] = group.links else continue
+    flagged = @loops.filter(each => each.is_flagged() and each.crosses(link))
+    sizes[link] = flagged.map(each => each.total.abs()).min()
+      else group.inferred_size
+      else panic("a size is inferred wherever no flagged loop shows it")
+  }
+
+  sizes
+}
+
 // The links from a station to the reference, and the worst verdict among them.
 pub data TimingPath { links: List<LinkId>, verdict: Verdict }
 

@@ -1,4 +1,5 @@
-import ./helpers { Ends, discordant_fibers, probe_around, probe_everything }
+import random
+import ./helpers { Ends, LinkError, discordant_fibers, probe_around, probe_everything }
 import ./topology { Link }
 
 // A square with a diagonal from 0 to 2, a spur from 2 to 4, and a station 5 that's on its own.
@@ -98,4 +99,48 @@ test "any number of other suspects is better than one distrusted link" {
   expect path_around_ring(detour + [8], []) == TimingPath { links: [8], verdict: :suspect }
   expect path_around_ring(detour + [8], [8]) == TimingPath { links: detour, verdict: :suspect }
   expect path_around_ring(detour, [8]) == TimingPath { links: detour, verdict: :suspect }
+}
+
+// The findings for parallel fibers, if each is probed only together with the first.
+fn beside_the_first(errors: [Int]) -> Findings {
+  fibers: Ends = List.filled(errors.size, (Size(0), Size(1)))
+  Findings.new(List.filled_by(errors.size - 1, at => probe_around(fibers, errors, [0, at + 1])))
+}
+
+test "a fault's size is the smallest total of its flagged loops, whatever their signs" {
+  sign = each(1, -1)
+  expect beside_the_first([sign * 500, 7, -7, 0]).fault_sizes() == Map.of_pairs([(0, 493)])
+
+  // The loop with the second fiber passes, so its total of 18 doesn't count.
+  expect beside_the_first([sign * 28, sign * 10, 0, 0]).fault_sizes() == Map.of_pairs([(0, 28)])
+}
+
+test "links that can't be told apart have no size" {
+  expect beside_the_first([500, 0]).fault_sizes().is_empty()
+  expect Findings.new(discordant_fibers(45)).fault_sizes().is_empty()
+}
+
+test "a lone suspect on no flagged loop gets its size from a loop that wasn't probed" {
+  expect beside_the_first([500, 490, 0, 0, 0]).fault_sizes() == Map.of_pairs([(0, 500), (1, 490)])
+
+  // A loop with the third fiber would pass. One with either of the last two wouldn't.
+  expect beside_the_first([10, 25, 10, 0, 0, 5000]).fault_sizes().get(1) == 21
+}
+
+test "whichever loops were probed, each lone suspect has a size above a loop's allowance" (
+  seed: u64,
+) {
+  var rng = random.new(seed), loops = List<Frozen<Loop>>()
+  sides: Ends = [(0, 1), (1, 2), (2, 0), (1, 0)]
+  fibers = List.filled_by(9, _ => sides[rng.below(sides.size)])
+  errors = fibers.map(_ => LinkError.all[rng.below(5)].nanos)
+  for each in probe_everything(fibers, errors) {
+    if rng.chance(0.3) { loops.push(each) }
+  }
+
+  findings = Findings.new(loops)
+  sizes = findings.fault_sizes()
+  expect sizes.keys()
+    == findings.groups.filter(group => group.links.size == 1).map(group => group.links[0])
+  expect sizes.all((_, size) => size > 20)
 }

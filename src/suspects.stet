@@ -8,7 +8,11 @@ const max_trials = 2000
 
 // Links that the evidence can't tell apart, and how many of them it takes to explain it. That's
 // none if there were too many faults to work it out.
-pub data Group { links: List<LinkId>, faults: Size? }
+pub data Group {
+  links: List<LinkId>,
+  faults: Size?,
+  inferred_size: Int? = none,  // of the fault, for a lone link that no flagged loop crosses
+}
 
 // No link is in two of the groups, which are in the order of their first links.
 pub fn find(loops: [Frozen<Loop>], trials: Size = max_trials) -> List<Group> {
@@ -85,9 +89,17 @@ fn find_in_mesh(loops: [Frozen<Loop>], trials: Size) -> List<Group> {
   explanations = evidence.smallest_explanations(trials)
     else return [Group { links: all_links(loops), faults: none }]
 
-  interchangeable(explanations).map(segments => Group {
-    links: evidence.links_in(segments),
-    faults: count_in(explanations[0], segments),
+  interchangeable(explanations).map(segments => {
+    links = evidence.links_in(segments)
+    Group {
+      links,
+      faults: count_in(explanations[0], segments),
+      inferred_size: if links is [link] {
+        evidence.inferred_size(link, explanations[0])
+      } else {
+        none
+      },
+    }
   })
 }
 
