@@ -95,3 +95,103 @@ test "a fault stays caught when the rounds are a minute apart" with scenarios {
     expect report.contains("Suspect links:\n    x\n") and report.count("Round") == 1
   })
 }
+
+const three_fibers = """
+  station Shore reference
+  station Island
+  link sea1 Shore Island delay=3ms tolerance=100ns
+  link sea2 Shore Island delay=3ms tolerance=200ns
+  link sea3 Shore Island delay=3ms tolerance=300ns
+
+  """
+
+test "a second fault doesn't send a station back to the link that it caught" with scenarios {
+  input = three_fibers + """
+    reroute sea1 at=1s out=3.4ms
+    reroute sea3 at=2s out=3.1ms
+    run until=5s
+    """
+  expected = """
+    Round 1, at 0s
+      Loops: 2 probed, 0 flagged
+      Suspect links: none
+      Unverifiable links: none
+      Timing paths to Shore:
+        Island  checked  true bias 0s  Island -sea1- Shore
+
+    Round 2, at 1s
+      Loops: 2 probed, 2 flagged, including
+        flagged  total -200us  allowance 152ns  Shore -sea2- Island -sea1- Shore
+      Suspect links:
+        sea1
+      Unverifiable links: none
+      Timing paths to Shore:
+        Island  checked  true bias 0s  Island -sea2- Shore
+
+    Round 3, at 2s
+      Loops: 2 probed, 2 flagged, including
+        flagged  total -200us  allowance 152ns  Shore -sea2- Island -sea1- Shore
+      Suspect links:
+        at least 2 of sea1, sea2, sea3 (can't be told apart)
+      Unverifiable links: none
+      Caught earlier: sea1
+      Timing paths to Shore:
+        Island  suspect  true bias 0s  Island -sea2- Shore
+
+    No change through round 5.
+
+    """
+  with_tool(() => {
+    expect run_command("", input: input) == CommandResult { stdout: expected }
+  })
+}
+
+test "a loose loop doesn't clear a caught link, and a tight one does" with scenarios {
+  input = three_fibers + """
+    link radio Shore Island delay=2ms tolerance=1ms
+    reroute sea1 at=1s out=3.4ms
+    outage sea2 from=2s until=4s
+    outage sea3 from=2s
+    reroute sea1 at=3s out=3ms
+    run until=5s
+    """
+  expected = """
+    Round 1, at 0s
+      Loops: 3 probed, 0 flagged
+      Suspect links: none
+      Unverifiable links: none
+      Timing paths to Shore:
+        Island  checked  true bias 0s  Island -sea1- Shore
+
+    Round 2, at 1s
+      Loops: 3 probed, 2 flagged, including
+        flagged  total -200us  allowance 152ns  Shore -sea2- Island -sea1- Shore
+      Suspect links:
+        sea1
+      Unverifiable links: none
+      Timing paths to Shore:
+        Island  checked  true bias 0s  Island -sea2- Shore
+
+    Round 3, at 2s
+      Loops: 1 probed, 0 flagged
+      Suspect links: none
+      Unverifiable links:
+        sea2  didn't answer
+        sea3  didn't answer
+      Caught earlier: sea1
+      Timing paths to Shore:
+        Island  checked  true bias 0s  Island -radio- Shore
+
+    Round 5, at 4s
+      Loops: 2 probed, 0 flagged
+      Suspect links: none
+      Unverifiable links:
+        sea3  didn't answer
+      Timing paths to Shore:
+        Island  checked  true bias 0s  Island -sea1- Shore
+
+    """
+  with_tool(() => {
+    expect run_command("", input: input) == CommandResult { stdout: expected }
+  })
+}
