@@ -6,7 +6,7 @@ import ./findings { Findings }
 import ./helpers { Ends, all_loops_through, all_routes }
 import ./networks { add_outage, healthy_network, reroute, second, slow_down }
 import ./report { Reporter }
-import ./scenario { Fiber, Outage, Outages, Scenario, Way }
+import ./scenario { Fiber, Outage, Outages, Scenario, Site, Way }
 import ./simulation { Round, Simulation }
 
 const round_count = 8
@@ -248,6 +248,62 @@ test "stations remember what a plain list does, and take the best path by it" (s
       routes = all_routes(steady_ends(network, round) else continue, id, network.reference)
       expect decision.path.map(path => rank(path.links, memories[id], view, network))
         == routes.map(route => rank(route, memories[id], view, network)).min()
+    }
+  }
+}
+
+// Returns a small network with many loops, and its faulty links. The faults come as rounds start,
+// and never mend or cancel. Each link is either far too loose to show them, or tight enough.
+fn worsening_run(seed: u64) -> (Scenario, List<Size>) {
+  var rng = random.new(seed)
+  station_count = Size(rng.between(2, 4))
+  var network = healthy_network(station_count, random_ends(station_count, edit rng), edit rng)
+  network.round_count = round_count
+  for edit site in network.sites { site = Site { name: site.name, offset: site.offset } }
+
+  var faulty = List<Size>()
+  for link in 0..network.fibers.size {
+    edit fiber = network.fibers[link]
+    fiber.name = "link{link}"
+    at = rng.below(round_count) * network.period
+    if faulty.size < 3 and rng.chance(0.4) {
+      reroute(edit fiber.out, at, fiber.out.delay + (100_000 << (2 * faulty.size)))
+      faulty.push(link)
+    } else if rng.chance(0.3) {
+      fiber.tolerance = 20_000_000
+    } else if rng.chance(0.7) {
+      add_outage(edit fiber.outages, Outage { from: at, until: none })
+    }
+  }
+
+  (network, faulty)
+}
+
+fn lone_suspects(view: Findings) -> List<Size> {
+  view.groups.filter(group => group.links.size == 1).map(group => group.links[0])
+}
+
+test "a station that has a choice never goes back to a faulty link that it singled out" (
+  seed: u64,
+) {
+  (network, faulty) = worsening_run(seed)
+  var singled_out = List.filled(network.sites.size, Set<Size>())
+  for round in play(network, seed) {
+    ends = steady_ends(network, round) else panic("changes only come as a round starts")
+    for id, decided in round.decisions {
+      decision = decided else panic("no station is down")
+      view = decision.findings
+      singled_out[id].extend(lone_suspects(view))
+      path = decision.path else continue
+      known_bad = path.links.filter(link => faulty.has(link) and singled_out[id].has(link))
+      others = all_routes(ends, id, network.reference)
+        .filter(route => not route.any(link => singled_out[id].has(link)))
+
+      // The one excuse is that the link is checked in this round, and the other route isn't.
+      for route in others {
+        expect known_bad.all(link => view.verdict(link) == :checked)
+        expect known_bad.is_empty() or view.verdict_on_path(route) != :checked
+      }
     }
   }
 }
