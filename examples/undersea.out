@@ -30,6 +30,7 @@ Round 5, at 4s
   Unverifiable links:
     ferry  didn't answer
     spur   on no loop
+  Caught earlier: sea1
   Timing paths to Grid:
     Shore   checked  true bias 0s  Shore -feeder- Grid
     Coast   checked  true bias 0s  Coast -inland- Grid

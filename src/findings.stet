@@ -2,7 +2,7 @@
 import ./layout { Layout, are_real, is_bridge }
 import ./probe { LinkId, Loop, StationId, are_twins, is_lone_fault, is_true_to, keeps_twins }
 import ./suspects { Group }
-import ./topology { Penalty, Topology, is_route, no_penalty, total_penalty }
+import ./topology { Counts, Penalty, Topology, is_route, no_penalty, total_penalty }
 
 part proofs/findings
 
@@ -115,9 +115,11 @@ pub proof fn bridge_is_unverifiable(found: Findings, network: Layout, link: Link
   }
 }
 
+pub type FaultSizes = Map<LinkId, Int>
+
 // The size of the fault on each link that's a group of suspects by itself.
-pub fn Findings.fault_sizes(self) -> Map<LinkId, Int> {
-  var sizes = Map<LinkId, Int>()
+pub fn Findings.fault_sizes(self) -> FaultSizes {
+  var sizes = FaultSizes()
   for group in @groups {
     [link] = group.links else continue
     flagged = @loops.filter(each => each.is_flagged() and each.crosses(link))
@@ -132,9 +134,14 @@ pub fn Findings.fault_sizes(self) -> Map<LinkId, Int> {
 // The links from a station to the reference, and the worst verdict among them.
 pub data TimingPath { links: List<LinkId>, verdict: Verdict }
 
+// All that a station carries from one round into the next.
+pub data Memory { distrusted: Set<LinkId> = Set(), caught: FaultSizes = Map() }
+
+spec fn Memory.has(self, link: LinkId) -> Bool { @distrusted.has(link) or @caught.has(link) }
+
 // The links that a station has had the best reason to suspect, and hasn't seen checked since. When
 // an outage widens a group around one of them, the newcomers aren't added, so a station doesn't
-// return to the link that it has already caught.
+// return to the link that it suspected first.
 pub fn Findings.distrusted(self, before: Set<LinkId>) -> Set<LinkId> {
   claim every link: LinkId {
     result.has(link)
@@ -168,13 +175,29 @@ spec fn is_news(group: Group, known: Set<LinkId>) -> Bool {
   group.links.count(link => known.has(link)) < faults
 }
 
-// Chooses the path with the fewest distrusted links, then the fewest other suspects, then the
-// fewest unverifiable links, and then the least measurement allowance. Returns none if the
-// reference can't be reached.
+// The links that a station has singled out, in this round or before, and hasn't cleared since.
+pub fn Findings.caught(self, before: FaultSizes) -> FaultSizes {
+  var sizes = @fault_sizes()
+  for link, size in before {
+    if not sizes.has(link) and not @clears(link, size) { sizes[link] = size }
+  }
+
+  sizes
+}
+
+// Whether the link is checked, and on a loop that passed but would have flagged a total of this
+// size.
+fn Findings.clears(self, link: LinkId, size: Int) -> Bool {
+  @verdict(link) == :checked
+    and @loops.any(each => each.allowance < size and not each.is_flagged() and each.crosses(link))
+}
+
+// Chooses the path with the fewest risks, and then the least measurement allowance. Returns none if
+// the reference can't be reached.
 pub fn Findings.timing_path(
   self,
   topology: Topology,
-  distrusted: Set<LinkId>,
+  memory: Memory,
   station: StationId,
   reference: StationId,
 ) -> TimingPath? {
@@ -189,35 +212,44 @@ pub fn Findings.timing_path(
 
   claim every other: List<LinkId> {
     if is_route(topology.links, other, station, reference) {
-      result is some(path) and @risks(path.links, distrusted) <= @risks(other, distrusted)
+      result is some(path) and @risks(path.links, memory) <= @risks(other, memory)
     }
   }
 
-  links = try topology.best_route(station, reference, link => @penalty(link, distrusted))
+  links = try topology.best_route(station, reference, link => @penalty(link, memory))
   prove every route: List<LinkId> {
-    total_penalty(route, link => @penalty(link, distrusted)) == @risks(route, distrusted)
+    total_penalty(route, link => @penalty(link, memory)) == @risks(route, memory)
   } by {
-    penalty_counts_risks(self, distrusted, route)
+    penalty_counts_risks(self, memory, route)
   }
 
   TimingPath { links, verdict: @verdict_on_path(links) }
 }
 
-fn Findings.penalty(self, link: LinkId, distrusted: Set<LinkId>) -> Penalty {
-  match @verdict(link) {
-    :checked => no_penalty
-    _ if distrusted.has(link) => (1, 0, 0)
-    :suspect => (0, 1, 0)
-    :unverifiable => (0, 0, 1)
-  }
+fn Findings.penalty(self, link: LinkId, memory: Memory) -> Penalty {
+  penalty_for(@verdict(link), memory.caught.has(link), memory.distrusted.has(link))
 }
 
-// How many of the links are distrusted, and how many of the others are suspect, and unverifiable.
-spec fn Findings.risks(self, links: [LinkId], distrusted: Set<LinkId>) -> (Int, Int, Int) {
+table penalty_for(verdict: Verdict, is_caught: Bool, is_distrusted: Bool) -> Penalty {
+  :suspect or :unverifiable | true  | _    => (1, 0, 0, 0, 0)
+  :suspect or :unverifiable | _     | true => (0, 1, 0, 0, 0)
+  :suspect                  | _     | _    => (0, 0, 1, 0, 0)
+  :unverifiable             | _     | _    => (0, 0, 0, 1, 0)
+  :checked                  | true  | _    => (0, 0, 0, 0, 1)
+  :checked                  | false | _    => no_penalty
+}
+
+// How many of the links there are of each kind that NOTES.md ranks paths by.
+spec fn Findings.risks(self, links: [LinkId], memory: Memory) -> Counts {
+  Memory { distrusted, caught } = memory
   (
-    links.count(link => distrusted.has(link) and @verdict(link) != :checked),
-    links.count(link => not distrusted.has(link) and @verdict(link) == :suspect),
-    links.count(link => not distrusted.has(link) and @verdict(link) == :unverifiable),
+    links.count(link => caught.has(link) and @verdict(link) != :checked),
+    links.count(
+      link => not caught.has(link) and distrusted.has(link) and @verdict(link) != :checked
+    ),
+    links.count(link => not memory.has(link) and @verdict(link) == :suspect),
+    links.count(link => not memory.has(link) and @verdict(link) == :unverifiable),
+    links.count(link => caught.has(link) and @verdict(link) == :checked),
   )
 }
 

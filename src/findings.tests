@@ -7,7 +7,8 @@ const ends: Ends = [(0, 1), (1, 2), (2, 3), (3, 0), (0, 2), (2, 4)]
 
 fn path_from(station: Size, findings: Findings, distrusted: [Size] = []) -> TimingPath? {
   links = List.filled_by(ends.size, id => Link { id, ends: ends[id], measurement_allowance: 10 })
-  findings.timing_path(Topology.new(6, links), findings.distrusted(Set.of(distrusted)), station, 0)
+  memory = Memory { distrusted: findings.distrusted(Set.of(distrusted)) }
+  findings.timing_path(Topology.new(6, links), memory, station, 0)
 }
 
 fn findings_for(errors: [Int]) -> Findings { Findings.new(probe_everything(ends, errors)) }
@@ -87,7 +88,7 @@ fn path_around_ring(flagged: [Size], distrusted: [Size]) -> TimingPath? {
   errors = List.filled_by(18, link => if link < 9 { 500 } else { 0 })
   findings = Findings.new(flagged.map(link => probe_around(ring, errors, [link, link + 9])))
   topology = Topology.new(9, List.filled_by(9, id => Link { id, ends: ring[id] }))
-  findings.timing_path(topology, Set.of(distrusted), 8, 0)
+  findings.timing_path(topology, Memory { distrusted: Set.of(distrusted) }, 8, 0)
 }
 
 test "any number of unverifiable links is better than one suspect" {

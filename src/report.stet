@@ -26,6 +26,7 @@ pub fn Reporter.conclusions(self, round: Round) -> Text {
 
   section("Suspect links", round.findings.groups.map(group => [@group_text(group)]))
     + section("Unverifiable links", @unverifiable_rows(round))
+    + @caught_line(round)
     + section("Timing paths to {@scenario.sites[@scenario.reference].name}", @path_rows(round))
     + warning
 }
@@ -55,8 +56,12 @@ fn witnesses(flagged: [Frozen<Loop>], groups: [Group]) -> List<Frozen<Loop>> {
   chosen
 }
 
+fn Reporter.names_of(self, links: [LinkId]) -> Text {
+  links.map(link => @scenario.fibers[link].name).join(", ")
+}
+
 fn Reporter.group_text(self, group: Group) -> Text {
-  names = group.links.map(link => @scenario.fibers[link].name).join(", ")
+  names = @names_of(group.links)
   faults = group.faults else return "any of {names} (too many faults to narrow down)"
   if group.links.size == 1 { names } else { "at least {faults} of {names} (can't be told apart)" }
 }
@@ -79,6 +84,23 @@ table why_unverifiable(is_on_loop: Bool, is_measured: Bool) -> Str {
   false | false => "on no loop, and didn't answer"
   true  | false => "didn't answer"
   true  | true  => "no probe got around any of its loops"
+}
+
+fn Reporter.caught_line(self, round: Round) -> Text {
+  links = caught_earlier(round)
+  if links.is_empty() { "" } else { "  Caught earlier: {@names_of(links)}\n" }
+}
+
+// The links that any running station holds as caught, apart from this round's lone suspects.
+fn caught_earlier(round: Round) -> List<LinkId> {
+  var links = Set<LinkId>()
+  for decided in round.decisions {
+    if decided is some(decision) { links.extend(decision.memory.caught.keys()) }
+  }
+
+  links.keys()
+    .filter(link => not round.findings.groups.any(group => group.links == [link]))
+    .sorted()
 }
 
 fn Reporter.path_rows(self, round: Round) -> List<List<Text>> {

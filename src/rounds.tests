@@ -2,7 +2,7 @@
 // mend, anything may go out, and the period is often too short for the messages.
 import random
 import ./exchange { Reading, billion }
-import ./findings { Findings }
+import ./findings { Findings, Memory }
 import ./helpers { Ends, all_loops_through, all_routes }
 import ./networks { add_outage, healthy_network, reroute, second, slow_down }
 import ./report { Reporter }
@@ -40,9 +40,9 @@ fn random_time(period: Int, edit rng: random.Rng) -> Int {
 }
 
 // Returns a network, and the links that are faulty in it at some time.
-fn random_run(seed: u64, max_faults: Size) -> (Scenario, List<Size>) {
+fn random_run(seed: u64, max_faults: Size, max_stations: Size = 12) -> (Scenario, List<Size>) {
   var rng = random.new(seed)
-  station_count = Size(rng.between(2, 12))
+  station_count = Size(rng.between(2, max_stations))
   var network = healthy_network(station_count, random_ends(station_count, edit rng), edit rng)
   network.period = if rng.chance(0.5) { ample_period } else { rng.between(1, 300) * 1_000_000 }
   network.round_count = round_count
@@ -111,7 +111,7 @@ test "however late the messages are, a healthy network raises no alarm" (seed: u
       expect view.groups.is_empty() and not view.loops.any(each => each.is_flagged())
     }
 
-    expect round.decisions.all(each => each is none or each?.distrusted.size == 0)
+    expect round.decisions.all(each => each is none or each?.memory == Memory {})
   }
 }
 
@@ -219,35 +219,76 @@ fn is_distrusted(link: Size, before: [Size], view: Findings) -> Bool {
   before.count(known => group.links.has(known)) < faults
 }
 
-fn rank(route: [Size], distrusted: [Size], view: Findings, network: Scenario) -> List<Int> {
-  others = route.filter(link => not distrusted.has(link))
-  [
-    route.size - others.size,
-    others.count(link => view.verdict(link) == :suspect),
-    others.count(link => view.verdict(link) == :unverifiable),
+// The size that a station holds for a link after a round, or none if it isn't caught.
+fn caught_size(link: Size, before: Int?, view: Findings) -> Int? {
+  through = view.loops.filter(each => each.links().has(link))
+  if view.groups.first_where(group => group.links == [link]) is some(group) {
+    totals = through.filter(each => each.is_flagged()).map(each => each.total.abs()).sorted()
+    expect totals.is_empty() == (group.inferred_size is not none)
+    return totals.first() else group.inferred_size
+  }
+
+  size = try before
+  passed = through.filter(each => not each.is_flagged())
+  if view.verdict(link) != :checked or passed.all(each => each.allowance >= size) {
+    size
+  } else {
+    none
+  }
+}
+
+fn rank(route: [Size], memory: Memory, view: Findings, network: Scenario) -> List<Int> {
+  var counts: List<Int> = [0, 0, 0, 0, 0]
+  for link in route {
+    fits = [
+      memory.caught.has(link) and view.verdict(link) != :checked,
+      memory.distrusted.has(link),
+      view.verdict(link) == :suspect,
+      view.verdict(link) == :unverifiable,
+      memory.caught.has(link),
+    ]
+    if fits.find(true) is some(kind) { counts[kind] += 1 }
+  }
+
+  counts + [
     route.sum(link => (network.fibers[link].jitter + network.fibers[link].tolerance) / 2 + 1),
     route.size,
   ]
 }
 
+// Faults come and mend, and some links have a tolerance of any size that a fault may have.
+fn loose_run(seed: u64) -> Scenario {
+  var (network, _) = random_run(seed, 4, max_stations: 4)
+  var rng = random.stream(seed, 1)
+  for edit fiber in network.fibers {
+    if rng.chance(0.3) { fiber.tolerance += 1 << rng.below(26) }
+  }
+
+  network
+}
+
 test "stations remember what a plain list does, and take the best path by it" (seed: u64) {
-  (network, _) = random_run(seed, 4)
+  network = each(random_run(seed, 4).0, loose_run(seed), worsening_run(seed).0)
   links = List.filled_by(network.fibers.size, link => Size(link))
-  var memories = List.filled(network.sites.size, List<Size>())
+  var memories = List.filled(network.sites.size, Memory {})
   for round in play(network, seed) {
     for id, decided in round.decisions {
-      decision = decided else {
-        memories[id] = []
-        continue
+      before = replace(edit memories[id], Memory {})
+      decision = decided else continue
+      view = decision.findings
+      edit memory = memories[id]
+      for link in links {
+        if is_distrusted(link, before.distrusted.keys(), view) { memory.distrusted.add(link) }
+        if caught_size(link, before.caught.get(link), view) is some(size) {
+          memory.caught[link] = size
+        }
       }
 
-      view = decision.findings
-      memories[id] = links.filter(link => is_distrusted(link, memories[id], view))
-      expect decision.distrusted == Set.of(memories[id])
+      expect decision.memory == memory
 
       routes = all_routes(steady_ends(network, round) else continue, id, network.reference)
-      expect decision.path.map(path => rank(path.links, memories[id], view, network))
-        == routes.map(route => rank(route, memories[id], view, network)).min()
+      expect decision.path.map(path => rank(path.links, memory, view, network))
+        == routes.map(route => rank(route, memory, view, network)).min()
     }
   }
 }
@@ -362,7 +403,9 @@ test "the runs have late news, outages, and suspects that are remembered" {
       if not is_steady and not round.was_rushed { interrupted += 1 }
       if round.findings.groups.any(group => (group.faults else 0) > 1) { several_faults += 1 }
       for decision in round.decisions.filter_map(each => each) {
-        if decision.distrusted.any(link => decision.findings.verdict(link) == :unverifiable) {
+        if decision.memory.distrusted.any(
+          link => decision.findings.verdict(link) == :unverifiable
+        ) {
           remembered += 1
         }
       }

@@ -1,7 +1,7 @@
 // Runs the stations on simulated clocks and links, one round at a time.
 import random
 import ./exchange { billion }
-import ./findings { Findings }
+import ./findings { Findings, Memory }
 import ./layout { Layout, are_real, is_bridge }
 import ./probe { LinkId, StationId }
 import ./scenario { Scenario }
@@ -48,7 +48,7 @@ pub type Simulation {
   seed: u64,
   clocks: List<Oscillator>,
   configs: List<Config>,
-  distrusted: List<Set<LinkId>>,  // what each station remembers between rounds
+  memories: List<Memory>,  // for each station
 }
   claim configs_fit(@configs, @scenario)
 
@@ -66,7 +66,7 @@ pub fn Simulation.new(scenario: Scenario, seed: u64) -> Simulation {
     seed,
     clocks,
     configs: configs_for(scenario),
-    distrusted: List.filled(clocks.size, Set<LinkId>()),
+    memories: List.filled(clocks.size, Memory {}),
   }
 }
 
@@ -132,7 +132,7 @@ pub fn Simulation.run_round(edit self, index: Size) -> Round {
     findings.bridge_is_unverifiable(found, @scenario.layout(), link)
   }
 
-  @distrusted = round.decisions.map(each => each?.distrusted else Set())
+  @memories = round.decisions.map(each => each?.memory else Memory {})
   round
 }
 
@@ -186,7 +186,7 @@ fn Network.deliver(edit self, take event: Event) {
   var actions = List<Action>()
   if @stations[id] is none {
     @stations[id] =
-      Station.join(@simulation.configs[id], @simulation.distrusted[id], now, edit actions)
+      Station.join(@simulation.configs[id], @simulation.memories[id], now, edit actions)
   }
 
   edit node = @stations[id] else panic("it has joined")

@@ -122,11 +122,11 @@ test "a station that was down, however briefly, forgets the link that it caught"
     outage C from={each(1_000_000_000, 1_999_999_999)}ns until=2s
     """
   var simulated = Simulation.new(scenario_file.parse("{square}\n{changes}"), 1)
-  expect simulated.run_round(0).decisions[2]?.distrusted == Set.of([4])
+  expect simulated.run_round(0).decisions[2]?.memory.distrusted == Set.of([4])
   expect simulated.run_round(1).decisions[2] is none
   back = simulated.run_round(2)
-  expect back.decisions[0]?.distrusted == Set.of([4])
-  expect back.decisions[2]?.distrusted == Set.of([4, 5])
+  expect back.decisions[0]?.memory.distrusted == Set.of([4])
+  expect back.decisions[2]?.memory.distrusted == Set.of([4, 5])
   expect back.path_of(2) == TimingPath { links: [4], verdict: :suspect }
 }
 

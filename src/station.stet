@@ -6,7 +6,7 @@
 // 3. Share what the probes found.
 // 4. Work out the suspects, and choose a path to the reference.
 import ./exchange { DriftBound, LocalClock, Reading, Stamp }
-import ./findings { Findings, TimingPath }
+import ./findings { Findings, Memory, TimingPath }
 import ./layout { Layout, are_real, follows, has_link, joins, leads }
 import ./probe { LinkId, Loop, Probe, StationId }
 import ./topology { Link, Topology, is_route }
@@ -40,8 +40,7 @@ pub type Message =
 // A timer counts on the station's own clock.
 pub type Action = send(LinkId, Message) | set_timer(Size)
 
-// `distrusted` is all that a station carries into the next round.
-pub data Decision { findings: Findings, path: TimingPath?, distrusted: Set<LinkId> }
+pub data Decision { findings: Findings, path: TimingPath?, memory: Memory }
 
 // Whether its loops are made of the network's links, and its path leads over them to the reference.
 pub spec fn Decision.is_real(self, network: Layout, station: Int, reference: StationId) -> Bool {
@@ -54,7 +53,7 @@ type Step = measuring | probing | sharing | decided
 pub type Station {
   config: Config,
   clock: LocalClock,
-  distrusted: Set<LinkId>,
+  memory: Memory,
   step: Step = :measuring,
   readings: Map<LinkId, Reading> = Map(),
   working_links: Map<LinkId, Link> = Map(),
@@ -69,7 +68,7 @@ pub type Station {
 // a clock drifts for as long as it waits to be measured, and that would add to the allowance.
 pub fn Station.join(
   config: Config,
-  distrusted: Set<LinkId>,
+  memory: Memory,
   now: Int,
   edit actions: List<Action>,
 ) -> Station {
@@ -84,11 +83,7 @@ pub fn Station.join(
   }
 
   actions.push(:set_timer(config.step_time))
-  Station {
-    config,
-    clock: LocalClock { joined_at: now, drift_bound: config.drift_bound },
-    distrusted,
-  }
+  Station { config, clock: LocalClock { joined_at: now, drift_bound: config.drift_bound }, memory }
 }
 
 pub fn Station.on_timer(edit self, edit actions: List<Action>) {
@@ -276,9 +271,13 @@ fn Station.decide(self) -> Decision {
     if @fits(network, @config) { are_real(found.loops, network) }
   }
 
-  distrusted = found.distrusted(@distrusted)
+  memory = Memory {
+    distrusted: found.distrusted(@memory.distrusted),
+    caught: found.caught(@memory.caught),
+  }
+
   known = @topology()
-  path = found.timing_path(known, distrusted, @config.id, @config.reference)
+  path = found.timing_path(known, memory, @config.id, @config.reference)
   if path is some(chosen) {
     prove every network: Layout {
       if @fits(network, @config) { leads(network, chosen.links, @config.id, @config.reference) }
@@ -287,7 +286,7 @@ fn Station.decide(self) -> Decision {
     }
   }
 
-  Decision { findings: found, path, distrusted }
+  Decision { findings: found, path, memory }
 }
 
 fn Station.topology(self) -> Topology {

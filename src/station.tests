@@ -3,7 +3,7 @@
 fn join_as(id: StationId, edit actions: List<Action>) -> Station {
   ports = List.filled_by(2, link => Port { link, neighbor: 1 - id, max_skew: 20 })
   config = Config { id, reference: 1, station_count: 2, drift_bound: 0, step_time: 9000, ports }
-  Station.join(config, Set(), 0, edit actions)
+  Station.join(config, Memory {}, 0, edit actions)
 }
 
 fn Station.hear(edit self, now: Int, link: LinkId, message: Message) -> List<Action> {

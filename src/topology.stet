@@ -50,9 +50,9 @@ pub fn Topology.station_count(self) -> Size { @links_at.size }
 
 // How many links there are of each kind that's best avoided, with the worst kind first. No number
 // of a lesser kind outweighs one of a worse kind.
-pub type Penalty = (Size, Size, Size)
+pub type Penalty = (Size, Size, Size, Size, Size)
 
-pub const no_penalty: Penalty = (0, 0, 0)
+pub const no_penalty: Penalty = (0, 0, 0, 0, 0)
 
 pub spec fn total_penalty(route: [LinkId], penalty: fn(LinkId) -> Penalty) -> Counts {
   last = route.last() else return no_penalty
@@ -66,7 +66,7 @@ Cost is Ordered
 fn Cost.plus(self, other: Cost) -> Cost {
   (a, b) = (@penalty, other.penalty)
   Cost {
-    penalty: (a.0 + b.0, a.1 + b.1, a.2 + b.2),
+    penalty: (a.0 + b.0, a.1 + b.1, a.2 + b.2, a.3 + b.3, a.4 + b.4),
     allowance: @allowance + other.allowance,
     hops: @hops + other.hops,
   }
@@ -201,8 +201,12 @@ pub fn Topology.best_route(
 
 pub fn Topology.has_loop_through(self, id: LinkId) -> Bool {
   link = @links.first_where(link => link.id == id) else return false
-  detour =
-    @best_route(link.ends.0, link.ends.1, other => if other == id { (1, 0, 0) } else { no_penalty })
+  detour = @best_route(link.ends.0, link.ends.1, other => if other == id {
+    (1, 0, 0, 0, 0)
+  } else {
+    no_penalty
+  })
+
   detour is some(route) and not route.has(id)
 }
 

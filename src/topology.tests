@@ -40,7 +40,13 @@ test "the planned loops are real, and include the most sensitive through each li
   }
 }
 
-const kinds: List<Penalty> = [(1, 0, 0), (0, 1, 0), (0, 0, 1)]
+const kinds: List<Penalty> = [
+  (1, 0, 0, 0, 0),
+  (0, 1, 0, 0, 0),
+  (0, 0, 1, 0, 0),
+  (0, 0, 0, 1, 0),
+  (0, 0, 0, 0, 1),
+]
 
 test "the best route is the best of them all" (
   pairs: Pairs,

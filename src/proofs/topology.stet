@@ -2,9 +2,11 @@
 part of topology
 
 // A penalty with no limit on its numbers.
-pub type Counts = (Int, Int, Int)
+pub type Counts = (Int, Int, Int, Int, Int)
 
-spec fn added(a: Counts, b: Counts) -> Counts { (a.0 + b.0, a.1 + b.1, a.2 + b.2) }
+spec fn added(a: Counts, b: Counts) -> Counts {
+  (a.0 + b.0, a.1 + b.1, a.2 + b.2, a.3 + b.3, a.4 + b.4)
+}
 
 // Whether each station lists just the links that end at it.
 spec fn is_indexed(links: [Link], links_at: [List<Link>]) -> Bool {
