@@ -83,12 +83,16 @@ fn double_ring() -> Ends {
 const detour: List<Size> = [7, 6, 5, 4, 3, 2, 1, 0]
 
 // The path from station 8 over the first nine links, if those in `flagged` are suspect.
-fn path_around_ring(flagged: [Size], distrusted: [Size]) -> TimingPath? {
+fn path_around_ring(
+  flagged: [Size],
+  distrusted: [Size],
+  caught: FaultSizes = Map(),
+) -> TimingPath? {
   ring = double_ring()
   errors = List.filled_by(18, link => if link < 9 { 500 } else { 0 })
   findings = Findings.new(flagged.map(link => probe_around(ring, errors, [link, link + 9])))
   topology = Topology.new(9, List.filled_by(9, id => Link { id, ends: ring[id] }))
-  findings.timing_path(topology, Memory { distrusted: Set.of(distrusted) }, 8, 0)
+  findings.timing_path(topology, Memory { distrusted: Set.of(distrusted), caught }, 8, 0)
 }
 
 test "any number of unverifiable links is better than one suspect" {
@@ -100,6 +104,18 @@ test "any number of other suspects is better than one distrusted link" {
   expect path_around_ring(detour + [8], []) == TimingPath { links: [8], verdict: :suspect }
   expect path_around_ring(detour + [8], [8]) == TimingPath { links: detour, verdict: :suspect }
   expect path_around_ring(detour, [8]) == TimingPath { links: detour, verdict: :suspect }
+}
+
+test "any number of distrusted links is better than one that was caught" {
+  all = detour + [8]
+  expect path_around_ring(all, all)?.links == [8]
+  expect path_around_ring(all, all, Map.of_pairs([(8, 500)]))?.links == detour
+}
+
+test "a caught link can be ranked however many stations there are" {
+  topology = Topology.new(70_000, List.filled_by(2, id => Link { id, ends: (0, 1) }))
+  memory = Memory { caught: Map.of_pairs([(0, 500)]) }
+  expect Findings.new([]).timing_path(topology, memory, 1, 0)?.links == [1]
 }
 
 // The findings for parallel fibers, if each is probed only together with the first.
@@ -144,4 +160,10 @@ test "whichever loops were probed, each lone suspect has a size above a loop's a
   expect sizes.keys()
     == findings.groups.filter(group => group.links.size == 1).map(group => group.links[0])
   expect sizes.all((_, size) => size > 20)
+}
+
+test "a second, equal fault clears a caught link, and the healthy one is caught instead" {
+  first = beside_the_first([500, 0, 0]).caught(Map())
+  expect first == Map.of_pairs([(0, 500)])
+  expect beside_the_first([500, 500, 0]).caught(first) == Map.of_pairs([(2, 500)])
 }

@@ -89,3 +89,29 @@ test "a faulty link isn't called checked because the search gave up" {
   expect report.contains("too many faults") and report.contains(" first, second, ")
   expect report.contains("B  suspect")
 }
+
+test "a link that's caught on no flagged loop outlasts a loose loop, but not its mending" {
+  changes = """
+    link v A B delay=1ms tolerance=30ns
+    link w A B delay=1ms tolerance=40ns
+    link radio A B delay=1ms tolerance=1ms
+    reroute x at=0s out=1.4ms
+    reroute y at=0s out=1.4ms
+    outage x from=1s
+    outage z from=1s
+    outage v from=1s
+    outage w from=1s until=2s
+    reroute y at=2s out=1ms
+    """
+  parsed = scenario_file.parse("{network}\n{changes}")
+  reporter = Reporter.new(parsed)
+  var simulated = Simulation.new(parsed, 1)
+  first = simulated.run_round(0)
+  expect not first.findings.loops.any(each => each.is_flagged() and each.crosses(1))
+  expect first.decisions[1]?.memory.caught == Map.of_pairs([(0, 200_000), (1, 200_000)])
+
+  loose = reporter.conclusions(simulated.run_round(1))
+  expect loose.contains("Caught earlier: x, y\n") and loose.contains("B -radio- A")
+  mended = reporter.conclusions(simulated.run_round(2))
+  expect mended.contains("Caught earlier: x\n") and mended.contains("B -y- A")
+}

@@ -256,12 +256,19 @@ fn rank(route: [Size], memory: Memory, view: Findings, network: Scenario) -> Lis
   ]
 }
 
-// Faults come and mend, and some links have a tolerance of any size that a fault may have.
+// Faults come and mend. Some healthy links have tolerances as large, and the others go out a while.
 fn loose_run(seed: u64) -> Scenario {
-  var (network, _) = random_run(seed, 4, max_stations: 4)
+  var (network, faulty) = random_run(seed, 2, max_stations: 3)
   var rng = random.stream(seed, 1)
-  for edit fiber in network.fibers {
-    if rng.chance(0.3) { fiber.tolerance += 1 << rng.below(26) }
+  for link in 0..network.fibers.size {
+    if faulty.has(link) { continue }
+    edit fiber = network.fibers[link]
+    if rng.chance(0.3) {
+      fiber.tolerance += 1 << rng.between(18, 26)
+    } else {
+      from = rng.between(2, 5) * network.period
+      add_outage(edit fiber.outages, Outage { from, until: from + 3 * network.period })
+    }
   }
 
   network
@@ -364,7 +371,7 @@ fn rows_under(title: Str, report: Str) -> List<List<Text>> {
 }
 
 test "the report says what was found" (seed: u64) {
-  (network, _) = random_run(seed, 3)
+  network = each(random_run(seed, 3).0, loose_run(seed))
   ends = network.fibers.map(fiber => fiber.ends)
   reporter = Reporter.new(network)
   for round in play(network, seed) {
@@ -372,6 +379,14 @@ test "the report says what was found" (seed: u64) {
     expect text.contains("too late") == round.was_rushed
     expect rows_under("Suspect", text).map(row => row.filter(word => word.starts_with("link")))
       == round.findings.groups.map(group => group.links.map(link => "link{link}"))
+
+    held = round.decisions.flat_map(each => each?.memory.caught.keys() else [])
+    earlier = List
+      .filled_by(ends.size, link => Size(link))
+      .filter(link => held.has(link) and not lone_suspects(round.findings).has(link))
+    names = earlier.map(link => "link{link}").join(", ")
+    expect text.count("Caught earlier") == min(earlier.size, 1)
+    expect earlier.is_empty() or text.contains("\n  Caught earlier: {names}\n  Timing paths")
 
     unverifiable = rows_under("Unverifiable", text)
     for link in 0..ends.size {
@@ -413,4 +428,24 @@ test "the runs have late news, outages, and suspects that are remembered" {
   }
 
   expect [rushed, steady, interrupted, remembered].all(count => count >= 50) and several_faults > 0
+}
+
+test "the loose runs have caught links that are resized, kept though checked, and cleared" {
+  var resized = 0, kept = 0, cleared = 0
+  for seed in 0..200 {
+    rounds = play(loose_run(u64(seed)), u64(seed))
+    for index in 1..rounds.size {
+      before = rounds[index - 1].decisions[0] else continue
+      after = rounds[index].decisions[0] else continue
+      for link, size in before.memory.caught {
+        match after.memory.caught.get(link) {
+          none => cleared += 1
+          some(held) if held != size => resized += 1
+          some(_) => if after.findings.verdict(link) == :checked { kept += 1 }
+        }
+      }
+    }
+  }
+
+  expect resized >= 10 and kept >= 10 and cleared >= 10
 }
