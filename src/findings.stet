@@ -117,8 +117,30 @@ pub proof fn bridge_is_unverifiable(found: Findings, network: Layout, link: Link
 
 pub type FaultSizes = Map<LinkId, Int>
 
-// The size of the fault on each link that's a group of suspects by itself.
+// Whether the link is a group of suspects by itself.
+pub spec fn Findings.singles_out(self, link: LinkId) -> Bool {
+  any group in @groups { group.links is [only] and only == link }
+}
+
+// Whether this is the smallest total of the flagged loops through the link, if there are any.
+spec fn is_smallest_total(size: Int, loops: [Frozen<Loop>], link: LinkId) -> Bool {
+  every each in loops {
+    if flags(each, link) {
+      size <= each.total.abs()
+        and any least in loops { flags(least, link) and least.total.abs() == size }
+    }
+  }
+}
+
+spec fn flags(each: Loop, link: LinkId) -> Bool {
+  each.crosses(link) and each.total.abs() > each.allowance
+}
+
+// The size of the fault on each link that's singled out.
 pub fn Findings.fault_sizes(self) -> FaultSizes {
+  claim every link: LinkId { result.has(link) == @singles_out(link) }
+  claim every link, size in result { is_smallest_total(size, @loops, link) }
+
   var sizes = FaultSizes()
   for group in @groups {
     [link] = group.links else continue
@@ -177,12 +199,41 @@ spec fn is_news(group: Group, known: Set<LinkId>) -> Bool {
 
 // The links that a station has singled out, in this round or before, and hasn't cleared since.
 pub fn Findings.caught(self, before: FaultSizes) -> FaultSizes {
+  claim every link: LinkId {
+    if @singles_out(link) {
+      result.get(link) is some(size) and is_smallest_total(size, @loops, link)
+    } else if before.get(link) is some(size) and not @looks_mended(link, size) {
+      result.get(link) == size
+    } else {
+      not result.has(link)
+    }
+  }
+
+  // A loop that's too loose to have flagged a fault never clears it.
+  claim every link, size in before { result.has(link) or @could_show(link, size) }
+
   var sizes = @fault_sizes()
   for link, size in before {
     if not sizes.has(link) and not @clears(link, size) { sizes[link] = size }
   }
 
   sizes
+}
+
+spec fn Findings.looks_mended(self, link: LinkId, size: Int) -> Bool {
+  @verdict(link) == :checked and any each in @loops {
+    each.crosses(link) and each.total.abs() <= each.allowance < size
+  }
+}
+
+// Whether any loop through the link would be flagged, if its total were of this size.
+pub spec fn Findings.could_show(self, link: LinkId, size: Int) -> Bool {
+  any each in @loops { each.crosses(link) and size > each.allowance }
+}
+
+// Whether every link is checked, and none is held as caught.
+pub spec fn Findings.is_clean(self, links: [LinkId], memory: Memory) -> Bool {
+  every link in links { @verdict(link) == :checked and not memory.caught.has(link) }
 }
 
 // Whether the link is checked, and on a loop that passed but would have flagged a total of this
@@ -216,11 +267,23 @@ pub fn Findings.timing_path(
     }
   }
 
+  claim every other: List<LinkId> {
+    if is_route(topology.links, other, station, reference) and @is_clean(other, memory) {
+      result is some(path) and @is_clean(path.links, memory)
+    }
+  }
+
   links = try topology.best_route(station, reference, link => @penalty(link, memory))
   prove every route: List<LinkId> {
     total_penalty(route, link => @penalty(link, memory)) == @risks(route, memory)
   } by {
     penalty_counts_risks(self, memory, route)
+  }
+
+  prove every other: List<LinkId> {
+    if @risks(links, memory) <= @risks(other, memory) { @is_as_safe(links, other, memory) }
+  } by {
+    fewer_risks_are_as_safe(self, memory, links, other)
   }
 
   TimingPath { links, verdict: @verdict_on_path(links) }

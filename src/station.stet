@@ -264,6 +264,25 @@ fn Station.decide(self) -> Decision {
     }
   }
 
+  // It keeps off the links that it holds as caught, if it knows a checked path without them.
+  claim if @topology() returns map {
+    every other: List<LinkId> {
+      if is_route(map.links, other, @config.id, @config.reference)
+          and result.findings.is_clean(other, result.memory) {
+        result.path is some(path) and result.findings.is_clean(path.links, result.memory)
+      }
+    }
+  }
+
+  // It catches each link that it singles out, and no loose loop makes it let go of one.
+  claim every link: LinkId {
+    if result.findings.singles_out(link) { result.memory.caught.has(link) }
+  }
+
+  claim every link, size in @memory.caught {
+    result.memory.caught.has(link) or result.findings.could_show(link, size)
+  }
+
   found = Findings.new(loops_in(@results))
 
   // The findings add no loop to those that were heard.

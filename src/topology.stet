@@ -104,6 +104,7 @@ fn Topology.tree_from(
     }
 
     invariant is_in_order(arrivals, frontier.items())
+    invariant root < arrivals.size or (frontier.items() is [only] and only.station == root)
     invariant root >= arrivals.size or is_within(root, no_penalty, arrivals, frontier.items())
     invariant every station, listed in @links_at {
       is_explored(station, listed, arrivals, frontier.items(), penalty)

@@ -6,3 +6,14 @@ proof fn penalty_counts_risks(found: Findings, memory: Memory, links: [LinkId]) 
 
   if links.size > 0 { penalty_counts_risks(found, memory, links[..links.size - 1]) }
 }
+
+spec fn Findings.is_as_safe(self, best: [LinkId], other: [LinkId], memory: Memory) -> Bool {
+  (if other.all(link => @verdict(link) == :checked) {
+    best.all(link => @verdict(link) == :checked)
+  }) and if @is_clean(other, memory) { @is_clean(best, memory) }
+}
+
+proof fn fewer_risks_are_as_safe(found: Findings, memory: Memory, best: [LinkId], other: [LinkId]) {
+  require found.risks(best, memory) <= found.risks(other, memory)
+  claim found.is_as_safe(best, other, memory)
+}
