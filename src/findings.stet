@@ -220,6 +220,13 @@ pub fn Findings.caught(self, before: FaultSizes) -> FaultSizes {
   sizes
 }
 
+// Whether the link is checked, and on a loop that passed but would have flagged a total of this
+// size.
+fn Findings.clears(self, link: LinkId, size: Int) -> Bool {
+  @verdict(link) == :checked
+    and @loops.any(each => each.allowance < size and not each.is_flagged() and each.crosses(link))
+}
+
 spec fn Findings.looks_mended(self, link: LinkId, size: Int) -> Bool {
   @verdict(link) == :checked and any each in @loops {
     each.crosses(link) and each.total.abs() <= each.allowance < size
@@ -229,18 +236,6 @@ spec fn Findings.looks_mended(self, link: LinkId, size: Int) -> Bool {
 // Whether any loop through the link would be flagged, if its total were of this size.
 pub spec fn Findings.could_show(self, link: LinkId, size: Int) -> Bool {
   any each in @loops { each.crosses(link) and size > each.allowance }
-}
-
-// Whether every link is checked, and none is held as caught.
-pub spec fn Findings.is_clean(self, links: [LinkId], memory: Memory) -> Bool {
-  every link in links { @verdict(link) == :checked and not memory.caught.has(link) }
-}
-
-// Whether the link is checked, and on a loop that passed but would have flagged a total of this
-// size.
-fn Findings.clears(self, link: LinkId, size: Int) -> Bool {
-  @verdict(link) == :checked
-    and @loops.any(each => each.allowance < size and not each.is_flagged() and each.crosses(link))
 }
 
 // Chooses the path with the fewest risks, and then the least measurement allowance. Returns none if
@@ -314,6 +309,11 @@ spec fn Findings.risks(self, links: [LinkId], memory: Memory) -> Counts {
     links.count(link => not memory.has(link) and @verdict(link) == :unverifiable),
     links.count(link => caught.has(link) and @verdict(link) == :checked),
   )
+}
+
+// Whether every link is checked, and none is held as caught.
+pub spec fn Findings.is_clean(self, links: [LinkId], memory: Memory) -> Bool {
+  every link in links { @verdict(link) == :checked and not memory.caught.has(link) }
 }
 
 pub fn Findings.verdict_on_path(self, links: [LinkId]) -> Verdict {

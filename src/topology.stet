@@ -31,7 +31,7 @@ pub type Topology { pub readonly links: List<Link>, links_at: List<List<Link>> }
   claim is_indexed(@links, @links_at)
 
 pub fn Topology.new(station_count: Size, take links: List<Link>) -> Topology {
-  claim is_permutation(result.links, old links) and result.station_count() == station_count
+  claim is_permutation(result.links, old links)
 
   // Ties between routes mustn't depend on the order in which news of the links arrived.
   links.sort_by(link => link.id)
@@ -45,8 +45,6 @@ pub fn Topology.new(station_count: Size, take links: List<Link>) -> Topology {
 
   Topology { links, links_at }
 }
-
-pub fn Topology.station_count(self) -> Size { @links_at.size }
 
 // How many links there are of each kind that's best avoided, with the worst kind first. No number
 // of a lesser kind outweighs one of a worse kind.

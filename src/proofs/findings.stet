@@ -1,4 +1,4 @@
-// Why the least penalty is the fewest risks.
+// Why the least penalty is the fewest risks, and a path with no risk beats any other.
 part of findings
 
 proof fn penalty_counts_risks(found: Findings, memory: Memory, links: [LinkId]) {
