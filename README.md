@@ -34,8 +34,14 @@ exit code is 0 whatever is found, 2 for bad input, and 3 if output was lost.
 - **Checked** links are the rest. A bias that's within the allowances can still hide on one, and so
   can faults that cancel, or that look just like fewer faults elsewhere, as when two fibers in one
   cable are rerouted alike.
+- **Caught earlier** names the links that a running station has found to be lone suspects, and
+  hasn't cleared, unless they're lone suspects in this round too. A station clears a link once it's
+  checked, on a passed loop whose allowance is less than the fault's size. Until then it prefers any
+  checked path without such a link, but takes a checked path over one before an unchecked path. A
+  second, equal fault can clear a caught link, and a station that goes down forgets what it caught.
 - **True bias** is how far ahead a path would put the station's clock, as the round starts. Only
-  the simulator knows it.
+  the simulator knows it. A round with a change isn't marked, and may show a bias that was just
+  mended, or a path to a reference that's down.
 
 ## Scenarios
 Each line is one of these. `#` starts a comment, and a name has to be declared before it's used.
@@ -96,12 +102,23 @@ The proofs cover every call that returns. That the program never panics or hangs
   between them, each group's number of faults is right, and no link is in two groups. A search that
   runs out of trials clears no link that a full one would suspect.
 
+**Caught links**
+- Proved: a station holds each of its lone suspects as caught. It never lets go of a link that it
+  brought into the round, unless some loop through it allows less than the remembered size.
+- Proved of the function that updates the caught links: it catches and clears just as NOTES.md says,
+  and a fault's size is the smallest total of the flagged loops through the link, if there are any.
+- Proved: the links chosen for "Caught earlier" are just those that a running station holds as
+  caught, apart from the lone suspects of the pooled findings.
+- Only tested: the size of a fault that no flagged loop crosses. A station carries its caught links
+  from round to round until it's down, and the report prints their names, in order.
+
 **Timing paths**
 - Proved: a station's path leads from it to the reference, over the scenario's links. The station
   labels it checked exactly when all of its links are, and suspect exactly when one is.
 - Proved: if the links that a station has heard of include a checked path, it takes a checked one.
+  If they include one with no link that it holds as caught, it takes one of those.
 - Proved of the function that chooses a path: it finds one whenever its map has one, and no path on
-  the map has fewer distrusted links, or then other suspects, or then unverifiable links.
+  the map ranks better by the five kinds of link in NOTES.md.
 - Proved of the function that updates the distrusted links: it does just what NOTES.md says, and
   never leaves a checked link among them.
 - Only tested: stations hear of the links that work, give those two functions what they remember,
