@@ -3,13 +3,10 @@
 ## Open questions
 SPEC.md is a brief. These are the choices that its owner might want otherwise.
 
-- **What size has a fault that no flagged loop crosses?** If two of five parallel fibers are rerouted
-  alike, both are lone suspects, but the second may only be probed together with the first, and that
-  loop passes. It's still caught. Its size is the total of the tightest loop that the round's readings
-  make through it and around the other faults, or 1ns over that loop's allowance if that's more.
-- **Should a fault's size leave out other faults?** It doesn't. If a link that's 50us out is only
-  probed together with one that's 200us out the other way, its size is 250us. A loop that allows 100us
-  can then clear it, unmended. Sizing every fault by a loop around the others would prevent that.
+- **Which are "the other faults", if the evidence can't say?** Of five parallel fibers, two may read
+  0, two -200us and one 50us. The last is a lone suspect, 50us or 250us out, depending on which two
+  are healthy. It's sized for each smallest explanation, and the least size counts. A larger one
+  could let a loose loop clear it, against rule 7.
 
 ## Rules that must always hold
 1. A loop is flagged exactly when its total exceeds its measurement and drift allowance, so healthy
@@ -26,6 +23,10 @@ SPEC.md is a brief. These are the choices that its owner might want otherwise.
    with no such link.
 9. Every link that a running station holds as caught is named in that round's conclusions, as a lone
    suspect or as caught earlier.
+10. A pair never runs or holds over with a bound above its limit.
+11. If all faulty readings were in one cable when a pair adopted its offset, its real error stays
+    within each bound given for that offset, until the following round ends.
+12. Pairs and cables change no loop, suspect, caught link or timing path.
 
 ## Other rules
 - A link is measured once in a round, near its start. Later changes show in the next round, so a
@@ -38,8 +39,9 @@ SPEC.md is a brief. These are the choices that its owner might want otherwise.
 - A station that's out for any part of a round takes no further part in it, is reported as down, and
   forgets which links it distrusted or caught.
 - A station catches a link that's a group of suspects by itself in its own findings. It remembers the
-  fault's size, which is the smallest total, ignoring sign, of that round's flagged loops through the
-  link. Catching it again replaces the size.
+  fault's size. That's the total, ignoring sign, of the tightest loop that the round's readings make
+  through the link and around the other faults, probed or not, or 1ns over that loop's allowance if
+  that's more. Catching it again replaces the size.
 - A caught link is cleared in a round in which the station finds it checked, and on a passed loop
   whose allowance is less than that size. Catching and clearing come before the choice of path.
 - A link is distrusted from when it's suspected until it's next checked, unless links that were
@@ -56,3 +58,15 @@ SPEC.md is a brief. These are the choices that its owner might want otherwise.
   and the report says that there were too many faults.
 - A clock whose drift is beyond its own bound is refused, since no allowance would then be honest.
 - Clocks run free. Stations choose a path, but the simulation doesn't steer their clocks by it.
+- A pair's chain is both ends' timing paths, less any link that both cross in the same direction. A
+  link that they cross in opposite directions counts twice, in the offset and in the allowance.
+- Each cable in the chain needs a witness: a route from A to B that avoids that cable, unverifiable
+  links, lone suspects and links caught earlier, all as the report has them. It's the one with the
+  fewest suspects, and ties go as for paths, even if another route would give a smaller bound.
+- A pair's bound is the greatest of its witnesses' margins and its chain's allowance, plus twice its
+  growth. It runs if that's at most its limit. Otherwise it holds over, with one more growth on its
+  last bound, while that's within the limit and neither end is down. Once blocked, it has to run
+  before it can hold over again.
+- A pair's limit is required, and may be 0s. Several pairs may have the same ends.
+- The first link that names a cable declares it. Like any name, it can't be empty or contain `=`, and
+  it can't be that link's own.
