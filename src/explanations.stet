@@ -187,12 +187,17 @@ pub fn Evidence.smallest_explanations(self, max_trials: Size) -> List<Explanatio
   panic("a fault on every segment explains any totals")
 }
 
-// Returns the size of the fault on a link of a smallest explanation, or none if a flagged loop
-// shows it already. An equal fault can cancel it on every loop that was probed, so this takes the
+// The size of the fault on a link that's in all of the smallest explanations. They may disagree on
+// the other faults. Any of them could be the truth, and too large a size would let a loose loop
+// clear the link, so the least counts.
+pub fn Evidence.fault_size(self, link: LinkId, smallest: [Explanation]) -> Int {
+  smallest.map(faults => @size_among(link, faults)).min() else panic("there's an explanation")
+}
+
+// Another fault can add to this one, or cancel it, on every loop that was probed. So this takes the
 // total of the tightest loop through the link that avoids the other faults. Some such loop would
 // have been flagged, so the size is more than the tightest one's allowance, even if it would pass.
-pub fn Evidence.inferred_size(self, link: LinkId, faults: Explanation) -> Int? {
-  if @flagged.any(segments => segments.has(@segment_with(link))) { return none }
+fn Evidence.size_among(self, link: LinkId, faults: Explanation) -> Int {
   trusted = @hops.filter(hop => not faults.has(@segment_with(hop.link)))
   start = @hop_over(link)
   way_back = map_of(trusted).best_route(start.to, start.from, _ => no_penalty)

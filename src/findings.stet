@@ -122,32 +122,22 @@ pub spec fn Findings.singles_out(self, link: LinkId) -> Bool {
   any group in @groups { group.links is [only] and only == link }
 }
 
-// Whether this is the smallest total of the flagged loops through the link, if there are any.
-spec fn is_smallest_total(size: Int, loops: [Frozen<Loop>], link: LinkId) -> Bool {
-  every each in loops {
-    if flags(each, link) {
-      size <= each.total.abs()
-        and any least in loops { flags(least, link) and least.total.abs() == size }
-    }
+// Whether the link is singled out, with a fault of this size.
+spec fn Findings.has_fault(self, link: LinkId, size: Int) -> Bool {
+  any group in @groups {
+    group.links is [only] and only == link and group.fault_size == size
   }
-}
-
-spec fn flags(each: Loop, link: LinkId) -> Bool {
-  each.crosses(link) and each.total.abs() > each.allowance
 }
 
 // The size of the fault on each link that's singled out.
 pub fn Findings.fault_sizes(self) -> FaultSizes {
   claim every link: LinkId { result.has(link) == @singles_out(link) }
-  claim every link, size in result { is_smallest_total(size, @loops, link) }
+  claim every link, size in result { @has_fault(link, size) }
 
   var sizes = FaultSizes()
   for group in @groups {
     [link] = group.links else continue
-    flagged = @loops.filter(each => each.is_flagged() and each.crosses(link))
-    sizes[link] = flagged.map(each => each.total.abs()).min()
-      else group.inferred_size
-      else panic("a size is inferred wherever no flagged loop shows it")
+    sizes[link] = group.fault_size else panic("each lone suspect has a size")
   }
 
   sizes
@@ -201,7 +191,7 @@ spec fn is_news(group: Group, known: Set<LinkId>) -> Bool {
 pub fn Findings.caught(self, before: FaultSizes) -> FaultSizes {
   claim every link: LinkId {
     if @singles_out(link) {
-      result.get(link) is some(size) and is_smallest_total(size, @loops, link)
+      result.get(link) is some(size) and @has_fault(link, size)
     } else if before.get(link) is some(size) and not @looks_mended(link, size) {
       result.get(link) == size
     } else {

@@ -124,12 +124,28 @@ fn beside_the_first(errors: [Int]) -> Findings {
   Findings.new(List.filled_by(errors.size - 1, at => probe_around(fibers, errors, [0, at + 1])))
 }
 
-test "a fault's size is the smallest total of its flagged loops, whatever their signs" {
+test "a fault's size is the total of its tightest loop, whatever its sign" {
+  // The loop of links 0 and 1 is tighter than those by way of station 2.
   sign = each(1, -1)
-  expect beside_the_first([sign * 500, 7, -7, 0]).fault_sizes() == Map.of_pairs([(0, 493)])
+  loops = probe_everything([(0, 1), (0, 1), (0, 2), (2, 1)], [sign * 500, sign * -7, sign * 7, 0])
+  expect Findings.new(loops).fault_sizes() == Map.of_pairs([(0, 507)])
 
-  // The loop with the second fiber passes, so its total of 18 doesn't count.
-  expect beside_the_first([sign * 28, sign * 10, 0, 0]).fault_sizes() == Map.of_pairs([(0, 28)])
+  // The loop with the second fiber passes, so its allowance of 20 counts, and not its total of 18.
+  expect beside_the_first([sign * 28, sign * 10, 0, 0]).fault_sizes() == Map.of_pairs([(0, 21)])
+}
+
+test "of parallel fibers that are as tight, the earliest gives the size" {
+  expect beside_the_first([500, 7, -7, 0]).fault_sizes() == Map.of_pairs([(0, 493)])
+  expect beside_the_first([-500, 7, -7, 0]).fault_sizes() == Map.of_pairs([(0, 507)])
+}
+
+test "a fault's size leaves out the fault that it was probed with" {
+  expect beside_the_first([-200, 50, 0, 0]).fault_sizes() == Map.of_pairs([(0, 200), (1, 50)])
+}
+
+test "if the other faults could be on either of two sets of links, the lesser size counts" {
+  errors = each([0, 0, -200, -200, 50], [-200, -200, 0, 0, 50])
+  expect beside_the_first(errors).fault_sizes() == Map.of_pairs([(4, 50)])
 }
 
 test "links that can't be told apart have no size" {

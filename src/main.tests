@@ -454,3 +454,48 @@ test "a checked path over a caught link beats a suspect one" with scenarios {
     expect run_command("", input: input) == CommandResult { stdout: expected }
   })
 }
+
+test "another link's fault doesn't add to a size, and let a loose loop clear it" with scenarios {
+  input = """
+    station Shore reference
+    station Island
+    link sea1 Shore Island delay=3ms tolerance=100ns
+    link sea2 Shore Island delay=3ms tolerance=200ns
+    link sea3 Shore Island delay=3ms tolerance=300ns
+    link sea4 Shore Island delay=3ms tolerance=400ns
+    link radio Shore Island delay=1ms tolerance=200us
+    reroute sea1 at=0s out=3.4ms
+    reroute sea2 at=0s back=3.1ms
+    outage radio until=1s
+    outage sea1 from=1s
+    outage sea3 from=1s
+    outage sea4 from=1s
+    """
+  expected = """
+    Round 1, at 0s
+      Loops: 3 probed, 3 flagged, including
+        flagged  total -250us  allowance 152ns  Shore -sea2- Island -sea1- Shore
+      Suspect links:
+        sea1
+        sea2
+      Unverifiable links:
+        radio  didn't answer
+      Timing paths to Shore:
+        Island  checked  true bias 0s  Island -sea3- Shore
+
+    Round 2, at 1s
+      Loops: 1 probed, 0 flagged
+      Suspect links: none
+      Unverifiable links:
+        sea1  didn't answer
+        sea3  didn't answer
+        sea4  didn't answer
+      Caught earlier: sea1, sea2
+      Timing paths to Shore:
+        Island  checked  true bias 0s  Island -radio- Shore
+
+    """
+  with_tool(() => {
+    expect run_command("", input: input) == CommandResult { stdout: expected }
+  })
+}

@@ -223,9 +223,8 @@ fn is_distrusted(link: Size, before: [Size], view: Findings) -> Bool {
 fn caught_size(link: Size, before: Int?, view: Findings) -> Int? {
   through = view.loops.filter(each => each.links().has(link))
   if view.groups.first_where(group => group.links == [link]) is some(group) {
-    totals = through.filter(each => each.is_flagged()).map(each => each.total.abs()).sorted()
-    expect totals.is_empty() == (group.inferred_size is not none)
-    return totals.first() else group.inferred_size
+    expect group.fault_size is not none
+    return group.fault_size
   }
 
   size = try before
@@ -329,6 +328,64 @@ fn worsening_run(seed: u64) -> (Scenario, List<Size>) {
 
 fn lone_suspects(view: Findings) -> List<Size> {
   view.groups.filter(group => group.links.size == 1).map(group => group.links[0])
+}
+
+// The total and the allowance of a route's readings, or none if a link of it is on no loop.
+fn read_along(route: [Size], start: Size, view: Findings) -> (Int, Int)? {
+  hops = view.loops.flat_map(each => each.hops)
+  var total = 0, allowance = 0, station = start
+  for link in route {
+    hop = try hops.first_where(hop => hop.link == link)
+    total += if hop.from == station { hop.reading.offset } else { -hop.reading.offset }
+    allowance += hop.reading.measurement_allowance + hop.reading.drift_allowance
+    station = hop.from + hop.to - station
+  }
+
+  (total, allowance)
+}
+
+// The total and the allowance of each loop through a link that avoids the other faults.
+fn loops_around(link: Size, faults: [Size], ends: Ends, view: Findings) -> List<(Int, Int)> {
+  all_loops_through(ends, link)
+    .filter(route => not route[1..].any(other => faults.has(other)))
+    .filter_map(route => read_along(route, ends[link].0, view))
+}
+
+// The smallest sets of suspects without which no loop of the readings would be flagged.
+fn smallest_explanations(ends: Ends, view: Findings) -> List<List<Size>> {
+  var sets: List<List<Size>> = [[]]
+  for link in view.groups.flat_map(group => group.links) {
+    sets.append(sets.map(faults => faults + [link]))
+  }
+
+  links = List.filled_by(ends.size, link => Size(link))
+  sets.retain(faults => links.all(link => {
+    faults.has(link)
+      or loops_around(link, faults, ends, view).all(((total, allowed)) => total.abs() <= allowed)
+  }))
+
+  fewest = sets.map(faults => faults.size).min()
+  sets.filter(faults => faults.size == fewest)
+}
+
+test "each fault is sized by a tightest loop around the others" (seed: u64) {
+  network = each(random_run(seed, 3, max_stations: 3).0, loose_run(seed), worsening_run(seed).0)
+  for round in play(network, seed) {
+    ends = steady_ends(network, round) else continue
+    for link, size in round.findings.fault_sizes() {
+      // For each explanation, the sizes that its tightest loops give, since they may tie.
+      choices = smallest_explanations(ends, round.findings).map(faults => {
+        around = loops_around(link, faults, ends, round.findings)
+        least = around.map(((_, allowed)) => allowed).min()
+        around
+          .filter(((_, allowed)) => allowed == least)
+          .map(((total, allowed)) => max(total.abs(), allowed + 1))
+      })
+
+      expect choices.any(sizes => sizes.has(size))
+      expect choices.all(sizes => sizes.any(other => size <= other))
+    }
+  }
 }
 
 test "a station that has a choice never goes back to a faulty link that it singled out" (

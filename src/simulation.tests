@@ -28,13 +28,18 @@ fn Round.verdicts(self) -> List<Verdict> {
   List.filled_by(@is_measured.size, link => @findings.verdict(link))
 }
 
+// Each group's links and number of faults. A fault's size varies with the jitter.
+fn Round.blame(self) -> List<(List<LinkId>, Size?)> {
+  @findings.groups.map(group => (group.links, group.faults))
+}
+
 test "a reroute is caught in the next round, and the path moves off it" {
   before = round_of("reroute ac at=1s out=3.4ms", 0)
   expect before.findings.loops.size == 3 and before.findings.groups.is_empty()
   expect before.path_of(2) == TimingPath { links: [4], verdict: :checked }
 
   after = round_of("reroute ac at=1s out=3.4ms", 1)
-  expect after.findings.groups == [Group { links: [4], faults: 1 }]
+  expect after.blame() == [([4], 1)]
   expect after.path_of(2) == TimingPath { links: [1, 0], verdict: :checked }
   for each in after.findings.loops {
     expect (each.total.abs() - if each.crosses(4) { 200_000 } else { 0 }).abs() <= each.allowance
@@ -69,7 +74,7 @@ test "a reroute that slows both ways alike does no harm" {
 
 test "even that biases an exchange that it comes in the middle of, for one round" {
   changes = "link slow A C delay=40ms\nreroute slow at=30ms delay=50ms"
-  expect round_of(changes, 0).findings.groups == [Group { links: [5], faults: 1 }]
+  expect round_of(changes, 0).blame() == [([5], 1)]
   expect round_of(changes, 1).verdicts() == [Verdict.checked; 6]
 }
 
@@ -107,7 +112,7 @@ test "a message that outlasts its round is late, even if its link goes out in th
 test "a station keeps off a link that it caught, when an outage blurs the evidence" {
   changes = "link twin A C delay=3ms jitter=300ns\nreroute ac at=0s out=4ms\noutage B from=1s\noutage D from=1s"
   var simulated = Simulation.new(scenario_file.parse("{square}\n{changes}"), 1)
-  expect simulated.run_round(0).findings.groups == [Group { links: [4], faults: 1 }]
+  expect simulated.run_round(0).blame() == [([4], 1)]
   blurred = simulated.run_round(1)
   expect blurred.findings.groups == [Group { links: [4, 5], faults: 1 }]
   expect blurred.path_of(2) == TimingPath { links: [5], verdict: :suspect }
@@ -228,7 +233,7 @@ test "a large lone fault is narrowed to just the links that share all of its loo
   var rng = random.new(seed), network = healthy_network(5, ends, edit rng)
   faulty = rng.below(ends.size)
   network.fibers[faulty].out = Way.new(network.fibers[faulty].out.delay + 30_000_000)
-  groups = Simulation.new(network, seed).run_round(0).findings.groups
+  round = Simulation.new(network, seed).run_round(0)
 
   loops_of = List.filled_by(ends.size, link => {
     all_loops_through(ends, link).map(route => route.sorted()).sorted()
@@ -236,8 +241,7 @@ test "a large lone fault is narrowed to just the links that share all of its loo
 
   twins =
     List.filled_by(ends.size, link => Size(link)).filter(link => loops_of[link] == loops_of[faulty])
-  expect groups
-    == if loops_of[faulty].is_empty() { [] } else { [Group { links: twins, faults: 1 }] }
+  expect round.blame() == if loops_of[faulty].is_empty() { [] } else { [(twins, 1)] }
 }
 
 test "stations that are connected agree, and each avoids the suspects if it can" (

@@ -11,7 +11,7 @@ const max_trials = 2000
 pub data Group {
   links: List<LinkId>,
   faults: Size?,
-  inferred_size: Int? = none,  // of the fault, for a lone link that no flagged loop crosses
+  fault_size: Int? = none,  // for a link that's a group by itself
 }
 
 // No link is in two of the groups, which are in the order of their first links.
@@ -94,11 +94,7 @@ fn find_in_mesh(loops: [Frozen<Loop>], trials: Size) -> List<Group> {
     Group {
       links,
       faults: count_in(explanations[0], segments),
-      inferred_size: if links is [link] {
-        evidence.inferred_size(link, explanations[0])
-      } else {
-        none
-      },
+      fault_size: if links is [link] { evidence.fault_size(link, explanations) } else { none },
     }
   })
 }

@@ -8,6 +8,8 @@ fn suspects(ends: Ends, errors: [Int]) -> List<Group> { find(probe_everything(en
 
 fn one_of(links: [Size]) -> Group { Group { links, faults: 1 } }
 
+fn lone(link: Size, fault_size: Int) -> Group { Group { links: [link], faults: 1, fault_size } }
+
 const square_with_diagonal: Ends = [(0, 1), (1, 2), (2, 3), (3, 0), (0, 2)]
 
 test "in a plain ring, every link is suspect" {
@@ -15,7 +17,7 @@ test "in a plain ring, every link is suspect" {
 }
 
 test "a second loop narrows it to one link, or to one chain" {
-  expect suspects(square_with_diagonal, [0, 0, 0, 0, 500]) == [one_of([4])]
+  expect suspects(square_with_diagonal, [0, 0, 0, 0, 500]) == [lone(4, 500)]
   expect suspects(square_with_diagonal, [0, 500, 0, 0, 0]) == [one_of([0, 1])]
 }
 
@@ -41,7 +43,7 @@ test "two fibers rerouted together can't be told from the other two" {
 
 test "two fibers rerouted together are outvoted by three, though their own loop passes" {
   expect suspects([(0, 1), (0, 1), (0, 1), (0, 1), (0, 1)], [500, 500, 0, 0, 0])
-    == [one_of([0]), one_of([1])]
+    == [lone(0, 500), lone(1, 500)]
 }
 
 test "if the search gives up, every link of that mesh is suspect" {
@@ -130,7 +132,9 @@ test "no link is singled out if the blame could move to another" (wiring: Wiring
 
   // And a link that every explanation blames isn't hidden in a larger group.
   for link in 0..ends.size {
-    if smallest.all(faults => faults.has(link)) { expect groups.has(one_of([link])) }
+    if smallest.all(faults => faults.has(link)) {
+      expect groups.any(group => group.links == [link] and group.faults == 1)
+    }
   }
 }
 
