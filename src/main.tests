@@ -499,3 +499,16 @@ test "another link's fault doesn't add to a size, and let a loose loop clear it"
     expect run_command("", input: input) == CommandResult { stdout: expected }
   })
 }
+
+test "a pair can't take a cable's name" with scenarios {
+  input = """
+    station Shore reference
+    station Island
+    link sea1 Shore Island delay=3ms cable=north
+    link sea2 Shore Island delay=3ms cable=north
+    protect north Shore Island limit=50us
+    """
+  with_tool(() => {
+    expect run_command("", input: input) == refusal("line 5: the name north is taken")
+  })
+}

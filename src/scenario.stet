@@ -17,6 +17,7 @@ pub data Scenario {
   reference: StationId,
   period: Time,
   round_count: Size,
+  pairs: List<Pair> = [],
 }
 
 pub spec fn Scenario.layout(self) -> Layout { @fibers.map(fiber => fiber.ends) }
@@ -34,6 +35,9 @@ pub fn Scenario.bias_along(self, start: StationId, links: [LinkId], time: Int) -
 
   skew / 2
 }
+
+// The two ends of a power link, whose protection needs their clocks to agree to within `limit`.
+pub data Pair { name: Text, ends: (StationId, StationId), limit: Time }
 
 // A station and its clock. With no `drift`, the simulation picks one within the bound.
 pub data Site {
@@ -54,7 +58,11 @@ pub data Fiber {
   jitter: Delay = 0,
   tolerance: Delay = 0,
   outages: Outages = Outages.new([]),
+  named_cable: Text? = none,
 }
+
+// The links in one cable may fail together. A link that names none is a cable by itself.
+pub fn Fiber.cable(self) -> Str { @named_cable else @name }
 
 pub fn Fiber.far_end(self, near: StationId) -> StationId {
   if near == @ends.0 { @ends.1 } else { @ends.0 }

@@ -2,7 +2,7 @@
 import ./exchange
 import ./probe { LinkId, StationId }
 import ./scenario {
-  Delay, Fiber, Outage, Outages, Reroute, Scenario, Site, Time, Way, max_delay, max_time,
+  Delay, Fiber, Outage, Outages, Pair, Reroute, Scenario, Site, Time, Way, max_delay, max_time,
 }
 import ./units { Unit }
 
@@ -34,10 +34,11 @@ pub fn parse(text: Str) -> Scenario {
     reference,
     period: run.period,
     round_count: until.ceil_div(run.period),
+    pairs: draft.pairs,
   }
 }
 
-type Named = station(StationId) | link(LinkId)
+type Named = station(StationId) | link(LinkId) | pair | cable
 
 data Run { period: Time, until: Int? }
 
@@ -47,6 +48,7 @@ type Changes { out: List<Reroute> = [], back: List<Reroute> = [], outages: List<
 type Draft {
   sites: List<Site> = [],
   fibers: List<Fiber> = [],
+  pairs: List<Pair> = [],
   names: Map<Text, Named> = Map(),
   changes: Map<Named, Changes> = Map(),
   reference: StationId? = none,
@@ -70,10 +72,12 @@ fn Draft.add_line(edit self, line: Str) {
       @add_station(name, edit settings)
     }
     ["link", name, first, second] => @add_link(name, first, second, edit settings)
+    ["protect", name, first, second] => @add_pair(name, first, second, edit settings)
     ["reroute", name] => @add_reroute(name, edit settings)
     ["outage", name] => @add_outage(name, edit settings)
     else => fail Mistake {
-      reason: "expected run, station NAME [reference], link NAME A B, reroute LINK or outage NAME",
+      reason: "expected run, station NAME [reference], link NAME A B, protect NAME A B, "
+        + "reroute LINK or outage NAME",
     }
   }
 
@@ -111,6 +115,8 @@ fn Draft.add_link(edit self, name: Str, first: Str, second: Str, edit settings: 
   (some(out), some(back)) = settings.delays()
     else fail Mistake { reason: "a link needs delay=, or both out= and back=" }
   @declare(name, :link(@fibers.size))
+  named_cable = settings.name("cable")
+  if named_cable is some(cable) and @names.get(cable) != Named.cable { @declare(cable, :cable) }
   @fibers.push(Fiber {
     name,
     ends,
@@ -118,7 +124,16 @@ fn Draft.add_link(edit self, name: Str, first: Str, second: Str, edit settings: 
     back: Way.new(back),
     jitter: settings.delay("jitter") else 0,
     tolerance: settings.delay("tolerance") else 0,
+    named_cable,
   })
+}
+
+fn Draft.add_pair(edit self, name: Str, first: Str, second: Str, edit settings: Settings) {
+  ends = (@station(first), @station(second))
+  if first == second { fail Mistake { reason: "a pair has two different stations" } }
+  limit = settings.time("limit") else fail Mistake { reason: "a pair needs limit=" }
+  @declare(name, :pair)
+  @pairs.push(Pair { name, ends, limit })
 }
 
 fn Draft.add_reroute(edit self, name: Str, edit settings: Settings) {
@@ -141,7 +156,9 @@ fn Draft.add_outage(edit self, name: Str, edit settings: Settings) {
     fail Mistake { reason: "until= has to be after from=" }
   }
 
-  @changes.get_or_insert(@look_up(name), Changes {}).outages.push(outage)
+  named = @look_up(name)
+  if named is :pair | :cable { fail Mistake { reason: "{name} isn't a link or a station" } }
+  @changes.get_or_insert(named, Changes {}).outages.push(outage)
   @last_change = max(@last_change, outage.until else outage.from)
 }
 
@@ -156,6 +173,7 @@ fn Draft.attach_changes(edit self) {
         fiber.back = Way.new(fiber.back.delay, changes.back)
         fiber.outages = Outages.new(changes.outages)
       }
+      :pair | :cable => panic("a change to a pair or a cable is refused")
     }
   }
 }
@@ -194,6 +212,12 @@ fn Settings.amount(edit self, key: Str, scale: [Unit], low: Int, high: Int) -> I
   range = "from {units.show(low, scale)} to {units.show(high, scale)}"
   suffixes = scale.map(unit => unit.suffix).join(", ")
   fail Mistake { reason: "{key}= takes whole {scale[0].suffix} {range}, written in {suffixes}" }
+}
+
+fn Settings.name(edit self, key: Str) -> Text? {
+  name = try @unread.swap_remove(key)
+  if name.is_empty() or name.has('=') { fail Mistake { reason: "{key}= takes a name" } }
+  name
 }
 
 fn Settings.time(edit self, key: Str) -> Time? { Time(try @amount(key, units.times, 0, max_time)) }

@@ -4,7 +4,8 @@ const sample = """
   station A offset=-3ms drift=-1.5ppm drift-bound=2ppm
   station Ø reference
 
-  link cable A Ø delay=3ms back=3.1ms jitter=1us tolerance=2us  # undersea
+  link cable A Ø delay=3ms back=3.1ms jitter=1us tolerance=2us cable=sea  # undersea
+  protect hvdc Ø A limit=50us
   reroute cable at=4s out=5ms
   outage cable from=6s until=7s
   outage A from=8s
@@ -31,11 +32,13 @@ test "every kind of line is read" {
         jitter: 1000,
         tolerance: 2000,
         outages: Outages.new([Outage { from: 6_000_000_000, until: 7_000_000_000 }]),
+        named_cable: "sea",
       },
     ],
     reference: 1,
     period: 2_000_000_000,
     round_count: 5,
+    pairs: [Pair { name: "hvdc", ends: (1, 0), limit: 50_000 }],
   }
 }
 
@@ -49,9 +52,16 @@ test rounds_with {
   "outage x from=1s until=2.5s" => 4
 }
 
+const protected = pair + "link fiber A B delay=1ms cable=sea\nprotect hvdc A B limit=0s\n"
+
+test "links share the cable that they name, and any other is in one of its own" {
+  parsed = parse(protected + "link y B A delay=1ms cable=sea")
+  expect parsed.fibers.map(fiber => Text(fiber.cable())) == ["x", "sea", "sea"]
+}
+
 fn mistake_in(line: Str) -> Text {
-  _ = parse(pair + line) catch e {
-    return if e.line == 4 { e.reason } else { "wrong line" }
+  _ = parse(protected + line) catch e {
+    return if e.line == 6 { e.reason } else { "wrong line" }
   }
 
   "accepted"
@@ -73,6 +83,32 @@ test mistake_in {
   "reroute x out=1ms"          => "a reroute needs at="
   "reroute x at=1s"            => "a reroute needs delay=, out= or back="
   "outage x from=1s until=1s"  => "until= has to be after from="
+}
+
+test "a pair needs two stations and a limit, and a cable needs a name" {
+  expect mistake_in("protect p A A limit=1us") == "a pair has two different stations"
+  expect mistake_in("protect p A sea limit=1us") == "sea isn't a station"
+  expect mistake_in("protect p A B") == "a pair needs limit="
+  expect mistake_in("protect p A B limit=-1ns").starts_with("limit= takes whole ns from 0s")
+  expect mistake_in("protect p A B limit=1us cable=sea") == "cable= doesn't belong on this line"
+  expect mistake_in("link y A B delay=1ms cable=" + each("", "jitter=1us")) == "cable= takes a name"
+}
+
+test "stations, links, pairs and cables can't share a name" {
+  name = each("A", "x", "hvdc", "sea")
+  taken = "the name {name} is taken"
+  expect mistake_in("station {name}") == taken
+  expect mistake_in("link {name} A B delay=1ms") == taken
+  expect mistake_in("protect {name} A B limit=1us") == taken
+  expect mistake_in("link y A B delay=1ms cable={name}")
+    == if name == "sea" { "accepted" } else { taken }
+  expect mistake_in("link y A B delay=1ms cable=y") == "the name y is taken"
+}
+
+test "a pair or a cable can't go out, or be rerouted" {
+  name = each("hvdc", "sea")
+  expect mistake_in("outage {name}") == "{name} isn't a link or a station"
+  expect mistake_in("reroute {name} at=1s out=2ms") == "{name} isn't a link"
 }
 
 test "mistakes in the outline are refused" {
