@@ -1,7 +1,7 @@
 // Random scenarios, for the tests that run the stations.
 import random
 import ./helpers { Ends }
-import ./scenario { Fiber, Outage, Outages, Reroute, Scenario, Site, Way }
+import ./scenario { Fiber, Outage, Outages, Pair, Reroute, Scenario, Site, Way }
 
 pub const second = 1_000_000_000
 
@@ -41,4 +41,25 @@ pub fn reroute(edit way: Way, at: Int, delay: Int) {
 
 pub fn add_outage(edit outages: Outages, outage: Outage) {
   outages = Outages.new(outages.by_start + [outage])
+}
+
+// Adds three pairs, and puts about half of the links in two cables.
+pub fn with_pairs(take network: Scenario, seed: u64) -> Scenario {
+  var rng = random.stream(seed, 2)
+  for edit fiber in network.fibers {
+    if rng.chance(0.5) { fiber.named_cable = "cable{rng.below(2)}" }
+  }
+
+  count = network.sites.size
+  for index in 0..3 {
+    first = rng.below(count)
+    last = (first + rng.between(1, count - 1)) % count
+
+    // The limit leaves room for a few rounds of drift, so that holdovers begin and run out.
+    rate = network.sites[first].drift_bound + network.sites[last].drift_bound
+    limit = (1 << rng.between(8, 26)) + rng.between(2, 6) * (rate * network.period / second)
+    network.pairs.push(Pair { name: "pair{index}", ends: (first, last), limit })
+  }
+
+  network
 }

@@ -88,30 +88,8 @@ table why_unverifiable(is_on_loop: Bool, is_measured: Bool) -> Str {
 }
 
 fn Reporter.caught_line(self, round: Round) -> Text {
-  links = caught_earlier(round)
+  links = round.caught_earlier()
   if links.is_empty() { "" } else { "  Caught earlier: {@names_of(links)}\n" }
-}
-
-spec fn is_held(decisions: [Decision?], link: LinkId) -> Bool {
-  any decided in decisions {
-    decided is some(decision) and decision.memory.caught.has(link)
-  }
-}
-
-// The links that any running station holds as caught, apart from this round's lone suspects.
-fn caught_earlier(round: Round) -> List<LinkId> {
-  claim every link: LinkId {
-    result.has(link) == (is_held(round.decisions, link) and not round.findings.singles_out(link))
-  }
-
-  var held = Set<LinkId>()
-  for at, decided in round.decisions {
-    invariant every link: LinkId { held.has(link) == is_held(round.decisions[..at], link) }
-
-    if decided is some(decision) { held.extend(decision.memory.caught.keys()) }
-  }
-
-  held.keys().filter(link => not round.findings.groups.any(group => group.links == [link])).sorted()
 }
 
 fn Reporter.path_rows(self, round: Round) -> List<List<Text>> {

@@ -40,7 +40,7 @@ fn random_time(period: Int, edit rng: random.Rng) -> Int {
 }
 
 // Returns a network, and the links that are faulty in it at some time.
-fn random_run(seed: u64, max_faults: Size, max_stations: Size = 12) -> (Scenario, List<Size>) {
+pub fn random_run(seed: u64, max_faults: Size, max_stations: Size = 12) -> (Scenario, List<Size>) {
   var rng = random.new(seed)
   station_count = Size(rng.between(2, max_stations))
   var network = healthy_network(station_count, random_ends(station_count, edit rng), edit rng)
@@ -72,7 +72,7 @@ fn random_run(seed: u64, max_faults: Size, max_stations: Size = 12) -> (Scenario
   (network, faulty)
 }
 
-fn play(network: Scenario, seed: u64) -> List<Round> {
+pub fn play(network: Scenario, seed: u64) -> List<Round> {
   var simulated = Simulation.new(network, seed)
   List.filled_by(network.round_count, index => simulated.run_round(index))
 }
@@ -256,7 +256,7 @@ fn rank(route: [Size], memory: Memory, view: Findings, network: Scenario) -> Lis
 }
 
 // Faults come and mend. Some healthy links have tolerances as large, and the others go out a while.
-fn loose_run(seed: u64) -> Scenario {
+pub fn loose_run(seed: u64) -> Scenario {
   var (network, faulty) = random_run(seed, 2, max_stations: 3)
   var rng = random.stream(seed, 1)
   for link in 0..network.fibers.size {
@@ -301,7 +301,7 @@ test "stations remember what a plain list does, and take the best path by it" (s
 
 // Returns a small network with many loops, and its faulty links. The faults come as rounds start,
 // and never mend or cancel. Each link is either far too loose to show them, or tight enough.
-fn worsening_run(seed: u64) -> (Scenario, List<Size>) {
+pub fn worsening_run(seed: u64) -> (Scenario, List<Size>) {
   var rng = random.new(seed)
   station_count = Size(rng.between(2, 4))
   var network = healthy_network(station_count, random_ends(station_count, edit rng), edit rng)
@@ -326,12 +326,12 @@ fn worsening_run(seed: u64) -> (Scenario, List<Size>) {
   (network, faulty)
 }
 
-fn lone_suspects(view: Findings) -> List<Size> {
+pub fn lone_suspects(view: Findings) -> List<Size> {
   view.groups.filter(group => group.links.size == 1).map(group => group.links[0])
 }
 
 // The total and the allowance of a route's readings, or none if a link of it is on no loop.
-fn read_along(route: [Size], start: Size, view: Findings) -> (Int, Int)? {
+pub fn read_along(route: [Size], start: Size, view: Findings) -> (Int, Int)? {
   hops = view.loops.flat_map(each => each.hops)
   var total = 0, allowance = 0, station = start
   for link in route {

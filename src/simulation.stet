@@ -32,6 +32,28 @@ spec fn decisions_are_real(decisions: [Decision?], truth: Scenario) -> Bool {
   }
 }
 
+spec fn is_held(decisions: [Decision?], link: LinkId) -> Bool {
+  any decided in decisions {
+    decided is some(decision) and decision.memory.caught.has(link)
+  }
+}
+
+// The links that any running station holds as caught, apart from this round's lone suspects.
+pub fn Round.caught_earlier(self) -> List<LinkId> {
+  claim every link: LinkId {
+    result.has(link) == (is_held(@decisions, link) and not @findings.singles_out(link))
+  }
+
+  var held = Set<LinkId>()
+  for at, decided in @decisions {
+    invariant every link: LinkId { held.has(link) == is_held(@decisions[..at], link) }
+
+    if decided is some(decision) { held.extend(decision.memory.caught.keys()) }
+  }
+
+  held.keys().filter(link => not @findings.groups.any(group => group.links == [link])).sorted()
+}
+
 // A free-running clock that gains `drift` parts per billion.
 data Oscillator { offset: Int, drift: Int }
 

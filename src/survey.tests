@@ -1,0 +1,144 @@
+import ./helpers { all_routes }
+import ./networks { with_pairs }
+import ./rounds { lone_suspects, loose_run, play, random_run, read_along, worsening_run }
+import ./scenario_file
+
+// The estimate from A to B, in the scenario's last round.
+fn estimate_in(text: Str) -> Estimate {
+  network = scenario_file.parse("station A reference\nstation B offset=5ms\n{text}")
+  played = play(network, 1)
+  Survey.new(network, played[played.size - 1]).estimate(0, 1)
+}
+
+test "a witness's margin has its allowance, and its distance from the chain" {
+  expect estimate_in("link x A B delay=1ms\nlink y A B delay=1ms out=1.002ms tolerance=10us")
+    == Estimate { offset: 5_000_000, bound: 5001 + 1000 }
+}
+
+test "a link in the same cable is no witness" {
+  fibers = "link x A B delay=1ms cable=sea\nlink y A B delay=1ms cable=sea\n"
+  expect estimate_in(fibers) fails Obstacle.no_witness("sea")
+  expect estimate_in(fibers + "link z A B delay=1ms tolerance=1us").bound == 501
+}
+
+test "a witness with no suspect beats a tighter one, and then the fewest hops win" {
+  detour = """
+    station C
+    link x A B delay=1ms
+    link ac A C delay=1ms tolerance=98ns
+    link cb C B delay=1ms tolerance=98ns
+
+    """
+  expect estimate_in(detour + "link y A B delay=1ms tolerance=1us").bound == 100
+  expect estimate_in(detour + "link y A B delay=1ms out=1000020ns tolerance=198ns").bound == 110
+  expect estimate_in(detour + "link y A B delay=1ms tolerance=1us\nreroute ac at=0s out=2ms").bound
+    == 501
+}
+
+test "the obstacle is the first that fits" {
+  expect estimate_in("outage A\noutage B") fails Obstacle.down(0)
+  expect estimate_in("outage B") fails Obstacle.down(1)
+  expect estimate_in("") fails Obstacle.no_path(1)
+
+  row = "station C\n" + each(
+    "link x A C delay=1ms\nlink y C B delay=1ms",
+    "link y C B delay=1ms\nlink x A C delay=1ms",
+  )
+  expect estimate_in(row) fails Obstacle.unverifiable(0)
+}
+
+// Each link of a station's timing path, with the station that it's crossed from.
+fn steps_from(start: Size, network: Scenario, round: Round) -> List<(Size, Size)> {
+  path = round.decisions[start]?.path else fail Obstacle.no_path(start)
+  var steps = List<(Size, Size)>(), station = start
+  for link in path.links {
+    steps.push((link, station))
+    station = network.fibers[link].ends.0 + network.fibers[link].ends.1 - station
+  }
+
+  steps
+}
+
+// The total and the allowance of each route that ties for the cable's witness.
+fn best_witnesses(
+  a: Size,
+  b: Size,
+  link: Size,
+  network: Scenario,
+  round: Round,
+) -> List<(Int, Int)> {
+  named = network.fibers[link].named_cable
+  banned = lone_suspects(round.findings)
+    + round.decisions.flat_map(each => each?.memory.caught.keys() else [])
+  routes = all_routes(network.fibers.map(fiber => fiber.ends), a, b).filter(route => {
+    route.all(other => {
+      other != link
+        and (named is none or network.fibers[other].named_cable != named)
+        and round.findings.verdict(other) != :unverifiable
+        and not banned.has(other)
+    })
+  })
+
+  best = routes.map(route => rank(route, network, round)).min()
+  routes
+    .filter(route => rank(route, network, round) == best)
+    .filter_map(route => read_along(route, a, round.findings))
+}
+
+fn rank(route: [Size], network: Scenario, round: Round) -> List<Int> {
+  [
+    route.count(link => round.findings.verdict(link) == :suspect),
+    route.sum(link => (network.fibers[link].jitter + network.fibers[link].tolerance) / 2 + 1),
+    route.size,
+  ]
+}
+
+// The rules in NOTES.md, by trying every route. If witnesses tie, there may be several answers.
+fn model_estimates(a: Size, b: Size, network: Scenario, round: Round) -> List<Estimate> {
+  for end in [a, b] {
+    if round.decisions[end] is none { fail Obstacle.down(end) }
+  }
+
+  from_a = steps_from(a, network, round)
+  from_b = steps_from(b, network, round)
+  steps = (from_a + from_b).filter(step => from_a.has(step) != from_b.has(step)).sorted()
+  var offset = 0, allowance = 0
+  for (link, station) in steps {
+    (ahead, allowed) =
+      read_along([link], station, round.findings) else fail Obstacle.unverifiable(link)
+    offset += if from_a.has((link, station)) { ahead } else { -ahead }
+    allowance += allowed
+  }
+
+  var bounds: List<Int> = [allowance]
+  for (link, _) in steps {
+    fiber = network.fibers[link]
+    margins = best_witnesses(a, b, link, network, round)
+      .map(((total, allowed)) => allowed + (total - offset).abs())
+    if margins.is_empty() { fail Obstacle.no_witness(fiber.named_cable else fiber.name) }
+    bounds = Set.of(bounds.flat_map(bound => margins.map(each => max(bound, each)))).keys()
+  }
+
+  bounds.map(bound => Estimate { offset, bound })
+}
+
+test "an estimate, or its obstacle, is what trying every route gives" (seed: u64) {
+  network = with_pairs(each(random_run(seed, 3).0, loose_run(seed), worsening_run(seed).0), seed)
+  for round in play(network, seed) {
+    surveyed = Survey.new(network, round)
+    for pair in network.pairs {
+      (a, b) = pair.ends
+      expected = model_estimates(a, b, network, round) catch obstacle {
+        expect obstacle_to(surveyed, a, b) == obstacle
+        continue
+      }
+
+      expect expected.has(surveyed.estimate(a, b))
+    }
+  }
+}
+
+fn obstacle_to(surveyed: Survey, a: Size, b: Size) -> Obstacle? {
+  _ = surveyed.estimate(a, b) catch obstacle { return obstacle }
+  none
+}
