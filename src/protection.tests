@@ -1,0 +1,56 @@
+import ./rounds { play }
+import ./scenario_file
+
+// The witness's margin is 501ns, and the growth is 1ns for A and 100ns for B.
+const network = """
+  run period=500ms
+  station A reference drift-bound=1ppb drift=0ppb
+  station B offset=7us drift-bound=199ppb drift=0ppb
+  link x A B delay=1ms
+  link y A B delay=1ms tolerance=996ns
+  """
+
+// The pair's status in each round.
+fn statuses(limit: Str, changes: Str) -> List<Status> {
+  parsed = scenario_file.parse("{network}\nprotect p A B limit={limit}\n{changes}")
+  var before = List<Status>(), history = List<Status>()
+  for round in play(parsed, 1) {
+    before = decide_all(parsed, round, before)
+    history.append(before)
+  }
+
+  history
+}
+
+fn within(bound: Int) -> Estimate { Estimate { offset: 7000, bound } }
+
+const unverifiable: Reason = :no_bound(:unverifiable(0))
+
+test "a pair runs if its bound is at most its limit, with each end's growth rounded up" {
+  expect statuses("703ns", "") == [:run(within(703))]
+  expect statuses("702ns", "") == [:blocked(:over_limit(703))]
+}
+
+test "a holdover keeps its offset, and lasts while its bound is at most the limit" {
+  changes = "outage y from=0.5s until=2s\nreroute x at=0.5s out=2ms\nreroute x at=2s out=1ms"
+  expect statuses("905ns", changes) == [
+    :run(within(703)),
+    :holdover(within(804), unverifiable),
+    :holdover(within(905), unverifiable),
+    :blocked(unverifiable),
+    :run(within(703)),
+  ]
+  expect statuses("904ns", changes)[2] == :blocked(unverifiable)
+}
+
+test "a pair holds over if the new bound is too large, but not just because it's larger" {
+  changes = "reroute y at=0.5s out=1000600ns"
+  expect statuses("1002ns", changes)[1] == :holdover(within(804), :over_limit(1003))
+  expect statuses("1003ns", changes)[1] == :run(within(1003))
+}
+
+test "an end that's down blocks the pair, which can't hold over until it has run again" {
+  (name, id) = each(("A", 0), ("B", 1))
+  expect statuses("1s", "outage {name} from=0.9s until=1s\noutage y from=1s")
+    == [:run(within(703)), :blocked(:no_bound(:down(id))), :blocked(unverifiable)]
+}
