@@ -2,6 +2,7 @@
 import cli
 import io
 import system
+import ./protection { Status }
 import ./report { Reporter }
 import ./scenario { Scenario }
 import ./scenario_file
@@ -9,7 +10,8 @@ import ./simulation { Simulation }
 import ./units { show_time }
 
 // Simulates substations that total their clock offsets around loops, and reports the suspect links,
-// the unverifiable links and each station's timing path. With no SCENARIO, it reads standard input.
+// the unverifiable links, each station's timing path and whether each pair's protection may run.
+// With no SCENARIO, it reads standard input.
 data Options {
   file: cli.FileOrDash?,
   seed: u64 = 1,  // picks the jitter, the start times and any drift that isn't given
@@ -29,15 +31,16 @@ fn read_scenario(file: cli.FileOrDash?) -> Scenario {
 fn print_rounds(network: Scenario, options: Options, print: fn([u8]) fails io.Error) {
   var simulated = Simulation.new(network, options.seed)
   reporter = Reporter.new(network)
-  var previous = "", last_printed = 0
+  var previous = "", last_printed = 0, statuses = List<Status>()
   for index in 0..network.round_count {
     round = simulated.run_round(index)
-    conclusions = reporter.conclusions(round)
-    if conclusions == previous and not options.loops { continue }
+    statuses = protection.decide_all(network, round, statuses)
+    conclusions = reporter.conclusions(round, statuses)
+    if conclusions.gist == previous and not options.loops { continue }
     if index > 0 { print("\n") }
     print("Round {index + 1}, at {show_time(round.start)}\n")
-    print(reporter.evidence(round.findings, options.loops) + conclusions)
-    previous = conclusions
+    print(reporter.evidence(round.findings, options.loops) + conclusions.text)
+    previous = conclusions.gist
     last_printed = index + 1
   }
 

@@ -512,3 +512,325 @@ test "a pair can't take a cable's name" with scenarios {
     expect run_command("", input: input) == refusal("line 5: the name north is taken")
   })
 }
+
+test "a link that both ends take their time over doesn't block a pair" with scenarios {
+  input = """
+    station Grid reference
+    station Shore offset=3ms
+    station Island offset=-1.2s
+    link feeder Grid Shore out=1ms back=400us
+    link sea1 Shore Island delay=3ms tolerance=100ns
+    link sea2 Shore Island out=3000200ns back=3ms tolerance=200ns
+    link sea3 Shore Island delay=3ms tolerance=300ns
+    protect hvdc Shore Island limit=50us
+    protect overhead Grid Shore limit=50us
+    reroute sea1 at=1s out=3.4ms
+    run until=3s
+    """
+  expected = """
+    Round 1, at 0s
+      Loops: 2 probed, 0 flagged
+      Suspect links: none
+      Unverifiable links:
+        feeder  on no loop
+      Timing paths to Grid:
+        Shore   unverifiable  true bias -300us  Shore -feeder- Grid
+        Island  unverifiable  true bias -300us  Island -sea1- Shore -feeder- Grid
+      Protection hvdc: run, bound 201ns, true error 0s
+      Protection overhead: blocked (feeder is unverifiable)
+
+    Round 2, at 1s
+      Loops: 2 probed, 2 flagged, including
+        flagged  total -200us  allowance 202ns  Shore -sea3- Island -sea1- Shore
+      Suspect links:
+        sea1
+      Unverifiable links:
+        feeder  on no loop
+      Timing paths to Grid:
+        Shore   unverifiable  true bias -300us    Shore -feeder- Grid
+        Island  unverifiable  true bias -300.1us  Island -sea2- Shore -feeder- Grid
+      Protection hvdc: run, bound 251ns, true error -100ns
+      Protection overhead: blocked (feeder is unverifiable)
+
+    No change through round 3.
+
+    """
+  with_tool(() => {
+    expect run_command("", input: input) == CommandResult { stdout: expected }
+  })
+}
+
+test "a pair holds over and is then blocked, when a whole cable is rerouted" with scenarios {
+  input = """
+    station Island offset=1.2s drift-bound=2ppm drift=10ppb
+    station Shore reference
+    link sea1 Shore Island delay=3ms tolerance=100ns cable=sea
+    link sea2 Shore Island delay=3ms tolerance=200ns cable=sea
+    link ferry Shore Island delay=4ms tolerance=1us
+    protect hvdc Shore Island limit=10.51us
+    reroute sea1 at=1s out=3.4ms
+    reroute sea2 at=1s out=3.4ms
+    reroute sea1 at=6s out=3ms
+    reroute sea2 at=6s out=3ms
+    run until=8s
+    """
+  expected = """
+    Round 1, at 0s
+      Loops: 2 probed, 0 flagged
+      Suspect links: none
+      Unverifiable links: none
+      Timing paths to Shore:
+        Island  checked  true bias 0s  Island -sea1- Shore
+      Protection hvdc: run, bound 4.51us, true error 10ns
+
+    Round 2, at 1s
+      Loops: 2 probed, 1 flagged
+        flagged  total 200us  allowance 568ns  Island -ferry- Shore -sea1- Island
+      Suspect links:
+        ferry
+      Unverifiable links: none
+      Timing paths to Shore:
+        Island  checked  true bias -200us  Island -sea1- Shore
+      Protection hvdc: holdover, bound 6.51us, true error 20ns (no witness for sea)
+
+    Round 5, at 4s
+      Loops: 2 probed, 1 flagged
+        flagged  total 200us  allowance 568ns  Island -ferry- Shore -sea1- Island
+      Suspect links:
+        ferry
+      Unverifiable links: none
+      Timing paths to Shore:
+        Island  checked  true bias -200us  Island -sea1- Shore
+      Protection hvdc: blocked (no witness for sea)
+
+    Round 7, at 6s
+      Loops: 2 probed, 0 flagged
+      Suspect links: none
+      Unverifiable links: none
+      Timing paths to Shore:
+        Island  checked  true bias 0s  Island -sea1- Shore
+      Protection hvdc: run, bound 4.51us, true error 10ns
+
+    No change through round 8.
+
+    """
+  with_tool(() => {
+    expect run_command("", input: input) == CommandResult { stdout: expected }
+  })
+}
+
+test "a bias that a loose loop hides is within the bound" with scenarios {
+  input = """
+    station Shore reference
+    station Island
+    link sea1 Shore Island out=3.4ms back=3ms tolerance=100ns
+    link radio Shore Island delay=2ms tolerance=1ms
+    protect main Shore Island limit=700us
+    protect backup Island Shore limit=700.001us
+    """
+  expected = """
+    Round 1, at 0s
+      Loops: 1 probed, 0 flagged
+      Suspect links: none
+      Unverifiable links: none
+      Timing paths to Shore:
+        Island  checked  true bias -200us  Island -sea1- Shore
+      Protection main: blocked (bound would be 700.001us)
+      Protection backup: run, bound 700.001us, true error 200us
+
+    """
+  with_tool(() => {
+    expect run_command("", input: input) == CommandResult { stdout: expected }
+  })
+}
+
+test "a suspect link can be in a chain, or be a witness" with scenarios {
+  input = """
+    station Shore reference
+    station Coast
+    station Island
+    link sea1 Shore Island delay=3ms tolerance=100ns
+    link sea2 Shore Island delay=3ms tolerance=2us
+    link beach Shore Coast delay=1ms tolerance=100ns
+    link ferry Coast Island delay=4ms tolerance=200ns
+    protect hvdc Shore Island limit=50us
+    reroute ferry at=1s out=4.4ms
+    outage ferry from=2s
+    reroute sea1 at=2s out=3.01ms
+    run until=3s
+    """
+  expected = """
+    Round 1, at 0s
+      Loops: 3 probed, 0 flagged
+      Suspect links: none
+      Unverifiable links: none
+      Timing paths to Shore:
+        Coast   checked  true bias 0s  Coast -beach- Shore
+        Island  checked  true bias 0s  Island -sea1- Shore
+      Protection hvdc: run, bound 152ns, true error 0s
+
+    Round 2, at 1s
+      Loops: 3 probed, 2 flagged, including
+        flagged  total 200us  allowance 203ns  Shore -beach- Coast -ferry- Island -sea1- Shore
+      Suspect links:
+        at least 1 of beach, ferry (can't be told apart)
+      Unverifiable links: none
+      Timing paths to Shore:
+        Coast   suspect  true bias 0s  Coast -beach- Shore
+        Island  checked  true bias 0s  Island -sea1- Shore
+      Protection hvdc: run, bound 1.001us, true error 0s
+
+    Round 3, at 2s
+      Loops: 1 probed, 1 flagged
+        flagged  total -5us  allowance 1.052us  Shore -sea2- Island -sea1- Shore
+      Suspect links:
+        at least 1 of sea1, sea2 (can't be told apart)
+      Unverifiable links:
+        beach  no probe got around any of its loops
+        ferry  didn't answer
+      Timing paths to Shore:
+        Coast   unverifiable  true bias 0s    Coast -beach- Shore
+        Island  suspect       true bias -5us  Island -sea1- Shore
+      Protection hvdc: run, bound 6.001us, true error -5us
+
+    """
+  with_tool(() => {
+    expect run_command("", input: input) == CommandResult { stdout: expected }
+  })
+}
+
+test "a pair holds over without a path, but not with an end down" with scenarios {
+  input = """
+    station Shore drift-bound=1001ppb drift=0ppb
+    station Island drift-bound=2001ppb drift=0ppb
+    station Grid reference
+    link feeder Grid Shore delay=1ms tolerance=2us
+    link ferry Grid Island delay=4ms tolerance=2us
+    link sea1 Shore Island delay=3ms tolerance=100ns
+    protect hvdc Shore Island limit=50us
+    outage Grid from=500ms until=2s
+    outage Island from=1s until=1.5s
+    run period=500ms until=2.5s
+    """
+  expected = """
+    Round 1, at 0s
+      Loops: 1 probed, 0 flagged
+      Suspect links: none
+      Unverifiable links: none
+      Timing paths to Grid:
+        Shore   checked  true bias 0s  Shore -feeder- Grid
+        Island  checked  true bias 0s  Island -ferry- Grid
+      Protection hvdc: run, bound 5.017us, true error 0s
+
+    Round 2, at 500ms
+      Loops: 0 probed, 0 flagged
+      Suspect links: none
+      Unverifiable links:
+        feeder  didn't answer
+        ferry   didn't answer
+        sea1    no probe got around any of its loops
+      Timing paths to Grid:
+        Shore   no path
+        Island  no path
+        Grid    down
+      Protection hvdc: holdover, bound 6.519us, true error 0s (Shore has no path)
+
+    Round 3, at 1s
+      Loops: 0 probed, 0 flagged
+      Suspect links: none
+      Unverifiable links:
+        feeder  didn't answer
+        ferry   didn't answer
+        sea1    didn't answer
+      Timing paths to Grid:
+        Shore   no path
+        Island  down
+        Grid    down
+      Protection hvdc: blocked (Island is down)
+
+    Round 4, at 1.5s
+      Loops: 0 probed, 0 flagged
+      Suspect links: none
+      Unverifiable links:
+        feeder  didn't answer
+        ferry   didn't answer
+        sea1    no probe got around any of its loops
+      Timing paths to Grid:
+        Shore   no path
+        Island  no path
+        Grid    down
+      Protection hvdc: blocked (Shore has no path)
+
+    Round 5, at 2s
+      Loops: 1 probed, 0 flagged
+      Suspect links: none
+      Unverifiable links: none
+      Timing paths to Grid:
+        Shore   checked  true bias 0s  Shore -feeder- Grid
+        Island  checked  true bias 0s  Island -ferry- Grid
+      Protection hvdc: run, bound 5.017us, true error 0s
+
+    """
+  with_tool(() => {
+    expect run_command("", input: input) == CommandResult { stdout: expected }
+  })
+}
+
+test "a link that was caught earlier is no witness" with scenarios {
+  input = """
+    station Shore reference
+    station Island
+    link sea1 Shore Island delay=3ms tolerance=100ns
+    link sea2 Shore Island delay=3ms tolerance=200ns
+    link sea3 Shore Island delay=3ms tolerance=300ns
+    protect hvdc Shore Island limit=50us
+    reroute sea1 at=0s out=3.4ms
+    outage sea3 from=1s
+    reroute sea2 at=1s out=3.38ms
+    run until=4s
+    """
+  expected = """
+    Round 1, at 0s
+      Loops: 2 probed, 2 flagged, including
+        flagged  total -200us  allowance 152ns  Shore -sea2- Island -sea1- Shore
+      Suspect links:
+        sea1
+      Unverifiable links: none
+      Timing paths to Shore:
+        Island  checked  true bias 0s  Island -sea2- Shore
+      Protection hvdc: run, bound 151ns, true error 0s
+
+    Round 2, at 1s
+      Loops: 1 probed, 1 flagged
+        flagged  total -10us  allowance 152ns  Shore -sea2- Island -sea1- Shore
+      Suspect links:
+        at least 1 of sea1, sea2 (can't be told apart)
+      Unverifiable links:
+        sea3  didn't answer
+      Caught earlier: sea1
+      Timing paths to Shore:
+        Island  suspect  true bias -190us  Island -sea2- Shore
+      Protection hvdc: holdover, bound 151ns, true error 0s (no witness for sea2)
+
+    No change through round 4.
+
+    """
+  with_tool(() => {
+    expect run_command("", input: input) == CommandResult { stdout: expected }
+  })
+}
+
+test "a change of decision prints the round, and a change of times doesn't" with scenarios {
+  input = pair + "protect loose A B limit=1s\nprotect strict A B limit=1ns\nrun until=4s\n"
+  with_tool(() => {
+    listed = run_command("--loops", input: input).stdout.lines()
+    expect Set.of(listed.filter(line => line.contains("Protection"))).size == 8
+    expect run_command("", input: input).stdout.count("Round") == 1
+
+    // Nothing changes in the second round but the pair's decision.
+    nudged = pair + "protect p A B limit=500ns\nlink z A B delay=1ms tolerance=990ns\n"
+    report = run_command("", input: nudged + "reroute z at=1s out=1000100ns").stdout
+    expect report.count("Round") == 2 and report.count("Suspect links: none") == 2
+    expect report.ends_with("holdover, bound 496ns, true error 0s (bound would be 546ns)\n")
+  })
+}

@@ -2,7 +2,8 @@
 import unicode
 import ./findings { Findings, TimingPath }
 import ./probe { LinkId, Loop, StationId }
-import ./scenario { Scenario }
+import ./protection { Reason, Status }
+import ./scenario { Pair, Scenario }
 import ./simulation { Round }
 import ./station { Decision }
 import ./suspects { Group }
@@ -17,19 +18,25 @@ pub fn Reporter.new(scenario: read Scenario) -> Reporter {
   Reporter { scenario, as_built: Topology.new(scenario.sites.size, links) }
 }
 
-// The part of a round's report that jitter and drift normally leave alone.
-pub fn Reporter.conclusions(self, round: Round) -> Text {
+// The gist is the part of the text that jitter and drift normally leave alone, which is all but the
+// pairs' times.
+pub data Conclusions { text: Text, gist: Text }
+
+pub fn Reporter.conclusions(self, round: Round, statuses: [Status]) -> Conclusions {
   warning = if round.was_rushed {
     "  Some messages came too late. Try a longer period.\n"
   } else {
     ""
   }
 
-  section("Suspect links", round.findings.groups.map(group => [@group_text(group)]))
+  sections = section("Suspect links", round.findings.groups.map(group => [@group_text(group)]))
     + section("Unverifiable links", @unverifiable_rows(round))
     + @caught_line(round)
     + section("Timing paths to {@scenario.sites[@scenario.reference].name}", @path_rows(round))
-    + warning
+  Conclusions {
+    text: sections + @protection_lines(round, statuses, shows_times: true) + warning,
+    gist: sections + @protection_lines(round, statuses, shows_times: false) + warning,
+  }
 }
 
 // Lists every loop, or else just the shortest flagged one through each group of suspects.
@@ -120,6 +127,40 @@ fn trust_text(path: TimingPath, pooled: Findings) -> Text {
     verdict.name
   } else {
     "{verdict.name} (it believes {path.verdict.name})"
+  }
+}
+
+fn Reporter.protection_lines(self, round: Round, statuses: [Status], shows_times: Bool) -> Text {
+  var lines = ""
+  for at, pair in @scenario.pairs {
+    status = statuses[at]
+    times = if shows_times { times_text(pair, status, round) } else { "" }
+    decision = match status {
+      :run(_) => "run{times}"
+      :holdover(_, reason) => "holdover{times} ({@reason_text(reason, shows_times)})"
+      :blocked(reason) => "blocked ({@reason_text(reason, shows_times)})"
+    }
+
+    lines.add("  Protection {pair.name}: {decision}\n")
+  }
+
+  lines
+}
+
+fn times_text(pair: Pair, status: Status, round: Round) -> Text {
+  held = status.held() else return ""
+  error = round.final_leads[pair.ends.1] - round.final_leads[pair.ends.0] - held.offset
+  ", bound {show_time(held.bound)}, true error {show_time(error)}"
+}
+
+fn Reporter.reason_text(self, reason: Reason, shows_times: Bool) -> Text {
+  match reason {
+    :no_bound(:down(station)) => "{@scenario.sites[station].name} is down"
+    :no_bound(:no_path(station)) => "{@scenario.sites[station].name} has no path"
+    :no_bound(:unverifiable(link)) => "{@scenario.fibers[link].name} is unverifiable"
+    :no_bound(:no_witness(cable)) => "no witness for {cable}"
+    :over_limit(bound) =>
+      "bound would be {if shows_times { show_time(bound) } else { "too large" }}"
   }
 }
 

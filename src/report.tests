@@ -1,5 +1,6 @@
 import ./scenario_file
 import ./simulation { Simulation }
+import ./survey { Estimate }
 
 // Three fibers from A to B, and a spur to C.
 const network = """
@@ -16,7 +17,8 @@ fn report_of(changes: Str) -> Text {
   parsed = scenario_file.parse("{network}\n{changes}")
   round = Simulation.new(parsed, 1).run_round(0)
   reporter = Reporter.new(parsed)
-  reporter.evidence(round.findings, false) + reporter.conclusions(round)
+  statuses = protection.decide_all(parsed, round, [])
+  reporter.evidence(round.findings, false) + reporter.conclusions(round, statuses).text
 }
 
 test "a fault is shown with a loop that exposed it, and the spur's bias goes unseen" {
@@ -69,7 +71,9 @@ test "a path's true bias is as of the round's start" {
   parsed =
     scenario_file.parse("{network}\nreroute spur at=1s out=1.6ms\nreroute spur at=1.5s delay=1ms")
   round = Simulation.new(parsed, 1).run_round(1)
-  expect Reporter.new(parsed).conclusions(round).contains("C  unverifiable  true bias -300us")
+  expect Reporter.new(parsed)
+    .conclusions(round, []).text
+    .contains("C  unverifiable  true bias -300us")
 }
 
 test "a group that couldn't be narrowed says so" {
@@ -110,8 +114,41 @@ test "a link that's caught on no flagged loop outlasts a loose loop, but not its
   expect not first.findings.loops.any(each => each.is_flagged() and each.crosses(1))
   expect first.decisions[1]?.memory.caught == Map.of_pairs([(0, 200_000), (1, 200_000)])
 
-  loose = reporter.conclusions(simulated.run_round(1))
+  loose = reporter.conclusions(simulated.run_round(1), []).text
   expect loose.contains("Caught earlier: x, y\n") and loose.contains("B -radio- A")
-  mended = reporter.conclusions(simulated.run_round(2))
+  mended = reporter.conclusions(simulated.run_round(2), []).text
   expect mended.contains("Caught earlier: x\n") and mended.contains("B -y- A")
+}
+
+test "the pairs come after the paths and before a warning, in the order that they were declared" {
+  expect report_of("run period=1ms\nprotect west C B limit=1s\nprotect east A B limit=1s")
+    .ends_with("""
+          C  no path
+        Protection west: blocked (C has no path)
+        Protection east: blocked (B has no path)
+        Some messages came too late. Try a longer period.
+
+      """)
+}
+
+test "each decision and reason has its own gist, whatever the times" {
+  parsed = scenario_file.parse("{network}\nprotect p A B limit=1us")
+  round = Simulation.new(parsed, 1).run_round(0)
+  reporter = Reporter.new(parsed)
+  var statuses = List<Status>()
+  for time in [1, 2] {
+    held = Estimate { offset: time, bound: time }
+    reasons: List<Reason> = [
+      :no_bound(:no_witness("x")),
+      :no_bound(:no_witness("y")),
+      :over_limit(time),
+    ]
+    statuses.push(:run(held))
+    for reason in reasons { statuses.append([:holdover(held, reason), :blocked(reason)]) }
+  }
+
+  worded = statuses.map(status => reporter.conclusions(round, [status]))
+  expect Set.of(worded.map(each => each.text)).size == 12  // Two of the lines have no time.
+  gists = worded.map(each => each.gist)
+  expect Set.of(gists).size == 7 and gists[..7] == gists[7..]
 }

@@ -432,7 +432,7 @@ test "the report says what was found" (seed: u64) {
   ends = network.fibers.map(fiber => fiber.ends)
   reporter = Reporter.new(network)
   for round in play(network, seed) {
-    text = reporter.conclusions(round)
+    text = reporter.conclusions(round, []).text
     expect text.contains("too late") == round.was_rushed
     expect rows_under("Suspect", text).map(row => row.filter(word => word.starts_with("link")))
       == round.findings.groups.map(group => group.links.map(link => "link{link}"))

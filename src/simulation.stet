@@ -19,6 +19,7 @@ pub data Round {
   findings: Findings,          // from all of their evidence together
   is_measured: List<Bool>,     // for each link
   was_rushed: Bool,            // whether a message came too late to be used
+  final_leads: List<Int>,      // how far each clock is really ahead, as the next round starts
 }
 
 // Whether everyone's loops are made of the scenario's links, and each path leads to its reference.
@@ -264,5 +265,6 @@ fn Network.observe(self, has_leftovers: Bool) -> Round {
       link => @stations.any(each => each is some(node) and node.knows_link(link)),
     ),
     was_rushed: has_leftovers or @stations.any(each => each is some(node) and node.has_heard_late),
+    final_leads: @simulation.clocks.map(clock => clock.shown_at(@end) - @end),
   }
 }
