@@ -1,4 +1,6 @@
-import ./rounds { play }
+import random
+import ./networks { reroute, with_pairs }
+import ./rounds { loose_run, play, random_run }
 import ./scenario_file
 
 // The witness's margin is 501ns, and the growth is 1ns for A and 100ns for B.
@@ -53,4 +55,76 @@ test "an end that's down blocks the pair, which can't hold over until it has run
   (name, id) = each(("A", 0), ("B", 1))
   expect statuses("1s", "outage {name} from=0.9s until=1s\noutage y from=1s")
     == [:run(within(703)), :blocked(:no_bound(:down(id))), :blocked(unverifiable)]
+}
+
+// Only the links of one cable are rerouted, at any time and often alike, so that their faults
+// cancel on their own loops and the blame falls elsewhere.
+fn run_with_a_bad_cable(seed: u64) -> Scenario {
+  var truth = with_pairs(random_run(seed, 0, max_stations: 5).0, seed), rng = random.stream(seed, 3)
+  extra = 1 << rng.between(8, 24)
+  at = rng.below(truth.round_count * truth.period)
+  for edit fiber in truth.fibers {
+    if rng.chance(0.2) { fiber.tolerance += 1 << rng.between(8, 24) }
+    if rng.chance(0.3) { fiber.named_cable = "cable0" }  // It often outvotes the healthy links.
+    if fiber.named_cable != "cable0" { continue }
+    edit way = if fiber.ends.0 < fiber.ends.1 { fiber.out } else { fiber.back }
+    reroute(edit way, at, way.delay + if rng.chance(0.7) { extra } else { rng.below(extra) })
+  }
+
+  truth
+}
+
+// How far B is really ahead of A. Clocks count whole nanoseconds.
+fn real_offset(pair: Pair, truth: Scenario, time: Int) -> Int {
+  leads = truth.sites.map(site => {
+    site.offset + (time * (site.drift else panic("each drift is given"))).floor_div(billion)
+  })
+
+  leads[pair.ends.1] - leads[pair.ends.0]
+}
+
+test "one faulty cable never takes a pair beyond its bound, or its bound beyond its limit" (
+  seed: u64,
+) {
+  truth = run_with_a_bad_cable(seed)
+  var decided = List<Status>()
+  for round in play(truth, seed) {
+    decided = decide_all(truth, round, decided)
+    for at, pair in truth.pairs {
+      held = decided[at].held() else continue
+      expect held.bound <= pair.limit
+      for periods in 0..=2 {
+        time = round.start + periods * truth.period
+        expect (real_offset(pair, truth, time) - held.offset).abs() <= held.bound
+      }
+    }
+  }
+}
+
+test "the runs with a bad cable have every decision, while some link is suspect" {
+  var runs = 0, holdovers = 0, unwitnessed = 0, over_limit = 0
+  for seed in 0..200 {
+    truth = run_with_a_bad_cable(u64(seed))
+    var decided = List<Status>()
+    for round in play(truth, u64(seed)) {
+      decided = decide_all(truth, round, decided)
+      if round.findings.groups.is_empty() { continue }
+      runs += decided.count(status => status is :run(_))
+      holdovers += decided.count(status => status is :holdover(_, _))
+      unwitnessed += decided.count(status => status is :blocked(:no_bound(:no_witness(_))))
+      over_limit += decided.count(status => status is :blocked(:over_limit(_)))
+    }
+  }
+
+  expect runs >= 10 and holdovers >= 10 and unwitnessed >= 10 and over_limit >= 10
+}
+
+test "two faulty cables can break a bound" {
+  alike = "reroute x at=0s out=1.4ms\nreroute y at=0s out=1.4ms"
+  expect statuses("1us", alike) == [:run(Estimate { offset: 7000 + 200_000, bound: 703 })]
+}
+
+test "pairs and cables change nothing that the stations find, remember or choose" (seed: u64) {
+  plain = each(random_run(seed, 3).0, loose_run(seed))
+  expect play(with_pairs(plain, seed), seed) == play(plain, seed)
 }

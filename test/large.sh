@@ -39,13 +39,23 @@ printf '    %s\n' east1 south16 east17 east100 east115 south200 > expected
 sed -n '/Suspect links/,/Unverifiable links/p' out | grep '^    ' | diff expected -
 test "$(grep -c ' checked  *true bias 0s ' out)" = 224
 
+# Every station is paired with the one opposite, and each pair finds its witnesses.
+awk 'BEGIN {
+  for (i = 0; i < 225; i++) if (i != 112) print "protect p" i, "s" i, "s" 224 - i, "limit=50us"
+}' >> grid
+"$PROGRAM" grid > protected
+test "$(grep -c '^  Protection p[0-9]*: run, ' protected)" = 224
+grep -v '^  Protection ' protected | diff out -
+
 cat > limits <<'END'
 run period=10000000s until=31536000s
 station A reference offset=31536000s drift=10000ppm drift-bound=10000ppm
 station B offset=-31536000s drift=-10000ppm drift-bound=10000ppm
 link x A B delay=3600s jitter=3600s tolerance=3600s
 link y A B out=3600s back=0s tolerance=3600s
+protect p A B limit=31536000s
 END
 "$PROGRAM" limits --seed 18446744073709551615 > out
 grep -qxF '  Loops: 1 probed, 0 flagged' out
 grep -qxF 'No change through round 4.' out
+grep -q '^  Protection p: run, bound 40[0-9]\{4\}\.[0-9]*s, ' out
