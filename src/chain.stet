@@ -1,14 +1,51 @@
 // The links through which two stations compare their clocks, and what their readings add up to.
-import ./exchange { Reading }
-import ./probe { Hop, LinkId, Loop, StationId }
+import ./exchange { Reading, is_close }
+import ./layout { Layout, joins }
+import ./probe { Hop, LinkId, Loop, StationId, is_true_to }
 import ./scenario { Scenario }
 
 // A link in one direction. Unlike a Hop, it may have no reading.
 pub data Crossing { link: LinkId, from: StationId, to: StationId }
 
+pub spec fn lie_on(crossed: [Crossing], network: Layout) -> Bool {
+  every crossing in crossed { joins(network, crossing.link, crossing.from, crossing.to) }
+}
+
+// How far `to` is really ahead of `from`, if `leads` has how far each clock is ahead of true time.
+pub spec fn true_offset(from: StationId, to: StationId, leads: [Int]) -> Int {
+  (leads.get(to) else 0) - (leads.get(from) else 0)
+}
+
+pub spec fn true_total(crossed: [Crossing], leads: [Int]) -> Int {
+  crossed.sum(crossing => true_offset(crossing.from, crossing.to, leads))
+}
+
+// Whether these are real links, whose true offsets add up to that between the two stations.
+pub spec fn spans(crossed: [Crossing], network: Layout, from: StationId, to: StationId) -> Bool {
+  lie_on(crossed, network)
+    and every leads: List<Int> { true_total(crossed, leads) == true_offset(from, to, leads) }
+}
+
 pub fn crossings(network: Scenario, start: StationId, route: [LinkId]) -> List<Crossing> {
+  claim every crossing in result { route.has(crossing.link) }
+  claim every end: StationId {
+    if layout.leads(network.layout(), route, start, end) {
+      spans(result, network.layout(), start, end)
+    }
+  }
+
   var crossed = List<Crossing>(), station = start
-  for link in route {
+  for at, link in route {
+    invariant every leads: List<Int> {
+      true_total(crossed, leads) == true_offset(start, station, leads)
+    }
+
+    invariant every end: StationId {
+      if layout.leads(network.layout(), route[..at], start, end) {
+        station == end and lie_on(crossed, network.layout())
+      }
+    }
+
     to = network.fibers[link].far_end(station)
     crossed.push(Crossing { link, from: station, to })
     station = to
@@ -21,8 +58,20 @@ pub fn crossings(network: Scenario, start: StationId, route: [LinkId]) -> List<C
 // same direction puts both clocks out alike, so it's left out. The paths may meet and part again,
 // since each station chooses by its own memory, and then what's left isn't one unbroken route.
 pub fn between(first: [Crossing], second: [Crossing]) -> List<Crossing> {
+  claim every network: Layout {
+    if lie_on(first, network) and lie_on(second, network) { lie_on(result, network) }
+  }
+
+  claim every leads: List<Int> {
+    true_total(result, leads) == true_total(first, leads) - true_total(second, leads)
+  }
+
   var chain = copy first
-  for crossing in second {
+  for at, crossing in second {
+    invariant every leads: List<Int> {
+      true_total(chain, leads) == true_total(first, leads) - true_total(second[..at], leads)
+    }
+
     if chain.find(crossing) is some(shared) {
       _ = chain.remove(shared)
     } else {
@@ -36,7 +85,26 @@ pub fn between(first: [Crossing], second: [Crossing]) -> List<Crossing> {
 // One hop for each link that's on a loop, since every probe in a round gets the same reading of it.
 pub type Readings { pub readonly hops: Map<LinkId, Hop> }
 
+pub spec fn Readings.come_from(self, loops: [Frozen<Loop>]) -> Bool {
+  every link, hop in @hops {
+    hop.link == link and any each in loops { each.hops.has(hop) }
+  }
+}
+
+// Whether each link's reading is between the right two stations, and within its allowance.
+pub spec fn Readings.are_healthy(self, crossed: [Crossing], leads: [Int]) -> Bool {
+  every crossing in crossed {
+    if @hops.get(crossing.link) is some(hop) {
+      is_true_to(hop, leads)
+        and ((hop.from, hop.to) == (crossing.from, crossing.to)
+          or (hop.to, hop.from) == (crossing.from, crossing.to))
+    }
+  }
+}
+
 pub fn Readings.new(loops: [Frozen<Loop>]) -> Readings {
+  claim result.come_from(loops)
+
   var hops = Map<LinkId, Hop>()
   for each in loops {
     for hop in each.hops { hops[hop.link] = hop }
@@ -47,9 +115,19 @@ pub fn Readings.new(loops: [Frozen<Loop>]) -> Readings {
 
 // The sum of the links' readings, each in the direction in which it's crossed.
 pub fn Readings.along(self, crossed: [Crossing]) -> Reading {
+  claim every leads: List<Int> {
+    if @are_healthy(crossed, leads) { is_close(result, true_total(crossed, leads)) }
+  }
+
   // The clocks' own offsets may only cancel at the end, if the chain has gaps.
   var offset: i128 = 0, measurement_allowance = 0, drift_allowance = 0
-  for crossing in crossed {
+  for at, crossing in crossed {
+    invariant every leads: List<Int> {
+      if @are_healthy(crossed, leads) {
+        (offset - true_total(crossed[..at], leads)).abs() <= measurement_allowance + drift_allowance
+      }
+    }
+
     hop = @hops.get(crossing.link) else panic("only an unverifiable link has no reading")
     offset += if hop.from == crossing.from { hop.reading.offset } else { -hop.reading.offset }
     measurement_allowance += hop.reading.measurement_allowance

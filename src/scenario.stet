@@ -22,6 +22,10 @@ pub data Scenario {
 
 pub spec fn Scenario.layout(self) -> Layout { @fibers.map(fiber => fiber.ends) }
 
+pub fn Scenario.is_in_cable(self, link: LinkId, cable: Str) -> Bool {
+  @fibers.get(link) is some(fiber) and fiber.cable() == cable
+}
+
 // How far ahead a station's clock would be if it took its time over these links, leaving out
 // jitter.
 pub fn Scenario.bias_along(self, start: StationId, links: [LinkId], time: Int) -> Int {

@@ -2,9 +2,10 @@
 // faulty. If that cable is off their chain, the chain's allowance covers the error. Otherwise a
 // witness avoids it, and the error is at most the witness's allowance plus its distance from the
 // chain.
-import ./chain { Crossing, Readings, crossings }
-import ./exchange { Reading }
-import ./probe { LinkId, StationId }
+import ./chain { Crossing, Readings, crossings, spans, true_offset }
+import ./exchange { Reading, is_close }
+import ./layout { has_link }
+import ./probe { LinkId, StationId, is_true_to }
 import ./scenario { Scenario }
 import ./simulation { Round }
 import ./topology { Link, Penalty, Topology, no_penalty }
@@ -26,8 +27,24 @@ pub type Survey {
   readings: Readings,
   witness_map: Topology,  // the links that a witness may cross
 }
+  claim @readings.come_from(@round.findings.loops)
+  claim if @round.is_real(@network) {
+    every link in @witness_map.links { has_link(@network.layout(), link) }
+  }
+
+// Whether the round is one of this network's, and every pooled reading outside the cable is within
+// its allowance. `leads` has how far each clock was ahead of true time, as its station joined.
+pub spec fn is_healthy_outside(cable: Str, network: Scenario, round: Round, leads: [Int]) -> Bool {
+  round.is_real(network) and every each in round.findings.loops {
+    every hop in each.hops {
+      network.is_in_cable(hop.link, cable) or is_true_to(hop, leads)
+    }
+  }
+}
 
 pub fn Survey.new(network: read Scenario, round: read Round) -> Survey {
+  claim identical(result.network, network) and identical(result.round, round)
+
   var shunned = Set.of(round.caught_earlier())
   shunned.extend(round.findings.fault_sizes().keys())
 
@@ -47,6 +64,12 @@ pub fn Survey.new(network: read Scenario, round: read Round) -> Survey {
 
 // The estimate is for the moments when the two stations joined the round. Fails with an Obstacle.
 pub fn Survey.estimate(self, first: StationId, second: StationId) -> Estimate {
+  claim every faulty: Text, leads: List<Int> {
+    if succeeds and is_healthy_outside(faulty, @network, @round, leads) {
+      (result.offset - true_offset(first, second, leads)).abs() <= result.bound
+    }
+  }
+
   if @round.decisions[first] is none { fail Obstacle.down(first) }
   if @round.decisions[second] is none { fail Obstacle.down(second) }
   crossed = chain.between(@timing_path(first), @timing_path(second))
@@ -55,30 +78,65 @@ pub fn Survey.estimate(self, first: StationId, second: StationId) -> Estimate {
     fail Obstacle.unverifiable(link)
   }
 
-  reading = @readings.along(crossed)
+  reading = @read_along(crossed)
   var bound = reading.allowance()
-  for link in links {
+  for at, link in links {
+    invariant bound >= reading.allowance()
+    invariant every faulty: Text, leads: List<Int> {
+      if is_healthy_outside(faulty, @network, @round, leads)
+          and any done in links[..at] { @network.is_in_cable(done, faulty) } {
+        (reading.offset - true_offset(first, second, leads)).abs() <= bound
+      }
+    }
+
     cable = @network.fibers[link].cable()
-    route = @witness(first, second, cable) else fail Obstacle.no_witness(cable)
-    bound = max(bound, margin(@readings.along(crossings(@network, first, route)), reading.offset))
+    witness = @witness(first, second, cable) else fail Obstacle.no_witness(cable)
+    bound = max(bound, margin(witness, reading.offset))
   }
 
   Estimate { offset: reading.offset, bound }
 }
 
 fn Survey.timing_path(self, station: StationId) -> List<Crossing> {
+  claim if succeeds and @round.is_real(@network) {
+    spans(result, @network.layout(), station, @network.reference)
+  }
+
   path = @round.decisions[station]?.path else fail Obstacle.no_path(station)
   crossings(@network, station, path.links)
 }
 
-// The route around the cable with the fewest suspects, if there is one.
-fn Survey.witness(self, from: StationId, to: StationId, cable: Str) -> List<LinkId>? {
+fn Survey.read_along(self, crossed: [Crossing]) -> Reading {
+  claim every faulty: Text, leads: List<Int> {
+    if is_healthy_outside(faulty, @network, @round, leads)
+        and chain.lie_on(crossed, @network.layout())
+        and every crossing in crossed { not @network.is_in_cable(crossing.link, faulty) } {
+      is_close(result, chain.true_total(crossed, leads))
+    }
+  }
+
+  @readings.along(crossed)
+}
+
+// The reading along the route that avoids the cable and has the fewest suspects, if there is one.
+fn Survey.witness(self, from: StationId, to: StationId, cable: Str) -> Reading? {
+  claim every leads: List<Int> {
+    if result is some(reading) and is_healthy_outside(cable, @network, @round, leads) {
+      is_close(reading, true_offset(from, to, leads))
+    }
+  }
+
   route = try @witness_map.best_route(from, to, link => @penalty(link, cable))
-  if route.any(link => @network.fibers[link].cable() == cable) { none } else { route }
+  if route.any(link => @network.is_in_cable(link, cable)) { return none }
+  prove if @round.is_real(@network) { layout.leads(@network.layout(), route, from, to) } by {
+    layout.route_is_real(@network.layout(), @witness_map.links, route, from, to)
+  }
+
+  @read_along(crossings(@network, from, route))
 }
 
 fn Survey.penalty(self, link: LinkId, cable: Str) -> Penalty {
-  if @network.fibers[link].cable() == cable { return (1, 0, 0, 0, 0) }
+  if @network.is_in_cable(link, cable) { return (1, 0, 0, 0, 0) }
   if @round.findings.verdict(link) == :suspect { (0, 1, 0, 0, 0) } else { no_penalty }
 }
 
