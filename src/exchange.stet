@@ -53,7 +53,7 @@ pub fn measure(sent: Stamp, replied: Stamp, returned: Stamp, max_skew: Size) -> 
 
 // Whether a clock that counted `elapsed`, and gained `gain` on true time as it did, kept within its
 // bound. It may be off by less than one more nanosecond, since it only shows whole ones.
-spec fn keeps_bound(elapsed: Int, gain: Int, bound: Int) -> Bool {
+pub spec fn keeps_bound(elapsed: Int, gain: Int, bound: Int) -> Bool {
   true_elapsed = elapsed - gain
   -(true_elapsed * bound + billion) < gain * billion < true_elapsed * bound + billion
 }

@@ -1,9 +1,11 @@
 // Whether each pair's protection may run. This only reads a finished round, so nothing that it
 // decides can reach the stations.
-import ./exchange { billion }
+import ./chain { true_offset }
+import ./exchange { billion, keeps_bound }
 import ./scenario { Pair, Scenario, Site, Time }
 import ./simulation { Round }
-import ./survey { Estimate, Obstacle, Survey }
+import ./survey { Estimate, Obstacle, Survey, is_healthy_outside }
+import ./probe { StationId }
 
 // Why a pair can't adopt this round's offset.
 pub type Reason = no_bound(Obstacle) | over_limit(bound: Int)
@@ -18,8 +20,78 @@ pub fn Status.held(self) -> Estimate? {
   }
 }
 
+// Whether the bound has room for the offset's error when the clocks had these leads, and for all
+// that they can drift in the `span` after that.
+pub spec fn lasts(held: Estimate, span: Int, pair: Pair, network: Scenario, leads: [Int]) -> Bool {
+  (some(first), some(second)) =
+    (network.sites.get(pair.ends.0), network.sites.get(pair.ends.1)) else return false
+  (held.offset - true_offset(pair.ends.0, pair.ends.1, leads)).abs()
+      + (span * first.drift_bound).ceil_div(billion)
+      + (span * second.drift_bound).ceil_div(billion)
+    <= held.bound
+}
+
+// Whether a clock that keeps its drift bound can gain this much within the span.
+pub spec fn can_gain(gain: Int, span: Int, station: StationId, network: Scenario) -> Bool {
+  network.sites.get(station) is some(site) and keeps_bound(span + gain, gain, site.drift_bound)
+}
+
+// While a bound lasts, the real error is within it, however the clocks wander.
+pub proof fn real_error_is_within_bound(
+  held: Estimate,
+  span: Int,
+  pair: Pair,
+  network: Scenario,
+  leads: [Int],
+  gains: (Int, Int),
+) {
+  require lasts(held, span, pair, network, leads)
+  require can_gain(gains.0, span, pair.ends.0, network),
+    can_gain(gains.1, span, pair.ends.1, network)
+
+  spec real_offset = true_offset(pair.ends.0, pair.ends.1, leads) + gains.1 - gains.0
+  claim (real_offset - held.offset).abs() <= held.bound
+}
+
+// Whether a new bound lasts until the next round ends, if only one cable is faulty, and each
+// holdover makes it last for one more round.
+spec fn is_sound(
+  status: Status,
+  before: Estimate?,
+  pair: Pair,
+  network: Scenario,
+  round: Round,
+) -> Bool {
+  match status {
+    :run(held) => every faulty: Text, leads: List<Int> {
+      if is_healthy_outside(faulty, network, round, leads) {
+        lasts(held, 2 * network.period, pair, network, leads)
+      }
+    }
+    :holdover(held, _) => before is some(earlier)
+      and held.offset == earlier.offset
+      and every span: Int, leads: List<Int> {
+        if lasts(earlier, span, pair, network, leads) {
+          lasts(held, span + network.period, pair, network, leads)
+        }
+      }
+    :blocked(_) => true
+  }
+}
+
 // The status of each pair. `before` is what the previous round gave, and is empty for the first.
 pub fn decide_all(network: Scenario, round: Round, before: [Status]) -> List<Status> {
+  claim result.size == network.pairs.size
+  claim every at, pair in network.pairs {
+    if result[at].held() is some(held) {
+      held.bound <= pair.limit and not round.is_down(pair.ends.0) and not round.is_down(pair.ends.1)
+    }
+  }
+
+  claim every at, pair in network.pairs {
+    is_sound(result[at], before.get(at)?.held(), pair, network, round)
+  }
+
   if network.pairs.is_empty() { return [] }  // This saves the time that a survey takes.
   surveyed = Survey.new(network, round)
   List.filled_by(
@@ -29,6 +101,20 @@ pub fn decide_all(network: Scenario, round: Round, before: [Status]) -> List<Sta
 }
 
 fn decide(pair: Pair, surveyed: Survey, before: Estimate?) -> Status {
+  claim is_sound(result, before, pair, surveyed.network, surveyed.round)
+
+  // A pair isn't kept from running, or from holding over, while its limit allows it.
+  claim if growth_of(pair, surveyed.network) returns step
+      and surveyed.estimate(pair.ends.0, pair.ends.1) returns fresh {
+    (result is :run(_)) == (fresh.bound + 2 * step <= pair.limit)
+  }
+
+  claim if growth_of(pair, surveyed.network) returns step
+      and result is :blocked(reason)
+      and before is some(held) {
+    reason is :no_bound(:down(_)) or held.bound + step > pair.limit
+  }
+
   growth = growth_of(pair, surveyed.network)
   found = surveyed.estimate(pair.ends.0, pair.ends.1) catch obstacle {
     return fall_back(before, growth, pair.limit, :no_bound(obstacle))

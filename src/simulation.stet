@@ -33,6 +33,10 @@ spec fn decisions_are_real(decisions: [Decision?], truth: Scenario) -> Bool {
   }
 }
 
+pub spec fn Round.is_down(self, station: StationId) -> Bool {
+  @decisions.get(station) is some(none)
+}
+
 spec fn is_held(decisions: [Decision?], link: LinkId) -> Bool {
   any decided in decisions {
     decided is some(decision) and decision.memory.caught.has(link)

@@ -70,6 +70,8 @@ pub fn Survey.estimate(self, first: StationId, second: StationId) -> Estimate {
     }
   }
 
+  claim (fails Obstacle.down(_)) == (@round.is_down(first) or @round.is_down(second))
+
   if @round.decisions[first] is none { fail Obstacle.down(first) }
   if @round.decisions[second] is none { fail Obstacle.down(second) }
   crossed = chain.between(@timing_path(first), @timing_path(second))
