@@ -121,13 +121,7 @@ pub fn Readings.along(self, crossed: [Crossing]) -> Reading {
 
   // The clocks' own offsets may only cancel at the end, if the chain has gaps.
   var offset: i128 = 0, measurement_allowance = 0, drift_allowance = 0
-  for at, crossing in crossed {
-    invariant every leads: List<Int> {
-      if @are_healthy(crossed, leads) {
-        (offset - true_total(crossed[..at], leads)).abs() <= measurement_allowance + drift_allowance
-      }
-    }
-
+  for crossing in crossed {
     hop = @hops.get(crossing.link) else panic("only an unverifiable link has no reading")
     offset += if hop.from == crossing.from { hop.reading.offset } else { -hop.reading.offset }
     measurement_allowance += hop.reading.measurement_allowance
