@@ -63,10 +63,15 @@ SPEC.md is a brief. These are the choices that its owner might want otherwise.
 - Each cable in the chain needs a witness: a route from A to B that avoids that cable, unverifiable
   links, lone suspects and links caught earlier, all as the report has them. It's the one with the
   fewest suspects, and ties go as for paths, even if another route would give a smaller bound.
+- A witness's margin is its readings' allowances, plus the distance between its offset and the
+  chain's. A pair's growth is each end's drift bound times the period, rounded up, and then added.
 - A pair's bound is the greatest of its witnesses' margins and its chain's allowance, plus twice its
   growth. It runs if that's at most its limit. Otherwise it holds over, with one more growth on its
   last bound, while that's within the limit and neither end is down. Once blocked, it has to run
   before it can hold over again.
+- If a pair doesn't run, its reason is the first of these: an end is down, an end has no path, a link
+  of the chain is unverifiable, a cable has no witness, or the bound is too large. A comes before B,
+  and links go in the order in which they were declared.
 - A pair's limit is required, and may be 0s. Several pairs may have the same ends.
 - The first link that names a cable declares it. Like any name, it can't be empty or contain `=`, and
   it can't be that link's own.

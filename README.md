@@ -3,7 +3,8 @@
 If a fiber is slower one way than the other, the clocks at its ends disagree by half of the
 difference, and no exchange over that fiber can show it. Around a loop, though, true offsets add up
 to zero. This command simulates substations that send probes around loops, share the results,
-isolate the suspect links, and choose timing paths that avoid them.
+isolate the suspect links, and choose timing paths that avoid them. It also says when a power link's
+protection may run.
 
     stet build
     tmp/main examples/undersea.txt
@@ -37,19 +38,48 @@ exit code is 0 whatever is found, 2 for bad input, and 3 if output was lost.
 - **Caught earlier** names the links that a running station has found to be lone suspects, and
   hasn't cleared, unless they're lone suspects in this round too. A station clears a link once it's
   checked, on a passed loop whose allowance is less than the fault's size. Until then it prefers any
-  checked path without such a link, but takes a checked path over one before an unchecked path. A
-  second, equal fault can clear a caught link, and a station that goes down forgets what it caught.
+  checked path without such a link, but takes a checked path over one before an unchecked path. The
+  size comes from the tightest loop around the other faults, and is only as exact as that loop, so
+  a fault that's close to a loop's allowance can be cleared unmended. A second, equal fault can
+  clear a caught link too, and a station that goes down forgets what it caught.
 - **True bias** is how far ahead a path would put the station's clock, as the round starts. Only
   the simulator knows it. A round with a change isn't marked, and may show a bias that was just
   mended, or a path to a reference that's down.
 
+## Protection
+A power link's protection trips falsely if the clocks at its ends disagree. A `protect` line declares
+such a pair, A and B, and the most that they may disagree by. Each pair gets a line in the report:
+
+    Protection hvdc: run, bound 4.51us, true error 10ns
+    Protection hvdc: holdover, bound 6.51us, true error 20ns (no witness for sea)
+    Protection hvdc: blocked (no witness for sea)
+
+The pair's *offset*, how far B is ahead of A, is read along its *chain*: both ends' timing paths,
+less what they share. Each cable in the chain needs a *witness*, a route from A to B that avoids it.
+The *bound* covers the offset's error whichever one cable is faulty, and what the clocks can drift
+until the next round ends. NOTES.md has the rules.
+
+- **Run** means that the bound is at most the limit, and the pair adopts the offset.
+- **Holdover** means that it keeps its last offset, and its bound grows by a round's drift.
+- **Blocked** means that it can't run, and that an end is down, or it has no last offset whose bound
+  is still within the limit.
+- **True error** is how far B is really ahead of A as the next round starts, less the pair's offset.
+  Only the simulator knows it.
+
+A change of decision or reason prints the round, and a change in these lines' times alone doesn't.
+
+**Two faulty cables can break a bound,** since a chain and its witness may then be wrong alike. So
+give links that may fail together the same `cable=`. Any other link is a cable by itself.
+
 ## Scenarios
 Each line is one of these. `#` starts a comment, and a name has to be declared before it's used.
+Stations, links, pairs and named cables can't share a name.
 
 | Line | Settings, each written as `key=value` |
 |-|-|
 | `station NAME`, with `reference` after exactly one | `offset` (0s), `drift-bound` (0ppm), and `drift` (random, within the bound) |
-| `link NAME A B` | `delay` both ways, or `out` from A and `back` from B. A trip takes up to `jitter` (0s) longer, and a healthy link's two ways may differ by `tolerance` (0s) |
+| `link NAME A B` | `delay` both ways, or `out` from A and `back` from B. A trip takes up to `jitter` (0s) longer, and a healthy link's two ways may differ by `tolerance` (0s). `cable` names the cable that it's in, and declares it if it's new |
+| `protect NAME A B` | `limit`, the greatest bound with which the pair may run or hold over |
 | `reroute LINK` | `at`, and the new `delay`, `out` or `back` |
 | `outage NAME`, of a link or a station | `from` (0s) and `until` (never) |
 | `run` | `period` of a round (1s), and `until` (one round past the last change) |
@@ -106,11 +136,11 @@ The proofs cover every call that returns. That the program never panics or hangs
 - Proved: a station holds each of its lone suspects as caught. It never lets go of a link that it
   brought into the round, unless some loop through it allows less than the remembered size.
 - Proved of the function that updates the caught links: it catches and clears just as NOTES.md says,
-  and a fault's size is the smallest total of the flagged loops through the link, if there are any.
+  and remembers the size that the findings give each fault.
 - Proved: the links chosen for "Caught earlier" are just those that a running station holds as
   caught, apart from the lone suspects of the pooled findings.
-- Only tested: the size of a fault that no flagged loop crosses. A station carries its caught links
-  from round to round until it's down, and the report prints their names, in order.
+- Only tested: a fault's size comes from the tightest loop around the other faults. A station carries
+  its caught links from round to round until it's down, and the report prints their names, in order.
 
 **Timing paths**
 - Proved: a station's path leads from it to the reference, over the scenario's links. The station
@@ -123,6 +153,20 @@ The proofs cover every call that returns. That the program never panics or hangs
   never leaves a checked link among them.
 - Only tested: stations hear of the links that work, give those two functions what they remember,
   and forget it when they're down. Ties go to the least jitter and tolerance, then the fewest hops.
+
+**Protection**
+- Proved: a pair never runs or holds over with a bound above its limit, or with an end that's down.
+- Proved: if a pair runs, and all of the pooled readings outside one cable are healthy, its real
+  error stays within the bound for two periods from when its ends joined the round, however their
+  clocks wander within their drift bounds. Each holdover keeps the offset, and gives a bound that
+  lasts one period longer.
+- Proved of the function that decides: given a round's bound and the growth, a pair runs exactly
+  when its limit allows. If it ran or held over last round, it's only blocked if an end is down or
+  the grown bound is over the limit.
+- Only tested: the chain, the witnesses, the growth and the reason are just those that the rules
+  give, so a bound is found whenever there is one, and isn't needlessly large. Each decision is
+  carried into the next round, and the true error is right.
+- Only tested: pairs and cables change no loop, suspect, caught link or timing path.
 
 **Agreement**
 - Proved: a station's findings come from all of the results that it has heard, and don't depend on

@@ -2,10 +2,10 @@
 // decides can reach the stations.
 import ./chain { true_offset }
 import ./exchange { billion, keeps_bound }
+import ./probe { StationId }
 import ./scenario { Pair, Scenario, Site, Time }
 import ./simulation { Round }
 import ./survey { Estimate, Obstacle, Survey, is_healthy_outside }
-import ./probe { StationId }
 
 // Why a pair can't adopt this round's offset.
 pub type Reason = no_bound(Obstacle) | over_limit(bound: Int)
