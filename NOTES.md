@@ -3,10 +3,10 @@
 ## Open questions
 SPEC.md is a brief. These are the choices that its owner might want otherwise.
 
-- **Which are "the other faults", if the evidence can't say?** Of five parallel fibers, two may read
-  0, two -200us and one 50us. The last is a lone suspect, 50us or 250us out, depending on which two
-  are healthy. It's sized for each smallest explanation, and the least size counts. A larger one
-  could let a loose loop clear it, against rule 7.
+- **May a preference take a station back over a link that it caught?** A caught link is checked
+  again once it's only on loops too loose to show its fault. The ticket for `prefer` would take any
+  checked path that begins with the preferred link, but rule 8 forbids one with a caught link while
+  there's a checked path with none. Rule 8 wins, so the preference waits until the link is cleared.
 
 ## Rules that must always hold
 1. A loop is flagged exactly when its total exceeds its measurement and drift allowance, so healthy
@@ -27,6 +27,8 @@ SPEC.md is a brief. These are the choices that its owner might want otherwise.
 11. If all faulty readings were in one cable when a pair adopted its offset, its real error stays
     within each bound given for that offset, until the following round ends.
 12. Pairs and cables change no loop, suspect, caught link or timing path.
+13. A timing path never visits a station twice.
+14. A preference changes no loop, suspect or caught link, and no other station's timing path.
 
 ## Other rules
 - A link is measured once in a round, near its start. Later changes show in the next round, so a
@@ -42,13 +44,21 @@ SPEC.md is a brief. These are the choices that its owner might want otherwise.
   fault's size. That's the total, ignoring sign, of the tightest loop that the round's readings make
   through the link and around the other faults, probed or not, or 1ns over that loop's allowance if
   that's more. Catching it again replaces the size.
+- If the smallest explanations differ on which are the other faults, a fault is sized for each, and
+  the least size counts. A larger one could let a loose loop clear it, against rule 7.
 - A caught link is cleared in a round in which the station finds it checked, and on a passed loop
   whose allowance is less than that size. Catching and clearing come before the choice of path.
 - A link is distrusted from when it's suspected until it's next checked, unless links that were
   distrusted already account for its group.
 - Paths are ranked by the fewest links that are caught and not checked, then distrusted, then suspect,
   then unverifiable, and then caught though checked. A link counts under the first kind that it fits.
-  Ties go to the least jitter and tolerance, and then the fewest hops.
+  Ties go to a path that begins with the station's preferred link, then to the least jitter and
+  tolerance, and then the fewest hops.
+- A station that knows a checked path that begins with its preferred link takes the best ranked of
+  those, however long or loose, unless rule 8 forbids it. If every checked path has a caught link,
+  the preferred one wins even if it has more of them.
+- A preferred link has no effect if every route that begins with it comes back through the station.
+- A station may prefer one link, which has to end at it. The reference may prefer none.
 - A station whose every path crosses a suspect still names the least bad, and labels it suspect.
 - The loops, the suspects, and the labels of links and paths come from one round's evidence alone.
 - The report's suspects and verdicts pool the evidence of every running station. If a station missed
@@ -62,7 +72,8 @@ SPEC.md is a brief. These are the choices that its owner might want otherwise.
   link that they cross in opposite directions counts twice, in the offset and in the allowance.
 - Each cable in the chain needs a witness: a route from A to B that avoids that cable, unverifiable
   links, lone suspects and links caught earlier, all as the report has them. It's the one with the
-  fewest suspects, and ties go as for paths, even if another route would give a smaller bound.
+  fewest suspects, then the least jitter and tolerance, and then the fewest hops, whatever any
+  station prefers, and even if another route would give a smaller bound.
 - A witness's margin is its readings' allowances, plus the distance between its offset and the
   chain's. A pair's growth is each end's drift bound times the period, rounded up, and then added.
 - A pair's bound is the greatest of its witnesses' margins and its chain's allowance, plus twice its
