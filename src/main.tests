@@ -834,3 +834,25 @@ test "a change of decision prints the round, and a change of times doesn't" with
     expect report.ends_with("holdover, bound 496ns, true error 0s (bound would be 546ns)\n")
   })
 }
+
+test "a station can only prefer one link, of its own, and the reference none" with scenarios {
+  network = """
+    station Grid reference
+    station Shore
+    station Island
+    link feeder Grid Shore delay=400us
+    link sea1 Shore Island delay=3ms
+    link sea2 Shore Island delay=3ms
+
+    """
+  with_tool(() => {
+    expect run_command("", input: network + "prefer Shore sea1\nprefer Island feeder\n")
+      == refusal("line 8: feeder doesn't end at Island")
+    expect run_command("", input: network + "prefer Shore feeder\nprefer Grid feeder\n")
+      == refusal("line 8: the reference can't prefer a link")
+
+    twice = "prefer Island sea1\nprefer Shore sea1\nprefer Island sea2\n"
+    expect run_command("", input: network + twice)
+      == refusal("line 9: Island already has a preference")
+  })
+}

@@ -50,6 +50,7 @@ pub data Site {
   drift: Int? = none,
   drift_bound: DriftBound = 0,
   outages: Outages = Outages.new([]),
+  preferred_link: LinkId? = none,
 }
 
 // A link. `out` is the way from its first end to its second. Each trip takes up to `jitter` longer,

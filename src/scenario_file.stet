@@ -73,11 +73,12 @@ fn Draft.add_line(edit self, line: Str) {
     }
     ["link", name, first, second] => @add_link(name, first, second, edit settings)
     ["protect", name, first, second] => @add_pair(name, first, second, edit settings)
+    ["prefer", station, link] => @add_preference(station, link)
     ["reroute", name] => @add_reroute(name, edit settings)
     ["outage", name] => @add_outage(name, edit settings)
     else => fail Mistake {
       reason: "expected run, station NAME [reference], link NAME A B, protect NAME A B, "
-        + "reroute LINK or outage NAME",
+        + "prefer STATION LINK, reroute LINK or outage NAME",
     }
   }
 
@@ -136,8 +137,23 @@ fn Draft.add_pair(edit self, name: Str, first: Str, second: Str, edit settings: 
   @pairs.push(Pair { name, ends, limit })
 }
 
+fn Draft.add_preference(edit self, station_name: Str, link_name: Str) {
+  (station, link) = (@station(station_name), @link(link_name))
+  (first, second) = @fibers[link].ends
+  if station != first and station != second {
+    fail Mistake { reason: "{link_name} doesn't end at {station_name}" }
+  }
+
+  if station == @reference { fail Mistake { reason: "the reference can't prefer a link" } }
+  if @sites[station].preferred_link is not none {
+    fail Mistake { reason: "{station_name} already has a preference" }
+  }
+
+  @sites[station].preferred_link = link
+}
+
 fn Draft.add_reroute(edit self, name: Str, edit settings: Settings) {
-  :link(link) = @look_up(name) else fail Mistake { reason: "{name} isn't a link" }
+  link = @link(name)
   at = settings.time("at") else fail Mistake { reason: "a reroute needs at=" }
   (out, back) = settings.delays()
   if out is none and back is none {
@@ -190,6 +206,11 @@ fn Draft.look_up(self, name: Str) -> Named {
 fn Draft.station(self, name: Str) -> StationId {
   :station(station) = @look_up(name) else fail Mistake { reason: "{name} isn't a station" }
   station
+}
+
+fn Draft.link(self, name: Str) -> LinkId {
+  :link(link) = @look_up(name) else fail Mistake { reason: "{name} isn't a link" }
+  link
 }
 
 // A line's key=value words. Reading one removes it, so any that are left over are mistakes.

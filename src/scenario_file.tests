@@ -6,6 +6,7 @@ const sample = """
 
   link cable A Ø delay=3ms back=3.1ms jitter=1us tolerance=2us cable=sea  # undersea
   protect hvdc Ø A limit=50us
+  prefer A cable
   reroute cable at=4s out=5ms
   outage cable from=6s until=7s
   outage A from=8s
@@ -20,6 +21,7 @@ test "every kind of line is read" {
         drift: -1500,
         drift_bound: 2000,
         outages: Outages.new([Outage { from: 8_000_000_000, until: none }]),
+        preferred_link: 0,
       },
       Site { name: "Ø" },
     ],
@@ -109,6 +111,22 @@ test "a pair or a cable can't go out, or be rerouted" {
   name = each("hvdc", "sea")
   expect mistake_in("outage {name}") == "{name} isn't a link or a station"
   expect mistake_in("reroute {name} at=1s out=2ms") == "{name} isn't a link"
+}
+
+test "a preference needs a station and a link, and has no settings" {
+  expect mistake_in("prefer B x") == "accepted"
+  expect mistake_in("prefer x B") == "x isn't a station"
+  expect mistake_in("prefer B y") == "y isn't declared above this line"
+  expect mistake_in("prefer B x at=1s") == "at= doesn't belong on this line"
+  expect mistake_in(each("prefer B", "prefer B x fiber")).contains(" prefer STATION LINK, ")
+  name = each("A", "hvdc", "sea")
+  expect mistake_in("prefer B {name}") == "{name} isn't a link"
+}
+
+test "both ends may prefer a link, but neither may say so twice" {
+  both = pair + "station C\nlink y B C delay=1ms\nprefer B y\nprefer C y\n"
+  expect parse(both).sites.map(site => site.preferred_link) == [none, 1, 1]
+  expect parse(both + "prefer B y") fails Invalid { line: 8, reason: "B already has a preference" }
 }
 
 test "mistakes in the outline are refused" {
