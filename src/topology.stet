@@ -198,6 +198,18 @@ pub fn Topology.best_route(
   best
 }
 
+// The best of the routes that begin with the link `first`, and don't come back through `from`.
+pub fn Topology.best_route_over(
+  self,
+  first: LinkId,
+  from: StationId,
+  to: StationId,
+  penalty: fn(LinkId) -> Penalty,
+) -> List<LinkId>? {
+  links = @links.filter(link => link.id == first or (link.ends.0 != from and link.ends.1 != from))
+  Topology.new(@links_at.size, links).best_route(from, to, penalty)
+}
+
 pub fn Topology.has_loop_through(self, id: LinkId) -> Bool {
   link = @links.first_where(link => link.id == id) else return false
   detour = @best_route(link.ends.0, link.ends.1, other => if other == id {

@@ -48,6 +48,11 @@ const kinds: List<Penalty> = [
   (0, 0, 0, 0, 1),
 ]
 
+fn random_penalties(ends: Ends, seed: u64) -> List<Penalty> {
+  var rng = random.new(seed)
+  ends.map(_ => if rng.chance(0.5) { kinds[rng.below(kinds.size)] } else { no_penalty })
+}
+
 test "the best route is the best of them all" (
   pairs: Pairs,
   from: SmallStation,
@@ -55,14 +60,39 @@ test "the best route is the best of them all" (
   seed: u64,
 ) {
   ends = ends_of(pairs)
-  var rng = random.new(seed)
-  penalties = ends.map(_ => if rng.chance(0.5) { kinds[rng.below(kinds.size)] } else { no_penalty })
+  penalties = random_penalties(ends, seed)
   routes = all_routes(ends, from, to)
   best = topology_of(ends).best_route(from, to, id => penalties[id])
   expect (best is none) == routes.is_empty()
   if best is some(route) {
     expect routes.has(route)
     expect routes.all(other => cost_of(route, penalties) <= cost_of(other, penalties))
+  }
+}
+
+test "no route begins with a link that only leads back, or that isn't on the map" {
+  // A ring hangs from station 1.
+  topology = topology_of([(0, 1), (1, 2), (2, 3), (3, 1)])
+  expect topology.best_route_over(0, 1, 0, _ => no_penalty) == [0]
+  expect topology.best_route_over(each(1, 3, 4), 1, 0, _ => no_penalty) is none
+  expect topology.best_route_over(2, 2, 0, _ => no_penalty) == [2, 3, 0]
+}
+
+test "the best route over a link is the best of those that begin with it" (
+  pairs: Pairs,
+  seed: u64,
+) {
+  ends = ends_of(pairs)
+  penalties = random_penalties(ends, seed)
+  for from in 1..5 {
+    for first in 0..ends.size {
+      routes = all_routes(ends, from, 0).filter(route => route[0] == first)
+      best = topology_of(ends).best_route_over(first, from, 0, id => penalties[id])
+      expect (best is none) == routes.is_empty()
+      route = best else continue
+      expect routes.has(route)
+      expect routes.all(other => cost_of(route, penalties) <= cost_of(other, penalties))
+    }
   }
 }
 
