@@ -2,7 +2,9 @@
 import ./layout { Layout, are_real, is_bridge }
 import ./probe { LinkId, Loop, StationId, are_twins, is_lone_fault, is_true_to, keeps_twins }
 import ./suspects { Group }
-import ./topology { Counts, Penalty, Topology, is_route, no_penalty, total_penalty }
+import ./topology {
+  Counts, Penalty, Topology, begins_with, is_route, no_penalty, penalty_along, total_penalty,
+}
 
 part proofs/findings
 
@@ -228,14 +230,16 @@ pub spec fn Findings.could_show(self, link: LinkId, size: Int) -> Bool {
   any each in @loops { each.crosses(link) and size > each.allowance }
 }
 
-// Chooses the path with the fewest risks, and then the least measurement allowance. Returns none if
-// the reference can't be reached.
+// Chooses the path with the fewest risks, and then the least measurement allowance, unless the best
+// one that begins with the preferred link wins over it. Returns none if the reference can't be
+// reached.
 pub fn Findings.timing_path(
   self,
   topology: Topology,
   memory: Memory,
   station: StationId,
   reference: StationId,
+  preferred_link: LinkId? = none,
 ) -> TimingPath? {
   claim if result is some(path) { path.verdict == @verdict_on_path(path.links) }
   claim if result is some(path) { is_route(topology.links, path.links, station, reference) }
@@ -248,7 +252,9 @@ pub fn Findings.timing_path(
 
   claim every other: List<LinkId> {
     if is_route(topology.links, other, station, reference) {
-      result is some(path) and @risks(path.links, memory) <= @risks(other, memory)
+      result is some(path)
+        and (@risks(path.links, memory) <= @risks(other, memory)
+          or (path.verdict == :checked and begins_with(path.links, preferred_link)))
     }
   }
 
@@ -258,7 +264,7 @@ pub fn Findings.timing_path(
     }
   }
 
-  links = try topology.best_route(station, reference, link => @penalty(link, memory))
+  var links = try topology.best_route(station, reference, link => @penalty(link, memory))
   prove every route: List<LinkId> {
     total_penalty(route, link => @penalty(link, memory)) == @risks(route, memory)
   } by {
@@ -271,7 +277,24 @@ pub fn Findings.timing_path(
     fewer_risks_are_as_safe(self, memory, links, other)
   }
 
+  // If the best path already begins with that link, a second search might break a tie another way.
+  if preferred_link is some(first)
+      and links.first() != first
+      and topology.best_route_over(first, station, reference, link => @penalty(link, memory))
+        is some(preferred)
+      and @preference_wins(preferred, links, memory) {
+    links = preferred
+  }
+
   TimingPath { links, verdict: @verdict_on_path(links) }
+}
+
+// A preferred path wins a tie. If it's checked it wins anyway, except that it can't take a station
+// from a checked path with no caught link to one that has some (rule 8 in NOTES.md).
+fn Findings.preference_wins(self, preferred: [LinkId], best: [LinkId], memory: Memory) -> Bool {
+  least = penalty_along(best, link => @penalty(link, memory))
+  is_tied = penalty_along(preferred, link => @penalty(link, memory)) == least
+  is_tied or (@verdict_on_path(preferred) == :checked and least != no_penalty)
 }
 
 fn Findings.penalty(self, link: LinkId, memory: Memory) -> Penalty {

@@ -118,6 +118,24 @@ test "a caught link can be ranked however many stations there are" {
   expect Findings.new([]).timing_path(topology, memory, 1, 0)?.links == [1]
 }
 
+// The path from station 2, if no loop is flagged.
+fn path_preferring(preferred: LinkId?, caught: [Size], network: Ends = ends) -> List<Size>? {
+  topology = Topology.new(6, List.filled_by(network.size, id => Link { id, ends: network[id] }))
+  findings = Findings.new(probe_everything(network, network.map(_ => 0)))
+  memory = Memory { caught: Map.of(caught, link => (link, 500)) }
+  findings.timing_path(topology, memory, 2, 0, preferred)?.links
+}
+
+test "a caught link anywhere on the preferred path gives way to a checked path with none" {
+  expect path_preferring(1, []) == [1, 0]
+  expect path_preferring(1, [each(1, 0)]) == [4]
+}
+
+test "if every checked path has a caught link, the preferred one may have more" {
+  expect path_preferring(none, [0, 1, 2, 4]) == [4]
+  expect path_preferring(1, [0, 1, 2, 4]) == [1, 0]
+}
+
 // The findings for parallel fibers, if each is probed only together with the first.
 fn beside_the_first(errors: [Int]) -> Findings {
   fibers: Ends = List.filled(errors.size, (Size(0), Size(1)))

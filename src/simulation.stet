@@ -108,6 +108,7 @@ fn configs_for(scenario: Scenario) -> List<Config> {
     drift_bound: scenario.sites[id].drift_bound,
     step_time: scenario.period / steps_per_round,
     ports: [],
+    preferred_link: scenario.sites[id].preferred_link,
   })
 
   for link, fiber in scenario.fibers {

@@ -23,6 +23,7 @@ pub data Config {
   drift_bound: DriftBound,
   step_time: Size,
   ports: List<Port>,
+  preferred_link: LinkId? = none,
 }
 
 // The loops that one station's probes got around. Those that passed are evidence too.
@@ -296,7 +297,7 @@ fn Station.decide(self) -> Decision {
   }
 
   known = @topology()
-  path = found.timing_path(known, memory, @config.id, @config.reference)
+  path = found.timing_path(known, memory, @config.id, @config.reference, @config.preferred_link)
   if path is some(chosen) {
     prove every network: Layout {
       if @fits(network, @config) { leads(network, chosen.links, @config.id, @config.reference) }

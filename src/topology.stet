@@ -27,6 +27,10 @@ pub spec fn is_route(links: [Link], route: [LinkId], from: StationId, to: Statio
   }
 }
 
+pub spec fn begins_with(route: [LinkId], link: LinkId?) -> Bool {
+  route.first() is some(first) and link == first
+}
+
 pub type Topology { pub readonly links: List<Link>, links_at: List<List<Link>> }
   claim is_indexed(@links, @links_at)
 
@@ -68,6 +72,12 @@ fn Cost.plus(self, other: Cost) -> Cost {
     allowance: @allowance + other.allowance,
     hops: @hops + other.hops,
   }
+}
+
+pub fn penalty_along(route: [LinkId], penalty: fn(LinkId) -> Penalty) -> Penalty {
+  var total = Cost {}
+  for link in route { total = total.plus(Cost { penalty: penalty(link) }) }
+  total.penalty
 }
 
 // The best way found from a root to a station. `last_link` is none at the root itself.
