@@ -63,3 +63,19 @@ pub fn with_pairs(take network: Scenario, seed: u64) -> Scenario {
 
   network
 }
+
+// Has about half of the stations prefer one of their links.
+pub fn with_preferences(take network: Scenario, seed: u64) -> Scenario {
+  var rng = random.stream(seed, 4)
+  for station in 0..network.sites.size {
+    if station == network.reference or rng.chance(0.5) { continue }
+    var own = List<Size>()
+    for link, fiber in network.fibers {
+      if fiber.ends.0 == station or fiber.ends.1 == station { own.push(link) }
+    }
+
+    network.sites[station].preferred_link = rng.choice(own)
+  }
+
+  network
+}

@@ -4,10 +4,11 @@ import random
 import ./exchange { Reading, billion }
 import ./findings { Findings, Memory }
 import ./helpers { Ends, all_loops_through, all_routes }
-import ./networks { add_outage, healthy_network, reroute, second, slow_down }
+import ./networks { add_outage, healthy_network, reroute, second, slow_down, with_preferences }
 import ./report { Reporter }
 import ./scenario { Fiber, Outage, Outages, Scenario, Site, Way }
 import ./simulation { Round, Simulation }
+import ./station { Decision }
 
 const round_count = 8
 
@@ -299,6 +300,91 @@ test "stations remember what a plain list does, and take the best path by it" (s
   }
 }
 
+// The routes that tie for a station's path, by the rules for preferred links in NOTES.md.
+fn best_paths(
+  routes: [List<Size>],
+  preferred: Size?,
+  decision: Decision,
+  network: Scenario,
+) -> List<List<Size>> {
+  Decision { findings: view, memory, .. } = decision
+  checked = routes.filter(route => route.all(link => view.verdict(link) == :checked))
+  clean = checked.filter(route => not route.any(link => memory.caught.has(link)))
+  allowed = if clean.is_empty() { checked } else { clean }
+  favored = allowed.filter(route => route[0] == preferred)
+  candidates = if favored.is_empty() { routes } else { favored }
+  ranked = candidates.map(route => {
+    usual = rank(route, memory, view, network)
+    (usual[..5] + [if route[0] == preferred { 0 } else { 1 }] + usual[5..], route)
+  })
+
+  best = ranked.map(each => each.0).min()
+  ranked.filter(each => each.0 == best).map(each => each.1)
+}
+
+// Two links are faulty from the start, and the tight ones go out one by one. That leaves the links
+// that were caught on loops that check them, but can't clear them.
+fn loosening_run(seed: u64) -> Scenario {
+  var rng = random.new(seed)
+  station_count = Size(rng.between(2, 4))
+  ends = random_ends(station_count, edit rng) + random_ends(station_count, edit rng)
+  var network = healthy_network(station_count, ends, edit rng)
+  network.round_count = round_count
+  for link in 0..ends.size {
+    edit fiber = network.fibers[link]
+    if link < 2 {
+      reroute(edit fiber.out, 0, fiber.out.delay + (2_000_000 << link))
+    } else if rng.chance(0.3) {
+      fiber.tolerance = 20_000_000
+    } else {
+      from = rng.between(1, round_count - 1) * network.period
+      add_outage(edit fiber.outages, Outage { from, until: none })
+    }
+  }
+
+  network
+}
+
+fn preferring_run(seed: u64) -> Scenario {
+  with_preferences(each(random_run(seed, 3).0, loose_run(seed), loosening_run(seed)), seed)
+}
+
+test "a station follows its preference as the rules say, and visits no station twice" (seed: u64) {
+  network = preferring_run(seed)
+  ends = network.fibers.map(fiber => fiber.ends)
+  for round in play(network, seed) {
+    for id, site in network.sites {
+      if site.preferred_link is none { continue }
+      decision = round.decisions[id] else continue
+      if decision.path is some(path) {
+        expect all_routes(ends, id, network.reference).has(path.links)
+      }
+
+      routes = all_routes(steady_ends(network, round) else continue, id, network.reference)
+      expect (decision.path is none) == routes.is_empty()
+      if decision.path is some(path) {
+        expect best_paths(routes, site.preferred_link, decision, network).has(path.links)
+      }
+    }
+  }
+}
+
+fn without_path_of(station: Size, take rounds: List<Round>) -> List<Round> {
+  for edit round in rounds {
+    if edit round.decisions[station] is some(decision) { decision.path = none }
+  }
+
+  rounds
+}
+
+test "a preference changes nothing in a round but that station's path" (seed: u64) {
+  var network = preferring_run(seed)
+  id = network.sites.find_where(site => site.preferred_link is not none) else return
+  before = without_path_of(id, play(network, seed))
+  network.sites[id].preferred_link = none
+  expect without_path_of(id, play(network, seed)) == before
+}
+
 // Returns a small network with many loops, and its faulty links. The faults come as rounds start,
 // and never mend or cancel. Each link is either far too loose to show them, or tight enough.
 pub fn worsening_run(seed: u64) -> (Scenario, List<Size>) {
@@ -505,4 +591,29 @@ test "the loose runs have caught links that are resized, kept though checked, an
   }
 
   expect resized >= 10 and kept >= 10 and cleared >= 10
+}
+
+test "the preferences win outright, win ties, lose, and give way to rule 8" {
+  var outright = 0, tied = 0, lost = 0, overruled = 0
+  for seed in 0..400 {
+    plain = loosening_run(u64(seed))
+    network = with_preferences(plain, u64(seed))
+    usual = play(plain, u64(seed))
+    for index, round in play(network, u64(seed)) {
+      for id, site in network.sites {
+        link = site.preferred_link else continue
+        decision = round.decisions[id] else continue
+        path = decision.path else continue
+        if path != usual[index].decisions[id]?.path {
+          if path.verdict == :checked { outright += 1 } else { tied += 1 }
+        } else if path.links[0] != link {
+          verdict = decision.findings.verdict(link)
+          if verdict == :suspect { lost += 1 }
+          if verdict == :checked and decision.memory.caught.has(link) { overruled += 1 }
+        }
+      }
+    }
+  }
+
+  expect outright >= 10 and tied >= 10 and lost >= 10 and overruled >= 10
 }

@@ -1,5 +1,5 @@
 import ./helpers { all_routes }
-import ./networks { with_pairs }
+import ./networks { with_pairs, with_preferences }
 import ./rounds { lone_suspects, loose_run, play, random_run, read_along, worsening_run }
 import ./scenario_file
 
@@ -33,6 +33,21 @@ test "a witness with no suspect beats a tighter one, and then the fewest hops wi
   expect estimate_in(detour + "link y A B delay=1ms out=1000020ns tolerance=198ns").bound == 110
   expect estimate_in(detour + "link y A B delay=1ms tolerance=1us\nreroute ac at=0s out=2ms").bound
     == 501
+}
+
+test "a link that both ends prefer is crossed both ways, and counts twice" {
+  network = scenario_file.parse("""
+    station Grid reference
+    station A
+    station B offset=5ms
+    link a Grid A delay=1ms
+    link b Grid B delay=1ms
+    link sea A B out=1000200ns back=1ms tolerance=998ns
+    prefer A sea
+    prefer B sea
+    """)
+  expect Survey.new(network, play(network, 1)[0]).estimate(1, 2)
+    == Estimate { offset: 5_000_000 + 2 * 100, bound: 2 * 500 + 1 + 1 }
 }
 
 test "the obstacle is the first that fits" {
@@ -123,7 +138,8 @@ fn model_estimates(a: Size, b: Size, network: Scenario, round: Round) -> List<Es
 }
 
 test "an estimate, or its obstacle, is what trying every route gives" (seed: u64) {
-  network = with_pairs(each(random_run(seed, 3).0, loose_run(seed), worsening_run(seed).0), seed)
+  paired = with_pairs(each(random_run(seed, 3).0, loose_run(seed), worsening_run(seed).0), seed)
+  network = each(paired, with_preferences(paired, seed))
   for round in play(network, seed) {
     surveyed = Survey.new(network, round)
     for pair in network.pairs {
