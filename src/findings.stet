@@ -271,10 +271,10 @@ pub fn Findings.timing_path(
     penalty_counts_risks(self, memory, route)
   }
 
-  prove every other: List<LinkId> {
-    if @risks(links, memory) <= @risks(other, memory) { @is_as_safe(links, other, memory) }
+  prove every route: List<LinkId>, other: List<LinkId> {
+    if @risks(route, memory) <= @risks(other, memory) { @is_as_safe(route, other, memory) }
   } by {
-    fewer_risks_are_as_safe(self, memory, links, other)
+    fewer_risks_are_as_safe(self, memory, route, other)
   }
 
   // If the best path already begins with that link, a second search might break a tie another way.
@@ -292,6 +292,12 @@ pub fn Findings.timing_path(
 // A preferred path wins a tie. If it's checked it wins anyway, except that it can't take a station
 // from a checked path with no caught link to one that has some (rule 8 in NOTES.md).
 fn Findings.preference_wins(self, preferred: [LinkId], best: [LinkId], memory: Memory) -> Bool {
+  claim result
+    == (@risks(preferred, memory) == @risks(best, memory)
+      or (preferred.all(link => @verdict(link) == :checked) and not @is_clean(best, memory)))
+
+  proof penalty_counts_risks(self, memory, best)
+  proof penalty_counts_risks(self, memory, preferred)
   least = penalty_along(best, link => @penalty(link, memory))
   is_tied = penalty_along(preferred, link => @penalty(link, memory)) == least
   is_tied or (@verdict_on_path(preferred) == :checked and least != no_penalty)

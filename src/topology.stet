@@ -75,6 +75,8 @@ fn Cost.plus(self, other: Cost) -> Cost {
 }
 
 pub fn penalty_along(route: [LinkId], penalty: fn(LinkId) -> Penalty) -> Penalty {
+  claim result == total_penalty(route, penalty)
+
   var total = Cost {}
   for link in route { total = total.plus(Cost { penalty: penalty(link) }) }
   total.penalty
@@ -216,8 +218,15 @@ pub fn Topology.best_route_over(
   to: StationId,
   penalty: fn(LinkId) -> Penalty,
 ) -> List<LinkId>? {
-  links = @links.filter(link => link.id == first or (link.ends.0 != from and link.ends.1 != from))
-  Topology.new(@links_at.size, links).best_route(from, to, penalty)
+  claim if result is some(route) {
+    is_route(@links, route, from, to) and (route.is_empty() or begins_with(route, first))
+  }
+
+  kept = @links.filter(link => link.id == first or (link.ends.0 != from and link.ends.1 != from))
+  narrowed = Topology.new(@links_at.size, kept)
+  best = try narrowed.best_route(from, to, penalty)
+  proof narrowed_route_is_real(@links, narrowed.links, first, best, from, to)
+  best
 }
 
 pub fn Topology.has_loop_through(self, id: LinkId) -> Bool {

@@ -190,3 +190,32 @@ proof fn no_route_is_better(
     }
   }
 }
+
+// Whether `kept` has just those of the links that are `first`, or that don't end at `from`.
+spec fn is_narrowed(links: [Link], kept: [Link], first: LinkId, from: StationId) -> Bool {
+  every link: Link {
+    kept.has(link) == (links.has(link) and (link.id == first or not link.ends_at(from)))
+  }
+}
+
+proof fn narrowed_route_is_real(
+  links: [Link],
+  kept: [Link],
+  first: LinkId,
+  route: [LinkId],
+  from: StationId,
+  to: StationId,
+) {
+  require is_narrowed(links, kept, first, from), is_route(kept, route, from, to)
+  claim is_route(links, route, from, to) and (route.is_empty() or begins_with(route, first))
+
+  if route.last() is some(last) {
+    rest = route[..route.size - 1]
+    crossed = kept.first_where(
+      link => link.id == last and link.ends_at(to) and is_route(kept, rest, from, link.far_end(to))
+    )
+    if crossed is some(link) {
+      narrowed_route_is_real(links, kept, first, rest, from, link.far_end(to))
+    }
+  }
+}
