@@ -3,7 +3,8 @@ import ./layout { Layout, are_real, is_bridge }
 import ./probe { LinkId, Loop, StationId, are_twins, is_lone_fault, is_true_to, keeps_twins }
 import ./suspects { Group }
 import ./topology {
-  Counts, Penalty, Topology, begins_with, is_route, no_penalty, penalty_along, total_penalty,
+  Counts, Penalty, Topology, begins_with, is_path, is_route, no_penalty, penalty_along,
+  total_penalty,
 }
 
 part proofs/findings
@@ -243,6 +244,7 @@ pub fn Findings.timing_path(
 ) -> TimingPath? {
   claim if result is some(path) { path.verdict == @verdict_on_path(path.links) }
   claim if result is some(path) { is_route(topology.links, path.links, station, reference) }
+  claim if result is some(path) { is_path(topology.links, path.links, station, reference, []) }
   claim every other: List<LinkId> {
     if is_route(topology.links, other, station, reference) {
       result is some(path)

@@ -1,6 +1,6 @@
 // The network as it's built, for claims about what the stations make of it. No station knows it.
 import ./probe { Hop, LinkId, Loop, StationId, is_walk }
-import ./topology { Link, is_route }
+import ./topology { Link, is_path, is_route }
 
 // The two ends of each link, in the order of their ids.
 pub type Layout = List<(StationId, StationId)>
@@ -44,6 +44,45 @@ pub proof fn route_is_real(
   require every link in links { has_link(layout, link) }
   require is_route(links, route, from, to)
   claim leads(layout, route, from, to)
+}
+
+// The stations that a route visits on its way to `to`, in order and with both of its ends.
+spec fn stations_on(layout: Layout, route: [LinkId], to: StationId) -> [StationId] {
+  last = route.last() else return [to]
+  (first, second) = layout.get(last) else return [to]
+  stations_on(layout, route[..route.size - 1], if to == first { second } else { first }) + [to]
+}
+
+pub spec fn visits_none_twice(layout: Layout, route: [LinkId], to: StationId) -> Bool {
+  stations_on(layout, route, to).all_distinct(station => station)
+}
+
+pub proof fn path_visits_none_twice(
+  layout: Layout,
+  links: [Link],
+  route: [LinkId],
+  from: StationId,
+  to: StationId,
+  later: [StationId],
+) {
+  require every link in links { has_link(layout, link) }
+  require is_path(links, route, from, to, later)
+  claim visits_none_twice(layout, route, to)
+  claim every station in stations_on(layout, route, to) { not later.has(station) }
+
+  if route.last() is some(last) {
+    rest = route[..route.size - 1]
+    if layout.get(last) is some((first, second)) {
+      path_visits_none_twice(
+        layout,
+        links,
+        rest,
+        from,
+        if to == first { second } else { first },
+        later + [to],
+      )
+    }
+  }
 }
 
 // Whether the stations fall into two sides that no other link joins. That's what it means for a

@@ -7,7 +7,7 @@
 // 4. Work out the suspects, and choose a path to the reference.
 import ./exchange { DriftBound, LocalClock, Reading, Stamp }
 import ./findings { Findings, Memory, TimingPath }
-import ./layout { Layout, are_real, follows, has_link, joins, leads }
+import ./layout { Layout, are_real, follows, has_link, joins, leads, visits_none_twice }
 import ./probe { LinkId, Loop, Probe, StationId }
 import ./topology { Link, Topology, is_route }
 
@@ -43,10 +43,14 @@ pub type Action = send(LinkId, Message) | set_timer(Size)
 
 pub data Decision { findings: Findings, path: TimingPath?, memory: Memory }
 
-// Whether its loops are made of the network's links, and its path leads over them to the reference.
+// Whether its loops are made of the network's links, and its path leads over them to the reference
+// without visiting a station twice.
 pub spec fn Decision.is_real(self, network: Layout, station: Int, reference: StationId) -> Bool {
   are_real(@findings.loops, network)
-    and if @path is some(path) { leads(network, path.links, station, reference) }
+    and if @path is some(path) {
+      leads(network, path.links, station, reference)
+        and visits_none_twice(network, path.links, reference)
+    }
 }
 
 type Step = measuring | probing | sharing | decided
@@ -300,9 +304,20 @@ fn Station.decide(self) -> Decision {
   path = found.timing_path(known, memory, @config.id, @config.reference, @config.preferred_link)
   if path is some(chosen) {
     prove every network: Layout {
-      if @fits(network, @config) { leads(network, chosen.links, @config.id, @config.reference) }
+      if @fits(network, @config) {
+        leads(network, chosen.links, @config.id, @config.reference)
+          and visits_none_twice(network, chosen.links, @config.reference)
+      }
     } by {
       layout.route_is_real(network, known.links, chosen.links, @config.id, @config.reference)
+      layout.path_visits_none_twice(
+        network,
+        known.links,
+        chosen.links,
+        @config.id,
+        @config.reference,
+        [],
+      )
     }
   }
 

@@ -27,6 +27,23 @@ pub spec fn is_route(links: [Link], route: [LinkId], from: StationId, to: Statio
   }
 }
 
+// Whether it's a route that visits no station twice, and none of those in `later`.
+pub spec fn is_path(
+  links: [Link],
+  route: [LinkId],
+  from: StationId,
+  to: StationId,
+  later: [StationId],
+) -> Bool {
+  if later.has(to) { return false }
+  last = route.last() else return from == to
+  any link in links {
+    link.id == last
+      and link.ends_at(to)
+      and is_path(links, route[..route.size - 1], from, link.far_end(to), later + [to])
+  }
+}
+
 pub spec fn begins_with(route: [LinkId], link: LinkId?) -> Bool {
   route.first() is some(first) and link == first
 }
@@ -182,6 +199,7 @@ pub fn Topology.best_route(
   penalty: fn(LinkId) -> Penalty,
 ) -> List<LinkId>? {
   claim if result is some(route) { is_route(@links, route, from, to) }
+  claim if result is some(route) { is_path(@links, route, from, to, []) }
   claim every other: List<LinkId> {
     if is_route(@links, other, from, to) {
       result is some(route) and total_penalty(route, penalty) <= total_penalty(other, penalty)
@@ -201,10 +219,12 @@ pub fn Topology.best_route(
   prove every top in 0..tree.arrivals.size {
     if climbs(tree.arrivals, best, from, top) {
       is_route(@links, best, from, top)
+        and is_path(@links, best, from, top, [])
         and costs_more(tree.arrivals, from, top, total_penalty(best, penalty))
     }
   } by {
     climb_is_route(tree.arrivals, @links, to, penalty, best, from, top)
+    climb_is_path(tree.arrivals, @links, to, penalty, best, from, top, [])
   }
 
   best
@@ -222,10 +242,13 @@ pub fn Topology.best_route_over(
     is_route(@links, route, from, to) and (route.is_empty() or begins_with(route, first))
   }
 
+  claim if result is some(route) { is_path(@links, route, from, to, []) }
+
   kept = @links.filter(link => link.id == first or (link.ends.0 != from and link.ends.1 != from))
   narrowed = Topology.new(@links_at.size, kept)
   best = try narrowed.best_route(from, to, penalty)
   proof narrowed_route_is_real(@links, narrowed.links, first, best, from, to)
+  proof more_links_keep_a_path(@links, narrowed.links, best, from, to, [])
   best
 }
 

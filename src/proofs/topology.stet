@@ -38,6 +38,7 @@ spec fn is_linked(
     and near < arrivals.size
     and arrivals[near] is some(before)
     and arrival.cost.penalty == added(before.cost.penalty, penalty(link.id))
+    and arrival.cost.hops == before.cost.hops + 1
 }
 
 spec fn is_tree(
@@ -153,6 +154,36 @@ proof fn climb_is_route(
   }
 }
 
+spec fn hops_to(arrivals: [Arrival?], station: StationId) -> Int {
+  if arrivals.get(station) is some(some(arrival)) { arrival.cost.hops } else { 0 }
+}
+
+// Each step of a climb is one hop nearer to the root, so it can't come back to a station.
+proof fn climb_is_path(
+  arrivals: [Arrival?],
+  links: [Link],
+  root: StationId,
+  penalty: fn(LinkId) -> Penalty,
+  route: [LinkId],
+  start: StationId,
+  end: StationId,
+  later: [StationId],
+) {
+  require is_tree(arrivals, links, root, penalty), climbs(arrivals, route, start, end)
+  require every station in later { hops_to(arrivals, station) < hops_to(arrivals, end) }
+  claim is_path(links, route, start, end, later)
+
+  if route.last() is some(last) {
+    rest = route[..route.size - 1]
+    before = range_list(0, arrivals.size).first_where(
+      station => steps_to(arrivals, station, last, end) and climbs(arrivals, rest, start, station)
+    )
+    if before is some(station) {
+      climb_is_path(arrivals, links, root, penalty, rest, start, station, later + [end])
+    }
+  }
+}
+
 // Once every link has been tried, no route can beat the tree.
 proof fn no_route_is_better(
   arrivals: [Arrival?],
@@ -216,6 +247,31 @@ proof fn narrowed_route_is_real(
     )
     if crossed is some(link) {
       narrowed_route_is_real(links, kept, first, rest, from, link.far_end(to))
+    }
+  }
+}
+
+proof fn more_links_keep_a_path(
+  links: [Link],
+  kept: [Link],
+  route: [LinkId],
+  from: StationId,
+  to: StationId,
+  later: [StationId],
+) {
+  require every link in kept { links.has(link) }
+  require is_path(kept, route, from, to, later)
+  claim is_path(links, route, from, to, later)
+
+  if route.last() is some(last) {
+    rest = route[..route.size - 1]
+    crossed = kept.first_where(
+      link => link.id == last
+        and link.ends_at(to)
+        and is_path(kept, rest, from, link.far_end(to), later + [to])
+    )
+    if crossed is some(link) {
+      more_links_keep_a_path(links, kept, rest, from, link.far_end(to), later + [to])
     }
   }
 }
