@@ -266,6 +266,13 @@ pub fn Findings.timing_path(
     }
   }
 
+  claim every other: List<LinkId> {
+    if is_path(topology.links, other, station, reference, [])
+        and begins_with(other, preferred_link) {
+      result is some(path) and @heeds(preferred_link, path.links, other, memory)
+    }
+  }
+
   var links = try topology.best_route(station, reference, link => @penalty(link, memory))
   prove every route: List<LinkId> {
     total_penalty(route, link => @penalty(link, memory)) == @risks(route, memory)
@@ -289,6 +296,24 @@ pub fn Findings.timing_path(
   }
 
   TimingPath { links, verdict: @verdict_on_path(links) }
+}
+
+// Whether a station may take `chosen`, if it knows a path `offered` that begins with its preferred
+// link. It only leaves that link for fewer risks, and only rule 8 can overrule a checked path.
+pub spec fn Findings.heeds(
+  self,
+  preferred_link: LinkId?,
+  chosen: [LinkId],
+  offered: [LinkId],
+  memory: Memory,
+) -> Bool {
+  if begins_with(chosen, preferred_link) {
+    @risks(chosen, memory) <= @risks(offered, memory)
+  } else if offered.all(link => @verdict(link) == :checked) {
+    @is_clean(chosen, memory) and not @is_clean(offered, memory)
+  } else {
+    @risks(chosen, memory) < @risks(offered, memory)
+  }
 }
 
 // A preferred path wins a tie. If it's checked it wins anyway, except that it can't take a station

@@ -9,7 +9,7 @@ import ./exchange { DriftBound, LocalClock, Reading, Stamp }
 import ./findings { Findings, Memory, TimingPath }
 import ./layout { Layout, are_real, follows, has_link, joins, leads, visits_none_twice }
 import ./probe { LinkId, Loop, Probe, StationId }
-import ./topology { Link, Topology, is_route }
+import ./topology { Link, Topology, begins_with, is_path, is_route }
 
 part proofs/station
 
@@ -275,6 +275,16 @@ fn Station.decide(self) -> Decision {
       if is_route(map.links, other, @config.id, @config.reference)
           and result.findings.is_clean(other, result.memory) {
         result.path is some(path) and result.findings.is_clean(path.links, result.memory)
+      }
+    }
+  }
+
+  claim if @topology() returns map {
+    every other: List<LinkId> {
+      if is_path(map.links, other, @config.id, @config.reference, [])
+          and begins_with(other, @config.preferred_link) {
+        result.path is some(path)
+          and result.findings.heeds(@config.preferred_link, path.links, other, result.memory)
       }
     }
   }

@@ -35,6 +35,8 @@ pub spec fn is_path(
   to: StationId,
   later: [StationId],
 ) -> Bool {
+  claim if result { is_route(links, route, from, to) }
+
   if later.has(to) { return false }
   last = route.last() else return from == to
   any link in links {
@@ -243,9 +245,24 @@ pub fn Topology.best_route_over(
   }
 
   claim if result is some(route) { is_path(@links, route, from, to, []) }
+  claim every other: List<LinkId> {
+    if is_path(@links, other, from, to, []) and begins_with(other, first) {
+      result is some(route)
+        and begins_with(route, first)
+        and total_penalty(route, penalty) <= total_penalty(other, penalty)
+    }
+  }
 
   kept = @links.filter(link => link.id == first or (link.ends.0 != from and link.ends.1 != from))
   narrowed = Topology.new(@links_at.size, kept)
+  prove every other: List<LinkId> {
+    if is_path(@links, other, from, to, []) and begins_with(other, first) {
+      is_route(narrowed.links, other, from, to) and from != to
+    }
+  } by {
+    narrowing_keeps_a_path(@links, narrowed.links, first, other, from, to, [])
+  }
+
   best = try narrowed.best_route(from, to, penalty)
   proof narrowed_route_is_real(@links, narrowed.links, first, best, from, to)
   proof more_links_keep_a_path(@links, narrowed.links, best, from, to, [])

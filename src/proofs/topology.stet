@@ -275,3 +275,31 @@ proof fn more_links_keep_a_path(
     }
   }
 }
+
+// A path never comes back to its start, so it needs no link there but its first.
+proof fn narrowing_keeps_a_path(
+  links: [Link],
+  kept: [Link],
+  first: LinkId,
+  route: [LinkId],
+  from: StationId,
+  to: StationId,
+  later: [StationId],
+) {
+  require is_narrowed(links, kept, first, from), is_path(links, route, from, to, later)
+  require route.is_empty() or begins_with(route, first)
+  claim is_route(kept, route, from, to)
+  claim not later.has(from) and (route.is_empty() or from != to)
+
+  if route.last() is some(last) {
+    rest = route[..route.size - 1]
+    crossed = links.first_where(
+      link => link.id == last
+        and link.ends_at(to)
+        and is_path(links, rest, from, link.far_end(to), later + [to])
+    )
+    if crossed is some(link) {
+      narrowing_keeps_a_path(links, kept, first, rest, from, link.far_end(to), later + [to])
+    }
+  }
+}
