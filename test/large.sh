@@ -47,6 +47,15 @@ awk 'BEGIN {
 test "$(grep -c '^  Protection p[0-9]*: run, ' protected)" = 224
 grep -v '^  Protection ' protected | diff out -
 
+# 104 of the even stations prefer to set out away from the reference. All of them do, but for the two
+# whose links are suspect, and no other path changes.
+awk 'BEGIN { for (i = 2; i < 210; i += 2) print "prefer s" i, "south" i }' >> grid
+"$PROGRAM" grid > preferred
+test "$(grep -c ' checked  *true bias 0s  s\([0-9]*[02468]\) -south\1- ' preferred)" = 102
+test "$(grep -c '^  Protection p[0-9]*: run, ' preferred)" = 224
+grep -v '^    s[0-9]*[02468] ' out > expected
+grep -v -e '^    s[0-9]*[02468] ' -e '^  Protection ' preferred | diff expected -
+
 cat > limits <<'END'
 run period=10000000s until=31536000s
 station A reference offset=31536000s drift=10000ppm drift-bound=10000ppm
