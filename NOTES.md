@@ -57,7 +57,8 @@ SPEC.md is a brief. These are the choices that its owner might want otherwise.
 - A station that knows a checked path that begins with its preferred link takes the best ranked of
   those, however long or loose, unless rule 8 forbids it. If every checked path has a caught link,
   the preferred one wins even if it has more of them.
-- A preferred link has no effect if every route that begins with it comes back through the station.
+- A preferred link has no effect if every route that begins with it comes back through the station,
+  or if the path that the station would take anyway begins with it.
 - A station may prefer one link, which has to end at it. The reference may prefer none.
 - A station whose every path crosses a suspect still names the least bad, and labels it suspect.
 - The loops, the suspects, and the labels of links and paths come from one round's evidence alone.

@@ -46,6 +46,18 @@ exit code is 0 whatever is found, 2 for bad input, and 3 if output was lost.
   the simulator knows it. A round with a change isn't marked, and may show a bias that was just
   mended, or a path to a reference that's down.
 
+## Preferred links
+A station takes the tightest path that it trusts. A line such as `prefer Island owned` has it take a
+checked path that begins with that link instead, however long or loose. If it knows no such path,
+the preference only breaks a tie between paths that it trusts alike. A route that would come back
+through the station isn't a path, so preferring a dead end has no effect.
+
+**A preference doesn't take a station over a link that it holds as caught,** if it knows a checked
+path without one.
+
+Other stations choose as before, even if their paths run through this one. A pair's chain follows
+the paths that its ends took, so a loose preferred link can widen its bound, and even block it.
+
 ## Protection
 A power link's protection trips falsely if the clocks at its ends disagree. A `protect` line declares
 such a pair, A and B, and the most that they may disagree by. Each pair gets a line in the report:
@@ -80,6 +92,7 @@ Stations, links, pairs and named cables can't share a name.
 | `station NAME`, with `reference` after exactly one | `offset` (0s), `drift-bound` (0ppm), and `drift` (random, within the bound) |
 | `link NAME A B` | `delay` both ways, or `out` from A and `back` from B. A trip takes up to `jitter` (0s) longer, and a healthy link's two ways may differ by `tolerance` (0s). `cable` names the cable that it's in, and declares it if it's new |
 | `protect NAME A B` | `limit`, the greatest bound with which the pair may run or hold over |
+| `prefer STATION LINK` | None. The link has to end at the station. A station may have one such line, and the reference none |
 | `reroute LINK` | `at`, and the new `delay`, `out` or `back` |
 | `outage NAME`, of a link or a station | `from` (0s) and `until` (never) |
 | `run` | `period` of a round (1s), and `until` (one round past the last change) |
@@ -143,16 +156,24 @@ The proofs cover every call that returns. That the program never panics or hangs
   its caught links from round to round until it's down, and the report prints their names, in order.
 
 **Timing paths**
-- Proved: a station's path leads from it to the reference, over the scenario's links. The station
-  labels it checked exactly when all of its links are, and suspect exactly when one is.
+- Proved: a station's path leads from it to the reference, over the scenario's links, and visits no
+  station twice. The station labels it checked exactly when all of its links are, and suspect
+  exactly when one is.
 - Proved: if the links that a station has heard of include a checked path, it takes a checked one.
   If they include one with no link that it holds as caught, it takes one of those.
-- Proved of the function that chooses a path: it finds one whenever its map has one, and no path on
-  the map ranks better by the five kinds of link in NOTES.md.
+- Proved: if they include a checked path that begins with its preferred link, it takes such a path,
+  unless each has a caught link and another checked path has none. It only passes over an unchecked
+  path that begins with that link for one that ranks better by the five kinds of link in NOTES.md,
+  or that begins with it too. If it takes that link, no path that begins with it ranks better by them.
+- Proved of the function that chooses a path: it finds one whenever its map has one. Unless that's a
+  checked path that begins with the preferred link, no path on the map ranks better by those kinds.
 - Proved of the function that updates the distrusted links: it does just what NOTES.md says, and
   never leaves a checked link among them.
 - Only tested: stations hear of the links that work, give those two functions what they remember,
-  and forget it when they're down. Ties go to the least jitter and tolerance, then the fewest hops.
+  and forget it when they're down. Other ties go to the least jitter and tolerance, then the fewest
+  hops.
+- Only tested: each station is given the preference that the scenario names, and that changes no
+  loop, suspect or caught link, and no other station's path.
 
 **Protection**
 - Proved: a pair never runs or holds over with a bound above its limit, or with an end that's down.
