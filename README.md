@@ -40,8 +40,9 @@ exit code is 0 whatever is found, 2 for bad input, and 3 if output was lost.
   checked, on a passed loop whose allowance is less than the fault's size. Until then it prefers any
   checked path without such a link, but takes a checked path over one before an unchecked path. The
   size comes from the tightest loop around the other faults, and is only as exact as that loop, so
-  a fault that's close to a loop's allowance can be cleared unmended. A second, equal fault can
-  clear a caught link too, and a station that goes down forgets what it caught.
+  a fault that was caught on a loose loop, or is close to a loop's allowance, can be cleared
+  unmended. A second, equal fault can clear a caught link too, and a station that goes down forgets
+  what it caught.
 - **True bias** is how far ahead a path would put the station's clock, as the round starts. Only
   the simulator knows it. A round with a change isn't marked, and may show a bias that was just
   mended, or a path to a reference that's down.
@@ -110,13 +111,17 @@ simulated, even if nothing changes, so give a scenario that spans months a long 
 ## What's proved, and what's tested
 The proofs cover every call that returns. That the program never panics or hangs is only tested.
 
+A station's *findings* are the loops that it has heard of when it decides, and the labels that they
+give each link. The report pools the findings of all running stations. That the pooling leaves
+nothing out is only tested.
+
 **Alarms**
 - Proved: if both clocks keep within their drift bounds, and a link's trips differ by no more than
   its jitter and tolerance, its reading is within its allowance of the true offset. Such a reading
   is called healthy below.
 - Proved: a loop is flagged exactly when the size of its readings' total exceeds the sum of their
-  allowances. A loop of healthy readings is never flagged, and a loop with one biased link always
-  is, if the bias is more than twice the loop's allowance.
+  allowances. A loop of healthy readings is never flagged, and one that's healthy but for one
+  biased link always is, if the bias is more than twice the loop's allowance.
 - Proved: if no loop is flagged, no link is suspect.
 - Only tested: stations give those functions the right stamps and readings, and every probe in a
   round gets the same reading of a link.
@@ -146,8 +151,9 @@ The proofs cover every call that returns. That the program never panics or hangs
   runs out of trials clears no link that a full one would suspect.
 
 **Caught links**
-- Proved: a station holds each of its lone suspects as caught. It never lets go of a link that it
-  brought into the round, unless some loop through it allows less than the remembered size.
+- Proved: a station holds each of its lone suspects as caught, and only clears a caught link if some
+  loop through it allows less than the size that it remembers. That size is a loop's total, and can
+  be far more than the real fault. So a link that was caught on loose loops can be cleared unmended.
 - Proved of the function that updates the caught links: it catches and clears just as NOTES.md says,
   and remembers the size that the findings give each fault.
 - Proved: the links chosen for "Caught earlier" are just those that a running station holds as
@@ -156,22 +162,29 @@ The proofs cover every call that returns. That the program never panics or hangs
   its caught links from round to round until it's down, and the report prints their names, in order.
 
 **Timing paths**
+
+These go by the links that a station has heard of, and by its own findings. One that missed some
+results can take a path that the report calls suspect, even when there's a checked one. A path is
+*safer* if it ranks better by the five kinds of link in NOTES.md, such as caught and suspect.
+
 - Proved: a station's path leads from it to the reference, over the scenario's links, and visits no
   station twice. The station labels it checked exactly when all of its links are, and suspect
   exactly when one is.
-- Proved: if the links that a station has heard of include a checked path, it takes a checked one.
-  If they include one with no link that it holds as caught, it takes one of those.
-- Proved: if they include a checked path that begins with its preferred link, it takes such a path,
-  unless each has a caught link and another checked path has none. It only passes over an unchecked
-  path that begins with that link for one that ranks better by the five kinds of link in NOTES.md,
-  or that begins with it too. If it takes that link, no path that begins with it ranks better by them.
-- Proved of the function that chooses a path: it finds one whenever its map has one. Unless that's a
-  checked path that begins with the preferred link, no path on the map ranks better by those kinds.
+- Proved: if a station knows a checked path, it takes one. If it knows a checked path with no link
+  that it holds as caught, it takes one of those.
+- Proved: if it knows a checked path that begins with its preferred link, it takes such a path,
+  unless they all have a caught link and another checked path has none.
+- Proved: if the paths that begin with its preferred link are all unchecked, it still takes one,
+  unless another path is safer. Whenever it takes that link, it takes the safest path that begins so.
+- Proved of the function that chooses a path: it finds one whenever the known links have one. No
+  other path is safer, unless it chose a checked path that begins with the preferred link.
 - Proved of the function that updates the distrusted links: it does just what NOTES.md says, and
   never leaves a checked link among them.
 - Only tested: stations hear of the links that work, give those two functions what they remember,
-  and forget it when they're down. Other ties go to the least jitter and tolerance, then the fewest
-  hops.
+  and forget it when they're down.
+- Other ties, here and between witnesses, should go to the least jitter and tolerance, then the
+  fewest hops. That's only tested on rounded figures, and can fail if two paths' totals are equal or
+  very close (REVIEWS.md).
 - Only tested: each station is given the preference that the scenario names, and that changes no
   loop, suspect or caught link, and no other station's path.
 
@@ -187,11 +200,12 @@ The proofs cover every call that returns. That the program never panics or hangs
 - Only tested: the chain, the witnesses, the growth and the reason are just those that the rules
   give, so a bound is found whenever there is one, and isn't needlessly large. Each decision is
   carried into the next round, and the true error is right.
-- Only tested: pairs and cables change no loop, suspect, caught link or timing path.
+- Only tested: links that name the same cable count as one cable. Pairs and cables change no loop,
+  suspect, caught link or timing path.
 
 **Agreement**
-- Proved: a station's findings come from all of the results that it has heard, and don't depend on
-  the order in which it heard them.
+- Proved: a station's findings come from all of the results that it has heard when it decides, and
+  don't depend on the order in which it heard them.
 - Only tested: if no outage begins or ends in a round, connected stations agree, or else the report
   says that messages came too late.
 
