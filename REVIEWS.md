@@ -106,3 +106,95 @@ links join R to S unless I say otherwise.
 
 I also saw the false alarm from a reroute in mid-exchange, the path to a reference that's down, and
 the bias that was just mended. Each lasts one round, and the owner has settled them already.
+
+## 2027-01-07, a second review, at caeb65a
+The code is the same as above, so those bugs and gaps still stand.
+
+### What I tried
+- 60,000 random rounds of up to ten stations and three faults, against a model that tries every set
+  of faults. Two thirds had an outage while the probes were out, and the rest were run again with
+  their lines shuffled. There was no panic and no missed suspect, but ten shuffles changed the groups
+  (bug 1). Two rounds that lost probes kept links together that only an unprobed loop tells apart,
+  as README.md says they will.
+- 20,000 runs of twelve rounds with drift and up to four steady faults. Two showed bug 1. The rest
+  were run again with the faults mended, which always cleared the caught links at once.
+- Times for 100 and 400 stations in ladders, rings of rings, nearest-neighbor maps and networks with
+  two hubs (bug 2), and for smaller rings with up to 36 fibers in a span.
+- Links too slow for the period, a pair whose reference is down, wide and right-to-left names, `#` in
+  a name, and bad options. All went as README.md and NOTES.md say.
+
+### Bugs
+Neither one hides a fault or breaks a bound.
+
+**1. Separate faults are reported as "can't be told apart", and which ones depends on the order of
+the lines.** One fiber on each side of a doubled triangle is slower one way:
+
+    station R reference
+    station A
+    station B
+    link ra1 R A out=1.4ms back=1ms tolerance=10ns
+    link ra2 R A delay=1ms tolerance=80ns
+    link ab1 A B out=1.4ms back=1ms tolerance=20ns
+    link ab2 A B delay=1ms tolerance=320ns
+    link rb1 R B out=1.4ms back=1ms tolerance=40ns
+    link rb2 R B delay=1ms tolerance=160ns
+
+The smallest explanations are `ra1 ab1 rb1`, `ra1 ab2 rb2` and `ra2 ab1 rb2`. Each has exactly one
+fault on each side, so the blame can't move between sides, and by README.md there should be three
+groups of two links. The program prints:
+
+    at least 1 of ra1, ra2 (can't be told apart)
+    at least 2 of ab1, ab2, rb1, rb2 (can't be told apart)
+
+Swap the first two lines, and it joins `rb1, rb2` to `ra1, ra2` instead, from the same readings.
+
+The groups decide what's distrusted, so this can change a path. Add `outage ra2 until=1s`. In round 2,
+the distrusted `ab1` and `rb2` account for their sides, and `ra1` and `ra2` become distrusted, so A
+should take `ab2 rb1`. It does as the lines stand, but with the first two swapped it takes `ra1`.
+
+With drift, the groups can also change from round to round while the network stays the same, and each
+change prints the round.
+
+**2. A healthy network with two hubs takes a minute or more for a round.** Each station has one link
+to each hub:
+
+    awk -v n=400 'BEGIN {
+      for (i = 0; i < n; i++) print "station s" i, (i ? "" : "reference"), "drift-bound=2ppm"
+      for (h = 0; h < 2; h++) for (i = h + 1; i < n; i++)
+        print "link f" h "_" i, "s" h, "s" i, "delay=100us jitter=200ns"
+    }' | tmp/main
+
+| Stations | One round | Memory |
+|-|-|-|
+| 200 | 2 s | 160 MB |
+| 400 | 48 s and 59 s, in two runs | 1.1 GB |
+| 600 | 180 s | 3.3 GB |
+
+The answers are right. README.md gives about 20 seconds for 400 stations with a few faults, and only
+excepts long chains of parallel fibers. This has no fault and no parallel fibers. A grid of 400, with
+nearly as many links and eight faults, took 21 s.
+
+### Gaps for the owner to decide
+These are also named in README.md or NOTES.md, and the program does as they say.
+
+8. **A witness is chosen without regard to drift, so adding healthy links can block a pair.**
+
+       station R reference
+       station S
+       station X drift-bound=1000ppm
+       link a R S delay=1ms
+       link b R S delay=1ms jitter=100ns
+       link c R X delay=10ms
+       link d X S delay=10ms
+       protect p R S limit=1us
+
+   Without X and its links, that's `run, bound 88ns`. With them, the witness goes past X's poor clock,
+   and it's `blocked (bound would be 1.154us)`. That figure reaches 40us in later rounds, so with a 10us
+   limit the pair held over in nine rounds of twenty. Should the witness with the least margin count?
+9. **The 2,000 trials can run out on a small network.** A ring of nine stations, with four fibers in
+   each span, gets "too many faults" when one span's fibers are rerouted alike. On a doubled ring of
+   twelve, with unequal faults on one fiber of nine spans, all nine are found and every bias is 0s.
+   With a tenth, all 24 links are suspect, and a station goes 5ms out, on a path labeled suspect.
+10. **One loose loop is enough to call a link checked.** If `a` is 400us slower one way, and the only
+    other link has `tolerance=1ms`, S is "checked" and 200us out, and nothing says how loose the check
+    was unless `--loops` is given. A pair with a 10us limit is safe, and is blocked.
