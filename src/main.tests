@@ -1098,3 +1098,86 @@ test "preferring the link that a station takes anyway doesn't break a tie anew" 
     expect run_command("", input: input + "\nprefer Wind spur") == usual
   })
 }
+
+// Both of the ways from S to R total 300ns, but the longer one has the smaller allowances.
+const tied_routes = """
+  station R reference
+  station S
+  station A
+  station B
+  station X
+  station Y
+  station Z
+  link a S A delay=1ms tolerance=100ns
+  link b A B delay=1ms tolerance=100ns
+  link c B R delay=1ms tolerance=100ns
+  link w S X out=1000074ns back=1ms tolerance=75ns
+  link x X Y out=1000074ns back=1ms tolerance=75ns
+  link y Y Z out=1000074ns back=1ms tolerance=75ns
+  link z Z R out=1000074ns back=1ms tolerance=75ns
+
+  """
+
+test "of two paths with equal totals, a station takes the one with fewer hops" with scenarios {
+  input = tied_routes
+  expected = """
+    Round 1, at 0s
+      Loops: 1 probed, 0 flagged
+      Suspect links: none
+      Unverifiable links: none
+      Timing paths to R:
+        S  checked  true bias 0s     S -a- A -b- B -c- R
+        A  checked  true bias 0s     A -b- B -c- R
+        B  checked  true bias 0s     B -c- R
+        X  checked  true bias 111ns  X -x- Y -y- Z -z- R
+        Y  checked  true bias 74ns   Y -y- Z -z- R
+        Z  checked  true bias 37ns   Z -z- R
+
+    """
+  with_tool(() => {
+    expect run_command("", input: input) == CommandResult { stdout: expected }
+  })
+}
+
+test "a path that totals 300ns beats a shorter one that totals 303ns" with scenarios {
+  input = tied_routes + "link d S R delay=1ms tolerance=303ns"
+  expected = """
+    Round 1, at 0s
+      Loops: 3 probed, 0 flagged
+      Suspect links: none
+      Unverifiable links: none
+      Timing paths to R:
+        S  checked  true bias 0s     S -a- A -b- B -c- R
+        A  checked  true bias 0s     A -b- B -c- R
+        B  checked  true bias 0s     B -c- R
+        X  checked  true bias 111ns  X -x- Y -y- Z -z- R
+        Y  checked  true bias 74ns   Y -y- Z -z- R
+        Z  checked  true bias 37ns   Z -z- R
+
+    """
+  with_tool(() => {
+    expect run_command("", input: input) == CommandResult { stdout: expected }
+  })
+}
+
+test "of two routes with equal totals, the witness has fewer hops" with scenarios {
+  input = tied_routes + "link d S R delay=1ms\nprotect p S R limit=200ns"
+  expected = """
+    Round 1, at 0s
+      Loops: 3 probed, 0 flagged
+      Suspect links: none
+      Unverifiable links: none
+      Timing paths to R:
+        S  checked  true bias 0s     S -d- R
+        A  checked  true bias 0s     A -a- S -d- R
+        B  checked  true bias 0s     B -c- R
+        X  checked  true bias -37ns  X -w- S -d- R
+        Y  checked  true bias 74ns   Y -y- Z -z- R
+        Z  checked  true bias 37ns   Z -z- R
+      Protection p: run, bound 153ns, true error 0s
+
+    """
+  with_tool(() => {
+    expect run_command("", input: input) == CommandResult { stdout: expected }
+  })
+}
