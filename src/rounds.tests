@@ -250,10 +250,28 @@ fn rank(route: [Size], memory: Memory, view: Findings, network: Scenario) -> Lis
     if fits.find(true) is some(kind) { counts[kind] += 1 }
   }
 
-  counts + [
-    route.sum(link => (network.fibers[link].jitter + network.fibers[link].tolerance) / 2 + 1),
-    route.size,
-  ]
+  counts
+    + [route.sum(link => network.fibers[link].jitter + network.fibers[link].tolerance), route.size]
+}
+
+// Jitter, tolerance and the drift during a trip are each a few nanoseconds, so many routes tie or
+// nearly do, and any rounding would change their order.
+pub fn close_run(seed: u64) -> Scenario {
+  var rng = random.new(seed)
+  station_count = Size(rng.between(3, 6))
+  ends = random_ends(station_count, edit rng) + random_ends(station_count, edit rng)
+  sites =
+    List.filled_by(station_count, id => Site { name: "s{id}", drift_bound: 500 * rng.below(3) })
+  fibers = List.filled_by(ends.size, link => Fiber {
+    name: "link{link}",
+    ends: ends[link],
+    out: Way.new(1_000_000),
+    back: Way.new(1_000_000),
+    jitter: rng.below(4),
+    tolerance: rng.below(8),
+  })
+
+  Scenario { sites, fibers, reference: 0, period: second, round_count: 2 }
 }
 
 // Faults come and mend. Some healthy links have tolerances as large, and the others go out a while.
@@ -275,7 +293,7 @@ pub fn loose_run(seed: u64) -> Scenario {
 }
 
 test "stations remember what a plain list does, and take the best path by it" (seed: u64) {
-  network = each(random_run(seed, 4).0, loose_run(seed), worsening_run(seed).0)
+  network = each(random_run(seed, 4).0, loose_run(seed), worsening_run(seed).0, close_run(seed))
   links = List.filled_by(network.fibers.size, link => Size(link))
   var memories = List.filled(network.sites.size, Memory {})
   for round in play(network, seed) {
@@ -346,7 +364,8 @@ fn loosening_run(seed: u64) -> Scenario {
 }
 
 fn preferring_run(seed: u64) -> Scenario {
-  with_preferences(each(random_run(seed, 3).0, loose_run(seed), loosening_run(seed)), seed)
+  network = each(random_run(seed, 3).0, loose_run(seed), loosening_run(seed), close_run(seed))
+  with_preferences(network, seed)
 }
 
 test "a station follows its preference as the rules say, and visits no station twice" (seed: u64) {

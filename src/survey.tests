@@ -1,6 +1,6 @@
 import ./helpers { all_routes }
 import ./networks { with_pairs, with_preferences }
-import ./rounds { lone_suspects, loose_run, play, random_run, read_along, worsening_run }
+import ./rounds { close_run, lone_suspects, loose_run, play, random_run, read_along, worsening_run }
 import ./scenario_file
 
 // The estimate from A to B, in the scenario's last round.
@@ -103,7 +103,7 @@ fn best_witnesses(
 fn rank(route: [Size], network: Scenario, round: Round) -> List<Int> {
   [
     route.count(link => round.findings.verdict(link) == :suspect),
-    route.sum(link => (network.fibers[link].jitter + network.fibers[link].tolerance) / 2 + 1),
+    route.sum(link => network.fibers[link].jitter + network.fibers[link].tolerance),
     route.size,
   ]
 }
@@ -138,7 +138,8 @@ fn model_estimates(a: Size, b: Size, network: Scenario, round: Round) -> List<Es
 }
 
 test "an estimate, or its obstacle, is what trying every route gives" (seed: u64) {
-  paired = with_pairs(each(random_run(seed, 3).0, loose_run(seed), worsening_run(seed).0), seed)
+  plain = each(random_run(seed, 3).0, loose_run(seed), worsening_run(seed).0, close_run(seed))
+  paired = with_pairs(plain, seed)
   network = each(paired, with_preferences(paired, seed))
   for round in play(network, seed) {
     surveyed = Survey.new(network, round)
