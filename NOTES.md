@@ -52,8 +52,8 @@ SPEC.md is a brief. These are the choices that its owner might want otherwise.
   distrusted already account for its group.
 - Paths are ranked by the fewest links that are caught and not checked, then distrusted, then suspect,
   then unverifiable, and then caught though checked. A link counts under the first kind that it fits.
-  Ties go to a path that begins with the station's preferred link, then to the least jitter and
-  tolerance, and then the fewest hops.
+  Ties go to a path that begins with the station's preferred link, then to the least exact total of
+  jitter and tolerance, and then the fewest hops. Drift doesn't count.
 - A station that knows a checked path that begins with its preferred link takes the best ranked of
   those, however long or loose, unless rule 8 forbids it. If every checked path has a caught link,
   the preferred one wins even if it has more of them.

@@ -182,9 +182,7 @@ results can take a path that the report calls suspect, even when there's a check
   never leaves a checked link among them.
 - Only tested: stations hear of the links that work, give those two functions what they remember,
   and forget it when they're down.
-- Other ties, here and between witnesses, should go to the least jitter and tolerance, then the
-  fewest hops. That's only tested on rounded figures, and can fail if two paths' totals are equal or
-  very close (REVIEWS.md).
+- Only tested: other ties go to the least jitter and tolerance, and then the fewest hops.
 - Only tested: each station is given the preference that the scenario names, and that changes no
   loop, suspect or caught link, and no other station's path.
 

@@ -225,11 +225,7 @@ fn map_of(hops: [Hop]) -> Topology {
   var station_count: Size = 0, links = List<Link>()
   for hop in hops {
     station_count = max(station_count, max(hop.from, hop.to) + 1)
-    links.push(Link {
-      id: hop.link,
-      ends: (hop.from, hop.to),
-      measurement_allowance: hop.reading.allowance(),
-    })
+    links.push(Link { id: hop.link, ends: (hop.from, hop.to), weight: hop.reading.allowance() })
   }
 
   Topology.new(station_count, links)

@@ -231,7 +231,7 @@ pub spec fn Findings.could_show(self, link: LinkId, size: Int) -> Bool {
   any each in @loops { each.crosses(link) and size > each.allowance }
 }
 
-// Chooses the path with the fewest risks, and then the least measurement allowance, unless the best
+// Chooses the path with the fewest risks, and then the least jitter and tolerance, unless the best
 // one that begins with the preferred link wins over it. Returns none if the reference can't be
 // reached.
 pub fn Findings.timing_path(

@@ -6,7 +6,7 @@ import ./topology { Link }
 const ends: Ends = [(0, 1), (1, 2), (2, 3), (3, 0), (0, 2), (2, 4)]
 
 fn path_from(station: Size, findings: Findings, distrusted: [Size] = []) -> TimingPath? {
-  links = List.filled_by(ends.size, id => Link { id, ends: ends[id], measurement_allowance: 10 })
+  links = List.filled_by(ends.size, id => Link { id, ends: ends[id], weight: 10 })
   memory = Memory { distrusted: findings.distrusted(Set.of(distrusted)) }
   findings.timing_path(Topology.new(6, links), memory, station, 0)
 }

@@ -69,6 +69,9 @@ pub data Fiber {
 // The links in one cable may fail together. A link that names none is a cable by itself.
 pub fn Fiber.cable(self) -> Str { @named_cable else @name }
 
+// The most by which the link's two trips differ while it's healthy.
+pub fn Fiber.max_skew(self) -> Size { @jitter + @tolerance }
+
 pub fn Fiber.far_end(self, near: StationId) -> StationId {
   if near == @ends.0 { @ends.1 } else { @ends.0 }
 }

@@ -113,7 +113,7 @@ fn configs_for(scenario: Scenario) -> List<Config> {
 
   for link, fiber in scenario.fibers {
     (first, second) = fiber.ends
-    max_skew = fiber.jitter + fiber.tolerance
+    max_skew = fiber.max_skew()
     configs[first].ports.push(Port { link, neighbor: second, max_skew })
     configs[second].ports.push(Port { link, neighbor: first, max_skew })
   }

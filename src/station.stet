@@ -146,11 +146,13 @@ pub fn Station.on_message(
     }
     :measured(reading) => {
       @readings[link] = reading.reversed()
+
+      // The allowance for drift varies from round to round, so weighing it would make paths flap.
       working = Link {
         id: link,
         ends: (@port(link).neighbor, @config.id),
-        measurement_allowance: reading.measurement_allowance,
-        drift_allowance: reading.drift_allowance,
+        weight: @port(link).max_skew,
+        allowance: reading.allowance(),
       }
 
       @spread_link(working, none, edit actions)

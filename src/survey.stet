@@ -20,7 +20,8 @@ pub type Obstacle =
   | unverifiable(LinkId)
   | no_witness(cable: Text)
 
-// A round's paths and pooled readings. Of the scenario, it only uses the links' ends and cables.
+// A round's paths and pooled readings. Of the scenario, it only uses the links' ends, cables,
+// jitter and tolerance.
 pub type Survey {
   pub readonly network: read Scenario,
   pub readonly round: read Round,
@@ -52,11 +53,7 @@ pub fn Survey.new(network: read Scenario, round: read Round) -> Survey {
   var links = List<Link>()
   for id, hop in readings.hops {
     if shunned.has(id) { continue }
-    links.push(Link {
-      id,
-      ends: (hop.from, hop.to),
-      measurement_allowance: hop.reading.measurement_allowance,
-    })
+    links.push(Link { id, ends: (hop.from, hop.to), weight: network.fibers[id].max_skew() })
   }
 
   Survey { network, round, readings, witness_map: Topology.new(network.sites.size, links) }

@@ -30,7 +30,8 @@ test "a witness with no suspect beats a tighter one, and then the fewest hops wi
 
     """
   expect estimate_in(detour + "link y A B delay=1ms tolerance=1us").bound == 100
-  expect estimate_in(detour + "link y A B delay=1ms out=1000020ns tolerance=198ns").bound == 110
+  expect estimate_in(detour + "link y A B delay=1ms out=1000020ns tolerance=196ns").bound == 109
+  expect estimate_in(detour + "link y A B delay=1ms out=1000020ns tolerance=198ns").bound == 100
   expect estimate_in(detour + "link y A B delay=1ms tolerance=1us\nreroute ac at=0s out=2ms").bound
     == 501
 }

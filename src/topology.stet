@@ -3,12 +3,12 @@ import ./probe { LinkId, StationId }
 
 part proofs/topology
 
-// A link that has been measured in this round, with the allowances of its reading.
+// A link that has been measured in this round.
 pub data Link {
   id: LinkId,
   ends: (StationId, StationId),
-  measurement_allowance: Int = 0,
-  drift_allowance: Int = 0,
+  weight: Size = 0,     // what routes with the same penalty are compared by
+  allowance: Size = 0,  // its reading's, which loops are planned by
 }
 
 fn Link.far_end(self, near: StationId) -> StationId {
@@ -81,14 +81,14 @@ pub spec fn total_penalty(route: [LinkId], penalty: fn(LinkId) -> Penalty) -> Co
 }
 
 // Routes are compared by these fields, in order.
-data Cost { penalty: Penalty = no_penalty, allowance: Int = 0, hops: Int = 0 }
+data Cost { penalty: Penalty = no_penalty, weight: Int = 0, hops: Int = 0 }
 Cost is Ordered
 
 fn Cost.plus(self, other: Cost) -> Cost {
   (a, b) = (@penalty, other.penalty)
   Cost {
     penalty: (a.0 + b.0, a.1 + b.1, a.2 + b.2, a.3 + b.3, a.4 + b.4),
-    allowance: @allowance + other.allowance,
+    weight: @weight + other.weight,
     hops: @hops + other.hops,
   }
 }
@@ -114,7 +114,7 @@ fn Topology.tree_from(
   self,
   root: StationId,
   penalty: fn(LinkId) -> Penalty,
-  allowance: fn(Link) -> Int,
+  weight: fn(Link) -> Size,
 ) -> Tree {
   claim result.arrivals.size == @links_at.size and is_tree(result.arrivals, @links, root, penalty)
   claim is_within(root, no_penalty, result.arrivals, [])
@@ -161,7 +161,7 @@ fn Topology.tree_from(
 
       station = link.far_end(arrival.station)
       if arrivals[station] is not none { continue }
-      step = Cost { penalty: penalty(link.id), allowance: allowance(link), hops: 1 }
+      step = Cost { penalty: penalty(link.id), weight: weight(link), hops: 1 }
       frontier.push(Arrival { cost: arrival.cost.plus(step), station, last_link: link }, is_before)
     }
   }
@@ -192,8 +192,8 @@ fn Tree.route_to_root(self, start: StationId) -> List<LinkId>? {
   route
 }
 
-// The links from `from` to `to` with the least total penalty, and then the least measurement
-// allowance. The drift allowance varies from round to round, so counting it would make paths flap.
+// The links from `from` to `to` with the least total penalty, then the least weight, and then the
+// fewest hops.
 pub fn Topology.best_route(
   self,
   from: StationId,
@@ -208,7 +208,7 @@ pub fn Topology.best_route(
     }
   }
 
-  tree = @tree_from(to, penalty, link => link.measurement_allowance)
+  tree = @tree_from(to, penalty, link => link.weight)
   prove every other: List<LinkId> {
     if is_route(@links, other, from, to) {
       is_within(from, total_penalty(other, penalty), tree.arrivals, [])
@@ -284,8 +284,7 @@ pub fn Topology.has_loop_through(self, id: LinkId) -> Bool {
 // another. Taken over all stations, these are Horton's cycles. Any other loop is a sum of them, and
 // they include the most sensitive loop through each link.
 pub fn Topology.loops_from(self, origin: StationId) -> List<List<LinkId>> {
-  tree =
-    @tree_from(origin, _ => no_penalty, link => link.measurement_allowance + link.drift_allowance)
+  tree = @tree_from(origin, _ => no_penalty, link => link.allowance)
   routes_home = List.filled_by(@links_at.size, station => tree.route_to_root(station))
   @links.filter_map(link => {
     out = try routes_home[link.ends.0]

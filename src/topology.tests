@@ -2,16 +2,15 @@ import random
 import ./helpers { Ends, Pairs, SmallStation, all_loops_through, all_routes, ends_of }
 
 // Allowances vary, so that the best route isn't always the shortest, and often tie.
-fn measurement_of(link: Size) -> Int { 1 + link * 5 % 4 }
-fn drift_of(link: Size) -> Int { link % 3 }
-fn allowance_of(link: Size) -> Int { measurement_of(link) + drift_of(link) }
+fn weight_of(link: Size) -> Int { 1 + link * 5 % 4 }
+fn allowance_of(link: Size) -> Int { weight_of(link) + link % 3 }
 
 fn topology_of(ends: Ends) -> Topology {
   links = List.filled_by(ends.size, id => Link {
     id,
     ends: ends[id],
-    measurement_allowance: measurement_of(id),
-    drift_allowance: drift_of(id),
+    weight: weight_of(id),
+    allowance: allowance_of(id),
   })
 
   Topology.new(5, links.reversed())
@@ -111,5 +110,5 @@ test "ties don't depend on the order in which news of the links arrived" (pairs:
 
 fn cost_of(route: [Size], penalties: [Penalty]) -> List<Int> {
   kinds.map(kind => Int(route.count(id => penalties[id] == kind)))
-    + [route.sum(id => measurement_of(id)), route.size]
+    + [route.sum(id => weight_of(id)), route.size]
 }
