@@ -80,6 +80,19 @@ pub spec fn total_penalty(route: [LinkId], penalty: fn(LinkId) -> Penalty) -> Co
   added(total_penalty(route[..route.size - 1], penalty), penalty(last))
 }
 
+pub spec fn weight_of(id: LinkId, links: [Link]) -> Int {
+  links.first_where(link => link.id == id)?.weight else 0
+}
+
+// Whether no id is listed with two different weights.
+pub spec fn have_one_weight_each(links: [Link]) -> Bool {
+  every link in links { weight_of(link.id, links) == link.weight }
+}
+
+pub spec fn rank_of(route: [LinkId], penalty: fn(LinkId) -> Penalty, links: [Link]) -> Rank {
+  (total_penalty(route, penalty), route.sum(id => weight_of(id, links)), route.size)
+}
+
 // Routes are compared by these fields, in order.
 data Cost { penalty: Penalty = no_penalty, weight: Int = 0, hops: Int = 0 }
 Cost is Ordered
@@ -110,14 +123,9 @@ fn is_before(a: Arrival, b: Arrival) -> Bool { (a.cost, a.station) < (b.cost, b.
 type Tree { arrivals: List<Arrival?> }
 
 // This is Dijkstra's search. The graph library's takes one u32 for a cost, which can't hold a Cost.
-fn Topology.tree_from(
-  self,
-  root: StationId,
-  penalty: fn(LinkId) -> Penalty,
-  weight: fn(Link) -> Size,
-) -> Tree {
+fn Topology.tree_from(self, root: StationId, penalty: fn(LinkId) -> Penalty) -> Tree {
   claim result.arrivals.size == @links_at.size and is_tree(result.arrivals, @links, root, penalty)
-  claim is_within(root, no_penalty, result.arrivals, [])
+  claim is_within(root, no_cost, result.arrivals, [])
   claim every station, listed in @links_at {
     is_explored(station, listed, result.arrivals, [], penalty)
   }
@@ -134,7 +142,7 @@ fn Topology.tree_from(
 
     invariant is_in_order(arrivals, frontier.items())
     invariant root < arrivals.size or (frontier.items() is [only] and only.station == root)
-    invariant root >= arrivals.size or is_within(root, no_penalty, arrivals, frontier.items())
+    invariant root >= arrivals.size or is_within(root, no_cost, arrivals, frontier.items())
     invariant every station, listed in @links_at {
       is_explored(station, listed, arrivals, frontier.items(), penalty)
     }
@@ -145,10 +153,10 @@ fn Topology.tree_from(
       invariant is_heap(frontier.items(), is_before)
       invariant every waiting in frontier.items() {
         is_linked(waiting, arrivals, @links, root, penalty)
-          and arrival.cost.penalty <= waiting.cost.penalty
+          and arrival.cost.rank() <= waiting.cost.rank()
       }
 
-      invariant root >= arrivals.size or is_within(root, no_penalty, arrivals, frontier.items())
+      invariant root >= arrivals.size or is_within(root, no_cost, arrivals, frontier.items())
       invariant every other, listed in @links_at {
         is_explored(
           other,
@@ -161,7 +169,7 @@ fn Topology.tree_from(
 
       station = link.far_end(arrival.station)
       if arrivals[station] is not none { continue }
-      step = Cost { penalty: penalty(link.id), weight: weight(link), hops: 1 }
+      step = Cost { penalty: penalty(link.id), weight: link.weight, hops: 1 }
       frontier.push(Arrival { cost: arrival.cost.plus(step), station, last_link: link }, is_before)
     }
   }
@@ -208,13 +216,22 @@ pub fn Topology.best_route(
     }
   }
 
-  tree = @tree_from(to, penalty, link => link.weight)
+  claim every other: List<LinkId> {
+    if is_route(@links, other, from, to) and have_one_weight_each(@links) {
+      result is some(route) and rank_of(route, penalty, @links) <= rank_of(other, penalty, @links)
+    }
+  }
+
+  tree = @tree_from(to, penalty)
+  spec least = rank_at(tree.arrivals, from)
   prove every other: List<LinkId> {
     if is_route(@links, other, from, to) {
-      is_within(from, total_penalty(other, penalty), tree.arrivals, [])
+      tree.arrivals.get(from) is some(some(_))
+        and least.0 <= total_penalty(other, penalty)
+        and if have_one_weight_each(@links) { least <= rank_of(other, penalty, @links) }
     }
   } by {
-    no_route_is_better(tree.arrivals, self, penalty, other, from, to, no_penalty)
+    no_route_is_better(tree.arrivals, self, penalty, other, from, to)
   }
 
   best = try tree.route_to_root(from)
@@ -222,7 +239,10 @@ pub fn Topology.best_route(
     if climbs(tree.arrivals, best, from, top) {
       is_route(@links, best, from, top)
         and is_path(@links, best, from, top, [])
-        and costs_more(tree.arrivals, from, top, total_penalty(best, penalty))
+        and least.0 == added(rank_at(tree.arrivals, top).0, total_penalty(best, penalty))
+        and if have_one_weight_each(@links) {
+          least == joined(rank_at(tree.arrivals, top), rank_of(best, penalty, @links))
+        }
     }
   } by {
     climb_is_route(tree.arrivals, @links, to, penalty, best, from, top)
@@ -284,7 +304,8 @@ pub fn Topology.has_loop_through(self, id: LinkId) -> Bool {
 // another. Taken over all stations, these are Horton's cycles. Any other loop is a sum of them, and
 // they include the most sensitive loop through each link.
 pub fn Topology.loops_from(self, origin: StationId) -> List<List<LinkId>> {
-  tree = @tree_from(origin, _ => no_penalty, link => link.allowance)
+  by_allowance = @links.map(link => Link { ..link, weight: link.allowance })
+  tree = Topology.new(@links_at.size, by_allowance).tree_from(origin, _ => no_penalty)
   routes_home = List.filled_by(@links_at.size, station => tree.route_to_root(station))
   @links.filter_map(link => {
     out = try routes_home[link.ends.0]

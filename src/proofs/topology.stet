@@ -1,4 +1,4 @@
-// Why Dijkstra's search finds a real route with the least penalty, whenever there is one.
+// Why Dijkstra's search finds a real route with the least cost, whenever there is one.
 part of topology
 
 // A penalty with no limit on its numbers.
@@ -7,6 +7,15 @@ pub type Counts = (Int, Int, Int, Int, Int)
 spec fn added(a: Counts, b: Counts) -> Counts {
   (a.0 + b.0, a.1 + b.1, a.2 + b.2, a.3 + b.3, a.4 + b.4)
 }
+
+// A cost with no limit on its numbers.
+pub type Rank = (Counts, Int, Int)
+
+const no_cost: Rank = ((0, 0, 0, 0, 0), 0, 0)
+
+spec fn Cost.rank(self) -> Rank { (@penalty, @weight, @hops) }
+
+spec fn joined(a: Rank, b: Rank) -> Rank { (added(a.0, b.0), a.1 + b.1, a.2 + b.2) }
 
 // Whether each station lists just the links that end at it.
 spec fn is_indexed(links: [Link], links_at: [List<Link>]) -> Bool {
@@ -30,15 +39,13 @@ spec fn is_linked(
   root: StationId,
   penalty: fn(LinkId) -> Penalty,
 ) -> Bool {
-  link =
-    arrival.last_link else return arrival.station == root and arrival.cost.penalty == no_penalty
+  link = arrival.last_link else return arrival.station == root and arrival.cost.rank() == no_cost
   near = link.far_end(arrival.station)
   links.has(link)
     and link.ends_at(arrival.station)
     and near < arrivals.size
     and arrivals[near] is some(before)
-    and arrival.cost.penalty == added(before.cost.penalty, penalty(link.id))
-    and arrival.cost.hops == before.cost.hops + 1
+    and arrival.cost.rank() == joined(before.cost.rank(), (penalty(link.id), link.weight, 1))
 }
 
 spec fn is_tree(
@@ -54,25 +61,25 @@ spec fn is_tree(
   }
 }
 
-// Whether no arrival that's waiting has a smaller penalty than one that's done.
+// Whether no arrival that's waiting has a smaller cost than one that's done.
 spec fn is_in_order(arrivals: [Arrival?], waiting: [Arrival]) -> Bool {
   every found in arrivals {
     every later in waiting {
-      if found is some(done) { done.cost.penalty <= later.cost.penalty }
+      if found is some(done) { done.cost.rank() <= later.cost.rank() }
     }
   }
 }
 
-// Whether a station has been reached with a penalty of at most `most`, or is waiting to be.
+// Whether a station has been reached at a cost of at most `most`, or is waiting to be.
 spec fn is_within(
   station: StationId,
-  most: Counts,
+  most: Rank,
   arrivals: [Arrival?],
   waiting: [Arrival],
 ) -> Bool {
   station < arrivals.size and match arrivals[station] {
-    some(arrival) => arrival.cost.penalty <= most
-    none => any arrival in waiting { arrival.station == station and arrival.cost.penalty <= most }
+    some(arrival) => arrival.cost.rank() <= most
+    none => any arrival in waiting { arrival.station == station and arrival.cost.rank() <= most }
   }
 }
 
@@ -88,7 +95,7 @@ spec fn is_explored(
     every link in links {
       is_within(
         link.far_end(station),
-        added(arrival.cost.penalty, penalty(link.id)),
+        joined(arrival.cost.rank(), (penalty(link.id), link.weight, 1)),
         arrivals,
         waiting,
       )
@@ -122,12 +129,8 @@ spec fn climbs(arrivals: [Arrival?], route: [LinkId], start: StationId, end: Int
   }
 }
 
-// Whether `start` was reached with a penalty of just this much more than `end` was.
-spec fn costs_more(arrivals: [Arrival?], start: StationId, end: StationId, more: Counts) -> Bool {
-  if arrivals.get(end) is some(some(top)) {
-    arrivals.get(start) is some(some(bottom))
-      and bottom.cost.penalty == added(top.cost.penalty, more)
-  }
+spec fn rank_at(arrivals: [Arrival?], station: StationId) -> Rank {
+  if arrivals.get(station) is some(some(arrival)) { arrival.cost.rank() } else { no_cost }
 }
 
 proof fn climb_is_route(
@@ -141,7 +144,10 @@ proof fn climb_is_route(
 ) {
   require is_tree(arrivals, links, root, penalty), climbs(arrivals, route, start, end)
   claim is_route(links, route, start, end)
-    and costs_more(arrivals, start, end, total_penalty(route, penalty))
+  claim rank_at(arrivals, start).0 == added(rank_at(arrivals, end).0, total_penalty(route, penalty))
+  claim if have_one_weight_each(links) {
+    rank_at(arrivals, start) == joined(rank_at(arrivals, end), rank_of(route, penalty, links))
+  }
 
   if route.last() is some(last) {
     rest = route[..route.size - 1]
@@ -154,9 +160,7 @@ proof fn climb_is_route(
   }
 }
 
-spec fn hops_to(arrivals: [Arrival?], station: StationId) -> Int {
-  if arrivals.get(station) is some(some(arrival)) { arrival.cost.hops } else { 0 }
-}
+spec fn hops_to(arrivals: [Arrival?], station: StationId) -> Int { rank_at(arrivals, station).2 }
 
 // Each step of a climb is one hop nearer to the root, so it can't come back to a station.
 proof fn climb_is_path(
@@ -192,14 +196,18 @@ proof fn no_route_is_better(
   route: [LinkId],
   start: StationId,
   end: StationId,
-  so_far: Counts,
 ) {
   require every station, listed in topology.links_at {
     is_explored(station, listed, arrivals, [], penalty)
   }
 
-  require is_route(topology.links, route, start, end), is_within(end, so_far, arrivals, [])
-  claim is_within(start, added(so_far, total_penalty(route, penalty)), arrivals, [])
+  require is_route(topology.links, route, start, end), arrivals.get(end) is some(some(_))
+  claim arrivals.get(start) is some(some(_))
+  claim rank_at(arrivals, start).0 <= added(rank_at(arrivals, end).0, total_penalty(route, penalty))
+  claim if have_one_weight_each(topology.links) {
+    rank_at(arrivals, start)
+      <= joined(rank_at(arrivals, end), rank_of(route, penalty, topology.links))
+  }
 
   if route.last() is some(last) {
     rest = route[..route.size - 1]
@@ -209,15 +217,7 @@ proof fn no_route_is_better(
         and is_route(topology.links, rest, start, link.far_end(end))
     )
     if crossed is some(link) {
-      no_route_is_better(
-        arrivals,
-        topology,
-        penalty,
-        rest,
-        start,
-        link.far_end(end),
-        added(so_far, penalty(last)),
-      )
+      no_route_is_better(arrivals, topology, penalty, rest, start, link.far_end(end))
     }
   }
 }
