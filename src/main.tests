@@ -1181,3 +1181,69 @@ test "of two routes with equal totals, the witness has fewer hops" with scenario
     expect run_command("", input: input) == CommandResult { stdout: expected }
   })
 }
+
+test "healthy links past a poor clock don't block a pair" with scenarios {
+  input = """
+    station X drift-bound=1000ppm drift=0ppm
+    station R reference
+    station S
+    link a R S delay=1ms
+    link b R S delay=1ms tolerance=100ns
+    link c X R delay=10ms
+    link d X S delay=10ms
+    protect p R S limit=10us
+    """
+  expected = """
+    Round 1, at 0s
+      Loops: 3 probed, 0 flagged
+      Suspect links: none
+      Unverifiable links: none
+      Timing paths to R:
+        X  checked  true bias 0s  X -c- R
+        S  checked  true bias 0s  S -a- R
+      Protection p: run, bound 51ns, true error 0s
+
+    """
+  with_tool(() => {
+    expect run_command("", input: input) == CommandResult { stdout: expected }
+  })
+}
+
+test "a witness's width has half of its tolerance, and all of its drift" with scenarios {
+  input = """
+    station X drift-bound=10ppm drift=0ppm
+    station R reference
+    station S
+    link a R S delay=1ms
+    link b R S delay=1ms tolerance=380ns
+    link e R S delay=1ms tolerance=440ns
+    link c X R delay=10ms
+    link d X S delay=10ms
+    outage b from=1s
+    protect p R S limit=210ns
+    """
+  expected = """
+    Round 1, at 0s
+      Loops: 5 probed, 0 flagged
+      Suspect links: none
+      Unverifiable links: none
+      Timing paths to R:
+        X  checked  true bias 0s  X -c- R
+        S  checked  true bias 0s  S -a- R
+      Protection p: run, bound 191ns, true error 0s
+
+    Round 2, at 1s
+      Loops: 3 probed, 0 flagged
+      Suspect links: none
+      Unverifiable links:
+        b  didn't answer
+      Timing paths to R:
+        X  checked  true bias 0s  X -c- R
+        S  checked  true bias 0s  S -a- R
+      Protection p: run, bound 204ns, true error 0s
+
+    """
+  with_tool(() => {
+    expect run_command("", input: input) == CommandResult { stdout: expected }
+  })
+}
