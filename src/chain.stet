@@ -104,6 +104,9 @@ pub spec fn Readings.are_healthy(self, crossed: [Crossing], leads: [Int]) -> Boo
 
 pub fn Readings.new(loops: [Frozen<Loop>]) -> Readings {
   claim result.come_from(loops)
+  claim every link: LinkId {
+    result.hops.has(link) == loops.any(each => each.crosses(link))
+  }
 
   var hops = Map<LinkId, Hop>()
   for each in loops {

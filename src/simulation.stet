@@ -37,7 +37,7 @@ pub spec fn Round.is_down(self, station: StationId) -> Bool {
   @decisions.get(station) is some(none)
 }
 
-spec fn is_held(decisions: [Decision?], link: LinkId) -> Bool {
+pub spec fn is_held(decisions: [Decision?], link: LinkId) -> Bool {
   any decided in decisions {
     decided is some(decision) and decision.memory.caught.has(link)
   }

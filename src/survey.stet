@@ -8,7 +8,9 @@ import ./layout { has_link }
 import ./probe { LinkId, StationId, is_true_to }
 import ./scenario { Scenario }
 import ./simulation { Round }
-import ./topology { Link, Penalty, Topology, no_penalty }
+import ./topology { Link, Penalty, Topology, have_one_weight_each, is_route, rank_of }
+
+part proofs/survey
 
 // How far the second clock is ahead of the first, give or take the bound.
 pub data Estimate { offset: Int, bound: Int }
@@ -29,6 +31,7 @@ pub type Survey {
   witness_map: Topology,  // the links that a witness may cross
 }
   claim @readings.come_from(@round.findings.loops)
+  claim is_witness_map(@witness_map.links, @network, @round, @readings)
   claim if @round.is_real(@network) {
     every link in @witness_map.links { has_link(@network.layout(), link) }
   }
@@ -50,8 +53,22 @@ pub fn Survey.new(network: read Scenario, round: read Round) -> Survey {
   shunned.extend(round.findings.fault_sizes().keys())
 
   readings = Readings.new(round.findings.loops)
+  prove every id: LinkId {
+    is_usable(id, round) == (readings.hops.has(id) and not shunned.has(id))
+  }
+
   var links = List<Link>()
   for id, hop in readings.hops {
+    invariant every link in links {
+      is_usable(link.id, round)
+        and link.weight == width_of(link.id, network, readings)
+        and if round.is_real(network) { has_link(network.layout(), link) }
+    }
+
+    invariant every done: LinkId {
+      if is_usable(done, round) and not _rest.has(done) { links.any(link => link.id == done) }
+    }
+
     if shunned.has(id) { continue }
     links.push(Link { id, ends: (hop.from, hop.to), weight: network.fibers[id].max_skew() })
   }
@@ -117,7 +134,7 @@ fn Survey.read_along(self, crossed: [Crossing]) -> Reading {
   @readings.along(crossed)
 }
 
-// The reading along the route that avoids the cable and has the fewest suspects, if there is one.
+// The reading along the cable's witness, if there is one.
 fn Survey.witness(self, from: StationId, to: StationId, cable: Str) -> Reading? {
   claim every leads: List<Int> {
     if result is some(reading) and is_healthy_outside(cable, @network, @round, leads) {
@@ -125,18 +142,82 @@ fn Survey.witness(self, from: StationId, to: StationId, cable: Str) -> Reading? 
     }
   }
 
-  route = try @witness_map.best_route(from, to, link => @penalty(link, cable))
-  if route.any(link => @network.is_in_cable(link, cable)) { return none }
-  prove if @round.is_real(@network) { layout.leads(@network.layout(), route, from, to) } by {
-    layout.route_is_real(@network.layout(), @witness_map.links, route, from, to)
+  @read_along(crossings(@network, from, try @witness_route(from, to, cable)))
+}
+
+// Whether the link is on a loop, and is neither a lone suspect nor caught earlier.
+spec fn is_usable(link: LinkId, round: Round) -> Bool {
+  round.findings.verdict(link) != :unverifiable
+    and not round.findings.singles_out(link)
+    and not simulation.is_held(round.decisions, link)
+}
+
+spec fn Survey.could_witness(
+  self,
+  route: [LinkId],
+  from: StationId,
+  to: StationId,
+  cable: Str,
+) -> Bool {
+  layout.leads(@network.layout(), route, from, to) and every link in route {
+    is_usable(link, @round) and not @network.is_in_cable(link, cable)
+  }
+}
+
+// What a link adds to a route's width, in half nanoseconds.
+spec fn width_of(link: LinkId, network: Scenario, readings: Readings) -> Int {
+  (some(fiber), some(hop)) = (network.fibers.get(link), readings.hops.get(link)) else return 0
+  fiber.jitter + fiber.tolerance + 2 * hop.reading.drift_allowance
+}
+
+// A route's suspects, width and hops, which witnesses are ranked by in that order.
+spec fn Survey.rank(self, route: [LinkId]) -> (Int, Int, Int) {
+  (
+    route.count(link => @round.findings.verdict(link) == :suspect),
+    route.sum(link => width_of(link, @network, @readings)),
+    route.size,
+  )
+}
+
+fn Survey.witness_route(self, from: StationId, to: StationId, cable: Str) -> List<LinkId>? {
+  claim if result is some(route) and @round.is_real(@network) {
+    @could_witness(route, from, to, cable)
   }
 
-  @read_along(crossings(@network, from, route))
+  claim every other: List<LinkId> {
+    if @round.is_real(@network) and @could_witness(other, from, to, cable) {
+      result is some(route) and @rank(route) <= @rank(other)
+    }
+  }
+
+  prove every route: List<LinkId> {
+    if @round.is_real(@network) {
+      @could_witness(route, from, to, cable)
+        == (is_route(@witness_map.links, route, from, to)
+          and route.count(link => @network.is_in_cable(link, cable)) == 0)
+    }
+  } by {
+    map_has_just_the_usable_routes(self, route, from, to)
+  }
+
+  best = try @witness_map.best_route(from, to, link => @penalty(link, cable))
+  prove every other: List<LinkId> {
+    if @round.is_real(@network) and is_route(@witness_map.links, other, from, to) {
+      @cost(best, cable) <= @cost(other, cable)
+    }
+  } by {
+    prove have_one_weight_each(@witness_map.links)
+    map_has_just_the_usable_routes(self, best, from, to)
+    map_has_just_the_usable_routes(self, other, from, to)
+    cost_is_rank(self, best, cable)
+    cost_is_rank(self, other, cable)
+  }
+
+  if best.any(link => @network.is_in_cable(link, cable)) { none } else { best }
 }
 
 fn Survey.penalty(self, link: LinkId, cable: Str) -> Penalty {
-  if @network.is_in_cable(link, cable) { return (1, 0, 0, 0, 0) }
-  if @round.findings.verdict(link) == :suspect { (0, 1, 0, 0, 0) } else { no_penalty }
+  (Int(@network.is_in_cable(link, cable)), Int(@round.findings.verdict(link) == :suspect), 0, 0, 0)
 }
 
 // The most by which an offset can be wrong, if the witness is healthy.

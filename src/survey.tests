@@ -101,10 +101,14 @@ fn best_witnesses(
     .filter_map(route => read_along(route, a, round.findings))
 }
 
+// The width is in half nanoseconds.
 fn rank(route: [Size], network: Scenario, round: Round) -> List<Int> {
+  hops = round.findings.loops.flat_map(each => each.hops)
+  crossed = route.filter_map(link => hops.first_where(hop => hop.link == link))
   [
     route.count(link => round.findings.verdict(link) == :suspect),
-    route.sum(link => network.fibers[link].jitter + network.fibers[link].tolerance),
+    route.sum(link => network.fibers[link].jitter + network.fibers[link].tolerance)
+      + 2 * crossed.sum(hop => hop.reading.drift_allowance),
     route.size,
   ]
 }
