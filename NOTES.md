@@ -29,6 +29,7 @@ SPEC.md is a brief. These are the choices that its owner might want otherwise.
 12. Pairs and cables change no loop, suspect, caught link or timing path.
 13. A timing path never visits a station twice.
 14. A preference changes no loop, suspect or caught link, and no other station's timing path.
+15. No route that could be a witness has as few suspects as the one chosen, and is narrower.
 
 ## Other rules
 - A link is measured once in a round, near its start. Later changes show in the next round, so a
@@ -73,8 +74,10 @@ SPEC.md is a brief. These are the choices that its owner might want otherwise.
   link that they cross in opposite directions counts twice, in the offset and in the allowance.
 - Each cable in the chain needs a witness: a route from A to B that avoids that cable, unverifiable
   links, lone suspects and links caught earlier, all as the report has them. It's the one with the
-  fewest suspects, then the least jitter and tolerance, and then the fewest hops, whatever any
-  station prefers, and even if another route would give a smaller bound.
+  fewest suspects, then the least width, and then the fewest hops, whatever any station prefers, and
+  even if another route would give a smaller bound.
+- A route's width is half of its links' jitter and tolerance, unrounded, plus its readings'
+  allowances for drift in that round.
 - A witness's margin is its readings' allowances, plus the distance between its offset and the
   chain's. A pair's growth is each end's drift bound times the period, rounded up, and then added.
 - A pair's bound is the greatest of its witnesses' margins and its chain's allowance, plus twice its

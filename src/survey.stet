@@ -70,7 +70,10 @@ pub fn Survey.new(network: read Scenario, round: read Round) -> Survey {
     }
 
     if shunned.has(id) { continue }
-    links.push(Link { id, ends: (hop.from, hop.to), weight: network.fibers[id].max_skew() })
+
+    // This is the link's width in half nanoseconds, so that nothing is rounded.
+    weight = network.fibers[id].max_skew() + 2 * hop.reading.drift_allowance
+    links.push(Link { id, ends: (hop.from, hop.to), weight })
   }
 
   Survey { network, round, readings, witness_map: Topology.new(network.sites.size, links) }
