@@ -1247,3 +1247,134 @@ test "a witness's width has half of its tolerance, and all of its drift" with sc
     expect run_command("", input: input) == CommandResult { stdout: expected }
   })
 }
+
+test "suspects that aren't independent share one group" with scenarios {
+  input = """
+    station R reference
+    station A
+    station B
+    link ra1 R A out=1.4ms back=1ms tolerance=10ns
+    link ra2 R A delay=1ms tolerance=80ns
+    link ab1 A B out=1.4ms back=1ms tolerance=20ns
+    link ab2 A B delay=1ms tolerance=320ns
+    link rb1 R B out=1.4ms back=1ms tolerance=40ns
+    link rb2 R B delay=1ms tolerance=160ns
+    """
+  expected = """
+    Round 1, at 0s
+      Loops: 4 probed, 4 flagged, including
+        flagged  total -200us  allowance 47ns  R -ra2- A -ra1- R
+      Suspect links:
+        at least 3 of ra1, ra2, ab1, ab2, rb1, rb2 (can't be told apart)
+      Unverifiable links: none
+      Timing paths to R:
+        A  suspect  true bias -200us  A -ra1- R
+        B  suspect  true bias -200us  B -rb1- R
+
+    """
+  with_tool(() => {
+    expect run_command("", input: input) == CommandResult { stdout: expected }
+  })
+}
+
+test "that group is the same when the reference isn't declared first, and so are the paths"
+    with scenarios {
+  input = """
+    station A
+    station R reference
+    station B
+    link ra1 R A out=1.4ms back=1ms tolerance=10ns
+    link ra2 R A delay=1ms tolerance=80ns
+    link ab1 A B out=1.4ms back=1ms tolerance=20ns
+    link ab2 A B delay=1ms tolerance=320ns
+    link rb1 R B out=1.4ms back=1ms tolerance=40ns
+    link rb2 R B delay=1ms tolerance=160ns
+    outage ra2 until=1s
+    """
+  expected = """
+    Round 1, at 0s
+      Loops: 3 probed, 3 flagged, including
+        flagged  total -200us  allowance 172ns  A -ab2- B -ab1- A
+        flagged  total -400us  allowance 98ns   A -ra1- R -rb2- B -ab1- A
+      Suspect links:
+        ab1
+        rb2
+      Unverifiable links:
+        ra2  didn't answer
+      Timing paths to R:
+        A  checked  true bias -200us  A -ra1- R
+        B  checked  true bias -200us  B -rb1- R
+
+    Round 2, at 1s
+      Loops: 4 probed, 4 flagged, including
+        flagged  total -200us  allowance 172ns  A -ab2- B -ab1- A
+      Suspect links:
+        at least 3 of ra1, ra2, ab1, ab2, rb1, rb2 (can't be told apart)
+      Unverifiable links: none
+      Caught earlier: ab1, rb2
+      Timing paths to R:
+        A  suspect  true bias -200us  A -ra1- R
+        B  suspect  true bias -200us  B -rb1- R
+
+    """
+  with_tool(() => {
+    expect run_command("", input: input) == CommandResult { stdout: expected }
+  })
+}
+
+test "independent choices are separate groups, even if no swap joins their links" with scenarios {
+  input = """
+    station R reference
+    station A
+    station B
+    link ra1 R A out=1.4ms back=1ms tolerance=10ns
+    link ra2 R A delay=1ms tolerance=80ns
+    link ra3 R A out=1.4ms back=1ms tolerance=90ns
+    link ra4 R A delay=1ms tolerance=100ns
+    link ab1 A B out=1.6ms back=1ms tolerance=20ns
+    link ab2 A B delay=1ms tolerance=320ns
+    link ab3 A B out=1.6ms back=1ms tolerance=340ns
+    link ab4 A B delay=1ms tolerance=360ns
+    link radio R B delay=1ms tolerance=800us
+    link backup R B delay=1ms tolerance=2ms
+    outage ra3 until=1s
+    outage ra4 until=1s
+    outage ab3 until=1s
+    outage ab4 until=1s
+    outage radio from=1s
+    """
+  expected = """
+    Round 1, at 0s
+      Loops: 4 probed, 3 flagged, including
+        flagged  total -200us  allowance 47ns   R -ra2- A -ra1- R
+        flagged  total -300us  allowance 172ns  A -ab2- B -ab1- A
+      Suspect links:
+        at least 1 of ra1, ra2 (can't be told apart)
+        at least 1 of ab1, ab2 (can't be told apart)
+      Unverifiable links:
+        ra3  didn't answer
+        ra4  didn't answer
+        ab3  didn't answer
+        ab4  didn't answer
+      Timing paths to R:
+        A  suspect  true bias -200us  A -ra1- R
+        B  checked  true bias 0s      B -radio- R
+
+    Round 2, at 1s
+      Loops: 7 probed, 4 flagged, including
+        flagged  total -200us  allowance 47ns   R -ra2- A -ra1- R
+        flagged  total -300us  allowance 172ns  A -ab2- B -ab1- A
+      Suspect links:
+        at least 2 of ra1, ra2, ra3, ra4 (can't be told apart)
+        at least 2 of ab1, ab2, ab3, ab4 (can't be told apart)
+      Unverifiable links:
+        radio  didn't answer
+      Timing paths to R:
+        A  suspect  true bias -200us  A -ra3- R
+        B  checked  true bias 0s      B -backup- R
+
+    """
+  with_tool(() => {
+    expect run_command("", input: input) == CommandResult { stdout: expected }
+  })
+}
