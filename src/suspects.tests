@@ -126,6 +126,7 @@ test "no link is singled out if the blame could move to another" (wiring: Wiring
   fewest = valid.map(faults => faults.size).min()
   smallest = valid.filter(faults => faults.size == fewest)
   expect Set.of(groups.flat_map(group => group.links)) == Set.of(smallest.flat_map(all => all))
+  expect groups.map(group => group.links) == model_groups(smallest)
   for group in groups {
     expect smallest.all(faults => faults.count(link => group.links.has(link)) == group.faults)
   }
@@ -140,4 +141,93 @@ test "no link is singled out if the blame could move to another" (wiring: Wiring
 
 fn loop_set(ends: Ends, link: Size) -> List<List<Size>> {
   all_loops_through(ends, link).map(route => route.sorted()).sorted()
+}
+
+// The rule for groups in NOTES.md, by trying every swap and every set of the remaining suspects.
+fn model_groups(smallest: [List<Size>]) -> List<List<Size>> {
+  known = smallest.map(faults => faults.sorted())
+  accused = Set.of(known.flat_map(all => all)).keys().sorted()
+  var groups = Set<List<Size>>(), remaining = List<Size>()
+  for link in accused {
+    var joined: List<Size> = [link]
+    for _ in accused {
+      joined = accused.filter(other => joined.any(member => can_swap(member, other, known)))
+    }
+
+    counts = Set.of(known.map(faults => faults.count(fault => joined.has(fault))))
+    if counts.size == 1 { groups.add(joined) } else { remaining.push(link) }
+  }
+
+  var sets: List<List<Size>> = [[]]
+  for link in remaining { sets.append(sets.map(links => links + [link])) }
+
+  parts = known.map(faults => faults.filter(fault => remaining.has(fault)))
+  sets.retain(links => parts.all(one => parts.all(other => {
+    mixed = one.filter(fault => links.has(fault)) + other.filter(fault => not links.has(fault))
+    parts.has(mixed.sorted())
+  })))
+
+  for link in remaining {
+    groups.add(remaining.filter(other => sets.all(links => links.has(other) == links.has(link))))
+  }
+
+  groups.keys().sorted()
+}
+
+fn can_swap(link: Size, other: Size, known: [List<Size>]) -> Bool {
+  known.any(faults => {
+    faults.has(link) and known.has((faults.filter(fault => fault != link) + [other]).sorted())
+  })
+}
+
+// Each explanation makes one of a few choices in each of two places. Some combinations may be left
+// out, so that the choices aren't independent.
+fn random_explanations(edit rng: random.Rng) -> List<List<Size>> {
+  var links = List.filled_by(10, link => Size(link)), smallest: List<List<Size>> = [[]]
+  rng.shuffle(edit links)
+  border = rng.between(2, 5)
+  for place in [links[..border], links[border..]] {
+    choices = List.filled_by(rng.between(1, 4), _ => {
+      var shuffled = copy place
+      rng.shuffle(edit shuffled)
+      shuffled[..place.size / 2].sorted()
+    })
+
+    smallest = smallest.flat_map(faults => choices.map(choice => faults + choice))
+  }
+
+  smallest = Set.of(smallest).keys()
+  rng.shuffle(edit smallest)
+  if rng.chance(0.5) { smallest.truncate(rng.between(1, smallest.size)) }
+  smallest
+}
+
+fn grouped(smallest: [List<Size>]) -> List<List<Size>> {
+  interchangeable(smallest).map(group => group.sorted()).sorted()
+}
+
+test "the groups are those that the rule gives, in whatever order the explanations come" (
+  seed: u64,
+) {
+  var rng = random.new(seed), smallest = random_explanations(edit rng)
+  expected = model_groups(smallest)
+  for _ in 0..4 {
+    expect grouped(smallest) == expected
+    rng.shuffle(edit smallest)
+    for edit faults in smallest { rng.shuffle(edit faults) }
+  }
+}
+
+test "three choices are one group if any two of them settle the third" {
+  smallest: List<List<Size>> = [
+    [0, 1, 4, 5, 8, 9],
+    [0, 1, 6, 7, 10, 11],
+    [2, 3, 4, 5, 10, 11],
+    [2, 3, 6, 7, 8, 9],
+  ]
+  expect grouped(smallest) is [group] and group.size == 12
+}
+
+test "links that a swap joins are a group, even if the rest aren't independent of them" {
+  expect grouped([[0, 2, 3], [1, 2, 3], [0, 4, 5]]) == [[0, 1], [2, 3, 4, 5]]
 }
