@@ -30,6 +30,7 @@ SPEC.md is a brief. These are the choices that its owner might want otherwise.
 13. A timing path never visits a station twice.
 14. A preference changes no loop, suspect or caught link, and no other station's timing path.
 15. No route that could be a witness has as few suspects as the one chosen, and is narrower.
+16. The same smallest explanations give the same groups, whatever the order of the scenario's lines.
 
 ## Other rules
 - A link is measured once in a round, near its start. Later changes show in the next round, so a
@@ -66,6 +67,11 @@ SPEC.md is a brief. These are the choices that its owner might want otherwise.
 - The report's suspects and verdicts pool the evidence of every running station. If a station missed
   some of it and would label its own path differently, its line says what it believes.
 - Suspects are only sought among loops that are joined, by shared links, to one that was flagged.
+- Two suspects are joined if swapping one for the other turns a smallest explanation into another.
+  Links joined in this way, or a link joined to none, make a group if every smallest explanation has
+  the same number of them.
+- The remaining suspects make as many groups as are independent. That is, among these links, one
+  group's part of any smallest explanation can go with the other groups' parts of any other.
 - If 2,000 trials don't find the smallest explanations, every link of those joined loops is suspect,
   and the report says that there were too many faults.
 - A clock whose drift is beyond its own bound is refused, since no allowance would then be honest.

@@ -29,8 +29,9 @@ A round is printed when its conclusions change, and `--loops` prints every loop 
 exit code is 0 whatever is found, 2 for bad input, and 3 if output was lost.
 
 - **Suspect** links are those in any smallest set of faults that would explain the totals. Links
-  that the evidence can't tell apart share a line. If there are too many faults to work that out,
-  the report says so, and every link in that part of the network is suspect.
+  that the evidence can't tell apart share a line. Such a group may hold faults in different places,
+  if which link is to blame in one place depends on which is in another. If there are too many faults
+  to work that out, the report says so, and every link in that part of the network is suspect.
 - **Unverifiable** links are on no loop that a probe got around.
 - **Checked** links are the rest. A bias that's within the allowances can still hide on one, and so
   can faults that cancel, or that look just like fewer faults elsewhere, as when two fibers in one

@@ -106,7 +106,7 @@ fn all_links(loops: [Frozen<Loop>]) -> List<LinkId> {
 }
 
 // Groups the segments so that each explanation takes the same number of faults from any one group.
-// So where the blame can move from one segment to another, the two end up together.
+// Several splits may do that. This is the one in NOTES.md, which no order of the lists can change.
 fn interchangeable(explanations: [Explanation]) -> List<List<Size>> {
   claim every explanation in explanations {
     every segment in explanation {
@@ -114,29 +114,76 @@ fn interchangeable(explanations: [Explanation]) -> List<List<Size>> {
     }
   }
 
-  first = explanations[0]
-  blamed = Set.of(explanations.flat_map(all => all)).keys()
-  var groups = blamed.map(segment => List.filled(1, segment))
-  prove every at, segment in blamed { groups[at].has(segment) }
-  prove every explanation in explanations {
-    every segment in explanation { blamed.has(segment) }
+  joined = joined_by_swaps(explanations)
+  settled = joined.filter(each => has_fixed_count(each, explanations))
+  remaining = joined.filter(each => not settled.has(each)).flat_map(all => all)
+  prove every each in joined {
+    settled.has(each) or every segment in each { remaining.has(segment) }
   }
 
-  // Those most like the first come first, or two independent choices would be taken for one.
-  for other in explanations.sorted_by(each => -count_in(each, first)) {
-    invariant every explanation in explanations {
-      every segment in explanation {
-        any group in groups { group.has(segment) }
-      }
+  settled + independent_parts(remaining, explanations)
+}
+
+// Two segments are joined if swapping one for the other turns an explanation into another, which is
+// to say that each completes the same set of other faults.
+fn joined_by_swaps(explanations: [Explanation]) -> List<List<Size>> {
+  claim every explanation in explanations {
+    every segment in explanation {
+      any group in result { group.has(segment) }
+    }
+  }
+
+  var joined = UnionFind.new(), completed_by = Map<List<Size>, Size>()
+  for explanation in explanations {
+    for segment in explanation {
+      others = explanation.filter(other => other != segment).sorted()
+      _ = joined.union(segment, completed_by.get_or_insert(others, segment))
+    }
+  }
+
+  var by_root = Map<Size, List<Size>>()
+  for segment in Set.of(explanations.flat_map(all => all)) {
+    by_root.get_or_insert(joined.find(segment), []).push(segment)
+  }
+
+  by_root.values()
+}
+
+fn has_fixed_count(segments: [Size], explanations: [Explanation]) -> Bool {
+  Set.of(explanations.map(each => count_in(each, segments))).size == 1
+}
+
+// Splits the segments into as many independent parts as there are. Taking in one more segment can't
+// split a part, so it's enough to join it to those that are then no longer independent.
+fn independent_parts(segments: [Size], explanations: [Explanation]) -> List<List<Size>> {
+  claim every segment in segments {
+    any part in result { part.has(segment) }
+  }
+
+  var parts = List<List<Size>>()
+  for at, segment in segments {
+    invariant every done in segments[..at] {
+      any part in parts { part.has(done) }
     }
 
-    uneven = groups.filter(group => count_in(other, group) != count_in(first, group))
-    if uneven.is_empty() { continue }
-    groups.retain(group => not uneven.has(group))
-    groups.push(uneven.flat_map(group => group))
+    tied = parts.filter(part => not is_independent(part, segments[..at + 1], explanations))
+    parts.retain(part => not tied.has(part))
+    parts.push(tied.flat_map(part => part) + [segment])
   }
 
-  groups
+  parts
+}
+
+// Whether each choice of faults in the part goes with each choice in the rest of the whole.
+fn is_independent(part: [Size], whole: [Size], explanations: [Explanation]) -> Bool {
+  rest = whole.filter(segment => not part.has(segment))
+  count_choices(part, explanations) * count_choices(rest, explanations)
+    == count_choices(whole, explanations)
+}
+
+// How many different sets of faults the explanations have among these segments.
+fn count_choices(segments: [Size], explanations: [Explanation]) -> Size {
+  Set.of(explanations.map(each => each.filter(segment => segments.has(segment)).sorted())).size
 }
 
 fn count_in(explanation: Explanation, segments: [Size]) -> Size {
