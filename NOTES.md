@@ -31,6 +31,7 @@ SPEC.md is a brief. These are the choices that its owner might want otherwise.
 14. A preference changes no loop, suspect or caught link, and no other station's timing path.
 15. No route that could be a witness has as few suspects as the one chosen, and is narrower.
 16. The same smallest explanations give the same groups, whatever the order of the scenario's lines.
+17. Each station decides from only what it has heard and remembers.
 
 ## Other rules
 - A link is measured once in a round, near its start. Later changes show in the next round, so a

@@ -80,7 +80,7 @@ pub fn play(network: Scenario, seed: u64) -> List<Round> {
 
 // Each running station's findings, and the pooled ones.
 fn views_of(round: Round) -> List<Findings> {
-  round.decisions.filter_map(each => each?.findings) + [round.findings]
+  round.decisions.filter_map(each => each?.findings.value) + [round.findings]
 }
 
 type Service = up | out | interrupted

@@ -5,6 +5,7 @@ import ./findings { Findings, Memory }
 import ./layout { Layout, are_real, is_bridge }
 import ./probe { LinkId, StationId }
 import ./scenario { Scenario }
+import ./sharing { FindingsCache }
 import ./station { Action, Config, Decision, Message, Port, Station, all_fit }
 
 part proofs/simulation
@@ -136,6 +137,7 @@ type Network {
   stations: List<Station?>,
   events: Heap<Event> = Heap(),
   event_count: Int = 0,
+  cache: FindingsCache = FindingsCache.new(),
 }
 
 // Rounds should be run in order. A station that's down in one forgets the earlier ones.
@@ -220,7 +222,7 @@ fn Network.deliver(edit self, take event: Event) {
   edit node = @stations[id] else panic("it has joined")
   match take happening {
     :start => {}
-    :timer => node.on_timer(edit actions)
+    :timer => node.on_timer(edit @cache, edit actions)
     :arrival(link, message) => node.on_message(now, link, message, edit actions)
   }
 

@@ -212,7 +212,7 @@ test "whatever goes out and when, no station blames others for a lone faulty lin
   add_outages(edit network, edit rng)
   round = Simulation.new(network, seed).run_round(0)
 
-  views = round.decisions.filter_map(each => each?.findings) + [round.findings]
+  views = round.decisions.filter_map(each => each?.findings.value) + [round.findings]
   for view in views {
     flagged = view.loops.filter(each => each.is_flagged())
     expect flagged.all(each => each.crosses(faulty))

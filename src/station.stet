@@ -10,6 +10,7 @@ import ./findings { Findings, Memory, TimingPath }
 import ./layout { Layout, are_real, follows, has_link, joins, leads, visits_none_twice }
 import ./probe { LinkId, Loop, Probe, StationId }
 import ./topology { Link, Topology, begins_with, is_path, is_route }
+import ./sharing { FindingsCache, Results, loops_in }
 
 part proofs/station
 
@@ -26,9 +27,6 @@ pub data Config {
   preferred_link: LinkId? = none,
 }
 
-// The loops that one station's probes got around. Those that passed are evidence too.
-pub type Results = Frozen<List<Frozen<Loop>>>
-
 pub type Message =
   | wake
   | ping
@@ -41,7 +39,7 @@ pub type Message =
 // A timer counts on the station's own clock.
 pub type Action = send(LinkId, Message) | set_timer(Size)
 
-pub data Decision { findings: Findings, path: TimingPath?, memory: Memory }
+pub data Decision { findings: Frozen<Findings>, path: TimingPath?, memory: Memory }
 
 // Whether its loops are made of the network's links, and its path leads over them to the reference
 // without visiting a station twice.
@@ -91,7 +89,7 @@ pub fn Station.join(
   Station { config, clock: LocalClock { joined_at: now, drift_bound: config.drift_bound }, memory }
 }
 
-pub fn Station.on_timer(edit self, edit actions: List<Action>) {
+pub fn Station.on_timer(edit self, edit cache: FindingsCache, edit actions: List<Action>) {
   claim every network: Layout, config: Config {
     if (old self).fits(network, config) and all_fit(old actions, network, config.id) {
       @fits(network, config) and all_fit(actions, network, config.id)
@@ -111,7 +109,7 @@ pub fn Station.on_timer(edit self, edit actions: List<Action>) {
     }
     :sharing => {
       @step = :decided
-      @decision = @decide()
+      @decision = @decide(edit cache)
       return
     }
     :decided => panic("a station that has decided sets no timer")
@@ -222,38 +220,9 @@ fn Station.flood(self, message: Message, came_by: LinkId?, edit actions: List<Ac
   }
 }
 
-fn loops_in(results: Map<StationId, Results>) -> List<Frozen<Loop>> {
-  claim every _, shared in results {
-    every each in shared.value { result.has(each) }
-  }
-
-  claim every each in result {
-    any _, shared in results { shared.value.has(each) }
-  }
-
-  by_origin(results).flat_map(entry => entry.value.value)
-}
-
-fn by_origin(results: Map<StationId, Results>) -> List<MapEntry<StationId, Results>> {
-  results.entry_list().sorted_by(entry => entry.key)
-}
-
-// A station's findings come from these loops alone. So stations that heard the same results agree,
-// in whatever order they heard them.
-pub proof fn order_of_arrival_is_ignored(
-  first: Map<StationId, Results>,
-  second: Map<StationId, Results>,
-) {
-  require first == second
-  claim if loops_in(first) returns one and loops_in(second) returns other { one == other }
-
-  permutation_of_equal_maps(first, second)
-  prove identical(by_origin(first), by_origin(second))
-}
-
-fn Station.decide(self) -> Decision {
+fn Station.decide(self, edit cache: FindingsCache) -> Decision {
   claim if loops_in(@results) returns loops and Findings.new(loops) returns expected {
-    identical(result.findings, expected)
+    identical(result.findings.value, expected)
   }
 
   claim every network: Layout {
@@ -300,7 +269,7 @@ fn Station.decide(self) -> Decision {
     result.memory.caught.has(link) or result.findings.could_show(link, size)
   }
 
-  found = Findings.new(loops_in(@results))
+  found = cache.findings_from(@results)
 
   // The findings add no loop to those that were heard.
   prove every network: Layout {

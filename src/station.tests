@@ -13,8 +13,8 @@ fn Station.hear(edit self, now: Int, link: LinkId, message: Message) -> List<Act
 }
 
 fn Station.tick(edit self) -> List<Action> {
-  var actions = List<Action>()
-  @on_timer(edit actions)
+  var actions = List<Action>(), cache = FindingsCache.new()
+  @on_timer(edit cache, edit actions)
   actions
 }
 
@@ -100,9 +100,9 @@ test "news of a link is late once the probes have been planned" {
 }
 
 // What station `origin` shares, after a probe to station 0 and back over links of its own.
-fn results_of(origin: StationId) -> Message {
+fn results_of(origin: StationId, total: Int = 100) -> Message {
   var probe = Probe.new(origin)
-  probe.cross(2 * origin, 0, reading(100 * origin))
+  probe.cross(2 * origin, 0, reading(total))
   probe.cross(2 * origin + 1, origin, reading(0))
   :results(origin, Frozen.of([Frozen.of(probe.close())]))
 }
@@ -127,4 +127,23 @@ test "the findings don't depend on the order in which results arrive" {
   for _ in 0..3 { _ = station.tick() }
   decision = station.decision else panic("it has taken every step")
   expect decision.findings.loops.map(each => Int(each.origin)) == [1, 2, 3]
+}
+
+// What station 0 decides, if each of these origins tells it of a loop with that total.
+fn decision_on(news: [(StationId, Int)], edit cache: FindingsCache) -> Decision? {
+  var actions = List<Action>(), station = join_as(0, edit actions)
+  for (origin, total) in news { _ = station.hear(100, 0, results_of(origin, total)) }
+  for _ in 0..3 { station.on_timer(edit cache, edit actions) }
+  station.decision
+}
+
+test "a station decides as it would alone, whatever others have heard" (
+  stations: List<List<(u8, Bool)>>,
+) {
+  var common = FindingsCache.new()
+  for drawn in stations {
+    news = drawn.map(((origin, is_bad)) => (Size(1 + origin % 3), if is_bad { 500 } else { 0 }))
+    var own = FindingsCache.new()
+    expect decision_on(news, edit common) == decision_on(news, edit own)
+  }
 }
