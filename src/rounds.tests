@@ -162,6 +162,13 @@ test "every probe in a round gets the same reading of a link" (seed: u64) {
   }
 }
 
+test "the pooled findings are those that all of the stations' loops give" (seed: u64) {
+  for round in play(random_run(seed, 3).0, seed) {
+    loops = round.decisions.flat_map(each => each?.findings.loops else [])
+    expect round.findings == Findings.new(loops)
+  }
+}
+
 test "unless a round says that it was rushed, it misses no loop, and stations agree" (seed: u64) {
   (network, _) = random_run(seed, 3)
   for round in play(network, seed) {

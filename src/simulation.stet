@@ -265,7 +265,7 @@ fn Network.observe(self, has_leftovers: Bool) -> Round {
 
   Round {
     start: @start,
-    findings: Findings.new(decisions.flat_map(each => each?.findings.loops else [])),
+    findings: pool(decisions),
     decisions,
     is_measured: List.filled_by(
       @simulation.scenario.fibers.size,
@@ -274,4 +274,21 @@ fn Network.observe(self, has_leftovers: Bool) -> Round {
     was_rushed: has_leftovers or @stations.any(each => each is some(node) and node.has_heard_late),
     final_leads: @simulation.clocks.map(clock => clock.shown_at(@end) - @end),
   }
+}
+
+// Most stations have the same findings, and a second copy would add nothing but time.
+fn pool(decisions: [Decision?]) -> Findings {
+  claim every each in result.loops {
+    any decided in decisions {
+      decided is some(decision) and decision.findings.loops.has(each)
+    }
+  }
+
+  var distinct = List<Frozen<Findings>>()
+  for decided in decisions {
+    if decided is some(decision) { distinct.push_unique(decision.findings) }
+  }
+
+  if distinct is [agreed] { return agreed.value }
+  Findings.new(distinct.flat_map(each => each.loops))
 }
