@@ -200,6 +200,7 @@ fn Survey.witness_route(self, from: StationId, to: StationId, cable: Str) -> Lis
           and route.count(link => @network.is_in_cable(link, cable)) == 0)
     }
   } by {
+    // The search sees the map, while the claims are about the scenario.
     map_has_just_the_usable_routes(self, route, from, to)
   }
 
@@ -209,8 +210,6 @@ fn Survey.witness_route(self, from: StationId, to: StationId, cable: Str) -> Lis
       @cost(best, cable) <= @cost(other, cable)
     }
   } by {
-    prove have_one_weight_each(@witness_map.links)
-    map_has_just_the_usable_routes(self, best, from, to)
     map_has_just_the_usable_routes(self, other, from, to)
     cost_is_rank(self, best, cable)
     cost_is_rank(self, other, cable)
