@@ -1,12 +1,7 @@
 # Notes
 
 ## Open questions
-SPEC.md is a brief. These are the choices that its owner might want otherwise.
-
-- **May a preference take a station back over a link that it caught?** A caught link is checked
-  again once it's only on loops too loose to show its fault. The ticket for `prefer` would take any
-  checked path that begins with the preferred link, but rule 8 forbids one with a caught link while
-  there's a checked path with none. Rule 8 wins, so the preference waits until the link is cleared.
+None.
 
 ## Rules that must always hold
 1. A loop is flagged exactly when its total exceeds its measurement and drift allowance, so healthy
@@ -17,10 +12,10 @@ SPEC.md is a brief. These are the choices that its owner might want otherwise.
 5. No station takes its time over a suspect link if it knows a checked path, and a path is only
    called checked if every link on it is.
 6. Stations that can hear each other in time, for a whole round, reach the same findings.
-7. While a station keeps running, a loop too loose to have flagged the fault never clears a link
-   that it caught.
+7. While a station keeps running, a loop too loose to have flagged a fault of the size that it
+   remembers never clears a link that it caught.
 8. A station never takes its time over a link that it holds as caught, if it knows a checked path
-   with no such link.
+   with no such link. This wins over a preference.
 9. Every link that a running station holds as caught is named in that round's conclusions, as a lone
    suspect or as caught earlier.
 10. A pair never runs or holds over with a bound above its limit.
@@ -48,7 +43,7 @@ SPEC.md is a brief. These are the choices that its owner might want otherwise.
   through the link and around the other faults, probed or not, or 1ns over that loop's allowance if
   that's more. Catching it again replaces the size.
 - If the smallest explanations differ on which are the other faults, a fault is sized for each, and
-  the least size counts. A larger one could let a loose loop clear it, against rule 7.
+  the least size counts. A larger one could let a loose loop clear it unmended.
 - A caught link is cleared in a round in which the station finds it checked, and on a passed loop
   whose allowance is less than that size. Catching and clearing come before the choice of path.
 - A link is distrusted from when it's suspected until it's next checked, unless links that were
