@@ -105,9 +105,10 @@ the report says so if that's too short.
 
 A station knows its drift bound, and its own links' jitter and tolerance, but no delay, offset or
 outage. src/station.stet has the rules that it follows. With a few faults, a round takes under a
-second to simulate for 100 stations, and about 20 seconds for 400. Long chains of parallel fibers
-are slower: a doubled ring of 400 with eight faults takes over two minutes. Every round is
-simulated, even if nothing changes, so give a scenario that spans months a long period.
+second to simulate for 100 stations, and up to about five seconds for 400. It can take longer if late
+or lost messages leave many stations with different results, since each set is worked through
+separately. Every round is simulated, even if nothing changes, so give a scenario that spans months a
+long period.
 
 ## What's proved, and what's tested
 The proofs cover every call that returns. That the program never panics or hangs is only tested.
@@ -147,9 +148,9 @@ nothing out is only tested.
 - Proved: links that lie on exactly the same loops of the findings get the same label, and a group
   of suspects that has one of them has them all.
 - Only tested: the suspects are just the links of the smallest explanations, so a lone fault is
-  narrowed as far as it can be. Links on different loops are also grouped if the blame could move
-  between them, each group's number of faults is right, and no link is in two groups. A search that
-  runs out of trials clears no link that a full one would suspect.
+  narrowed as far as it can be. The groups are those that NOTES.md's rule gives, in whatever order
+  the explanations are found. Each group's number of faults is right, and no link is in two groups. A
+  search that runs out of trials clears no link that a full one would suspect.
 
 **Caught links**
 - Proved: a station holds each of its lone suspects as caught, and only clears a caught link if some
@@ -183,7 +184,8 @@ results can take a path that the report calls suspect, even when there's a check
   never leaves a checked link among them.
 - Only tested: stations hear of the links that work, give those two functions what they remember,
   and forget it when they're down.
-- Only tested: other ties go to the least jitter and tolerance, and then the fewest hops.
+- Only tested: a station's other ties go to the least exact total of jitter and tolerance, and then
+  the fewest hops.
 - Only tested: each station is given the preference that the scenario names, and that changes no
   loop, suspect or caught link, and no other station's path.
 
@@ -196,7 +198,10 @@ results can take a path that the report calls suspect, even when there's a check
 - Proved of the function that decides: given a round's bound and the growth, a pair runs exactly
   when its limit allows. If it ran or held over last round, it's only blocked if an end is down or
   the grown bound is over the limit.
-- Only tested: the chain, the witnesses, the growth and the reason are just those that the rules
+- Proved of the function that chooses a cable's witness: it finds a route that the rules allow,
+  whenever the scenario has one. No other such route has fewer suspects, or as few and is narrower,
+  or ties on both and has fewer hops.
+- Only tested: the chain, the margins, the growth and the reason are just those that the rules
   give, so a bound is found whenever there is one, and isn't needlessly large. Each decision is
   carried into the next round, and the true error is right.
 - Only tested: links that name the same cable count as one cable. Pairs and cables change no loop,
@@ -204,7 +209,8 @@ results can take a path that the report calls suspect, even when there's a check
 
 **Agreement**
 - Proved: a station's findings come from all of the results that it has heard when it decides, and
-  don't depend on the order in which it heard them.
+  don't depend on the order in which it heard them. The simulator works them out once for stations
+  that heard the same results, and each gets just what it would have found alone.
 - Only tested: if no outage begins or ends in a round, connected stations agree, or else the report
   says that messages came too late.
 
