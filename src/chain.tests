@@ -1,6 +1,6 @@
 import random
-import ./helpers { Ends, probe_around }
-import ./networks { healthy_network }
+import ./testing/models { Ends, probe_around }
+import ./testing/networks { healthy_network }
 import ./scenario { max_time }
 
 // Stations in a row. Links 2n and 2n + 1 both go from station n to the next.

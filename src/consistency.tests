@@ -1,5 +1,5 @@
 import ./exchange { Reading }
-import ./helpers { Wiring, network_of, probe_everything }
+import ./testing/models { Wiring, network_of, probe_everything }
 
 test "a contradiction is found exactly when some loop would be flagged" (
   wiring: Wiring,

@@ -1,4 +1,4 @@
-import ./helpers { Ends, Wiring, all_explanations, network_of, probe_everything }
+import ./testing/models { Ends, Wiring, all_explanations, network_of, probe_everything }
 import ./topology { Link, Topology }
 
 // The results of just the loops that the stations would probe.

@@ -1,5 +1,5 @@
 import random
-import ./helpers { Ends, LinkError, discordant_fibers, probe_around, probe_everything }
+import ./testing/models { Ends, LinkError, discordant_fibers, probe_around, probe_everything }
 import ./topology { Link }
 
 // A square with a diagonal from 0 to 2, a spur from 2 to 4, and a station 5 that's on its own.

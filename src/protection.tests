@@ -1,6 +1,4 @@
-import random
-import ./networks { reroute, with_pairs }
-import ./rounds { loose_run, play, random_run }
+import ./testing/networks { bad_cable_run, loose_run, play, random_run, with_pairs }
 import ./scenario_file
 
 // The witness's margin is 501ns, and the growth is 1ns for A and 100ns for B.
@@ -57,23 +55,6 @@ test "an end that's down blocks the pair, which can't hold over until it has run
     == [:run(within(703)), :blocked(:no_bound(:down(id))), :blocked(unverifiable)]
 }
 
-// Only the links of one cable are rerouted, at any time and often alike, so that their faults
-// cancel on their own loops and the blame falls elsewhere.
-fn run_with_a_bad_cable(seed: u64) -> Scenario {
-  var truth = with_pairs(random_run(seed, 0, max_stations: 5).0, seed), rng = random.stream(seed, 3)
-  extra = 1 << rng.between(8, 24)
-  at = rng.below(truth.round_count * truth.period)
-  for edit fiber in truth.fibers {
-    if rng.chance(0.2) { fiber.tolerance += 1 << rng.between(8, 24) }
-    if rng.chance(0.3) { fiber.named_cable = "cable0" }  // It often outvotes the healthy links.
-    if fiber.named_cable != "cable0" { continue }
-    edit way = if fiber.ends.0 < fiber.ends.1 { fiber.out } else { fiber.back }
-    reroute(edit way, at, way.delay + if rng.chance(0.7) { extra } else { rng.below(extra) })
-  }
-
-  truth
-}
-
 // How far B is really ahead of A. Clocks count whole nanoseconds.
 fn real_offset(pair: Pair, truth: Scenario, time: Int) -> Int {
   leads = truth.sites.map(site => {
@@ -86,7 +67,7 @@ fn real_offset(pair: Pair, truth: Scenario, time: Int) -> Int {
 test "one faulty cable never takes a pair beyond its bound, or its bound beyond its limit" (
   seed: u64,
 ) {
-  truth = run_with_a_bad_cable(seed)
+  truth = bad_cable_run(seed)
   var decided = List<Status>()
   for round in play(truth, seed) {
     decided = decide_all(truth, round, decided)
@@ -104,7 +85,7 @@ test "one faulty cable never takes a pair beyond its bound, or its bound beyond 
 test "the runs with a bad cable have every decision, while some link is suspect" {
   var runs = 0, holdovers = 0, unwitnessed = 0, over_limit = 0
   for seed in 0..200 {
-    truth = run_with_a_bad_cable(u64(seed))
+    truth = bad_cable_run(u64(seed))
     var decided = List<Status>()
     for round in play(truth, u64(seed)) {
       decided = decide_all(truth, round, decided)

@@ -3,79 +3,14 @@
 import random
 import ./exchange { Reading, billion }
 import ./findings { Findings, Memory }
-import ./helpers { Ends, all_loops_through, all_routes }
-import ./networks { add_outage, healthy_network, reroute, second, slow_down, with_preferences }
 import ./report { Reporter }
-import ./scenario { Fiber, Outage, Outages, Scenario, Site, Way }
-import ./simulation { Round, Simulation }
+import ./scenario { Fiber, Outages, Scenario, Way }
+import ./simulation { Round }
 import ./station { Decision }
-
-const round_count = 8
-
-// A quarter of this is enough for a probe to cross twelve of the slowest links.
-const ample_period = 2 * second
-
-// Most stations are linked to an earlier one, and the other links make loops.
-fn random_ends(station_count: Size, edit rng: random.Rng) -> Ends {
-  var ends = Ends()
-  for station in 1..station_count {
-    if rng.chance(0.95) {
-      ends.push((station, rng.between(max(station - 3, 0), station - 1)))
-    }
-  }
-
-  for _ in 0..rng.between(1, 7) {
-    first = rng.below(station_count)
-    ends.push((first, (first + rng.between(1, station_count - 1)) % station_count))
-  }
-
-  rng.shuffle(edit ends)
-  ends
-}
-
-// Half of these are as a round starts. The others are mostly just after one of its steps, when
-// messages are on their way.
-fn random_time(period: Int, edit rng: random.Rng) -> Int {
-  start = rng.below(round_count) * period
-  if rng.chance(0.5) { start } else { start + rng.below(4) * period / 4 + rng.below(60_000_000) }
-}
-
-// Returns a network, and the links that are faulty in it at some time.
-pub fn random_run(seed: u64, max_faults: Size, max_stations: Size = 12) -> (Scenario, List<Size>) {
-  var rng = random.new(seed)
-  station_count = Size(rng.between(2, max_stations))
-  var network = healthy_network(station_count, random_ends(station_count, edit rng), edit rng)
-  network.period = if rng.chance(0.5) { ample_period } else { rng.between(1, 300) * 1_000_000 }
-  network.round_count = round_count
-  for link in 0..network.fibers.size { network.fibers[link].name = "link{link}" }
-
-  faulty = List.filled_by(max_faults, _ => Size(rng.below(network.fibers.size)))
-  for link in faulty {
-    at = random_time(network.period, edit rng) / 2
-    edit fiber = network.fibers[link]
-    slow_down(edit fiber, at, edit rng)
-    mended_at = at + random_time(network.period, edit rng)
-    reroute(edit fiber.out, mended_at, fiber.out.delay)
-    reroute(edit fiber.back, mended_at, fiber.back.delay)
-  }
-
-  for _ in 0..rng.below(6) {
-    from = random_time(network.period, edit rng)
-    length = if rng.chance(0.7) { rng.between(1, 3) * network.period } else { 1 << rng.below(25) }
-    outage = Outage { from, until: from + length }
-    if rng.chance(0.6) {
-      add_outage(edit network.fibers[rng.below(network.fibers.size)].outages, outage)
-    } else {
-      add_outage(edit network.sites[rng.below(station_count)].outages, outage)
-    }
-  }
-
-  (network, faulty)
-}
-
-pub fn play(network: Scenario, seed: u64) -> List<Round> {
-  var simulated = Simulation.new(network, seed)
-  List.filled_by(network.round_count, index => simulated.run_round(index))
+import ./testing/models { Ends, all_loops_through, all_routes, lone_suspects, read_along }
+import ./testing/networks {
+  ample_period, close_run, healthy_network, loose_run, loosening_run, play, preferring_run,
+  random_ends, random_run, round_count, with_preferences, worsening_run,
 }
 
 // Each running station's findings, and the pooled ones.
@@ -261,44 +196,6 @@ fn rank(route: [Size], memory: Memory, view: Findings, network: Scenario) -> Lis
     + [route.sum(link => network.fibers[link].jitter + network.fibers[link].tolerance), route.size]
 }
 
-// Jitter, tolerance and the drift during a trip are each a few nanoseconds, so many routes tie or
-// nearly do, and any rounding would change their order.
-pub fn close_run(seed: u64) -> Scenario {
-  var rng = random.new(seed)
-  station_count = Size(rng.between(3, 6))
-  ends = random_ends(station_count, edit rng) + random_ends(station_count, edit rng)
-  sites =
-    List.filled_by(station_count, id => Site { name: "s{id}", drift_bound: 500 * rng.below(3) })
-  fibers = List.filled_by(ends.size, link => Fiber {
-    name: "link{link}",
-    ends: ends[link],
-    out: Way.new(1_000_000),
-    back: Way.new(1_000_000),
-    jitter: rng.below(4),
-    tolerance: rng.below(8),
-  })
-
-  Scenario { sites, fibers, reference: 0, period: second, round_count: 2 }
-}
-
-// Faults come and mend. Some healthy links have tolerances as large, and the others go out a while.
-pub fn loose_run(seed: u64) -> Scenario {
-  var (network, faulty) = random_run(seed, 2, max_stations: 3)
-  var rng = random.stream(seed, 1)
-  for link in 0..network.fibers.size {
-    if faulty.has(link) { continue }
-    edit fiber = network.fibers[link]
-    if rng.chance(0.3) {
-      fiber.tolerance += 1 << rng.between(18, 26)
-    } else {
-      from = rng.between(2, 5) * network.period
-      add_outage(edit fiber.outages, Outage { from, until: from + 3 * network.period })
-    }
-  }
-
-  network
-}
-
 test "stations remember what a plain list does, and take the best path by it" (seed: u64) {
   network = each(random_run(seed, 4).0, loose_run(seed), worsening_run(seed).0, close_run(seed))
   links = List.filled_by(network.fibers.size, link => Size(link))
@@ -347,34 +244,6 @@ fn best_paths(
   ranked.filter(each => each.0 == best).map(each => each.1)
 }
 
-// Two links are faulty from the start, and the tight ones go out one by one. That leaves the links
-// that were caught on loops that check them, but can't clear them.
-fn loosening_run(seed: u64) -> Scenario {
-  var rng = random.new(seed)
-  station_count = Size(rng.between(2, 4))
-  ends = random_ends(station_count, edit rng) + random_ends(station_count, edit rng)
-  var network = healthy_network(station_count, ends, edit rng)
-  network.round_count = round_count
-  for link in 0..ends.size {
-    edit fiber = network.fibers[link]
-    if link < 2 {
-      reroute(edit fiber.out, 0, fiber.out.delay + (2_000_000 << link))
-    } else if rng.chance(0.3) {
-      fiber.tolerance = 20_000_000
-    } else {
-      from = rng.between(1, round_count - 1) * network.period
-      add_outage(edit fiber.outages, Outage { from, until: none })
-    }
-  }
-
-  network
-}
-
-fn preferring_run(seed: u64) -> Scenario {
-  network = each(random_run(seed, 3).0, loose_run(seed), loosening_run(seed), close_run(seed))
-  with_preferences(network, seed)
-}
-
 test "a station follows its preference as the rules say, and visits no station twice" (seed: u64) {
   network = preferring_run(seed)
   ends = network.fibers.map(fiber => fiber.ends)
@@ -409,51 +278,6 @@ test "a preference changes nothing in a round but that station's path" (seed: u6
   before = without_path_of(id, play(network, seed))
   network.sites[id].preferred_link = none
   expect without_path_of(id, play(network, seed)) == before
-}
-
-// Returns a small network with many loops, and its faulty links. The faults come as rounds start,
-// and never mend or cancel. Each link is either far too loose to show them, or tight enough.
-pub fn worsening_run(seed: u64) -> (Scenario, List<Size>) {
-  var rng = random.new(seed)
-  station_count = Size(rng.between(2, 4))
-  var network = healthy_network(station_count, random_ends(station_count, edit rng), edit rng)
-  network.round_count = round_count
-  for edit site in network.sites { site = Site { name: site.name, offset: site.offset } }
-
-  var faulty = List<Size>()
-  for link in 0..network.fibers.size {
-    edit fiber = network.fibers[link]
-    fiber.name = "link{link}"
-    at = rng.below(round_count) * network.period
-    if faulty.size < 3 and rng.chance(0.4) {
-      reroute(edit fiber.out, at, fiber.out.delay + (100_000 << (2 * faulty.size)))
-      faulty.push(link)
-    } else if rng.chance(0.3) {
-      fiber.tolerance = 20_000_000
-    } else if rng.chance(0.7) {
-      add_outage(edit fiber.outages, Outage { from: at, until: none })
-    }
-  }
-
-  (network, faulty)
-}
-
-pub fn lone_suspects(view: Findings) -> List<Size> {
-  view.groups.filter(group => group.links.size == 1).map(group => group.links[0])
-}
-
-// The total and the allowance of a route's readings, or none if a link of it is on no loop.
-pub fn read_along(route: [Size], start: Size, view: Findings) -> (Int, Int)? {
-  hops = view.loops.flat_map(each => each.hops)
-  var total = 0, allowance = 0, station = start
-  for link in route {
-    hop = try hops.first_where(hop => hop.link == link)
-    total += if hop.from == station { hop.reading.offset } else { -hop.reading.offset }
-    allowance += hop.reading.measurement_allowance + hop.reading.drift_allowance
-    station = hop.from + hop.to - station
-  }
-
-  (total, allowance)
 }
 
 // The total and the allowance of each loop through a link that avoids the other faults.

@@ -1,6 +1,6 @@
 import ./findings { TimingPath, Verdict }
-import ./helpers { Ends, Pairs, all_loops_through, all_routes, ends_of }
-import ./networks { add_outage, healthy_network, second, slow_down }
+import ./testing/models { Ends, Pairs, all_loops_through, all_routes, ends_of }
+import ./testing/networks { add_outage, healthy_network, second, slow_down }
 import ./scenario { Outage, Way }
 import ./scenario_file
 import ./suspects { Group }

@@ -1,6 +1,7 @@
-import ./helpers { all_routes }
-import ./networks { with_pairs, with_preferences }
-import ./rounds { close_run, lone_suspects, loose_run, play, random_run, read_along, worsening_run }
+import ./testing/models { all_routes, lone_suspects, read_along }
+import ./testing/networks {
+  close_run, loose_run, play, random_run, with_pairs, with_preferences, worsening_run,
+}
 import ./scenario_file
 
 // The estimate from A to B, in the scenario's last round.

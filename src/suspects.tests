@@ -1,5 +1,5 @@
 import random
-import ./helpers {
+import ./testing/models {
   Ends, LinkError, Wiring, all_explanations, all_loops_through, discordant_fibers, network_of,
   probe_everything,
 }

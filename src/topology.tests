@@ -1,5 +1,5 @@
 import random
-import ./helpers { Ends, Pairs, SmallStation, all_loops_through, all_routes, ends_of }
+import ./testing/models { Ends, Pairs, SmallStation, all_loops_through, all_routes, ends_of }
 
 // Allowances vary, so that the best route isn't always the shortest, and often tie.
 fn weight_of(link: Size) -> Int { 1 + link * 5 % 4 }

@@ -1,6 +1,7 @@
 // Small networks, and slow, obvious ways to answer questions about them.
-import ./exchange { Reading }
-import ./probe { Loop, Probe }
+import ../exchange { Reading }
+import ../findings { Findings }
+import ../probe { Loop, Probe }
 
 // With only five stations, random links often form loops.
 pub type SmallStation = Size where it < 5
@@ -92,4 +93,22 @@ pub type Wiring = List<(SmallStation, SmallStation, LinkError)> where it.size <=
 pub fn network_of(wiring: Wiring) -> (Ends, List<Int>) {
   links = wiring.filter(link => link.0 != link.1)
   (links.map(link => (link.0, link.1)), links.map(link => link.2.nanos))
+}
+
+pub fn lone_suspects(view: Findings) -> List<Size> {
+  view.groups.filter(group => group.links.size == 1).map(group => group.links[0])
+}
+
+// The total and the allowance of a route's readings, or none if a link of it is on no loop.
+pub fn read_along(route: [Size], start: Size, view: Findings) -> (Int, Int)? {
+  hops = view.loops.flat_map(each => each.hops)
+  var total = 0, allowance = 0, station = start
+  for link in route {
+    hop = try hops.first_where(hop => hop.link == link)
+    total += if hop.from == station { hop.reading.offset } else { -hop.reading.offset }
+    allowance += hop.reading.measurement_allowance + hop.reading.drift_allowance
+    station = hop.from + hop.to - station
+  }
+
+  (total, allowance)
 }
