@@ -49,7 +49,7 @@ fn print_rounds(network: Scenario, options: Options, print: fn([u8]) fails io.Er
   }
 }
 
-fn main() -> u8 {
+pub fn main() -> u8 {
   options = cli.read<Options>("clockloops") catch e { return cli.report(e) }
   network = read_scenario(options.file) catch e {
     return match e {

@@ -1,5 +1,6 @@
 // These tests run the real main on a simulated machine.
 import server/scenarios { CommandResult, run_command, start_command }
+import ./testing/command { expect_report, refusal, run_on, with_tool }
 
 const undersea: [u8] = embed "../examples/undersea.txt"
 const undersea_report: [u8] = embed "../examples/undersea.out"
@@ -7,16 +8,9 @@ const undersea_report: [u8] = embed "../examples/undersea.out"
 const pair =
   "station A reference\nstation B\nlink x A B delay=1ms\nlink y A B delay=2ms jitter=1us\n"
 
-fn with_tool(scene: fn()) {
-  scenarios.run(main, autostart: false, files: [("undersea", undersea.utf8_lossy())], scene)
-}
-
-fn refusal(message: Str) -> CommandResult {
-  CommandResult { exit_code: 2, stderr: "clockloops: {message}\n" }
-}
-
 test "the example, from a file or from standard input" with scenarios {
   with_tool(() => {
+    scenarios.write_file("undersea", undersea)
     expected = CommandResult { stdout: undersea_report.utf8_lossy() }
     expect run_command("undersea") == expected
     expect run_command("", input: undersea.utf8_lossy()) == expected
@@ -45,6 +39,22 @@ test "a reference on its own has nothing to report" with scenarios {
   })
 }
 
+test "a run includes the round that it ends in" with scenarios {
+  input = "station Grid reference\nrun period=250ms until=1.1s\n"
+  outcome = run_on(input, "- --seed 7")
+  _ = expect_report("lone_reference", outcome)
+  expect outcome.stdout.ends_with("No change through round 5.\n")
+}
+
+test "a clock that drifts beyond its own bound is refused" with scenarios {
+  input = """
+    station A reference
+    station B drift=-2001ppb drift-bound=2ppm
+    link x A B delay=1ms
+    """
+  expect run_on(input) == refusal("line 2: drift= is beyond this station's drift-bound=")
+}
+
 test "a scenario that can't be read is refused" with scenarios {
   with_tool(() => {
     expect run_command("x") == refusal("\"x\": no such file or folder")
@@ -58,6 +68,7 @@ test "a scenario that can't be read is refused" with scenarios {
 
 test "a reader that goes away ends the tool with 141" with scenarios {
   with_tool(() => {
+    scenarios.write_file("undersea", undersea)
     process = start_command("undersea")
     process.close_output()
     expect process.wait_for_exit(1m) == 141

@@ -1,0 +1,35 @@
+// Runs the real main on a simulated machine, for main.tests and the tests in cases/.
+import server/scenarios { CommandResult, run_command }
+import ../main
+
+const saved_reports = embed "../cases/reports/"
+
+pub fn with_tool(scene: fn()) { scenarios.run(main.main, autostart: false, scene: scene) }
+
+pub fn run_on(input: Str, arguments: Str = "") -> CommandResult {
+  var outcome = CommandResult {}
+  with_tool(() => { outcome = run_command(arguments, input: input) })
+  outcome
+}
+
+pub fn refusal(message: Str) -> CommandResult {
+  CommandResult { exit_code: 2, stderr: "clockloops: {message}\n" }
+}
+
+// The lines of each round that was printed, without their indentation.
+pub type Report { rounds: List<List<Text>> }
+
+// Expects the command to have printed exactly cases/reports/NAME.out. Returns that report, so that
+// the test can go on to the lines that it's about.
+pub fn expect_report(name: Str, outcome: CommandResult) -> Report {
+  (_, saved) =
+    saved_reports.first_where(file => file.0 == "{name}.out") else panic("no report has that name")
+  expect outcome == CommandResult { stdout: saved.utf8_lossy() }
+  rounds = outcome.stdout.split_text("\n\n")
+  Report { rounds: rounds.map(round => round.lines().map(line => Text(line.trim()))) }
+}
+
+pub fn Report.round(self, number: Int) -> List<Text> {
+  @rounds.first_where(lines => lines[0].starts_with("Round {number},"))
+    else panic("that round wasn't printed")
+}
