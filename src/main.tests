@@ -107,410 +107,6 @@ test "a fault stays caught when the rounds are a minute apart" with scenarios {
   })
 }
 
-const three_fibers = """
-  station Shore reference
-  station Island
-  link sea1 Shore Island delay=3ms tolerance=100ns
-  link sea2 Shore Island delay=3ms tolerance=200ns
-  link sea3 Shore Island delay=3ms tolerance=300ns
-
-  """
-
-test "a second fault doesn't send a station back to the link that it caught" with scenarios {
-  input = three_fibers + """
-    reroute sea1 at=1s out=3.4ms
-    reroute sea3 at=2s out=3.1ms
-    run until=5s
-    """
-  expected = """
-    Round 1, at 0s
-      Loops: 2 probed, 0 flagged
-      Suspect links: none
-      Unverifiable links: none
-      Timing paths to Shore:
-        Island  checked  true bias 0s  Island -sea1- Shore
-
-    Round 2, at 1s
-      Loops: 2 probed, 2 flagged, including
-        flagged  total -200us  allowance 152ns  Shore -sea2- Island -sea1- Shore
-      Suspect links:
-        sea1
-      Unverifiable links: none
-      Timing paths to Shore:
-        Island  checked  true bias 0s  Island -sea2- Shore
-
-    Round 3, at 2s
-      Loops: 2 probed, 2 flagged, including
-        flagged  total -200us  allowance 152ns  Shore -sea2- Island -sea1- Shore
-      Suspect links:
-        at least 2 of sea1, sea2, sea3 (can't be told apart)
-      Unverifiable links: none
-      Caught earlier: sea1
-      Timing paths to Shore:
-        Island  suspect  true bias 0s  Island -sea2- Shore
-
-    No change through round 5.
-
-    """
-  with_tool(() => {
-    expect run_command("", input: input) == CommandResult { stdout: expected }
-  })
-}
-
-test "a loose loop doesn't clear a caught link, and a tight one does" with scenarios {
-  input = three_fibers + """
-    link radio Shore Island delay=2ms tolerance=1ms
-    reroute sea1 at=1s out=3.4ms
-    outage sea2 from=2s until=4s
-    outage sea3 from=2s
-    reroute sea1 at=3s out=3ms
-    run until=5s
-    """
-  expected = """
-    Round 1, at 0s
-      Loops: 3 probed, 0 flagged
-      Suspect links: none
-      Unverifiable links: none
-      Timing paths to Shore:
-        Island  checked  true bias 0s  Island -sea1- Shore
-
-    Round 2, at 1s
-      Loops: 3 probed, 2 flagged, including
-        flagged  total -200us  allowance 152ns  Shore -sea2- Island -sea1- Shore
-      Suspect links:
-        sea1
-      Unverifiable links: none
-      Timing paths to Shore:
-        Island  checked  true bias 0s  Island -sea2- Shore
-
-    Round 3, at 2s
-      Loops: 1 probed, 0 flagged
-      Suspect links: none
-      Unverifiable links:
-        sea2  didn't answer
-        sea3  didn't answer
-      Caught earlier: sea1
-      Timing paths to Shore:
-        Island  checked  true bias 0s  Island -radio- Shore
-
-    Round 5, at 4s
-      Loops: 2 probed, 0 flagged
-      Suspect links: none
-      Unverifiable links:
-        sea3  didn't answer
-      Timing paths to Shore:
-        Island  checked  true bias 0s  Island -sea1- Shore
-
-    """
-  with_tool(() => {
-    expect run_command("", input: input) == CommandResult { stdout: expected }
-  })
-}
-
-test "an allowance that equals the fault's size doesn't clear the link" with scenarios {
-  input = three_fibers + """
-    link radio Shore Island delay=2ms tolerance=399896ns
-    reroute sea1 at=1s out=3.4ms
-    reroute sea1 at=2s out=3ms
-    outage sea2 from=2s
-    outage sea3 from=2s
-    run until=3s
-    """
-  expected = """
-    Round 1, at 0s
-      Loops: 3 probed, 0 flagged
-      Suspect links: none
-      Unverifiable links: none
-      Timing paths to Shore:
-        Island  checked  true bias 0s  Island -sea1- Shore
-
-    Round 2, at 1s
-      Loops: 3 probed, 2 flagged, including
-        flagged  total -200us  allowance 152ns  Shore -sea2- Island -sea1- Shore
-      Suspect links:
-        sea1
-      Unverifiable links: none
-      Timing paths to Shore:
-        Island  checked  true bias 0s  Island -sea2- Shore
-
-    Round 3, at 2s
-      Loops: 1 probed, 0 flagged
-      Suspect links: none
-      Unverifiable links:
-        sea2  didn't answer
-        sea3  didn't answer
-      Caught earlier: sea1
-      Timing paths to Shore:
-        Island  checked  true bias 0s  Island -radio- Shore
-
-    """
-  with_tool(() => {
-    expect run_command("", input: input) == CommandResult { stdout: expected }
-  })
-}
-
-test "an allowance just under the fault's size clears the link" with scenarios {
-  input = three_fibers + """
-    link radio Shore Island delay=2ms tolerance=399894ns
-    reroute sea1 at=1s out=3.4ms
-    reroute sea1 at=2s out=3ms
-    outage sea2 from=2s
-    outage sea3 from=2s
-    run until=3s
-    """
-  expected = """
-    Round 1, at 0s
-      Loops: 3 probed, 0 flagged
-      Suspect links: none
-      Unverifiable links: none
-      Timing paths to Shore:
-        Island  checked  true bias 0s  Island -sea1- Shore
-
-    Round 2, at 1s
-      Loops: 3 probed, 3 flagged, including
-        flagged  total -200us  allowance 199.999us  Shore -radio- Island -sea1- Shore
-      Suspect links:
-        sea1
-      Unverifiable links: none
-      Timing paths to Shore:
-        Island  checked  true bias 0s  Island -sea2- Shore
-
-    Round 3, at 2s
-      Loops: 1 probed, 0 flagged
-      Suspect links: none
-      Unverifiable links:
-        sea2  didn't answer
-        sea3  didn't answer
-      Timing paths to Shore:
-        Island  checked  true bias 0s  Island -sea1- Shore
-
-    """
-  with_tool(() => {
-    expect run_command("", input: input) == CommandResult { stdout: expected }
-  })
-}
-
-test "caught links are named in the order in which they were declared" with scenarios {
-  input = """
-    station Shore reference
-    station Island
-    link west Shore Island delay=3ms tolerance=100ns
-    link east Shore Island delay=3ms tolerance=200ns
-    link sea3 Shore Island delay=3ms tolerance=300ns
-    link sea4 Shore Island delay=3ms tolerance=400ns
-    reroute east at=0s back=3.1ms
-    reroute west at=1s out=3.4ms
-    outage east from=2s
-    outage sea3 from=2s
-    outage sea4 from=2s
-    run until=3s
-    """
-  expected = """
-    Round 1, at 0s
-      Loops: 3 probed, 1 flagged
-        flagged  total -50us  allowance 152ns  Shore -east- Island -west- Shore
-      Suspect links:
-        east
-      Unverifiable links: none
-      Timing paths to Shore:
-        Island  checked  true bias 0s  Island -west- Shore
-
-    Round 2, at 1s
-      Loops: 3 probed, 3 flagged, including
-        flagged  total -250us  allowance 152ns  Shore -east- Island -west- Shore
-      Suspect links:
-        west
-        east
-      Unverifiable links: none
-      Timing paths to Shore:
-        Island  checked  true bias 0s  Island -sea3- Shore
-
-    Round 3, at 2s
-      Loops: 0 probed, 0 flagged
-      Suspect links: none
-      Unverifiable links:
-        west  no probe got around any of its loops
-        east  didn't answer
-        sea3  didn't answer
-        sea4  didn't answer
-      Caught earlier: west, east
-      Timing paths to Shore:
-        Island  unverifiable  true bias -200us  Island -west- Shore
-
-    """
-  with_tool(() => {
-    expect run_command("", input: input) == CommandResult { stdout: expected }
-  })
-}
-
-test "a station that was down forgets, and a link is named while any other holds it"
-    with scenarios {
-  input = three_fibers + """
-    link radio Shore Island delay=2ms tolerance=1ms
-    reroute sea1 at=1s out=3.4ms
-    outage sea2 from=2s
-    outage sea3 from=2s
-    outage Island from=2s until=3s
-    outage Shore from=4s
-    run until=5s
-    """
-  expected = """
-    Round 1, at 0s
-      Loops: 3 probed, 0 flagged
-      Suspect links: none
-      Unverifiable links: none
-      Timing paths to Shore:
-        Island  checked  true bias 0s  Island -sea1- Shore
-
-    Round 2, at 1s
-      Loops: 3 probed, 2 flagged, including
-        flagged  total -200us  allowance 152ns  Shore -sea2- Island -sea1- Shore
-      Suspect links:
-        sea1
-      Unverifiable links: none
-      Timing paths to Shore:
-        Island  checked  true bias 0s  Island -sea2- Shore
-
-    Round 3, at 2s
-      Loops: 0 probed, 0 flagged
-      Suspect links: none
-      Unverifiable links:
-        sea1   didn't answer
-        sea2   didn't answer
-        sea3   didn't answer
-        radio  didn't answer
-      Caught earlier: sea1
-      Timing paths to Shore:
-        Island  down
-
-    Round 4, at 3s
-      Loops: 1 probed, 0 flagged
-      Suspect links: none
-      Unverifiable links:
-        sea2  didn't answer
-        sea3  didn't answer
-      Caught earlier: sea1
-      Timing paths to Shore:
-        Island  checked  true bias -200us  Island -sea1- Shore
-
-    Round 5, at 4s
-      Loops: 0 probed, 0 flagged
-      Suspect links: none
-      Unverifiable links:
-        sea1   didn't answer
-        sea2   didn't answer
-        sea3   didn't answer
-        radio  didn't answer
-      Timing paths to Shore:
-        Shore   down
-        Island  no path
-
-    """
-  with_tool(() => {
-    expect run_command("", input: input) == CommandResult { stdout: expected }
-  })
-}
-
-test "a checked path over a caught link beats a suspect one" with scenarios {
-  input = """
-    station Shore reference
-    station Island
-    station Coast
-    link sea1 Shore Island delay=3ms tolerance=100ns
-    link sea2 Shore Island delay=3ms tolerance=200ns
-    link sea3 Shore Island delay=3ms tolerance=300ns
-    link radio Coast Island delay=2ms tolerance=1ms
-    link land1 Shore Coast delay=1ms tolerance=100ns
-    link land2 Shore Coast delay=1ms tolerance=200ns
-    reroute sea1 at=1s out=3.4ms
-    outage sea2 from=2s
-    outage sea3 from=2s
-    reroute land2 at=2s out=1.1ms
-    run until=3s
-    """
-  expected = """
-    Round 1, at 0s
-      Loops: 4 probed, 0 flagged
-      Suspect links: none
-      Unverifiable links: none
-      Timing paths to Shore:
-        Island  checked  true bias 0s  Island -sea1- Shore
-        Coast   checked  true bias 0s  Coast -land1- Shore
-
-    Round 2, at 1s
-      Loops: 4 probed, 2 flagged, including
-        flagged  total -200us  allowance 152ns  Shore -sea2- Island -sea1- Shore
-      Suspect links:
-        sea1
-      Unverifiable links: none
-      Timing paths to Shore:
-        Island  checked  true bias 0s  Island -sea2- Shore
-        Coast   checked  true bias 0s  Coast -land1- Shore
-
-    Round 3, at 2s
-      Loops: 2 probed, 1 flagged
-        flagged  total 50us  allowance 152ns  Shore -land2- Coast -land1- Shore
-      Suspect links:
-        at least 1 of land1, land2 (can't be told apart)
-      Unverifiable links:
-        sea2  didn't answer
-        sea3  didn't answer
-      Caught earlier: sea1
-      Timing paths to Shore:
-        Island  checked  true bias -200us  Island -sea1- Shore
-        Coast   checked  true bias -200us  Coast -radio- Island -sea1- Shore
-
-    """
-  with_tool(() => {
-    expect run_command("", input: input) == CommandResult { stdout: expected }
-  })
-}
-
-test "another link's fault doesn't add to a size, and let a loose loop clear it" with scenarios {
-  input = """
-    station Shore reference
-    station Island
-    link sea1 Shore Island delay=3ms tolerance=100ns
-    link sea2 Shore Island delay=3ms tolerance=200ns
-    link sea3 Shore Island delay=3ms tolerance=300ns
-    link sea4 Shore Island delay=3ms tolerance=400ns
-    link radio Shore Island delay=1ms tolerance=200us
-    reroute sea1 at=0s out=3.4ms
-    reroute sea2 at=0s back=3.1ms
-    outage radio until=1s
-    outage sea1 from=1s
-    outage sea3 from=1s
-    outage sea4 from=1s
-    """
-  expected = """
-    Round 1, at 0s
-      Loops: 3 probed, 3 flagged, including
-        flagged  total -250us  allowance 152ns  Shore -sea2- Island -sea1- Shore
-      Suspect links:
-        sea1
-        sea2
-      Unverifiable links:
-        radio  didn't answer
-      Timing paths to Shore:
-        Island  checked  true bias 0s  Island -sea3- Shore
-
-    Round 2, at 1s
-      Loops: 1 probed, 0 flagged
-      Suspect links: none
-      Unverifiable links:
-        sea1  didn't answer
-        sea3  didn't answer
-        sea4  didn't answer
-      Caught earlier: sea1, sea2
-      Timing paths to Shore:
-        Island  checked  true bias 0s  Island -radio- Shore
-
-    """
-  with_tool(() => {
-    expect run_command("", input: input) == CommandResult { stdout: expected }
-  })
-}
-
 test "a pair can't take a cable's name" with scenarios {
   input = """
     station Shore reference

@@ -33,3 +33,13 @@ pub fn Report.round(self, number: Int) -> List<Text> {
   @rounds.first_where(lines => lines[0].starts_with("Round {number},"))
     else panic("that round wasn't printed")
 }
+
+// Many cases start with these lines.
+pub const three_fibers = """
+  station Shore reference
+  station Island
+  link sea1 Shore Island delay=3ms tolerance=100ns
+  link sea2 Shore Island delay=3ms tolerance=200ns
+  link sea3 Shore Island delay=3ms tolerance=300ns
+
+  """
