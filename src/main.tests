@@ -1,6 +1,6 @@
 // These tests run the real main on a simulated machine.
 import server/scenarios { CommandResult, run_command, start_command }
-import ./testing/command { expect_report, refusal, run_on, with_tool }
+import ./testing/command { expect_report, refusal, run_on, tied_routes, with_tool }
 
 const undersea: [u8] = embed "../examples/undersea.txt"
 const undersea_report: [u8] = embed "../examples/undersea.out"
@@ -72,23 +72,6 @@ test "a reader that goes away ends the tool with 141" with scenarios {
     process = start_command("undersea")
     process.close_output()
     expect process.wait_for_exit(1m) == 141
-  })
-}
-
-test "a tie between paths isn't broken anew in each round" with scenarios {
-  input = """
-    run until=30s
-    station A reference drift-bound=2ppm
-    station B drift-bound=2ppm
-    station C drift-bound=2ppm
-    station D drift-bound=2ppm
-    link ab A B delay=1ms jitter=200ns
-    link bc B C delay=1ms jitter=200ns
-    link cd C D delay=1ms jitter=200ns
-    link da D A delay=1ms jitter=200ns
-    """
-  with_tool(() => {
-    expect run_command("", input: input).stdout.count("Round") == 1
   })
 }
 
@@ -439,331 +422,6 @@ test "a change of decision prints the round, and a change of times doesn't" with
     report = run_command("", input: nudged + "reroute z at=1s out=1000100ns").stdout
     expect report.count("Round") == 2 and report.count("Suspect links: none") == 2
     expect report.ends_with("holdover, bound 496ns, true error 0s (bound would be 546ns)\n")
-  })
-}
-
-test "a station can only prefer one link, of its own, and the reference none" with scenarios {
-  network = """
-    station Grid reference
-    station Shore
-    station Island
-    link feeder Grid Shore delay=400us
-    link sea1 Shore Island delay=3ms
-    link sea2 Shore Island delay=3ms
-
-    """
-  with_tool(() => {
-    expect run_command("", input: network + "prefer Shore sea1\nprefer Island feeder\n")
-      == refusal("line 8: feeder doesn't end at Island")
-    expect run_command("", input: network + "prefer Shore feeder\nprefer Grid feeder\n")
-      == refusal("line 8: the reference can't prefer a link")
-
-    twice = "prefer Island sea1\nprefer Shore sea1\nprefer Island sea2\n"
-    expect run_command("", input: network + twice)
-      == refusal("line 9: Island already has a preference")
-  })
-}
-
-test "a station takes its preferred link, and one behind it chooses as before" with scenarios {
-  input = """
-    station Shore reference
-    station Island offset=1.2s
-    station Wind offset=-650us
-    link leased Shore Island delay=3ms tolerance=100ns
-    link owned Shore Island out=3000400ns back=3ms tolerance=400ns
-    link spur Island Wind delay=150us
-    prefer Island owned
-    """
-  expected = """
-    Round 1, at 0s
-      Loops: 1 probed, 0 flagged
-      Suspect links: none
-      Unverifiable links:
-        spur  on no loop
-      Timing paths to Shore:
-        Island  checked       true bias -200ns  Island -owned- Shore
-        Wind    unverifiable  true bias 0s      Wind -spur- Island -leased- Shore
-
-    """
-  with_tool(() => {
-    expect run_command("", input: input) == CommandResult { stdout: expected }
-  })
-}
-
-test "a pair's chain follows a longer, preferred path, whenever that's working" with scenarios {
-  input = """
-    station Grid reference
-    station Coast offset=-41ms
-    station Island offset=1.2s
-    link sea Grid Island delay=3ms tolerance=100ns
-    link inland1 Grid Coast delay=1ms tolerance=300ns
-    link inland2 Grid Coast delay=1ms tolerance=200ns
-    link ferry Coast Island out=4000600ns back=4ms tolerance=1us
-    prefer Island ferry
-    protect hvdc Grid Island limit=50us
-    outage ferry from=1s until=2s
-    run until=4s
-    """
-  expected = """
-    Round 1, at 0s
-      Loops: 2 probed, 0 flagged
-      Suspect links: none
-      Unverifiable links: none
-      Timing paths to Grid:
-        Coast   checked  true bias 0s      Coast -inland2- Grid
-        Island  checked  true bias -300ns  Island -ferry- Coast -inland2- Grid
-      Protection hvdc: run, bound 602ns, true error -300ns
-
-    Round 2, at 1s
-      Loops: 1 probed, 0 flagged
-      Suspect links: none
-      Unverifiable links:
-        sea    no probe got around any of its loops
-        ferry  didn't answer
-      Timing paths to Grid:
-        Coast   checked       true bias 0s  Coast -inland2- Grid
-        Island  unverifiable  true bias 0s  Island -sea- Grid
-      Protection hvdc: holdover, bound 602ns, true error -300ns (sea is unverifiable)
-
-    Round 3, at 2s
-      Loops: 2 probed, 0 flagged
-      Suspect links: none
-      Unverifiable links: none
-      Timing paths to Grid:
-        Coast   checked  true bias 0s      Coast -inland2- Grid
-        Island  checked  true bias -300ns  Island -ferry- Coast -inland2- Grid
-      Protection hvdc: run, bound 602ns, true error -300ns
-
-    No change through round 4.
-
-    """
-  with_tool(() => {
-    expect run_command("", input: input) == CommandResult { stdout: expected }
-  })
-}
-
-test "a station leaves its preferred link while that's suspect" with scenarios {
-  input = """
-    station Shore reference
-    station Island
-    link sea1 Shore Island delay=3ms tolerance=100ns
-    link sea2 Shore Island delay=3ms tolerance=200ns
-    link sea3 Shore Island delay=3ms tolerance=300ns
-    prefer Island sea3
-    reroute sea3 at=1s out=3.4ms
-    reroute sea3 at=3s out=3ms
-    """
-  expected = """
-    Round 1, at 0s
-      Loops: 2 probed, 0 flagged
-      Suspect links: none
-      Unverifiable links: none
-      Timing paths to Shore:
-        Island  checked  true bias 0s  Island -sea3- Shore
-
-    Round 2, at 1s
-      Loops: 2 probed, 1 flagged
-        flagged  total 200us  allowance 202ns  Shore -sea3- Island -sea1- Shore
-      Suspect links:
-        sea3
-      Unverifiable links: none
-      Timing paths to Shore:
-        Island  checked  true bias 0s  Island -sea1- Shore
-
-    Round 4, at 3s
-      Loops: 2 probed, 0 flagged
-      Suspect links: none
-      Unverifiable links: none
-      Timing paths to Shore:
-        Island  checked  true bias 0s  Island -sea3- Shore
-
-    """
-  with_tool(() => {
-    expect run_command("", input: input) == CommandResult { stdout: expected }
-  })
-}
-
-test "a preferred link wins a tie between unverifiable paths, but no more" with scenarios {
-  input = """
-    station Grid reference
-    station Shore
-    station Island
-    link feeder Grid Shore delay=400us
-    link sea1 Shore Island delay=3ms tolerance=100ns
-    link sea2 Shore Island delay=3ms tolerance=200ns
-    link sea3 Shore Island delay=3ms tolerance=300ns
-    prefer Island sea2
-    reroute sea2 at=1s back=3.4ms
-    """
-  expected = """
-    Round 1, at 0s
-      Loops: 2 probed, 0 flagged
-      Suspect links: none
-      Unverifiable links:
-        feeder  on no loop
-      Timing paths to Grid:
-        Shore   unverifiable  true bias 0s  Shore -feeder- Grid
-        Island  unverifiable  true bias 0s  Island -sea2- Shore -feeder- Grid
-
-    Round 2, at 1s
-      Loops: 2 probed, 1 flagged
-        flagged  total -200us  allowance 152ns  Shore -sea2- Island -sea1- Shore
-      Suspect links:
-        sea2
-      Unverifiable links:
-        feeder  on no loop
-      Timing paths to Grid:
-        Shore   unverifiable  true bias 0s  Shore -feeder- Grid
-        Island  unverifiable  true bias 0s  Island -sea1- Shore -feeder- Grid
-
-    """
-  with_tool(() => {
-    expect run_command("", input: input) == CommandResult { stdout: expected }
-  })
-}
-
-test "a preferred dead end has no effect, and a preferred suspect wins a tie" with scenarios {
-  input = """
-    station Shore reference
-    station Island
-    station Wind
-    link sea1 Shore Island delay=3ms tolerance=100ns
-    link sea2 Shore Island delay=3ms tolerance=200ns
-    link spur1 Island Wind delay=150us tolerance=100ns
-    link spur2 Island Wind delay=150us tolerance=200ns
-    prefer Island spur1
-    prefer Wind spur2
-    reroute spur1 at=1s out=250us
-    """
-  expected = """
-    Round 1, at 0s
-      Loops: 2 probed, 0 flagged
-      Suspect links: none
-      Unverifiable links: none
-      Timing paths to Shore:
-        Island  checked  true bias 0s  Island -sea1- Shore
-        Wind    checked  true bias 0s  Wind -spur2- Island -sea1- Shore
-
-    Round 2, at 1s
-      Loops: 2 probed, 1 flagged
-        flagged  total -50us  allowance 152ns  Island -spur2- Wind -spur1- Island
-      Suspect links:
-        at least 1 of spur1, spur2 (can't be told apart)
-      Unverifiable links: none
-      Timing paths to Shore:
-        Island  checked  true bias 0s  Island -sea1- Shore
-        Wind    suspect  true bias 0s  Wind -spur2- Island -sea1- Shore
-
-    """
-  with_tool(() => {
-    expect run_command("", input: input) == CommandResult { stdout: expected }
-  })
-}
-
-test "a preference doesn't take a station back to a caught link until that's cleared"
-    with scenarios {
-  input = """
-    station Shore reference
-    station Island
-    link owned Shore Island delay=3ms tolerance=100ns
-    link spare1 Shore Island delay=3ms tolerance=200ns
-    link spare2 Shore Island delay=3ms tolerance=300ns
-    link leased Shore Island delay=3ms tolerance=1ms
-    prefer Island owned
-    reroute owned at=0s out=3.4ms
-    outage spare1 from=1s until=2s
-    outage spare2 from=1s until=2s
-    reroute owned at=2s out=3ms
-    """
-  with_tool(() => {
-    report = run_command("", input: input).stdout
-    expect report.count("Suspect links: none") == 2 and report.count("Caught earlier: owned") == 1
-    expect report.lines().filter(line => line.contains("true bias")) == [
-      "    Island  checked  true bias 0s  Island -spare1- Shore",
-      "    Island  checked  true bias 0s  Island -leased- Shore",
-      "    Island  checked  true bias 0s  Island -owned- Shore",
-    ]
-  })
-}
-
-test "preferring the link that a station takes anyway doesn't break a tie anew" with scenarios {
-  input = """
-    station Grid reference
-    station Shore
-    station Wind
-    station Island
-    link spur Wind Island delay=1ms
-    link feeder1 Grid Shore delay=1ms
-    link feeder2 Grid Shore delay=1ms
-    link direct Grid Wind delay=1ms tolerance=100ns
-    link sea1 Shore Island delay=1ms
-    link sea2 Island Shore delay=1ms
-    """
-  with_tool(() => {
-    usual = run_command("", input: input)
-    expect usual.stdout.contains("Wind -spur- Island")
-    expect run_command("", input: input + "\nprefer Wind spur") == usual
-  })
-}
-
-// Both of the ways from S to R total 300ns, but the longer one has the smaller allowances.
-const tied_routes = """
-  station R reference
-  station S
-  station A
-  station B
-  station X
-  station Y
-  station Z
-  link a S A delay=1ms tolerance=100ns
-  link b A B delay=1ms tolerance=100ns
-  link c B R delay=1ms tolerance=100ns
-  link w S X out=1000074ns back=1ms tolerance=75ns
-  link x X Y out=1000074ns back=1ms tolerance=75ns
-  link y Y Z out=1000074ns back=1ms tolerance=75ns
-  link z Z R out=1000074ns back=1ms tolerance=75ns
-
-  """
-
-test "of two paths with equal totals, a station takes the one with fewer hops" with scenarios {
-  input = tied_routes
-  expected = """
-    Round 1, at 0s
-      Loops: 1 probed, 0 flagged
-      Suspect links: none
-      Unverifiable links: none
-      Timing paths to R:
-        S  checked  true bias 0s     S -a- A -b- B -c- R
-        A  checked  true bias 0s     A -b- B -c- R
-        B  checked  true bias 0s     B -c- R
-        X  checked  true bias 111ns  X -x- Y -y- Z -z- R
-        Y  checked  true bias 74ns   Y -y- Z -z- R
-        Z  checked  true bias 37ns   Z -z- R
-
-    """
-  with_tool(() => {
-    expect run_command("", input: input) == CommandResult { stdout: expected }
-  })
-}
-
-test "a path that totals 300ns beats a shorter one that totals 303ns" with scenarios {
-  input = tied_routes + "link d S R delay=1ms tolerance=303ns"
-  expected = """
-    Round 1, at 0s
-      Loops: 3 probed, 0 flagged
-      Suspect links: none
-      Unverifiable links: none
-      Timing paths to R:
-        S  checked  true bias 0s     S -a- A -b- B -c- R
-        A  checked  true bias 0s     A -b- B -c- R
-        B  checked  true bias 0s     B -c- R
-        X  checked  true bias 111ns  X -x- Y -y- Z -z- R
-        Y  checked  true bias 74ns   Y -y- Z -z- R
-        Z  checked  true bias 37ns   Z -z- R
-
-    """
-  with_tool(() => {
-    expect run_command("", input: input) == CommandResult { stdout: expected }
   })
 }
 

@@ -43,3 +43,22 @@ pub const three_fibers = """
   link sea3 Shore Island delay=3ms tolerance=300ns
 
   """
+
+// Both of the ways from S to R total 300ns, but the longer one has the smaller allowances.
+pub const tied_routes = """
+  station R reference
+  station S
+  station A
+  station B
+  station X
+  station Y
+  station Z
+  link a S A delay=1ms tolerance=100ns
+  link b A B delay=1ms tolerance=100ns
+  link c B R delay=1ms tolerance=100ns
+  link w S X out=1000074ns back=1ms tolerance=75ns
+  link x X Y out=1000074ns back=1ms tolerance=75ns
+  link y Y Z out=1000074ns back=1ms tolerance=75ns
+  link z Z R out=1000074ns back=1ms tolerance=75ns
+
+  """
