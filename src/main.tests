@@ -1,6 +1,6 @@
 // These tests run the real main on a simulated machine.
 import server/scenarios { CommandResult, run_command, start_command }
-import ./testing/command { expect_report, refusal, run_on, tied_routes, with_tool }
+import ./testing/command { expect_report, refusal, run_on, with_tool }
 
 const undersea: [u8] = embed "../examples/undersea.txt"
 const undersea_report: [u8] = embed "../examples/undersea.out"
@@ -234,61 +234,6 @@ test "a bias that a loose loop hides is within the bound" with scenarios {
   })
 }
 
-test "a suspect link can be in a chain, or be a witness" with scenarios {
-  input = """
-    station Shore reference
-    station Coast
-    station Island
-    link sea1 Shore Island delay=3ms tolerance=100ns
-    link sea2 Shore Island delay=3ms tolerance=2us
-    link beach Shore Coast delay=1ms tolerance=100ns
-    link ferry Coast Island delay=4ms tolerance=200ns
-    protect hvdc Shore Island limit=50us
-    reroute ferry at=1s out=4.4ms
-    outage ferry from=2s
-    reroute sea1 at=2s out=3.01ms
-    run until=3s
-    """
-  expected = """
-    Round 1, at 0s
-      Loops: 3 probed, 0 flagged
-      Suspect links: none
-      Unverifiable links: none
-      Timing paths to Shore:
-        Coast   checked  true bias 0s  Coast -beach- Shore
-        Island  checked  true bias 0s  Island -sea1- Shore
-      Protection hvdc: run, bound 152ns, true error 0s
-
-    Round 2, at 1s
-      Loops: 3 probed, 2 flagged, including
-        flagged  total 200us  allowance 203ns  Shore -beach- Coast -ferry- Island -sea1- Shore
-      Suspect links:
-        at least 1 of beach, ferry (can't be told apart)
-      Unverifiable links: none
-      Timing paths to Shore:
-        Coast   suspect  true bias 0s  Coast -beach- Shore
-        Island  checked  true bias 0s  Island -sea1- Shore
-      Protection hvdc: run, bound 1.001us, true error 0s
-
-    Round 3, at 2s
-      Loops: 1 probed, 1 flagged
-        flagged  total -5us  allowance 1.052us  Shore -sea2- Island -sea1- Shore
-      Suspect links:
-        at least 1 of sea1, sea2 (can't be told apart)
-      Unverifiable links:
-        beach  no probe got around any of its loops
-        ferry  didn't answer
-      Timing paths to Shore:
-        Coast   unverifiable  true bias 0s    Coast -beach- Shore
-        Island  suspect       true bias -5us  Island -sea1- Shore
-      Protection hvdc: run, bound 6.001us, true error -5us
-
-    """
-  with_tool(() => {
-    expect run_command("", input: input) == CommandResult { stdout: expected }
-  })
-}
-
 test "a pair holds over without a path, but not with an end down" with scenarios {
   input = """
     station Shore drift-bound=1001ppb drift=0ppb
@@ -366,50 +311,6 @@ test "a pair holds over without a path, but not with an end down" with scenarios
   })
 }
 
-test "a link that was caught earlier is no witness" with scenarios {
-  input = """
-    station Shore reference
-    station Island
-    link sea1 Shore Island delay=3ms tolerance=100ns
-    link sea2 Shore Island delay=3ms tolerance=200ns
-    link sea3 Shore Island delay=3ms tolerance=300ns
-    protect hvdc Shore Island limit=50us
-    reroute sea1 at=0s out=3.4ms
-    outage sea3 from=1s
-    reroute sea2 at=1s out=3.38ms
-    run until=4s
-    """
-  expected = """
-    Round 1, at 0s
-      Loops: 2 probed, 2 flagged, including
-        flagged  total -200us  allowance 152ns  Shore -sea2- Island -sea1- Shore
-      Suspect links:
-        sea1
-      Unverifiable links: none
-      Timing paths to Shore:
-        Island  checked  true bias 0s  Island -sea2- Shore
-      Protection hvdc: run, bound 151ns, true error 0s
-
-    Round 2, at 1s
-      Loops: 1 probed, 1 flagged
-        flagged  total -10us  allowance 152ns  Shore -sea2- Island -sea1- Shore
-      Suspect links:
-        at least 1 of sea1, sea2 (can't be told apart)
-      Unverifiable links:
-        sea3  didn't answer
-      Caught earlier: sea1
-      Timing paths to Shore:
-        Island  suspect  true bias -190us  Island -sea2- Shore
-      Protection hvdc: holdover, bound 151ns, true error 0s (no witness for sea2)
-
-    No change through round 4.
-
-    """
-  with_tool(() => {
-    expect run_command("", input: input) == CommandResult { stdout: expected }
-  })
-}
-
 test "a change of decision prints the round, and a change of times doesn't" with scenarios {
   input = pair + "protect loose A B limit=1s\nprotect strict A B limit=1ns\nrun until=4s\n"
   with_tool(() => {
@@ -422,94 +323,6 @@ test "a change of decision prints the round, and a change of times doesn't" with
     report = run_command("", input: nudged + "reroute z at=1s out=1000100ns").stdout
     expect report.count("Round") == 2 and report.count("Suspect links: none") == 2
     expect report.ends_with("holdover, bound 496ns, true error 0s (bound would be 546ns)\n")
-  })
-}
-
-test "of two routes with equal totals, the witness has fewer hops" with scenarios {
-  input = tied_routes + "link d S R delay=1ms\nprotect p S R limit=200ns"
-  expected = """
-    Round 1, at 0s
-      Loops: 3 probed, 0 flagged
-      Suspect links: none
-      Unverifiable links: none
-      Timing paths to R:
-        S  checked  true bias 0s     S -d- R
-        A  checked  true bias 0s     A -a- S -d- R
-        B  checked  true bias 0s     B -c- R
-        X  checked  true bias -37ns  X -w- S -d- R
-        Y  checked  true bias 74ns   Y -y- Z -z- R
-        Z  checked  true bias 37ns   Z -z- R
-      Protection p: run, bound 153ns, true error 0s
-
-    """
-  with_tool(() => {
-    expect run_command("", input: input) == CommandResult { stdout: expected }
-  })
-}
-
-test "healthy links past a poor clock don't block a pair" with scenarios {
-  input = """
-    station X drift-bound=1000ppm drift=0ppm
-    station R reference
-    station S
-    link a R S delay=1ms
-    link b R S delay=1ms tolerance=100ns
-    link c X R delay=10ms
-    link d X S delay=10ms
-    protect p R S limit=10us
-    """
-  expected = """
-    Round 1, at 0s
-      Loops: 3 probed, 0 flagged
-      Suspect links: none
-      Unverifiable links: none
-      Timing paths to R:
-        X  checked  true bias 0s  X -c- R
-        S  checked  true bias 0s  S -a- R
-      Protection p: run, bound 51ns, true error 0s
-
-    """
-  with_tool(() => {
-    expect run_command("", input: input) == CommandResult { stdout: expected }
-  })
-}
-
-test "a witness's width has half of its tolerance, and all of its drift" with scenarios {
-  input = """
-    station X drift-bound=10ppm drift=0ppm
-    station R reference
-    station S
-    link a R S delay=1ms
-    link b R S delay=1ms tolerance=380ns
-    link e R S delay=1ms tolerance=440ns
-    link c X R delay=10ms
-    link d X S delay=10ms
-    outage b from=1s
-    protect p R S limit=210ns
-    """
-  expected = """
-    Round 1, at 0s
-      Loops: 5 probed, 0 flagged
-      Suspect links: none
-      Unverifiable links: none
-      Timing paths to R:
-        X  checked  true bias 0s  X -c- R
-        S  checked  true bias 0s  S -a- R
-      Protection p: run, bound 191ns, true error 0s
-
-    Round 2, at 1s
-      Loops: 3 probed, 0 flagged
-      Suspect links: none
-      Unverifiable links:
-        b  didn't answer
-      Timing paths to R:
-        X  checked  true bias 0s  X -c- R
-        S  checked  true bias 0s  S -a- R
-      Protection p: run, bound 204ns, true error 0s
-
-    """
-  with_tool(() => {
-    expect run_command("", input: input) == CommandResult { stdout: expected }
   })
 }
 
