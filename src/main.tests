@@ -1,12 +1,9 @@
 // These tests run the real main on a simulated machine.
 import server/scenarios { CommandResult, run_command, start_command }
-import ./testing/command { expect_report, refusal, run_on, with_tool }
+import ./testing/command { expect_report, refusal, run_on, two_fibers, with_tool }
 
 const undersea: [u8] = embed "../examples/undersea.txt"
 const undersea_report: [u8] = embed "../examples/undersea.out"
-
-const pair =
-  "station A reference\nstation B\nlink x A B delay=1ms\nlink y A B delay=2ms jitter=1us\n"
 
 test "the example, from a file or from standard input" with scenarios {
   with_tool(() => {
@@ -20,9 +17,9 @@ test "the example, from a file or from standard input" with scenarios {
 
 test "--loops lists every round, and --seed changes the jitter" with scenarios {
   with_tool(() => {
-    listed = run_command("--loops", input: pair + "run until=3s").stdout
+    listed = run_command("--loops", input: two_fibers + "run until=3s").stdout
     expect listed.count("passed  total") == 3 and listed.contains("Round 3, at 2s\n")
-    expect run_command("--loops --seed 2", input: pair + "run until=3s").stdout != listed
+    expect run_command("--loops --seed 2", input: two_fibers + "run until=3s").stdout != listed
   })
 }
 
@@ -59,7 +56,7 @@ test "a scenario that can't be read is refused" with scenarios {
   with_tool(() => {
     expect run_command("x") == refusal("\"x\": no such file or folder")
     expect run_command("", input: "") == refusal("no station is the reference")
-    expect run_command("", input: pair + "outage z")
+    expect run_command("", input: two_fibers + "outage z")
       == refusal("line 5: z isn't declared above this line")
     scenarios.write_file("binary", [u8(0xff)])
     expect run_command("binary") == refusal("the scenario isn't UTF-8")
@@ -87,242 +84,6 @@ test "a fault stays caught when the rounds are a minute apart" with scenarios {
   with_tool(() => {
     report = run_command("", input: input).stdout
     expect report.contains("Suspect links:\n    x\n") and report.count("Round") == 1
-  })
-}
-
-test "a pair can't take a cable's name" with scenarios {
-  input = """
-    station Shore reference
-    station Island
-    link sea1 Shore Island delay=3ms cable=north
-    link sea2 Shore Island delay=3ms cable=north
-    protect north Shore Island limit=50us
-    """
-  with_tool(() => {
-    expect run_command("", input: input) == refusal("line 5: the name north is taken")
-  })
-}
-
-test "a link that both ends take their time over doesn't block a pair" with scenarios {
-  input = """
-    station Grid reference
-    station Shore offset=3ms
-    station Island offset=-1.2s
-    link feeder Grid Shore out=1ms back=400us
-    link sea1 Shore Island delay=3ms tolerance=100ns
-    link sea2 Shore Island out=3000200ns back=3ms tolerance=200ns
-    link sea3 Shore Island delay=3ms tolerance=300ns
-    protect hvdc Shore Island limit=50us
-    protect overhead Grid Shore limit=50us
-    reroute sea1 at=1s out=3.4ms
-    run until=3s
-    """
-  expected = """
-    Round 1, at 0s
-      Loops: 2 probed, 0 flagged
-      Suspect links: none
-      Unverifiable links:
-        feeder  on no loop
-      Timing paths to Grid:
-        Shore   unverifiable  true bias -300us  Shore -feeder- Grid
-        Island  unverifiable  true bias -300us  Island -sea1- Shore -feeder- Grid
-      Protection hvdc: run, bound 201ns, true error 0s
-      Protection overhead: blocked (feeder is unverifiable)
-
-    Round 2, at 1s
-      Loops: 2 probed, 2 flagged, including
-        flagged  total -200us  allowance 202ns  Shore -sea3- Island -sea1- Shore
-      Suspect links:
-        sea1
-      Unverifiable links:
-        feeder  on no loop
-      Timing paths to Grid:
-        Shore   unverifiable  true bias -300us    Shore -feeder- Grid
-        Island  unverifiable  true bias -300.1us  Island -sea2- Shore -feeder- Grid
-      Protection hvdc: run, bound 251ns, true error -100ns
-      Protection overhead: blocked (feeder is unverifiable)
-
-    No change through round 3.
-
-    """
-  with_tool(() => {
-    expect run_command("", input: input) == CommandResult { stdout: expected }
-  })
-}
-
-test "a pair holds over and is then blocked, when a whole cable is rerouted" with scenarios {
-  input = """
-    station Island offset=1.2s drift-bound=2ppm drift=10ppb
-    station Shore reference
-    link sea1 Shore Island delay=3ms tolerance=100ns cable=sea
-    link sea2 Shore Island delay=3ms tolerance=200ns cable=sea
-    link ferry Shore Island delay=4ms tolerance=1us
-    protect hvdc Shore Island limit=10.51us
-    reroute sea1 at=1s out=3.4ms
-    reroute sea2 at=1s out=3.4ms
-    reroute sea1 at=6s out=3ms
-    reroute sea2 at=6s out=3ms
-    run until=8s
-    """
-  expected = """
-    Round 1, at 0s
-      Loops: 2 probed, 0 flagged
-      Suspect links: none
-      Unverifiable links: none
-      Timing paths to Shore:
-        Island  checked  true bias 0s  Island -sea1- Shore
-      Protection hvdc: run, bound 4.51us, true error 10ns
-
-    Round 2, at 1s
-      Loops: 2 probed, 1 flagged
-        flagged  total 200us  allowance 568ns  Island -ferry- Shore -sea1- Island
-      Suspect links:
-        ferry
-      Unverifiable links: none
-      Timing paths to Shore:
-        Island  checked  true bias -200us  Island -sea1- Shore
-      Protection hvdc: holdover, bound 6.51us, true error 20ns (no witness for sea)
-
-    Round 5, at 4s
-      Loops: 2 probed, 1 flagged
-        flagged  total 200us  allowance 568ns  Island -ferry- Shore -sea1- Island
-      Suspect links:
-        ferry
-      Unverifiable links: none
-      Timing paths to Shore:
-        Island  checked  true bias -200us  Island -sea1- Shore
-      Protection hvdc: blocked (no witness for sea)
-
-    Round 7, at 6s
-      Loops: 2 probed, 0 flagged
-      Suspect links: none
-      Unverifiable links: none
-      Timing paths to Shore:
-        Island  checked  true bias 0s  Island -sea1- Shore
-      Protection hvdc: run, bound 4.51us, true error 10ns
-
-    No change through round 8.
-
-    """
-  with_tool(() => {
-    expect run_command("", input: input) == CommandResult { stdout: expected }
-  })
-}
-
-test "a bias that a loose loop hides is within the bound" with scenarios {
-  input = """
-    station Shore reference
-    station Island
-    link sea1 Shore Island out=3.4ms back=3ms tolerance=100ns
-    link radio Shore Island delay=2ms tolerance=1ms
-    protect main Shore Island limit=700us
-    protect backup Island Shore limit=700.001us
-    """
-  expected = """
-    Round 1, at 0s
-      Loops: 1 probed, 0 flagged
-      Suspect links: none
-      Unverifiable links: none
-      Timing paths to Shore:
-        Island  checked  true bias -200us  Island -sea1- Shore
-      Protection main: blocked (bound would be 700.001us)
-      Protection backup: run, bound 700.001us, true error 200us
-
-    """
-  with_tool(() => {
-    expect run_command("", input: input) == CommandResult { stdout: expected }
-  })
-}
-
-test "a pair holds over without a path, but not with an end down" with scenarios {
-  input = """
-    station Shore drift-bound=1001ppb drift=0ppb
-    station Island drift-bound=2001ppb drift=0ppb
-    station Grid reference
-    link feeder Grid Shore delay=1ms tolerance=2us
-    link ferry Grid Island delay=4ms tolerance=2us
-    link sea1 Shore Island delay=3ms tolerance=100ns
-    protect hvdc Shore Island limit=50us
-    outage Grid from=500ms until=2s
-    outage Island from=1s until=1.5s
-    run period=500ms until=2.5s
-    """
-  expected = """
-    Round 1, at 0s
-      Loops: 1 probed, 0 flagged
-      Suspect links: none
-      Unverifiable links: none
-      Timing paths to Grid:
-        Shore   checked  true bias 0s  Shore -feeder- Grid
-        Island  checked  true bias 0s  Island -ferry- Grid
-      Protection hvdc: run, bound 5.017us, true error 0s
-
-    Round 2, at 500ms
-      Loops: 0 probed, 0 flagged
-      Suspect links: none
-      Unverifiable links:
-        feeder  didn't answer
-        ferry   didn't answer
-        sea1    no probe got around any of its loops
-      Timing paths to Grid:
-        Shore   no path
-        Island  no path
-        Grid    down
-      Protection hvdc: holdover, bound 6.519us, true error 0s (Shore has no path)
-
-    Round 3, at 1s
-      Loops: 0 probed, 0 flagged
-      Suspect links: none
-      Unverifiable links:
-        feeder  didn't answer
-        ferry   didn't answer
-        sea1    didn't answer
-      Timing paths to Grid:
-        Shore   no path
-        Island  down
-        Grid    down
-      Protection hvdc: blocked (Island is down)
-
-    Round 4, at 1.5s
-      Loops: 0 probed, 0 flagged
-      Suspect links: none
-      Unverifiable links:
-        feeder  didn't answer
-        ferry   didn't answer
-        sea1    no probe got around any of its loops
-      Timing paths to Grid:
-        Shore   no path
-        Island  no path
-        Grid    down
-      Protection hvdc: blocked (Shore has no path)
-
-    Round 5, at 2s
-      Loops: 1 probed, 0 flagged
-      Suspect links: none
-      Unverifiable links: none
-      Timing paths to Grid:
-        Shore   checked  true bias 0s  Shore -feeder- Grid
-        Island  checked  true bias 0s  Island -ferry- Grid
-      Protection hvdc: run, bound 5.017us, true error 0s
-
-    """
-  with_tool(() => {
-    expect run_command("", input: input) == CommandResult { stdout: expected }
-  })
-}
-
-test "a change of decision prints the round, and a change of times doesn't" with scenarios {
-  input = pair + "protect loose A B limit=1s\nprotect strict A B limit=1ns\nrun until=4s\n"
-  with_tool(() => {
-    listed = run_command("--loops", input: input).stdout.lines()
-    expect Set.of(listed.filter(line => line.contains("Protection"))).size == 8
-    expect run_command("", input: input).stdout.count("Round") == 1
-
-    // Nothing changes in the second round but the pair's decision.
-    nudged = pair + "protect p A B limit=500ns\nlink z A B delay=1ms tolerance=990ns\n"
-    report = run_command("", input: nudged + "reroute z at=1s out=1000100ns").stdout
-    expect report.count("Round") == 2 and report.count("Suspect links: none") == 2
-    expect report.ends_with("holdover, bound 496ns, true error 0s (bound would be 546ns)\n")
   })
 }
 

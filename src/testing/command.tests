@@ -34,7 +34,11 @@ pub fn Report.round(self, number: Int) -> List<Text> {
     else panic("that round wasn't printed")
 }
 
-// Many cases start with these lines.
+// The rest of this file is the lines that several cases start with.
+
+pub const two_fibers =
+  "station A reference\nstation B\nlink x A B delay=1ms\nlink y A B delay=2ms jitter=1us\n"
+
 pub const three_fibers = """
   station Shore reference
   station Island
