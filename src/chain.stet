@@ -1,6 +1,6 @@
 // The links through which two stations compare their clocks, and what their readings add up to.
 import ./exchange { Reading, is_close }
-import ./layout { Layout, joins }
+import ./layout { Layout, connects, joins }
 import ./probe { Hop, LinkId, Loop, StationId, is_true_to }
 import ./scenario { Scenario }
 
@@ -29,9 +29,7 @@ pub spec fn spans(crossed: [Crossing], network: Layout, from: StationId, to: Sta
 pub fn crossings(network: Scenario, start: StationId, route: [LinkId]) -> List<Crossing> {
   claim every crossing in result { route.has(crossing.link) }
   claim every end: StationId {
-    if layout.leads(network.layout(), route, start, end) {
-      spans(result, network.layout(), start, end)
-    }
+    if connects(network.layout(), route, start, end) { spans(result, network.layout(), start, end) }
   }
 
   var crossed = List<Crossing>(), station = start
@@ -41,7 +39,7 @@ pub fn crossings(network: Scenario, start: StationId, route: [LinkId]) -> List<C
     }
 
     invariant every end: StationId {
-      if layout.leads(network.layout(), route[..at], start, end) {
+      if connects(network.layout(), route[..at], start, end) {
         station == end and lie_on(crossed, network.layout())
       }
     }

@@ -22,14 +22,14 @@ pub spec fn has_link(layout: Layout, link: Link) -> Bool {
 }
 
 // Whether the route leads from one station to the other, with no gap.
-pub spec fn leads(layout: Layout, route: [LinkId], from: Int, to: Int) -> Bool {
+pub spec fn connects(layout: Layout, route: [LinkId], from: Int, to: Int) -> Bool {
   last = route.last() else return from == to
   (first, second) = layout.get(last) else return false
   rest = route[..route.size - 1]
   if to == first {
-    leads(layout, rest, from, second)
+    connects(layout, rest, from, second)
   } else {
-    to == second and leads(layout, rest, from, first)
+    to == second and connects(layout, rest, from, first)
   }
 }
 
@@ -43,7 +43,7 @@ pub proof fn route_is_real(
 ) {
   require every link in links { has_link(layout, link) }
   require is_route(links, route, from, to)
-  claim leads(layout, route, from, to)
+  claim connects(layout, route, from, to)
 }
 
 // The stations that a route visits on its way to `to`, in order and with both of its ends.

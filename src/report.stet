@@ -42,7 +42,7 @@ pub fn Reporter.conclusions(self, round: Round, statuses: [Status]) -> Conclusio
 // Lists every loop, or else just the shortest flagged one through each group of suspects.
 pub fn Reporter.evidence(self, found: Findings, lists_all: Bool) -> Text {
   flagged = found.loops.filter(each => each.is_flagged())
-  shown = if lists_all { found.loops } else { witnesses(flagged, found.groups) }
+  shown = if lists_all { found.loops } else { shortest_through_each(flagged, found.groups) }
   rows: List<List<Text>> = shown.map(each => [
     if each.is_flagged() { "flagged" } else { "passed" },
     "total {show_time(each.total)}",
@@ -53,12 +53,12 @@ pub fn Reporter.evidence(self, found: Findings, lists_all: Bool) -> Text {
   "  Loops: {found.loops.size} probed, {flagged.size} flagged{part}\n" + indented(rows)
 }
 
-fn witnesses(flagged: [Frozen<Loop>], groups: [Group]) -> List<Frozen<Loop>> {
+fn shortest_through_each(flagged: [Frozen<Loop>], groups: [Group]) -> List<Frozen<Loop>> {
   shortest_first = flagged.sorted_by(each => each.hops.size)
   var chosen = List<Frozen<Loop>>()
   for group in groups {
-    witness = shortest_first.first_where(each => group.links.any(link => each.crosses(link)))
-    if witness is some(each) { chosen.push_unique(each) }
+    shortest = shortest_first.first_where(each => group.links.any(link => each.crosses(link)))
+    if shortest is some(each) { chosen.push_unique(each) }
   }
 
   chosen

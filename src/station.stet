@@ -7,7 +7,7 @@
 // 4. Work out the suspects, and choose a path to the reference.
 import ./exchange { DriftBound, LocalClock, Reading, Stamp }
 import ./findings { Findings, Memory, TimingPath }
-import ./layout { Layout, are_real, follows, has_link, joins, leads, visits_none_twice }
+import ./layout { Layout, are_real, connects, follows, has_link, joins, visits_none_twice }
 import ./probe { LinkId, Loop, Probe, StationId }
 import ./topology { Link, Topology, begins_with, is_path, is_route }
 import ./sharing { FindingsCache, Results, loops_in }
@@ -46,7 +46,7 @@ pub data Decision { findings: Frozen<Findings>, path: TimingPath?, memory: Memor
 pub spec fn Decision.is_real(self, network: Layout, station: Int, reference: StationId) -> Bool {
   are_real(@findings.loops, network)
     and if @path is some(path) {
-      leads(network, path.links, station, reference)
+      connects(network, path.links, station, reference)
         and visits_none_twice(network, path.links, reference)
     }
 }
@@ -286,7 +286,7 @@ fn Station.decide(self, edit cache: FindingsCache) -> Decision {
   if path is some(chosen) {
     prove every network: Layout {
       if @fits(network, @config) {
-        leads(network, chosen.links, @config.id, @config.reference)
+        connects(network, chosen.links, @config.id, @config.reference)
           and visits_none_twice(network, chosen.links, @config.reference)
       }
     } by {

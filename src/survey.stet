@@ -4,7 +4,7 @@
 // chain.
 import ./chain { Crossing, Readings, crossings, spans, true_offset }
 import ./exchange { Reading, is_close }
-import ./layout { has_link }
+import ./layout { connects, has_link }
 import ./probe { LinkId, StationId, is_true_to }
 import ./scenario { Scenario }
 import ./simulation { Round }
@@ -162,7 +162,7 @@ spec fn Survey.could_witness(
   to: StationId,
   cable: Str,
 ) -> Bool {
-  layout.leads(@network.layout(), route, from, to) and every link in route {
+  connects(@network.layout(), route, from, to) and every link in route {
     is_usable(link, @round) and not @network.is_in_cable(link, cable)
   }
 }

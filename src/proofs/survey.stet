@@ -21,7 +21,7 @@ proof fn map_has_just_the_usable_routes(
 ) {
   require surveyed.round.is_real(surveyed.network)
   claim is_route(surveyed.witness_map.links, route, from, to)
-    == (layout.leads(surveyed.network.layout(), route, from, to)
+    == (connects(surveyed.network.layout(), route, from, to)
       and every link in route { is_usable(link, surveyed.round) })
 
   if route.last() is some(last) and surveyed.network.layout().get(last) is some((first, second)) {
