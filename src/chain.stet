@@ -7,8 +7,8 @@ import ./scenario { Scenario }
 // A link in one direction. Unlike a Hop, it may have no reading.
 pub data Crossing { link: LinkId, from: StationId, to: StationId }
 
-pub spec fn lie_on(crossed: [Crossing], network: Layout) -> Bool {
-  every crossing in crossed { joins(network, crossing.link, crossing.from, crossing.to) }
+pub spec fn lie_on(crossed: [Crossing], layout: Layout) -> Bool {
+  every crossing in crossed { joins(layout, crossing.link, crossing.from, crossing.to) }
 }
 
 // How far `to` is really ahead of `from`, if `leads` has how far each clock is ahead of true time.
@@ -21,15 +21,17 @@ pub spec fn true_total(crossed: [Crossing], leads: [Int]) -> Int {
 }
 
 // Whether these are real links, whose true offsets add up to that between the two stations.
-pub spec fn spans(crossed: [Crossing], network: Layout, from: StationId, to: StationId) -> Bool {
-  lie_on(crossed, network)
+pub spec fn spans(crossed: [Crossing], layout: Layout, from: StationId, to: StationId) -> Bool {
+  lie_on(crossed, layout)
     and every leads: List<Int> { true_total(crossed, leads) == true_offset(from, to, leads) }
 }
 
-pub fn crossings(network: Scenario, start: StationId, route: [LinkId]) -> List<Crossing> {
+pub fn crossings(scenario: Scenario, start: StationId, route: [LinkId]) -> List<Crossing> {
   claim every crossing in result { route.has(crossing.link) }
   claim every end: StationId {
-    if connects(network.layout(), route, start, end) { spans(result, network.layout(), start, end) }
+    if connects(scenario.layout(), route, start, end) {
+      spans(result, scenario.layout(), start, end)
+    }
   }
 
   var crossed = List<Crossing>(), station = start
@@ -39,12 +41,12 @@ pub fn crossings(network: Scenario, start: StationId, route: [LinkId]) -> List<C
     }
 
     invariant every end: StationId {
-      if connects(network.layout(), route[..at], start, end) {
-        station == end and lie_on(crossed, network.layout())
+      if connects(scenario.layout(), route[..at], start, end) {
+        station == end and lie_on(crossed, scenario.layout())
       }
     }
 
-    to = network.fibers[link].far_end(station)
+    to = scenario.fibers[link].far_end(station)
     crossed.push(Crossing { link, from: station, to })
     station = to
   }
@@ -56,8 +58,8 @@ pub fn crossings(network: Scenario, start: StationId, route: [LinkId]) -> List<C
 // same direction puts both clocks out alike, so it's left out. The paths may meet and part again,
 // since each station chooses by its own memory, and then what's left isn't one unbroken route.
 pub fn between(first: [Crossing], second: [Crossing]) -> List<Crossing> {
-  claim every network: Layout {
-    if lie_on(first, network) and lie_on(second, network) { lie_on(result, network) }
+  claim every layout: Layout {
+    if lie_on(first, layout) and lie_on(second, layout) { lie_on(result, layout) }
   }
 
   claim every leads: List<Int> {

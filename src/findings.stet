@@ -1,5 +1,5 @@
 // What a round's loops say about each link, and which path to trust for the time.
-import ./layout { Layout, are_real, is_bridge }
+import ./layout { Layout, are_real, is_bridge, no_loop_crosses_a_bridge }
 import ./probe { LinkId, Loop, StationId, are_twins, is_lone_fault, is_true_to, keeps_twins }
 import ./suspects { Group }
 import ./topology {
@@ -109,12 +109,12 @@ pub proof fn healthy_links_are_not_suspect(found: Findings, leads: [Int], link: 
 }
 
 // Whatever the readings were, a link that's on no loop of the real network is unverifiable.
-pub proof fn bridge_is_unverifiable(found: Findings, network: Layout, link: LinkId) {
-  require are_real(found.loops, network), is_bridge(network, link)
+pub proof fn bridge_is_unverifiable(found: Findings, layout: Layout, link: LinkId) {
+  require are_real(found.loops, layout), is_bridge(layout, link)
   claim found.verdict(link) == :unverifiable
 
   prove every each in found.loops { not each.crosses(link) } by {
-    layout.no_loop_crosses_a_bridge(network, link, each)
+    no_loop_crosses_a_bridge(layout, link, each)
   }
 }
 

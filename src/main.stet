@@ -28,13 +28,13 @@ fn read_scenario(file: cli.FileOrDash?) -> Scenario {
 }
 
 // Prints each round whose conclusions differ from those of the round before.
-fn print_rounds(network: Scenario, options: Options, print: fn([u8]) fails io.Error) {
-  var simulated = Simulation.new(network, options.seed)
-  reporter = Reporter.new(network)
+fn print_rounds(scenario: Scenario, options: Options, print: fn([u8]) fails io.Error) {
+  var simulated = Simulation.new(scenario, options.seed)
+  reporter = Reporter.new(scenario)
   var previous = "", last_printed = 0, statuses = List<Status>()
-  for index in 0..network.round_count {
+  for index in 0..scenario.round_count {
     round = simulated.run_round(index)
-    statuses = protection.decide_all(network, round, statuses)
+    statuses = protection.decide_all(scenario, round, statuses)
     conclusions = reporter.conclusions(round, statuses)
     if conclusions.gist == previous and not options.loops { continue }
     if index > 0 { print("\n") }
@@ -44,14 +44,14 @@ fn print_rounds(network: Scenario, options: Options, print: fn([u8]) fails io.Er
     last_printed = index + 1
   }
 
-  if last_printed < network.round_count {
-    print("\nNo change through round {network.round_count}.\n")
+  if last_printed < scenario.round_count {
+    print("\nNo change through round {scenario.round_count}.\n")
   }
 }
 
 pub fn main() -> u8 {
   options = cli.read<Options>("clockloops") catch e { return cli.report(e) }
-  network = read_scenario(options.file) catch e {
+  scenario = read_scenario(options.file) catch e {
     return match e {
       io.Error(error) => io.report(2, "clockloops: {error}")
       scenario_file.Invalid(invalid) => {
@@ -61,7 +61,7 @@ pub fn main() -> u8 {
     }
   }
 
-  io.with_stdout(print => print_rounds(network, options, print)) catch e {
+  io.with_stdout(print => print_rounds(scenario, options, print)) catch e {
     return io.report(3, "clockloops: the output is incomplete: {e}")
   }
 

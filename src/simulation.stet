@@ -24,13 +24,13 @@ pub data Round {
 }
 
 // Whether everyone's loops are made of the scenario's links, and each path leads to its reference.
-pub spec fn Round.is_real(self, truth: Scenario) -> Bool {
-  are_real(@findings.loops, truth.layout()) and decisions_are_real(@decisions, truth)
+pub spec fn Round.is_real(self, scenario: Scenario) -> Bool {
+  are_real(@findings.loops, scenario.layout()) and decisions_are_real(@decisions, scenario)
 }
 
-spec fn decisions_are_real(decisions: [Decision?], truth: Scenario) -> Bool {
+spec fn decisions_are_real(decisions: [Decision?], scenario: Scenario) -> Bool {
   every id, decided in decisions {
-    if decided is some(decision) { decision.is_real(truth.layout(), id, truth.reference) }
+    if decided is some(decision) { decision.is_real(scenario.layout(), id, scenario.reference) }
   }
 }
 
@@ -128,8 +128,7 @@ data Event { time: Int, order: Int, station: StationId, happening: Happening }
 
 fn is_before(a: Event, b: Event) -> Bool { (a.time, a.order) < (b.time, b.order) }
 
-// A round in progress.
-type Network {
+type RoundInProgress {
   simulation: read Simulation,
   start: Int,
   end: Int,
@@ -170,7 +169,7 @@ fn Simulation.play(self, index: Size) -> Round {
   claim result.is_real(@scenario)
 
   start = index * @scenario.period
-  var network = Network {
+  var round = RoundInProgress {
     simulation: self,
     start,
     end: start + @scenario.period,
@@ -180,30 +179,30 @@ fn Simulation.play(self, index: Size) -> Round {
 
   // The stations share no clock, so each starts up to a tenth of a step late.
   for config in @configs {
-    network.schedule(start + network.rng.between(0, config.step_time / 10), config.id, :start)
+    round.schedule(start + round.rng.between(0, config.step_time / 10), config.id, :start)
   }
 
-  while network.events.pop(is_before) is some(event) {
-    invariant network.fits() and identical(network.simulation, self)
+  while round.events.pop(is_before) is some(event) {
+    invariant round.fits() and identical(round.simulation, self)
 
-    if event.time >= network.end { return network.observe(has_leftovers: true) }
-    network.deliver(event)
+    if event.time >= round.end { return round.observe(has_leftovers: true) }
+    round.deliver(event)
   }
 
-  network.observe(has_leftovers: false)
+  round.observe(has_leftovers: false)
 }
 
-fn Network.schedule(edit self, time: Int, station: StationId, take happening: Happening) {
+fn RoundInProgress.schedule(edit self, time: Int, station: StationId, take happening: Happening) {
   @events.push(Event { time, order: @event_count, station, happening }, is_before)
   @event_count += 1
 }
 
 // A station that goes down loses what it knew, and sits out the rest of the round.
-fn Network.has_been_down(self, station: StationId, time: Int) -> Bool {
+fn RoundInProgress.has_been_down(self, station: StationId, time: Int) -> Bool {
   @simulation.scenario.sites[station].outages.touch(@start, time)
 }
 
-fn Network.deliver(edit self, take event: Event) {
+fn RoundInProgress.deliver(edit self, take event: Event) {
   proved require @fits(), event.fits(@simulation.scenario.layout())
   claim @fits() and identical(@simulation, old @simulation)
 
@@ -239,14 +238,20 @@ fn Network.deliver(edit self, take event: Event) {
 
 // A message is lost if its link is out at any moment of its trip. One that's still on its way when
 // the round ends was too late, whatever becomes of its link after that.
-fn Network.transmit(edit self, time: Int, from: StationId, link: LinkId, take message: Message) {
+fn RoundInProgress.transmit(
+  edit self,
+  time: Int,
+  from: StationId,
+  link: LinkId,
+  take message: Message,
+) {
   fiber = @simulation.scenario.fibers[link]
   arrival = time + fiber.way_from(from).delay_at(time) + @rng.between(0, fiber.jitter)
   if fiber.outages.touch(time, min(arrival, @end - 1)) { return }
   @schedule(arrival, fiber.far_end(from), :arrival(link, message))
 }
 
-fn Network.observe(self, has_leftovers: Bool) -> Round {
+fn RoundInProgress.observe(self, has_leftovers: Bool) -> Round {
   proved require @fits()
   claim result.is_real(@simulation.scenario)
 

@@ -56,7 +56,7 @@ test "each station's clock has its offset, and drifts within its bound" {
 test "a timer counts on its station's own clock" {
   text = "station A reference drift=-10000ppm drift-bound=10000ppm\nrun period=3.96s"
   simulation = Simulation.new(scenario_file.parse(text), 1)
-  var network = Network {
+  var round = RoundInProgress {
     simulation,
     start: 0,
     end: 3 * second,
@@ -64,8 +64,8 @@ test "a timer counts on its station's own clock" {
     stations: [none],
   }
 
-  network.deliver(Event { time: 0, order: 0, station: 0, happening: :start })
-  expect network.events.peek()?.time == second
+  round.deliver(Event { time: 0, order: 0, station: 0, happening: :start })
+  expect round.events.peek()?.time == second
 }
 
 test "a reroute that slows both ways alike does no harm" {
@@ -139,7 +139,7 @@ test "a station that was down, however briefly, forgets the link that it caught"
 fn arrival_despite(outage: Str) -> Int? {
   text = "station A reference\nstation B\nlink x A B delay=1ms\noutage x {outage}"
   simulation = Simulation.new(scenario_file.parse(text), 1)
-  var network = Network {
+  var round = RoundInProgress {
     simulation,
     start: second,
     end: 2 * second,
@@ -147,8 +147,8 @@ fn arrival_despite(outage: Str) -> Int? {
     stations: [],
   }
 
-  network.transmit(second, 0, 0, :ping)
-  network.events.peek()?.time
+  round.transmit(second, 0, 0, :ping)
+  round.events.peek()?.time
 }
 
 test arrival_despite {

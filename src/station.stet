@@ -7,7 +7,10 @@
 // 4. Work out the suspects, and choose a path to the reference.
 import ./exchange { DriftBound, LocalClock, Reading, Stamp }
 import ./findings { Findings, Memory, TimingPath }
-import ./layout { Layout, are_real, connects, follows, has_link, joins, visits_none_twice }
+import ./layout {
+  Layout, are_real, connects, follows, has_link, joins, path_visits_none_twice, route_is_real,
+  visits_none_twice,
+}
 import ./probe { LinkId, Loop, Probe, StationId }
 import ./topology { Link, Topology, begins_with, is_path, is_route }
 import ./sharing { FindingsCache, Results, loops_in }
@@ -43,11 +46,11 @@ pub data Decision { findings: Frozen<Findings>, path: TimingPath?, memory: Memor
 
 // Whether its loops are made of the network's links, and its path leads over them to the reference
 // without visiting a station twice.
-pub spec fn Decision.is_real(self, network: Layout, station: Int, reference: StationId) -> Bool {
-  are_real(@findings.loops, network)
+pub spec fn Decision.is_real(self, layout: Layout, station: Int, reference: StationId) -> Bool {
+  are_real(@findings.loops, layout)
     and if @path is some(path) {
-      connects(network, path.links, station, reference)
-        and visits_none_twice(network, path.links, reference)
+      connects(layout, path.links, station, reference)
+        and visits_none_twice(layout, path.links, reference)
     }
 }
 
@@ -75,9 +78,9 @@ pub fn Station.join(
   now: Int,
   edit actions: List<Action>,
 ) -> Station {
-  claim every network: Layout {
-    if config.fits(network) and all_fit(old actions, network, config.id) {
-      result.fits(network, config) and all_fit(actions, network, config.id)
+  claim every layout: Layout {
+    if config.fits(layout) and all_fit(old actions, layout, config.id) {
+      result.fits(layout, config) and all_fit(actions, layout, config.id)
     }
   }
 
@@ -90,9 +93,9 @@ pub fn Station.join(
 }
 
 pub fn Station.on_timer(edit self, edit cache: FindingsCache, edit actions: List<Action>) {
-  claim every network: Layout, config: Config {
-    if (old self).fits(network, config) and all_fit(old actions, network, config.id) {
-      @fits(network, config) and all_fit(actions, network, config.id)
+  claim every layout: Layout, config: Config {
+    if (old self).fits(layout, config) and all_fit(old actions, layout, config.id) {
+      @fits(layout, config) and all_fit(actions, layout, config.id)
     }
   }
 
@@ -125,11 +128,11 @@ pub fn Station.on_message(
   take message: Message,
   edit actions: List<Action>,
 ) {
-  claim every network: Layout, config: Config {
-    if (old self).fits(network, config)
-        and (old message).fits(network, config.id)
-        and all_fit(old actions, network, config.id) {
-      @fits(network, config) and all_fit(actions, network, config.id)
+  claim every layout: Layout, config: Config {
+    if (old self).fits(layout, config)
+        and (old message).fits(layout, config.id)
+        and all_fit(old actions, layout, config.id) {
+      @fits(layout, config) and all_fit(actions, layout, config.id)
     }
   }
 
@@ -178,12 +181,12 @@ fn Station.pass_on(
   route: Frozen<List<LinkId>>,
   edit actions: List<Action>,
 ) {
-  claim every network: Layout {
-    if @config.fits(network)
-        and follows(old onward.hops, network)
+  claim every layout: Layout {
+    if @config.fits(layout)
+        and follows(old onward.hops, layout)
         and old onward.position == @config.id
-        and all_fit(old actions, network, @config.id) {
-      all_fit(actions, network, @config.id)
+        and all_fit(old actions, layout, @config.id) {
+      all_fit(actions, layout, @config.id)
     }
   }
 
@@ -225,8 +228,8 @@ fn Station.decide(self, edit cache: FindingsCache) -> Decision {
     identical(result.findings.value, expected)
   }
 
-  claim every network: Layout {
-    if @fits(network, @config) { result.is_real(network, @config.id, @config.reference) }
+  claim every layout: Layout {
+    if @fits(layout, @config) { result.is_real(layout, @config.id, @config.reference) }
   }
 
   // If it knows a checked path to the reference, it takes one. It never mislabels the one it takes.
@@ -272,8 +275,8 @@ fn Station.decide(self, edit cache: FindingsCache) -> Decision {
   found = cache.findings_from(@results)
 
   // The findings add no loop to those that were heard.
-  prove every network: Layout {
-    if @fits(network, @config) { are_real(found.loops, network) }
+  prove every layout: Layout {
+    if @fits(layout, @config) { are_real(found.loops, layout) }
   }
 
   memory = Memory {
@@ -284,21 +287,14 @@ fn Station.decide(self, edit cache: FindingsCache) -> Decision {
   known = @topology()
   path = found.timing_path(known, memory, @config.id, @config.reference, @config.preferred_link)
   if path is some(chosen) {
-    prove every network: Layout {
-      if @fits(network, @config) {
-        connects(network, chosen.links, @config.id, @config.reference)
-          and visits_none_twice(network, chosen.links, @config.reference)
+    prove every layout: Layout {
+      if @fits(layout, @config) {
+        connects(layout, chosen.links, @config.id, @config.reference)
+          and visits_none_twice(layout, chosen.links, @config.reference)
       }
     } by {
-      layout.route_is_real(network, known.links, chosen.links, @config.id, @config.reference)
-      layout.path_visits_none_twice(
-        network,
-        known.links,
-        chosen.links,
-        @config.id,
-        @config.reference,
-        [],
-      )
+      route_is_real(layout, known.links, chosen.links, @config.id, @config.reference)
+      path_visits_none_twice(layout, known.links, chosen.links, @config.id, @config.reference, [])
     }
   }
 

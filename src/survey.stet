@@ -25,29 +25,29 @@ pub type Obstacle =
 // A round's paths and pooled readings. Of the scenario, it only uses the links' ends, cables,
 // jitter and tolerance.
 pub type Survey {
-  pub readonly network: read Scenario,
+  pub readonly scenario: read Scenario,
   pub readonly round: read Round,
   readings: Readings,
   witness_map: Topology,  // the links that a witness may cross
 }
   claim @readings.come_from(@round.findings.loops)
-  claim is_witness_map(@witness_map.links, @network, @round, @readings)
-  claim if @round.is_real(@network) {
-    every link in @witness_map.links { has_link(@network.layout(), link) }
+  claim is_witness_map(@witness_map.links, @scenario, @round, @readings)
+  claim if @round.is_real(@scenario) {
+    every link in @witness_map.links { has_link(@scenario.layout(), link) }
   }
 
-// Whether the round is one of this network's, and every pooled reading outside the cable is within
+// Whether the round is one of this scenario's, and every pooled reading outside the cable is within
 // its allowance. `leads` has how far each clock was ahead of true time, as its station joined.
-pub spec fn is_healthy_outside(cable: Str, network: Scenario, round: Round, leads: [Int]) -> Bool {
-  round.is_real(network) and every each in round.findings.loops {
+pub spec fn is_healthy_outside(cable: Str, scenario: Scenario, round: Round, leads: [Int]) -> Bool {
+  round.is_real(scenario) and every each in round.findings.loops {
     every hop in each.hops {
-      network.is_in_cable(hop.link, cable) or is_true_to(hop, leads)
+      scenario.is_in_cable(hop.link, cable) or is_true_to(hop, leads)
     }
   }
 }
 
-pub fn Survey.new(network: read Scenario, round: read Round) -> Survey {
-  claim identical(result.network, network) and identical(result.round, round)
+pub fn Survey.new(scenario: read Scenario, round: read Round) -> Survey {
+  claim identical(result.scenario, scenario) and identical(result.round, round)
 
   var shunned = Set.of(round.caught_earlier())
   shunned.extend(round.findings.fault_sizes().keys())
@@ -61,8 +61,8 @@ pub fn Survey.new(network: read Scenario, round: read Round) -> Survey {
   for id, hop in readings.hops {
     invariant every link in links {
       is_usable(link.id, round)
-        and link.weight == width_of(link.id, network, readings)
-        and if round.is_real(network) { has_link(network.layout(), link) }
+        and link.weight == width_of(link.id, scenario, readings)
+        and if round.is_real(scenario) { has_link(scenario.layout(), link) }
     }
 
     invariant every done: LinkId {
@@ -72,17 +72,17 @@ pub fn Survey.new(network: read Scenario, round: read Round) -> Survey {
     if shunned.has(id) { continue }
 
     // This is the link's width in half nanoseconds, so that nothing is rounded.
-    weight = network.fibers[id].max_skew() + 2 * hop.reading.drift_allowance
+    weight = scenario.fibers[id].max_skew() + 2 * hop.reading.drift_allowance
     links.push(Link { id, ends: (hop.from, hop.to), weight })
   }
 
-  Survey { network, round, readings, witness_map: Topology.new(network.sites.size, links) }
+  Survey { scenario, round, readings, witness_map: Topology.new(scenario.sites.size, links) }
 }
 
 // The estimate is for the moments when the two stations joined the round. Fails with an Obstacle.
 pub fn Survey.estimate(self, first: StationId, second: StationId) -> Estimate {
   claim every faulty: Text, leads: List<Int> {
-    if succeeds and is_healthy_outside(faulty, @network, @round, leads) {
+    if succeeds and is_healthy_outside(faulty, @scenario, @round, leads) {
       (result.offset - true_offset(first, second, leads)).abs() <= result.bound
     }
   }
@@ -102,13 +102,13 @@ pub fn Survey.estimate(self, first: StationId, second: StationId) -> Estimate {
   for at, link in links {
     invariant bound >= reading.allowance()
     invariant every faulty: Text, leads: List<Int> {
-      if is_healthy_outside(faulty, @network, @round, leads)
-          and any done in links[..at] { @network.is_in_cable(done, faulty) } {
+      if is_healthy_outside(faulty, @scenario, @round, leads)
+          and any done in links[..at] { @scenario.is_in_cable(done, faulty) } {
         (reading.offset - true_offset(first, second, leads)).abs() <= bound
       }
     }
 
-    cable = @network.fibers[link].cable()
+    cable = @scenario.fibers[link].cable()
     witness = @witness(first, second, cable) else fail Obstacle.no_witness(cable)
     bound = max(bound, margin(witness, reading.offset))
   }
@@ -117,19 +117,19 @@ pub fn Survey.estimate(self, first: StationId, second: StationId) -> Estimate {
 }
 
 fn Survey.timing_path(self, station: StationId) -> List<Crossing> {
-  claim if succeeds and @round.is_real(@network) {
-    spans(result, @network.layout(), station, @network.reference)
+  claim if succeeds and @round.is_real(@scenario) {
+    spans(result, @scenario.layout(), station, @scenario.reference)
   }
 
   path = @round.decisions[station]?.path else fail Obstacle.no_path(station)
-  crossings(@network, station, path.links)
+  crossings(@scenario, station, path.links)
 }
 
 fn Survey.read_along(self, crossed: [Crossing]) -> Reading {
   claim every faulty: Text, leads: List<Int> {
-    if is_healthy_outside(faulty, @network, @round, leads)
-        and chain.lie_on(crossed, @network.layout())
-        and every crossing in crossed { not @network.is_in_cable(crossing.link, faulty) } {
+    if is_healthy_outside(faulty, @scenario, @round, leads)
+        and chain.lie_on(crossed, @scenario.layout())
+        and every crossing in crossed { not @scenario.is_in_cable(crossing.link, faulty) } {
       is_close(result, chain.true_total(crossed, leads))
     }
   }
@@ -140,12 +140,12 @@ fn Survey.read_along(self, crossed: [Crossing]) -> Reading {
 // The reading along the cable's witness, if there is one.
 fn Survey.witness(self, from: StationId, to: StationId, cable: Str) -> Reading? {
   claim every leads: List<Int> {
-    if result is some(reading) and is_healthy_outside(cable, @network, @round, leads) {
+    if result is some(reading) and is_healthy_outside(cable, @scenario, @round, leads) {
       is_close(reading, true_offset(from, to, leads))
     }
   }
 
-  @read_along(crossings(@network, from, try @witness_route(from, to, cable)))
+  @read_along(crossings(@scenario, from, try @witness_route(from, to, cable)))
 }
 
 // Whether the link is on a loop, and is neither a lone suspect nor caught earlier.
@@ -162,14 +162,14 @@ spec fn Survey.could_witness(
   to: StationId,
   cable: Str,
 ) -> Bool {
-  connects(@network.layout(), route, from, to) and every link in route {
-    is_usable(link, @round) and not @network.is_in_cable(link, cable)
+  connects(@scenario.layout(), route, from, to) and every link in route {
+    is_usable(link, @round) and not @scenario.is_in_cable(link, cable)
   }
 }
 
 // What a link adds to a route's width, in half nanoseconds.
-spec fn width_of(link: LinkId, network: Scenario, readings: Readings) -> Int {
-  (some(fiber), some(hop)) = (network.fibers.get(link), readings.hops.get(link)) else return 0
+spec fn width_of(link: LinkId, scenario: Scenario, readings: Readings) -> Int {
+  (some(fiber), some(hop)) = (scenario.fibers.get(link), readings.hops.get(link)) else return 0
   fiber.jitter + fiber.tolerance + 2 * hop.reading.drift_allowance
 }
 
@@ -177,27 +177,27 @@ spec fn width_of(link: LinkId, network: Scenario, readings: Readings) -> Int {
 spec fn Survey.rank(self, route: [LinkId]) -> (Int, Int, Int) {
   (
     route.count(link => @round.findings.verdict(link) == :suspect),
-    route.sum(link => width_of(link, @network, @readings)),
+    route.sum(link => width_of(link, @scenario, @readings)),
     route.size,
   )
 }
 
 fn Survey.witness_route(self, from: StationId, to: StationId, cable: Str) -> List<LinkId>? {
-  claim if result is some(route) and @round.is_real(@network) {
+  claim if result is some(route) and @round.is_real(@scenario) {
     @could_witness(route, from, to, cable)
   }
 
   claim every other: List<LinkId> {
-    if @round.is_real(@network) and @could_witness(other, from, to, cable) {
+    if @round.is_real(@scenario) and @could_witness(other, from, to, cable) {
       result is some(route) and @rank(route) <= @rank(other)
     }
   }
 
   prove every route: List<LinkId> {
-    if @round.is_real(@network) {
+    if @round.is_real(@scenario) {
       @could_witness(route, from, to, cable)
         == (is_route(@witness_map.links, route, from, to)
-          and route.count(link => @network.is_in_cable(link, cable)) == 0)
+          and route.count(link => @scenario.is_in_cable(link, cable)) == 0)
     }
   } by {
     // The search sees the map, while the claims are about the scenario.
@@ -206,7 +206,7 @@ fn Survey.witness_route(self, from: StationId, to: StationId, cable: Str) -> Lis
 
   best = try @witness_map.best_route(from, to, link => @penalty(link, cable))
   prove every other: List<LinkId> {
-    if @round.is_real(@network) and is_route(@witness_map.links, other, from, to) {
+    if @round.is_real(@scenario) and is_route(@witness_map.links, other, from, to) {
       @cost(best, cable) <= @cost(other, cable)
     }
   } by {
@@ -215,11 +215,11 @@ fn Survey.witness_route(self, from: StationId, to: StationId, cable: Str) -> Lis
     cost_is_rank(self, other, cable)
   }
 
-  if best.any(link => @network.is_in_cable(link, cable)) { none } else { best }
+  if best.any(link => @scenario.is_in_cable(link, cable)) { none } else { best }
 }
 
 fn Survey.penalty(self, link: LinkId, cable: Str) -> Penalty {
-  (Int(@network.is_in_cable(link, cable)), Int(@round.findings.verdict(link) == :suspect), 0, 0, 0)
+  (Int(@scenario.is_in_cable(link, cable)), Int(@round.findings.verdict(link) == :suspect), 0, 0, 0)
 }
 
 // The most by which an offset can be wrong, if the witness is healthy.

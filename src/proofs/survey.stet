@@ -2,9 +2,14 @@
 part of survey
 
 // Whether these are just the usable links, and each one's weight is its width.
-spec fn is_witness_map(links: [Link], network: Scenario, round: Round, readings: Readings) -> Bool {
+spec fn is_witness_map(
+  links: [Link],
+  scenario: Scenario,
+  round: Round,
+  readings: Readings,
+) -> Bool {
   (every link in links {
-    is_usable(link.id, round) and link.weight == width_of(link.id, network, readings)
+    is_usable(link.id, round) and link.weight == width_of(link.id, scenario, readings)
   })
     and every id: LinkId {
       if is_usable(id, round) {
@@ -19,12 +24,12 @@ proof fn map_has_just_the_usable_routes(
   from: StationId,
   to: StationId,
 ) {
-  require surveyed.round.is_real(surveyed.network)
+  require surveyed.round.is_real(surveyed.scenario)
   claim is_route(surveyed.witness_map.links, route, from, to)
-    == (connects(surveyed.network.layout(), route, from, to)
+    == (connects(surveyed.scenario.layout(), route, from, to)
       and every link in route { is_usable(link, surveyed.round) })
 
-  if route.last() is some(last) and surveyed.network.layout().get(last) is some((first, second)) {
+  if route.last() is some(last) and surveyed.scenario.layout().get(last) is some((first, second)) {
     map_has_just_the_usable_routes(
       surveyed,
       route[..route.size - 1],
@@ -37,7 +42,7 @@ proof fn map_has_just_the_usable_routes(
 // The search counts a route's links in the cable first, and then goes by its rank.
 spec fn Survey.cost(self, route: [LinkId], cable: Str) -> topology.Rank {
   (suspects, width, hops) = @rank(route)
-  ((route.count(link => @network.is_in_cable(link, cable)), suspects, 0, 0, 0), width, hops)
+  ((route.count(link => @scenario.is_in_cable(link, cable)), suspects, 0, 0, 0), width, hops)
 }
 
 proof fn cost_is_rank(surveyed: Survey, route: [LinkId], cable: Str) {
