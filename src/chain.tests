@@ -1,6 +1,6 @@
 import random
 import ./testing/models { Ends, probe_around }
-import ./testing/networks { healthy_network }
+import ./testing/networks { healthy_scenario }
 import ./scenario { max_time }
 
 // Stations in a row. Links 2n and 2n + 1 both go from station n to the next.
@@ -11,8 +11,8 @@ fn doubled_row(station_count: Size) -> Ends {
 // Each path is a station and the links that it takes.
 fn chain_of(ends: Ends, first: (Size, List<Size>), second: (Size, List<Size>)) -> List<Crossing> {
   var rng = random.new(1)
-  network = healthy_network(ends.size / 2 + 1, ends, edit rng)
-  between(crossings(network, first.0, first.1), crossings(network, second.0, second.1))
+  scenario = healthy_scenario(ends.size / 2 + 1, ends, edit rng)
+  between(crossings(scenario, first.0, first.1), crossings(scenario, second.0, second.1))
 }
 
 test "a chain leaves out what both paths share, even if they part again" {

@@ -1,11 +1,11 @@
 import ./exchange { Reading }
-import ./testing/models { Wiring, network_of, probe_everything }
+import ./testing/models { Wiring, ends_and_errors, probe_everything }
 
 test "a contradiction is found exactly when some loop would be flagged" (
   wiring: Wiring,
   leads: [i32; 5],
 ) {
-  (ends, errors) = network_of(wiring)
+  (ends, errors) = ends_and_errors(wiring)
   hops = List.filled_by(ends.size, link => {
     (from, to) = ends[link]
     offset = Int(leads[to]) - leads[from] + errors[link]

@@ -1,4 +1,4 @@
-import ./testing/models { Ends, Wiring, all_explanations, network_of, probe_everything }
+import ./testing/models { Ends, Wiring, all_explanations, ends_and_errors, probe_everything }
 import ./topology { Link, Topology }
 
 // The results of just the loops that the stations would probe.
@@ -53,7 +53,7 @@ test "a small set that's on every flagged loop isn't enough, if no biases on it 
 }
 
 test "the search finds what trying every set of links does" (wiring: Wiring) {
-  (ends, errors) = network_of(wiring)
+  (ends, errors) = ends_and_errors(wiring)
   links = List.filled_by(ends.size, link => Size(link))
   valid = all_explanations(ends, errors)
   fewest = valid.map(faults => faults.size).min()

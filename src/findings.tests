@@ -119,9 +119,9 @@ test "a caught link can be ranked however many stations there are" {
 }
 
 // The path from station 2, if no loop is flagged.
-fn path_preferring(preferred: LinkId?, caught: [Size], network: Ends = ends) -> List<Size>? {
-  topology = Topology.new(6, List.filled_by(network.size, id => Link { id, ends: network[id] }))
-  findings = Findings.new(probe_everything(network, network.map(_ => 0)))
+fn path_preferring(preferred: LinkId?, caught: [Size], fibers: Ends = ends) -> List<Size>? {
+  topology = Topology.new(6, List.filled_by(fibers.size, id => Link { id, ends: fibers[id] }))
+  findings = Findings.new(probe_everything(fibers, fibers.map(_ => 0)))
   memory = Memory { caught: Map.of(caught, link => (link, 500)) }
   findings.timing_path(topology, memory, 2, 0, preferred)?.links
 }

@@ -2,7 +2,7 @@ import ./testing/networks { bad_cable_run, loose_run, play, random_run, with_pai
 import ./scenario_file
 
 // The witness's margin is 501ns, and the growth is 1ns for A and 100ns for B.
-const network = """
+const drifting_ends = """
   run period=500ms
   station A reference drift-bound=1ppb drift=0ppb
   station B offset=7us drift-bound=199ppb drift=0ppb
@@ -12,7 +12,7 @@ const network = """
 
 // The pair's status in each round.
 fn statuses(limit: Str, changes: Str) -> List<Status> {
-  parsed = scenario_file.parse("{network}\nprotect p A B limit={limit}\n{changes}")
+  parsed = scenario_file.parse("{drifting_ends}\nprotect p A B limit={limit}\n{changes}")
   var before = List<Status>(), history = List<Status>()
   for round in play(parsed, 1) {
     before = decide_all(parsed, round, before)
@@ -56,8 +56,8 @@ test "an end that's down blocks the pair, which can't hold over until it has run
 }
 
 // How far B is really ahead of A. Clocks count whole nanoseconds.
-fn real_offset(pair: Pair, truth: Scenario, time: Int) -> Int {
-  leads = truth.sites.map(site => {
+fn real_offset(pair: Pair, scenario: Scenario, time: Int) -> Int {
+  leads = scenario.sites.map(site => {
     site.offset + (time * (site.drift else panic("each drift is given"))).floor_div(billion)
   })
 
@@ -67,16 +67,16 @@ fn real_offset(pair: Pair, truth: Scenario, time: Int) -> Int {
 test "one faulty cable never takes a pair beyond its bound, or its bound beyond its limit" (
   seed: u64,
 ) {
-  truth = bad_cable_run(seed)
+  scenario = bad_cable_run(seed)
   var decided = List<Status>()
-  for round in play(truth, seed) {
-    decided = decide_all(truth, round, decided)
-    for at, pair in truth.pairs {
+  for round in play(scenario, seed) {
+    decided = decide_all(scenario, round, decided)
+    for at, pair in scenario.pairs {
       held = decided[at].held() else continue
       expect held.bound <= pair.limit
       for periods in 0..=2 {
-        time = round.start + periods * truth.period
-        expect (real_offset(pair, truth, time) - held.offset).abs() <= held.bound
+        time = round.start + periods * scenario.period
+        expect (real_offset(pair, scenario, time) - held.offset).abs() <= held.bound
       }
     }
   }
@@ -85,10 +85,10 @@ test "one faulty cable never takes a pair beyond its bound, or its bound beyond 
 test "the runs with a bad cable have every decision, while some link is suspect" {
   var runs = 0, holdovers = 0, unwitnessed = 0, over_limit = 0
   for seed in 0..200 {
-    truth = bad_cable_run(u64(seed))
+    scenario = bad_cable_run(u64(seed))
     var decided = List<Status>()
-    for round in play(truth, u64(seed)) {
-      decided = decide_all(truth, round, decided)
+    for round in play(scenario, u64(seed)) {
+      decided = decide_all(scenario, round, decided)
       if round.findings.groups.is_empty() { continue }
       runs += decided.count(status => status is :run(_))
       holdovers += decided.count(status => status is :holdover(_, _))

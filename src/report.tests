@@ -3,7 +3,7 @@ import ./simulation { Simulation }
 import ./survey { Estimate }
 
 // Three fibers from A to B, and a spur to C.
-const network = """
+const fibers_and_spur = """
   station A reference
   station B
   station C
@@ -14,7 +14,7 @@ const network = """
   """
 
 fn report_of(changes: Str) -> Text {
-  parsed = scenario_file.parse("{network}\n{changes}")
+  parsed = scenario_file.parse("{fibers_and_spur}\n{changes}")
   round = Simulation.new(parsed, 1).run_round(0)
   reporter = Reporter.new(parsed)
   statuses = protection.decide_all(parsed, round, [])
@@ -68,8 +68,9 @@ test "a cut-off station and a rushed round are mentioned" {
 }
 
 test "a path's true bias is as of the round's start" {
-  parsed =
-    scenario_file.parse("{network}\nreroute spur at=1s out=1.6ms\nreroute spur at=1.5s delay=1ms")
+  parsed = scenario_file.parse(
+    "{fibers_and_spur}\nreroute spur at=1s out=1.6ms\nreroute spur at=1.5s delay=1ms"
+  )
   round = Simulation.new(parsed, 1).run_round(1)
   expect Reporter.new(parsed)
     .conclusions(round, []).text
@@ -77,7 +78,7 @@ test "a path's true bias is as of the round's start" {
 }
 
 test "a group that couldn't be narrowed says so" {
-  parsed = scenario_file.parse(network)
+  parsed = scenario_file.parse(fibers_and_spur)
   expect Reporter.new(parsed).group_text(Group { links: [0, 2], faults: none })
     == "any of x, z (too many faults to narrow down)"
 }
@@ -107,7 +108,7 @@ test "a link that's caught on no flagged loop outlasts a loose loop, but not its
     outage w from=1s until=2s
     reroute y at=2s out=1ms
     """
-  parsed = scenario_file.parse("{network}\n{changes}")
+  parsed = scenario_file.parse("{fibers_and_spur}\n{changes}")
   reporter = Reporter.new(parsed)
   var simulated = Simulation.new(parsed, 1)
   first = simulated.run_round(0)
@@ -132,7 +133,7 @@ test "the pairs come after the paths and before a warning, in the order that the
 }
 
 test "each decision and reason has its own gist, whatever the times" {
-  parsed = scenario_file.parse("{network}\nprotect p A B limit=1us")
+  parsed = scenario_file.parse("{fibers_and_spur}\nprotect p A B limit=1us")
   round = Simulation.new(parsed, 1).run_round(0)
   reporter = Reporter.new(parsed)
   var statuses = List<Status>()

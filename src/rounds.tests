@@ -9,7 +9,7 @@ import ./simulation { Round }
 import ./station { Decision }
 import ./testing/models { Ends, all_loops_through, all_routes, lone_suspects, read_along }
 import ./testing/networks {
-  ample_period, close_run, healthy_network, loose_run, loosening_run, play, preferring_run,
+  ample_period, close_run, healthy_scenario, loose_run, loosening_run, play, preferring_run,
   random_ends, random_run, round_count, with_preferences, worsening_run,
 }
 
@@ -29,20 +29,20 @@ fn service_in(round: Round, period: Int, outages: Outages) -> Service {
 
 // The ends of the links that worked, or none if some messages were late or an outage began or ended
 // during the round. A link that didn't work is moved to a pair of stations that don't exist.
-fn steady_ends(network: Scenario, round: Round) -> Ends? {
-  sites = network.sites.map(site => service_in(round, network.period, site.outages))
-  fibers = network.fibers.map(fiber => service_in(round, network.period, fiber.outages))
+fn steady_ends(scenario: Scenario, round: Round) -> Ends? {
+  sites = scenario.sites.map(site => service_in(round, scenario.period, site.outages))
+  fibers = scenario.fibers.map(fiber => service_in(round, scenario.period, fiber.outages))
   if round.was_rushed or (sites + fibers).has(:interrupted) { return none }
   List.filled_by(fibers.size, link => {
-    (first, last) = network.fibers[link].ends
+    (first, last) = scenario.fibers[link].ends
     works = [fibers[link], sites[first], sites[last]].all(service => service == :up)
     if works { (first, last) } else { (Size(100 + link), Size(200 + link)) }
   })
 }
 
 test "however late the messages are, a healthy network raises no alarm" (seed: u64) {
-  (network, _) = random_run(seed, 0)
-  for round in play(network, seed) {
+  (scenario, _) = random_run(seed, 0)
+  for round in play(scenario, seed) {
     for view in views_of(round) {
       expect view.groups.is_empty() and not view.loops.any(each => each.is_flagged())
     }
@@ -52,8 +52,8 @@ test "however late the messages are, a healthy network raises no alarm" (seed: u
 }
 
 test "however late the messages are, a lone faulty link is the one that's blamed" (seed: u64) {
-  (network, faulty) = random_run(seed, 1)
-  for round in play(network, seed) {
+  (scenario, faulty) = random_run(seed, 1)
+  for round in play(scenario, seed) {
     for view in views_of(round) {
       flagged = view.loops.filter(each => each.is_flagged())
       expect flagged.all(each => each.crosses(faulty[0]))
@@ -64,11 +64,11 @@ test "however late the messages are, a lone faulty link is the one that's blamed
 }
 
 test "every loop and path is real, and just the stations that were out are down" (seed: u64) {
-  (network, _) = random_run(seed, 3)
-  ends = network.fibers.map(fiber => fiber.ends)
+  (scenario, _) = random_run(seed, 3)
+  ends = scenario.fibers.map(fiber => fiber.ends)
   real = List.filled_by(ends.size, link => all_loops_through(ends, link).map(all => all.sorted()))
-  for round in play(network, seed) {
-    if network.period == ample_period { expect not round.was_rushed }
+  for round in play(scenario, seed) {
+    if scenario.period == ample_period { expect not round.was_rushed }
     for view in views_of(round) {
       expect view.loops.all(each => real[each.hops[0].link].has(each.links()))
       for link in 0..ends.size {
@@ -78,17 +78,17 @@ test "every loop and path is real, and just the stations that were out are down"
 
     for id, decided in round.decisions {
       expect (decided is none)
-        == (service_in(round, network.period, network.sites[id].outages) != :up)
+        == (service_in(round, scenario.period, scenario.sites[id].outages) != :up)
       path = decided?.path else continue
-      expect all_routes(ends, id, network.reference).has(path.links)
+      expect all_routes(ends, id, scenario.reference).has(path.links)
     }
   }
 }
 
 // So it doesn't matter which of the reports of a loop the findings keep.
 test "every probe in a round gets the same reading of a link" (seed: u64) {
-  (network, _) = random_run(seed, 3)
-  for round in play(network, seed) {
+  (scenario, _) = random_run(seed, 3)
+  for round in play(scenario, seed) {
     var readings = Map<Size, Reading>()
     for hop in views_of(round).flat_map(view => view.loops.flat_map(each => each.hops)) {
       reading = if hop.from < hop.to { hop.reading } else { hop.reading.reversed() }
@@ -105,11 +105,11 @@ test "the pooled findings are those that all of the stations' loops give" (seed:
 }
 
 test "unless a round says that it was rushed, it misses no loop, and stations agree" (seed: u64) {
-  (network, _) = random_run(seed, 3)
-  for round in play(network, seed) {
-    ends = steady_ends(network, round) else continue
+  (scenario, _) = random_run(seed, 3)
+  for round in play(scenario, seed) {
+    ends = steady_ends(scenario, round) else continue
     for link, (first, last) in ends {
-      is_working = first < network.sites.size
+      is_working = first < scenario.sites.size
       expect round.is_measured[link] == is_working
       expect (round.findings.verdict(link) == :unverifiable)
         == all_loops_through(ends, link).is_empty()
@@ -124,9 +124,9 @@ test "unless a round says that it was rushed, it misses no loop, and stations ag
 // The most that a link's reading needs: half of its jitter and tolerance, and what both clocks can
 // drift in one round trip. The 3% is for a clock that counts that trip wrongly, and the 4 rounds
 // up.
-fn fair_allowance(fiber: Fiber, network: Scenario) -> Int {
+fn fair_allowance(fiber: Fiber, scenario: Scenario) -> Int {
   round_trip = fiber.out.delay + fiber.back.delay + 2 * fiber.jitter
-  bounds = network.sites[fiber.ends.0].drift_bound + network.sites[fiber.ends.1].drift_bound
+  bounds = scenario.sites[fiber.ends.0].drift_bound + scenario.sites[fiber.ends.1].drift_bound
   (fiber.jitter + fiber.tolerance) / 2 + round_trip * bounds / billion * 103 / 100 + 4
 }
 
@@ -136,16 +136,16 @@ test "however long the period is, a fault that a loop could show is caught in ev
   var rng = random.new(seed)
   station_count = Size(rng.between(2, 12))
   ends = random_ends(station_count, edit rng)
-  var network = healthy_network(station_count, ends, edit rng)
-  network.period = ample_period << rng.below(20)
-  network.round_count = round_count
+  var scenario = healthy_scenario(station_count, ends, edit rng)
+  scenario.period = ample_period << rng.below(20)
+  scenario.round_count = round_count
   faulty = Size(rng.below(ends.size))
-  network.fibers[faulty].out = Way.new(network.fibers[faulty].out.delay + (1 << rng.below(25)))
+  scenario.fibers[faulty].out = Way.new(scenario.fibers[faulty].out.delay + (1 << rng.below(25)))
 
-  fair = network.fibers.map(fiber => fair_allowance(fiber, network))
-  bias = (network.fibers[faulty].out.delay - network.fibers[faulty].back.delay).abs() / 2
+  fair = scenario.fibers.map(fiber => fair_allowance(fiber, scenario))
+  bias = (scenario.fibers[faulty].out.delay - scenario.fibers[faulty].back.delay).abs() / 2
   can_show = all_loops_through(ends, faulty).any(route => bias > 2 * route.sum(link => fair[link]))
-  for round in play(network, seed) {
+  for round in play(scenario, seed) {
     if can_show { expect round.findings.verdict(faulty) == :suspect }
     for hop in round.findings.loops.flat_map(each => each.hops) {
       expect hop.reading.allowance() <= fair[hop.link]
@@ -179,7 +179,7 @@ fn caught_size(link: Size, before: Int?, view: Findings) -> Int? {
   }
 }
 
-fn rank(route: [Size], memory: Memory, view: Findings, network: Scenario) -> List<Int> {
+fn rank(route: [Size], memory: Memory, view: Findings, scenario: Scenario) -> List<Int> {
   var counts: List<Int> = [0, 0, 0, 0, 0]
   for link in route {
     fits = [
@@ -192,15 +192,17 @@ fn rank(route: [Size], memory: Memory, view: Findings, network: Scenario) -> Lis
     if fits.find(true) is some(kind) { counts[kind] += 1 }
   }
 
-  counts
-    + [route.sum(link => network.fibers[link].jitter + network.fibers[link].tolerance), route.size]
+  counts + [
+    route.sum(link => scenario.fibers[link].jitter + scenario.fibers[link].tolerance),
+    route.size,
+  ]
 }
 
 test "stations remember what a plain list does, and take the best path by it" (seed: u64) {
-  network = each(random_run(seed, 4).0, loose_run(seed), worsening_run(seed).0, close_run(seed))
-  links = List.filled_by(network.fibers.size, link => Size(link))
-  var memories = List.filled(network.sites.size, Memory {})
-  for round in play(network, seed) {
+  scenario = each(random_run(seed, 4).0, loose_run(seed), worsening_run(seed).0, close_run(seed))
+  links = List.filled_by(scenario.fibers.size, link => Size(link))
+  var memories = List.filled(scenario.sites.size, Memory {})
+  for round in play(scenario, seed) {
     for id, decided in round.decisions {
       before = replace(edit memories[id], Memory {})
       decision = decided else continue
@@ -215,9 +217,9 @@ test "stations remember what a plain list does, and take the best path by it" (s
 
       expect decision.memory == memory
 
-      routes = all_routes(steady_ends(network, round) else continue, id, network.reference)
-      expect decision.path.map(path => rank(path.links, memory, view, network))
-        == routes.map(route => rank(route, memory, view, network)).min()
+      routes = all_routes(steady_ends(scenario, round) else continue, id, scenario.reference)
+      expect decision.path.map(path => rank(path.links, memory, view, scenario))
+        == routes.map(route => rank(route, memory, view, scenario)).min()
     }
   }
 }
@@ -227,7 +229,7 @@ fn best_paths(
   routes: [List<Size>],
   preferred: Size?,
   decision: Decision,
-  network: Scenario,
+  scenario: Scenario,
 ) -> List<List<Size>> {
   Decision { findings: view, memory, .. } = decision
   checked = routes.filter(route => route.all(link => view.verdict(link) == :checked))
@@ -236,7 +238,7 @@ fn best_paths(
   favored = allowed.filter(route => route[0] == preferred)
   candidates = if favored.is_empty() { routes } else { favored }
   ranked = candidates.map(route => {
-    usual = rank(route, memory, view, network)
+    usual = rank(route, memory, view, scenario)
     (usual[..5] + [if route[0] == preferred { 0 } else { 1 }] + usual[5..], route)
   })
 
@@ -245,20 +247,20 @@ fn best_paths(
 }
 
 test "a station follows its preference as the rules say, and visits no station twice" (seed: u64) {
-  network = preferring_run(seed)
-  ends = network.fibers.map(fiber => fiber.ends)
-  for round in play(network, seed) {
-    for id, site in network.sites {
+  scenario = preferring_run(seed)
+  ends = scenario.fibers.map(fiber => fiber.ends)
+  for round in play(scenario, seed) {
+    for id, site in scenario.sites {
       if site.preferred_link is none { continue }
       decision = round.decisions[id] else continue
       if decision.path is some(path) {
-        expect all_routes(ends, id, network.reference).has(path.links)
+        expect all_routes(ends, id, scenario.reference).has(path.links)
       }
 
-      routes = all_routes(steady_ends(network, round) else continue, id, network.reference)
+      routes = all_routes(steady_ends(scenario, round) else continue, id, scenario.reference)
       expect (decision.path is none) == routes.is_empty()
       if decision.path is some(path) {
-        expect best_paths(routes, site.preferred_link, decision, network).has(path.links)
+        expect best_paths(routes, site.preferred_link, decision, scenario).has(path.links)
       }
     }
   }
@@ -273,11 +275,11 @@ fn without_path_of(station: Size, take rounds: List<Round>) -> List<Round> {
 }
 
 test "a preference changes nothing in a round but that station's path" (seed: u64) {
-  var network = preferring_run(seed)
-  id = network.sites.find_where(site => site.preferred_link is not none) else return
-  before = without_path_of(id, play(network, seed))
-  network.sites[id].preferred_link = none
-  expect without_path_of(id, play(network, seed)) == before
+  var scenario = preferring_run(seed)
+  id = scenario.sites.find_where(site => site.preferred_link is not none) else return
+  before = without_path_of(id, play(scenario, seed))
+  scenario.sites[id].preferred_link = none
+  expect without_path_of(id, play(scenario, seed)) == before
 }
 
 // The total and the allowance of each loop through a link that avoids the other faults.
@@ -305,9 +307,9 @@ fn smallest_explanations(ends: Ends, view: Findings) -> List<List<Size>> {
 }
 
 test "each fault is sized by a tightest loop around the others" (seed: u64) {
-  network = each(random_run(seed, 3, max_stations: 3).0, loose_run(seed), worsening_run(seed).0)
-  for round in play(network, seed) {
-    ends = steady_ends(network, round) else continue
+  scenario = each(random_run(seed, 3, max_stations: 3).0, loose_run(seed), worsening_run(seed).0)
+  for round in play(scenario, seed) {
+    ends = steady_ends(scenario, round) else continue
     for link, size in round.findings.fault_sizes() {
       // For each explanation, the sizes that its tightest loops give, since they may tie.
       choices = smallest_explanations(ends, round.findings).map(faults => {
@@ -327,17 +329,17 @@ test "each fault is sized by a tightest loop around the others" (seed: u64) {
 test "a station that has a choice never goes back to a faulty link that it singled out" (
   seed: u64,
 ) {
-  (network, faulty) = worsening_run(seed)
-  var singled_out = List.filled(network.sites.size, Set<Size>())
-  for round in play(network, seed) {
-    ends = steady_ends(network, round) else panic("changes only come as a round starts")
+  (scenario, faulty) = worsening_run(seed)
+  var singled_out = List.filled(scenario.sites.size, Set<Size>())
+  for round in play(scenario, seed) {
+    ends = steady_ends(scenario, round) else panic("changes only come as a round starts")
     for id, decided in round.decisions {
       decision = decided else panic("no station is down")
       view = decision.findings
       singled_out[id].extend(lone_suspects(view))
       path = decision.path else continue
       known_bad = path.links.filter(link => faulty.has(link) and singled_out[id].has(link))
-      others = all_routes(ends, id, network.reference)
+      others = all_routes(ends, id, scenario.reference)
         .filter(route => not route.any(link => singled_out[id].has(link)))
 
       // The one excuse is that the link is checked in this round, and the other route isn't.
@@ -364,10 +366,10 @@ fn rows_under(title: Str, report: Str) -> List<List<Text>> {
 }
 
 test "the report says what was found" (seed: u64) {
-  network = each(random_run(seed, 3).0, loose_run(seed))
-  ends = network.fibers.map(fiber => fiber.ends)
-  reporter = Reporter.new(network)
-  for round in play(network, seed) {
+  scenario = each(random_run(seed, 3).0, loose_run(seed))
+  ends = scenario.fibers.map(fiber => fiber.ends)
+  reporter = Reporter.new(scenario)
+  for round in play(scenario, seed) {
     text = reporter.conclusions(round, []).text
     expect text.contains("too late") == round.was_rushed
     expect rows_under("Suspect", text).map(row => row.filter(word => word.starts_with("link")))
@@ -395,7 +397,7 @@ test "the report says what was found" (seed: u64) {
       verdicts = crossed.map(link => round.findings.verdict(link))
       expect (row[1] == "checked") == verdicts.all(verdict => verdict == :checked)
       expect (row[1] == "suspect") == verdicts.has(:suspect)
-      expect row.last() == network.sites[network.reference].name
+      expect row.last() == scenario.sites[scenario.reference].name
     }
   }
 }
@@ -403,11 +405,11 @@ test "the report says what was found" (seed: u64) {
 test "the runs have late news, outages, and suspects that are remembered" {
   var rushed = 0, steady = 0, interrupted = 0, remembered = 0, several_faults = 0
   for seed in 0..100 {
-    (network, _) = random_run(u64(seed), 4)
-    for round in play(network, u64(seed)) {
-      is_steady = steady_ends(network, round) is not none
+    (scenario, _) = random_run(u64(seed), 4)
+    for round in play(scenario, u64(seed)) {
+      is_steady = steady_ends(scenario, round) is not none
       if round.was_rushed and not round.findings.loops.is_empty() { rushed += 1 }
-      if is_steady and network.period != ample_period { steady += 1 }
+      if is_steady and scenario.period != ample_period { steady += 1 }
       if not is_steady and not round.was_rushed { interrupted += 1 }
       if round.findings.groups.any(group => (group.faults else 0) > 1) { several_faults += 1 }
       for decision in round.decisions.filter_map(each => each) {
@@ -447,10 +449,10 @@ test "the preferences win outright, win ties, lose, and give way to rule 8" {
   var outright = 0, tied = 0, lost = 0, overruled = 0
   for seed in 0..400 {
     plain = loosening_run(u64(seed))
-    network = with_preferences(plain, u64(seed))
+    scenario = with_preferences(plain, u64(seed))
     usual = play(plain, u64(seed))
-    for index, round in play(network, u64(seed)) {
-      for id, site in network.sites {
+    for index, round in play(scenario, u64(seed)) {
+      for id, site in scenario.sites {
         link = site.preferred_link else continue
         decision = round.decisions[id] else continue
         path = decision.path else continue

@@ -44,9 +44,9 @@ test "every kind of line is read" {
   }
 }
 
-const pair = "station A reference\nstation B\nlink x A B delay=1ms\n"
+const one_fiber = "station A reference\nstation B\nlink x A B delay=1ms\n"
 
-fn rounds_with(line: Str) -> Int { parse(pair + line).round_count }
+fn rounds_with(line: Str) -> Int { parse(one_fiber + line).round_count }
 
 test rounds_with {
   ""                            => 1
@@ -54,7 +54,7 @@ test rounds_with {
   "outage x from=1s until=2.5s" => 4
 }
 
-const protected = pair + "link fiber A B delay=1ms cable=sea\nprotect hvdc A B limit=0s\n"
+const protected = one_fiber + "link fiber A B delay=1ms cable=sea\nprotect hvdc A B limit=0s\n"
 
 test "links share the cable that they name, and any other is in one of its own" {
   parsed = parse(protected + "link y B A delay=1ms cable=sea")
@@ -124,7 +124,7 @@ test "a preference needs a station and a link, and has no settings" {
 }
 
 test "both ends may prefer a link, but neither may say so twice" {
-  both = pair + "station C\nlink y B C delay=1ms\nprefer B y\nprefer C y\n"
+  both = one_fiber + "station C\nlink y B C delay=1ms\nprefer B y\nprefer C y\n"
   expect parse(both).sites.map(site => site.preferred_link) == [none, 1, 1]
   expect parse(both + "prefer B y") fails Invalid { line: 8, reason: "B already has a preference" }
 }

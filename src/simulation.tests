@@ -1,6 +1,6 @@
 import ./findings { TimingPath, Verdict }
-import ./testing/models { Ends, Pairs, all_loops_through, all_routes, ends_of }
-import ./testing/networks { add_outage, healthy_network, second, slow_down }
+import ./testing/models { Ends, SmallEnds, all_loops_through, all_routes, ends_of }
+import ./testing/networks { add_outage, healthy_scenario, second, slow_down }
 import ./scenario { Outage, Way }
 import ./scenario_file
 import ./suspects { Group }
@@ -170,27 +170,27 @@ test "results that come after a station has decided make the round a rushed one"
 // larger networks, and longer runs.
 
 // Cuts a few links and stations, often briefly, at any point of the first round.
-fn add_outages(edit network: Scenario, edit rng: random.Rng) {
+fn add_outages(edit scenario: Scenario, edit rng: random.Rng) {
   for _ in 0..rng.below(4) {
     from = rng.below(4) * second / 4 + rng.below(50_000_000)
     outage = Outage { from, until: from + (1 << rng.between(15, 30)) }
-    target = rng.below(network.fibers.size + 2)
-    if target < network.fibers.size {
-      add_outage(edit network.fibers[target].outages, outage)
+    target = rng.below(scenario.fibers.size + 2)
+    if target < scenario.fibers.size {
+      add_outage(edit scenario.fibers[target].outages, outage)
     } else {
-      add_outage(edit network.sites[rng.below(5)].outages, outage)
+      add_outage(edit scenario.sites[rng.below(5)].outages, outage)
     }
   }
 }
 
 test "a healthy network raises no alarm, and every link on a loop is checked" (
-  pairs: Pairs,
+  drawn: SmallEnds,
   seed: u64,
   index: u16,
 ) {
   var rng = random.new(seed)
-  ends = ends_of(pairs)
-  round = Simulation.new(healthy_network(5, ends, edit rng), seed).run_round(index)
+  ends = ends_of(drawn)
+  round = Simulation.new(healthy_scenario(5, ends, edit rng), seed).run_round(index)
   expect not round.was_rushed and not round.findings.loops.any(each => each.is_flagged())
   for link, verdict in round.verdicts() {
     expect verdict
@@ -199,18 +199,18 @@ test "a healthy network raises no alarm, and every link on a loop is checked" (
 }
 
 test "whatever goes out and when, no station blames others for a lone faulty link" (
-  pairs: Pairs,
+  drawn: SmallEnds,
   seed: u64,
 ) {
-  ends = ends_of(pairs)
+  ends = ends_of(drawn)
   if ends.is_empty() { return }
-  var rng = random.new(seed), network = healthy_network(5, ends, edit rng)
+  var rng = random.new(seed), scenario = healthy_scenario(5, ends, edit rng)
   faulty = rng.below(ends.size)
 
   // The reroute may come before, during or after the measurements.
-  slow_down(edit network.fibers[faulty], max(rng.between(-60_000_000, 60_000_000), 0), edit rng)
-  add_outages(edit network, edit rng)
-  round = Simulation.new(network, seed).run_round(0)
+  slow_down(edit scenario.fibers[faulty], max(rng.between(-60_000_000, 60_000_000), 0), edit rng)
+  add_outages(edit scenario, edit rng)
+  round = Simulation.new(scenario, seed).run_round(0)
 
   views = round.decisions.filter_map(each => each?.findings.value) + [round.findings]
   for view in views {
@@ -225,15 +225,15 @@ test "whatever goes out and when, no station blames others for a lone faulty lin
 }
 
 test "a large lone fault is narrowed to just the links that share all of its loops" (
-  pairs: Pairs,
+  drawn: SmallEnds,
   seed: u64,
 ) {
-  ends = ends_of(pairs)
+  ends = ends_of(drawn)
   if ends.is_empty() { return }
-  var rng = random.new(seed), network = healthy_network(5, ends, edit rng)
+  var rng = random.new(seed), scenario = healthy_scenario(5, ends, edit rng)
   faulty = rng.below(ends.size)
-  network.fibers[faulty].out = Way.new(network.fibers[faulty].out.delay + 30_000_000)
-  round = Simulation.new(network, seed).run_round(0)
+  scenario.fibers[faulty].out = Way.new(scenario.fibers[faulty].out.delay + 30_000_000)
+  round = Simulation.new(scenario, seed).run_round(0)
 
   loops_of = List.filled_by(ends.size, link => {
     all_loops_through(ends, link).map(route => route.sorted()).sorted()
@@ -245,16 +245,16 @@ test "a large lone fault is narrowed to just the links that share all of its loo
 }
 
 test "stations that are connected agree, and each avoids the suspects if it can" (
-  pairs: Pairs,
+  drawn: SmallEnds,
   seed: u64,
 ) {
-  ends = ends_of(pairs)
-  var rng = random.new(seed), network = healthy_network(5, ends, edit rng)
-  for edit fiber in network.fibers {
+  ends = ends_of(drawn)
+  var rng = random.new(seed), scenario = healthy_scenario(5, ends, edit rng)
+  for edit fiber in scenario.fibers {
     if rng.chance(0.25) { slow_down(edit fiber, 0, edit rng) }
   }
 
-  round = Simulation.new(network, seed).run_round(0)
+  round = Simulation.new(scenario, seed).run_round(0)
   verdicts = round.verdicts()
   for id, decided in round.decisions {
     decision = decided else panic("no station is down")
@@ -264,7 +264,7 @@ test "stations that are connected agree, and each avoids the suspects if it can"
       }
     }
 
-    routes = all_routes(ends, id, network.reference)
+    routes = all_routes(ends, id, scenario.reference)
     expect (decision.path is none) == routes.is_empty()
     path = decision.path else continue
     expect routes.has(path.links)

@@ -6,9 +6,9 @@ import ./scenario_file
 
 // The estimate from A to B, in the scenario's last round.
 fn estimate_in(text: Str) -> Estimate {
-  network = scenario_file.parse("station A reference\nstation B offset=5ms\n{text}")
-  played = play(network, 1)
-  Survey.new(network, played[played.size - 1]).estimate(0, 1)
+  scenario = scenario_file.parse("station A reference\nstation B offset=5ms\n{text}")
+  played = play(scenario, 1)
+  Survey.new(scenario, played[played.size - 1]).estimate(0, 1)
 }
 
 test "a witness's margin has its allowance, and its distance from the chain" {
@@ -38,7 +38,7 @@ test "a witness with no suspect beats a tighter one, and then the fewest hops wi
 }
 
 test "a link that both ends prefer is crossed both ways, and counts twice" {
-  network = scenario_file.parse("""
+  scenario = scenario_file.parse("""
     station Grid reference
     station A
     station B offset=5ms
@@ -48,7 +48,7 @@ test "a link that both ends prefer is crossed both ways, and counts twice" {
     prefer A sea
     prefer B sea
     """)
-  expect Survey.new(network, play(network, 1)[0]).estimate(1, 2)
+  expect Survey.new(scenario, play(scenario, 1)[0]).estimate(1, 2)
     == Estimate { offset: 5_000_000 + 2 * 100, bound: 2 * 500 + 1 + 1 }
 }
 
@@ -65,12 +65,12 @@ test "the obstacle is the first that fits" {
 }
 
 // Each link of a station's timing path, with the station that it's crossed from.
-fn steps_from(start: Size, network: Scenario, round: Round) -> List<(Size, Size)> {
+fn steps_from(start: Size, scenario: Scenario, round: Round) -> List<(Size, Size)> {
   path = round.decisions[start]?.path else fail Obstacle.no_path(start)
   var steps = List<(Size, Size)>(), station = start
   for link in path.links {
     steps.push((link, station))
-    station = network.fibers[link].ends.0 + network.fibers[link].ends.1 - station
+    station = scenario.fibers[link].ends.0 + scenario.fibers[link].ends.1 - station
   }
 
   steps
@@ -81,47 +81,47 @@ fn best_witnesses(
   a: Size,
   b: Size,
   link: Size,
-  network: Scenario,
+  scenario: Scenario,
   round: Round,
 ) -> List<(Int, Int)> {
-  named = network.fibers[link].named_cable
+  named = scenario.fibers[link].named_cable
   banned = lone_suspects(round.findings)
     + round.decisions.flat_map(each => each?.memory.caught.keys() else [])
-  routes = all_routes(network.fibers.map(fiber => fiber.ends), a, b).filter(route => {
+  routes = all_routes(scenario.fibers.map(fiber => fiber.ends), a, b).filter(route => {
     route.all(other => {
       other != link
-        and (named is none or network.fibers[other].named_cable != named)
+        and (named is none or scenario.fibers[other].named_cable != named)
         and round.findings.verdict(other) != :unverifiable
         and not banned.has(other)
     })
   })
 
-  best = routes.map(route => rank(route, network, round)).min()
+  best = routes.map(route => rank(route, scenario, round)).min()
   routes
-    .filter(route => rank(route, network, round) == best)
+    .filter(route => rank(route, scenario, round) == best)
     .filter_map(route => read_along(route, a, round.findings))
 }
 
 // The width is in half nanoseconds.
-fn rank(route: [Size], network: Scenario, round: Round) -> List<Int> {
+fn rank(route: [Size], scenario: Scenario, round: Round) -> List<Int> {
   hops = round.findings.loops.flat_map(each => each.hops)
   crossed = route.filter_map(link => hops.first_where(hop => hop.link == link))
   [
     route.count(link => round.findings.verdict(link) == :suspect),
-    route.sum(link => network.fibers[link].jitter + network.fibers[link].tolerance)
+    route.sum(link => scenario.fibers[link].jitter + scenario.fibers[link].tolerance)
       + 2 * crossed.sum(hop => hop.reading.drift_allowance),
     route.size,
   ]
 }
 
 // The rules in NOTES.md, by trying every route. If witnesses tie, there may be several answers.
-fn model_estimates(a: Size, b: Size, network: Scenario, round: Round) -> List<Estimate> {
+fn model_estimates(a: Size, b: Size, scenario: Scenario, round: Round) -> List<Estimate> {
   for end in [a, b] {
     if round.decisions[end] is none { fail Obstacle.down(end) }
   }
 
-  from_a = steps_from(a, network, round)
-  from_b = steps_from(b, network, round)
+  from_a = steps_from(a, scenario, round)
+  from_b = steps_from(b, scenario, round)
   steps = (from_a + from_b).filter(step => from_a.has(step) != from_b.has(step)).sorted()
   var offset = 0, allowance = 0
   for (link, station) in steps {
@@ -133,8 +133,8 @@ fn model_estimates(a: Size, b: Size, network: Scenario, round: Round) -> List<Es
 
   var bounds: List<Int> = [allowance]
   for (link, _) in steps {
-    fiber = network.fibers[link]
-    margins = best_witnesses(a, b, link, network, round)
+    fiber = scenario.fibers[link]
+    margins = best_witnesses(a, b, link, scenario, round)
       .map(((total, allowed)) => allowed + (total - offset).abs())
     if margins.is_empty() { fail Obstacle.no_witness(fiber.named_cable else fiber.name) }
     bounds = Set.of(bounds.flat_map(bound => margins.map(each => max(bound, each)))).keys()
@@ -146,12 +146,12 @@ fn model_estimates(a: Size, b: Size, network: Scenario, round: Round) -> List<Es
 test "an estimate, or its obstacle, is what trying every route gives" (seed: u64) {
   plain = each(random_run(seed, 3).0, loose_run(seed), worsening_run(seed).0, close_run(seed))
   paired = with_pairs(plain, seed)
-  network = each(paired, with_preferences(paired, seed))
-  for round in play(network, seed) {
-    surveyed = Survey.new(network, round)
-    for pair in network.pairs {
+  scenario = each(paired, with_preferences(paired, seed))
+  for round in play(scenario, seed) {
+    surveyed = Survey.new(scenario, round)
+    for pair in scenario.pairs {
       (a, b) = pair.ends
-      expected = model_estimates(a, b, network, round) catch obstacle {
+      expected = model_estimates(a, b, scenario, round) catch obstacle {
         expect obstacle_to(surveyed, a, b) == obstacle
         continue
       }

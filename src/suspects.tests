@@ -1,6 +1,6 @@
 import random
 import ./testing/models {
-  Ends, LinkError, Wiring, all_explanations, all_loops_through, discordant_fibers, network_of,
+  Ends, LinkError, Wiring, all_explanations, all_loops_through, discordant_fibers, ends_and_errors,
   probe_everything,
 }
 
@@ -68,7 +68,7 @@ test "whichever loops were probed, giving up clears no link that a full search s
   wiring: Wiring,
   seed: u64,
 ) {
-  (ends, errors) = network_of(wiring)
+  (ends, errors) = ends_and_errors(wiring)
   var rng = random.new(seed), loops = List<Frozen<Loop>>()
   for each in probe_everything(ends, errors) {
     if rng.chance(0.5) { loops.push(each) }
@@ -86,7 +86,7 @@ test "a lone faulty link is a suspect whenever a loop is flagged" (
   choice: u8,
   bias: LinkError,
 ) {
-  (ends, any_errors) = network_of(wiring)
+  (ends, any_errors) = ends_and_errors(wiring)
   if ends.is_empty() { return }
   faulty = Int(choice) % ends.size
   var errors = any_errors.map(error => error.clamp(-10, 10))
@@ -100,7 +100,7 @@ test "a lone faulty link is a suspect whenever a loop is flagged" (
 }
 
 test "whatever the faults, no flagged loop is ignored, and twins stay together" (wiring: Wiring) {
-  (ends, errors) = network_of(wiring)
+  (ends, errors) = ends_and_errors(wiring)
   loops = probe_everything(ends, errors)
   groups = find(loops)
   accused = groups.flat_map(group => group.links)
@@ -120,7 +120,7 @@ test "whatever the faults, no flagged loop is ignored, and twins stay together" 
 }
 
 test "no link is singled out if the blame could move to another" (wiring: Wiring) {
-  (ends, errors) = network_of(wiring)
+  (ends, errors) = ends_and_errors(wiring)
   groups = suspects(ends, errors)
   valid = all_explanations(ends, errors)
   fewest = valid.map(faults => faults.size).min()

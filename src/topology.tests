@@ -1,5 +1,5 @@
 import random
-import ./testing/models { Ends, Pairs, SmallStation, all_loops_through, all_routes, ends_of }
+import ./testing/models { Ends, SmallEnds, SmallStation, all_loops_through, all_routes, ends_of }
 
 // Allowances vary, so that the best route isn't always the shortest, and often tie.
 fn weight_of(link: Size) -> Int { 1 + link * 5 % 4 }
@@ -26,8 +26,10 @@ test "two fibers between the same stations make a loop" {
   expect topology_of([(0, 1), (0, 1)]).loops_from(0) == [[1, 0]]
 }
 
-test "the planned loops are real, and include the most sensitive through each link" (pairs: Pairs) {
-  ends = ends_of(pairs)
+test "the planned loops are real, and include the most sensitive through each link" (
+  drawn: SmallEnds,
+) {
+  ends = ends_of(drawn)
   planned = List.filled_by(5, origin => topology_of(ends).loops_from(origin)).flat_map(all => all)
   for link in 0..ends.size {
     real = all_loops_through(ends, link).map(route => route.sorted())
@@ -53,12 +55,12 @@ fn random_penalties(ends: Ends, seed: u64) -> List<Penalty> {
 }
 
 test "the best route is the best of them all" (
-  pairs: Pairs,
+  drawn: SmallEnds,
   from: SmallStation,
   to: SmallStation,
   seed: u64,
 ) {
-  ends = ends_of(pairs)
+  ends = ends_of(drawn)
   penalties = random_penalties(ends, seed)
   routes = all_routes(ends, from, to)
   best = topology_of(ends).best_route(from, to, id => penalties[id])
@@ -78,10 +80,10 @@ test "no route begins with a link that only leads back, or that isn't on the map
 }
 
 test "the best route over a link is the best of those that begin with it" (
-  pairs: Pairs,
+  drawn: SmallEnds,
   seed: u64,
 ) {
-  ends = ends_of(pairs)
+  ends = ends_of(drawn)
   penalties = random_penalties(ends, seed)
   for from in 1..5 {
     for first in 0..ends.size {
@@ -95,8 +97,11 @@ test "the best route over a link is the best of those that begin with it" (
   }
 }
 
-test "ties don't depend on the order in which news of the links arrived" (pairs: Pairs, seed: u64) {
-  ends = ends_of(pairs)
+test "ties don't depend on the order in which news of the links arrived" (
+  drawn: SmallEnds,
+  seed: u64,
+) {
+  ends = ends_of(drawn)
   var links = List.filled_by(ends.size, id => Link { id, ends: ends[id] }), rng = random.new(seed)
   in_order = Topology.new(5, links)
   rng.shuffle(edit links)

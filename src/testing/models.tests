@@ -5,13 +5,15 @@ import ../probe { Loop, Probe }
 
 // With only five stations, random links often form loops.
 pub type SmallStation = Size where it < 5
-pub type Pairs = List<(SmallStation, SmallStation)> where it.size <= 9
+pub type SmallEnds = List<(SmallStation, SmallStation)> where it.size <= 9
 
 // The two ends of each link, in the order of their ids.
 pub type Ends = List<(Size, Size)>
 
 // A scenario can't link a station to itself.
-pub fn ends_of(pairs: Pairs) -> Ends { pairs.filter(pair => pair.0 != pair.1).map(p => (p.0, p.1)) }
+pub fn ends_of(drawn: SmallEnds) -> Ends {
+  drawn.filter(link => link.0 != link.1).map(link => (link.0, link.1))
+}
 
 // Every route from one station to another that visits no station twice.
 pub fn all_routes(ends: Ends, from: Size, to: Size, visited: [Size] = []) -> List<List<Size>> {
@@ -90,7 +92,7 @@ pub table LinkError | nanos: Int {
 
 pub type Wiring = List<(SmallStation, SmallStation, LinkError)> where it.size <= 8
 
-pub fn network_of(wiring: Wiring) -> (Ends, List<Int>) {
+pub fn ends_and_errors(wiring: Wiring) -> (Ends, List<Int>) {
   links = wiring.filter(link => link.0 != link.1)
   (links.map(link => (link.0, link.1)), links.map(link => link.2.nanos))
 }

@@ -11,19 +11,19 @@ pub const round_count = 8
 pub const ample_period = 2 * second
 
 // Each clock drifts as fast as its bound allows, and each link uses up all of its tolerance.
-pub fn healthy_network(station_count: Size, ends: Ends, edit rng: random.Rng) -> Scenario {
+pub fn healthy_scenario(station_count: Size, ends: Ends, edit rng: random.Rng) -> Scenario {
   sites = List.filled_by(station_count, id => {
     drift_bound = [0, 50, 20_000, 10_000_000][rng.below(4)]
     drift = if rng.chance(0.5) { drift_bound } else { -drift_bound }
     Site { name: "s{id}", offset: rng.between(-9 * second, 9 * second), drift, drift_bound }
   })
 
-  fibers = ends.map(pair => {
+  fibers = ends.map(stations => {
     delay = rng.between(1000, 10_000_000)
     tolerance = [0, 1, 999][rng.below(3)]
     Fiber {
       name: "fiber",
-      ends: pair,
+      ends: stations,
       out: Way.new(delay),
       back: Way.new(if rng.chance(0.5) { delay + tolerance } else { delay - tolerance }),
       jitter: [0, 1, 5000][rng.below(3)],
@@ -49,40 +49,40 @@ pub fn add_outage(edit outages: Outages, outage: Outage) {
 }
 
 // Adds three pairs, and puts about half of the links in two cables.
-pub fn with_pairs(take network: Scenario, seed: u64) -> Scenario {
+pub fn with_pairs(take scenario: Scenario, seed: u64) -> Scenario {
   var rng = random.stream(seed, 2)
-  for edit fiber in network.fibers {
+  for edit fiber in scenario.fibers {
     if rng.chance(0.5) { fiber.named_cable = "cable{rng.below(2)}" }
   }
 
-  count = network.sites.size
+  count = scenario.sites.size
   for index in 0..3 {
     first = rng.below(count)
     last = (first + rng.between(1, count - 1)) % count
 
     // The limit leaves room for a few rounds of drift, so that holdovers begin and run out.
-    rate = network.sites[first].drift_bound + network.sites[last].drift_bound
-    limit = (1 << rng.between(8, 26)) + rng.between(2, 6) * (rate * network.period / second)
-    network.pairs.push(Pair { name: "pair{index}", ends: (first, last), limit })
+    rate = scenario.sites[first].drift_bound + scenario.sites[last].drift_bound
+    limit = (1 << rng.between(8, 26)) + rng.between(2, 6) * (rate * scenario.period / second)
+    scenario.pairs.push(Pair { name: "pair{index}", ends: (first, last), limit })
   }
 
-  network
+  scenario
 }
 
 // Has about half of the stations prefer one of their links.
-pub fn with_preferences(take network: Scenario, seed: u64) -> Scenario {
+pub fn with_preferences(take scenario: Scenario, seed: u64) -> Scenario {
   var rng = random.stream(seed, 4)
-  for station in 0..network.sites.size {
-    if station == network.reference or rng.chance(0.5) { continue }
+  for station in 0..scenario.sites.size {
+    if station == scenario.reference or rng.chance(0.5) { continue }
     var own = List<Size>()
-    for link, fiber in network.fibers {
+    for link, fiber in scenario.fibers {
       if fiber.ends.0 == station or fiber.ends.1 == station { own.push(link) }
     }
 
-    network.sites[station].preferred_link = rng.choice(own)
+    scenario.sites[station].preferred_link = rng.choice(own)
   }
 
-  network
+  scenario
 }
 
 // Most stations are linked to an earlier one, and the other links make loops.
@@ -114,33 +114,33 @@ fn random_time(period: Int, edit rng: random.Rng) -> Int {
 pub fn random_run(seed: u64, max_faults: Size, max_stations: Size = 12) -> (Scenario, List<Size>) {
   var rng = random.new(seed)
   station_count = Size(rng.between(2, max_stations))
-  var network = healthy_network(station_count, random_ends(station_count, edit rng), edit rng)
-  network.period = if rng.chance(0.5) { ample_period } else { rng.between(1, 300) * 1_000_000 }
-  network.round_count = round_count
-  for link in 0..network.fibers.size { network.fibers[link].name = "link{link}" }
+  var scenario = healthy_scenario(station_count, random_ends(station_count, edit rng), edit rng)
+  scenario.period = if rng.chance(0.5) { ample_period } else { rng.between(1, 300) * 1_000_000 }
+  scenario.round_count = round_count
+  for link in 0..scenario.fibers.size { scenario.fibers[link].name = "link{link}" }
 
-  faulty = List.filled_by(max_faults, _ => Size(rng.below(network.fibers.size)))
+  faulty = List.filled_by(max_faults, _ => Size(rng.below(scenario.fibers.size)))
   for link in faulty {
-    at = random_time(network.period, edit rng) / 2
-    edit fiber = network.fibers[link]
+    at = random_time(scenario.period, edit rng) / 2
+    edit fiber = scenario.fibers[link]
     slow_down(edit fiber, at, edit rng)
-    mended_at = at + random_time(network.period, edit rng)
+    mended_at = at + random_time(scenario.period, edit rng)
     reroute(edit fiber.out, mended_at, fiber.out.delay)
     reroute(edit fiber.back, mended_at, fiber.back.delay)
   }
 
   for _ in 0..rng.below(6) {
-    from = random_time(network.period, edit rng)
-    length = if rng.chance(0.7) { rng.between(1, 3) * network.period } else { 1 << rng.below(25) }
+    from = random_time(scenario.period, edit rng)
+    length = if rng.chance(0.7) { rng.between(1, 3) * scenario.period } else { 1 << rng.below(25) }
     outage = Outage { from, until: from + length }
     if rng.chance(0.6) {
-      add_outage(edit network.fibers[rng.below(network.fibers.size)].outages, outage)
+      add_outage(edit scenario.fibers[rng.below(scenario.fibers.size)].outages, outage)
     } else {
-      add_outage(edit network.sites[rng.below(station_count)].outages, outage)
+      add_outage(edit scenario.sites[rng.below(station_count)].outages, outage)
     }
   }
 
-  (network, faulty)
+  (scenario, faulty)
 }
 
 // Jitter, tolerance and the drift during a trip are each a few nanoseconds, so many routes tie or
@@ -165,20 +165,20 @@ pub fn close_run(seed: u64) -> Scenario {
 
 // Faults come and mend. Some healthy links have tolerances as large, and the others go out a while.
 pub fn loose_run(seed: u64) -> Scenario {
-  var (network, faulty) = random_run(seed, 2, max_stations: 3)
+  var (scenario, faulty) = random_run(seed, 2, max_stations: 3)
   var rng = random.stream(seed, 1)
-  for link in 0..network.fibers.size {
+  for link in 0..scenario.fibers.size {
     if faulty.has(link) { continue }
-    edit fiber = network.fibers[link]
+    edit fiber = scenario.fibers[link]
     if rng.chance(0.3) {
       fiber.tolerance += 1 << rng.between(18, 26)
     } else {
-      from = rng.between(2, 5) * network.period
-      add_outage(edit fiber.outages, Outage { from, until: from + 3 * network.period })
+      from = rng.between(2, 5) * scenario.period
+      add_outage(edit fiber.outages, Outage { from, until: from + 3 * scenario.period })
     }
   }
 
-  network
+  scenario
 }
 
 // Two links are faulty from the start, and the tight ones go out one by one. That leaves the links
@@ -187,21 +187,21 @@ pub fn loosening_run(seed: u64) -> Scenario {
   var rng = random.new(seed)
   station_count = Size(rng.between(2, 4))
   ends = random_ends(station_count, edit rng) + random_ends(station_count, edit rng)
-  var network = healthy_network(station_count, ends, edit rng)
-  network.round_count = round_count
+  var scenario = healthy_scenario(station_count, ends, edit rng)
+  scenario.round_count = round_count
   for link in 0..ends.size {
-    edit fiber = network.fibers[link]
+    edit fiber = scenario.fibers[link]
     if link < 2 {
       reroute(edit fiber.out, 0, fiber.out.delay + (2_000_000 << link))
     } else if rng.chance(0.3) {
       fiber.tolerance = 20_000_000
     } else {
-      from = rng.between(1, round_count - 1) * network.period
+      from = rng.between(1, round_count - 1) * scenario.period
       add_outage(edit fiber.outages, Outage { from, until: none })
     }
   }
 
-  network
+  scenario
 }
 
 // Returns a small network with many loops, and its faulty links. The faults come as rounds start,
@@ -209,15 +209,15 @@ pub fn loosening_run(seed: u64) -> Scenario {
 pub fn worsening_run(seed: u64) -> (Scenario, List<Size>) {
   var rng = random.new(seed)
   station_count = Size(rng.between(2, 4))
-  var network = healthy_network(station_count, random_ends(station_count, edit rng), edit rng)
-  network.round_count = round_count
-  for edit site in network.sites { site = Site { name: site.name, offset: site.offset } }
+  var scenario = healthy_scenario(station_count, random_ends(station_count, edit rng), edit rng)
+  scenario.round_count = round_count
+  for edit site in scenario.sites { site = Site { name: site.name, offset: site.offset } }
 
   var faulty = List<Size>()
-  for link in 0..network.fibers.size {
-    edit fiber = network.fibers[link]
+  for link in 0..scenario.fibers.size {
+    edit fiber = scenario.fibers[link]
     fiber.name = "link{link}"
-    at = rng.below(round_count) * network.period
+    at = rng.below(round_count) * scenario.period
     if faulty.size < 3 and rng.chance(0.4) {
       reroute(edit fiber.out, at, fiber.out.delay + (100_000 << (2 * faulty.size)))
       faulty.push(link)
@@ -228,22 +228,23 @@ pub fn worsening_run(seed: u64) -> (Scenario, List<Size>) {
     }
   }
 
-  (network, faulty)
+  (scenario, faulty)
 }
 
 // A test that calls this runs once for each of four kinds of run.
 pub fn preferring_run(seed: u64) -> Scenario {
-  network = each(random_run(seed, 3).0, loose_run(seed), loosening_run(seed), close_run(seed))
-  with_preferences(network, seed)
+  scenario = each(random_run(seed, 3).0, loose_run(seed), loosening_run(seed), close_run(seed))
+  with_preferences(scenario, seed)
 }
 
 // Only the links of one cable are rerouted, at any time and often alike, so that their faults
 // cancel on their own loops and the blame falls elsewhere.
 pub fn bad_cable_run(seed: u64) -> Scenario {
-  var truth = with_pairs(random_run(seed, 0, max_stations: 5).0, seed), rng = random.stream(seed, 3)
+  var scenario = with_pairs(random_run(seed, 0, max_stations: 5).0, seed)
+  var rng = random.stream(seed, 3)
   extra = 1 << rng.between(8, 24)
-  at = rng.below(truth.round_count * truth.period)
-  for edit fiber in truth.fibers {
+  at = rng.below(scenario.round_count * scenario.period)
+  for edit fiber in scenario.fibers {
     if rng.chance(0.2) { fiber.tolerance += 1 << rng.between(8, 24) }
     if rng.chance(0.3) { fiber.named_cable = "cable0" }  // It often outvotes the healthy links.
     if fiber.named_cable != "cable0" { continue }
@@ -251,10 +252,10 @@ pub fn bad_cable_run(seed: u64) -> Scenario {
     reroute(edit way, at, way.delay + if rng.chance(0.7) { extra } else { rng.below(extra) })
   }
 
-  truth
+  scenario
 }
 
-pub fn play(network: Scenario, seed: u64) -> List<Round> {
-  var simulated = Simulation.new(network, seed)
-  List.filled_by(network.round_count, index => simulated.run_round(index))
+pub fn play(scenario: Scenario, seed: u64) -> List<Round> {
+  var simulated = Simulation.new(scenario, seed)
+  List.filled_by(scenario.round_count, index => simulated.run_round(index))
 }
