@@ -120,26 +120,29 @@ pub proof fn bridge_is_unverifiable(found: Findings, layout: Layout, link: LinkI
 
 pub type FaultSizes = Map<LinkId, Int>
 
-// Whether the link is a group of suspects by itself.
+pub fn Findings.is_lone_suspect(self, link: LinkId) -> Bool {
+  claim result == @singles_out(link)
+
+  @groups.any(group => group.lone_suspect() == link)
+}
+
 pub spec fn Findings.singles_out(self, link: LinkId) -> Bool {
-  any group in @groups { group.links is [only] and only == link }
+  any group in @groups { group.singles_out(link) }
 }
 
 // Whether the link is singled out, with a fault of this size.
 spec fn Findings.has_fault(self, link: LinkId, size: Int) -> Bool {
-  any group in @groups {
-    group.links is [only] and only == link and group.fault_size == size
-  }
+  any group in @groups { group.singles_out(link) and group.fault_size == size }
 }
 
-// The size of the fault on each link that's singled out.
+// The size of the fault on each lone suspect.
 pub fn Findings.fault_sizes(self) -> FaultSizes {
   claim every link: LinkId { result.has(link) == @singles_out(link) }
   claim every link, size in result { @has_fault(link, size) }
 
   var sizes = FaultSizes()
   for group in @groups {
-    [link] = group.links else continue
+    link = group.lone_suspect() else continue
     sizes[link] = group.fault_size else panic("each lone suspect has a size")
   }
 

@@ -57,7 +57,7 @@ pub fn Round.caught_earlier(self) -> List<LinkId> {
     if decided is some(decision) { held.extend(decision.memory.caught.keys()) }
   }
 
-  held.keys().filter(link => not @findings.groups.any(group => group.links == [link])).sorted()
+  held.keys().filter(link => not @findings.is_lone_suspect(link)).sorted()
 }
 
 // A free-running clock that gains `drift` parts per billion.

@@ -49,12 +49,13 @@ pub spec fn is_healthy_outside(cable: Str, scenario: Scenario, round: Round, lea
 pub fn Survey.new(scenario: read Scenario, round: read Round) -> Survey {
   claim identical(result.scenario, scenario) and identical(result.round, round)
 
-  var shunned = Set.of(round.caught_earlier())
-  shunned.extend(round.findings.fault_sizes().keys())
-
+  caught_earlier = Set.of(round.caught_earlier())
   readings = Readings.new(round.findings.loops)
   prove every id: LinkId {
-    is_usable(id, round) == (readings.hops.has(id) and not shunned.has(id))
+    is_usable(id, round)
+      == (readings.hops.has(id)
+        and not round.findings.singles_out(id)
+        and not caught_earlier.has(id))
   }
 
   var links = List<Link>()
@@ -69,7 +70,7 @@ pub fn Survey.new(scenario: read Scenario, round: read Round) -> Survey {
       if is_usable(done, round) and not _rest.has(done) { links.any(link => link.id == done) }
     }
 
-    if shunned.has(id) { continue }
+    if round.findings.is_lone_suspect(id) or caught_earlier.has(id) { continue }
 
     // This is the link's width in half nanoseconds, so that nothing is rounded.
     weight = scenario.fibers[id].max_skew() + 2 * hop.reading.drift_allowance

@@ -11,8 +11,18 @@ const max_trials = 2000
 pub data Group {
   links: List<LinkId>,
   faults: Size?,
-  fault_size: Int? = none,  // for a link that's a group by itself
+  fault_size: Int? = none,  // for a lone suspect
 }
+
+// A lone suspect is a link that's a group by itself.
+pub fn Group.lone_suspect(self) -> LinkId? {
+  claim every link: LinkId { (result == link) == @singles_out(link) }
+
+  if @links is [only] { only } else { none }
+}
+
+// The same, for claims.
+pub spec fn Group.singles_out(self, link: LinkId) -> Bool { @links is [only] and only == link }
 
 // No link is in two of the groups, which are in the order of their first links.
 pub fn find(loops: [Frozen<Loop>], trials: Size = max_trials) -> List<Group> {
@@ -90,12 +100,13 @@ fn find_in_mesh(loops: [Frozen<Loop>], trials: Size) -> List<Group> {
     else return [Group { links: all_links(loops), faults: none }]
 
   interchangeable(explanations).map(segments => {
-    links = evidence.links_in(segments)
-    Group {
-      links,
+    var group = Group {
+      links: evidence.links_in(segments),
       faults: count_in(explanations[0], segments),
-      fault_size: if links is [link] { evidence.fault_size(link, explanations) } else { none },
     }
+
+    group.fault_size = group.lone_suspect().map(link => evidence.fault_size(link, explanations))
+    group
   })
 }
 
