@@ -1,5 +1,6 @@
 // What a round's loops say about each link, and which path to trust for the time.
 import ./layout { Layout, are_real, is_bridge, no_loop_crosses_a_bridge }
+import ./memory { Memory }
 import ./probe { LinkId, Loop, StationId, are_twins, is_lone_fault, is_true_to, keeps_twins }
 import ./suspects { Group }
 import ./topology {
@@ -131,7 +132,7 @@ pub spec fn Findings.singles_out(self, link: LinkId) -> Bool {
 }
 
 // Whether the link is singled out, with a fault of this size.
-spec fn Findings.has_fault(self, link: LinkId, size: Int) -> Bool {
+pub spec fn Findings.has_fault(self, link: LinkId, size: Int) -> Bool {
   any group in @groups { group.singles_out(link) and group.fault_size == size }
 }
 
@@ -151,88 +152,6 @@ pub fn Findings.fault_sizes(self) -> FaultSizes {
 
 // The links from a station to the reference, and the worst verdict among them.
 pub data TimingPath { links: List<LinkId>, verdict: Verdict }
-
-// All that a station carries from one round into the next.
-pub data Memory { distrusted: Set<LinkId> = Set(), caught: FaultSizes = Map() }
-
-spec fn Memory.has(self, link: LinkId) -> Bool { @distrusted.has(link) or @caught.has(link) }
-
-// The links that a station has had the best reason to suspect, and hasn't seen checked since. When
-// an outage widens a group around one of them, the newcomers aren't added, so a station doesn't
-// return to the link that it suspected first.
-pub fn Findings.distrusted(self, before: Set<LinkId>) -> Set<LinkId> {
-  claim every link: LinkId {
-    result.has(link)
-      == ((before.has(link) and @verdict(link) != :checked)
-        or any group in @groups { group.links.has(link) and is_news(group, before) })
-  }
-
-  // A link that has been mended isn't shunned.
-  claim every link in result { @verdict(link) != :checked }
-
-  var links = before.filter(link => @verdict(link) != :checked)
-  for at, group in @groups {
-    invariant every link: LinkId {
-      links.has(link)
-        == ((before.has(link) and @verdict(link) != :checked)
-          or any done in @groups[..at] { done.links.has(link) and is_news(done, before) })
-    }
-
-    // It takes as many known links as there are faults to account for the group.
-    is_explained =
-      group.faults is some(faults) and group.links.count(link => before.has(link)) >= faults
-    if not is_explained { links.extend(group.links) }
-  }
-
-  links
-}
-
-// Whether a group has more faults than the links that were known could account for.
-spec fn is_news(group: Group, known: Set<LinkId>) -> Bool {
-  faults = group.faults else return true
-  group.links.count(link => known.has(link)) < faults
-}
-
-// The links that a station has singled out, in this round or before, and hasn't cleared since.
-pub fn Findings.caught(self, before: FaultSizes) -> FaultSizes {
-  claim every link: LinkId {
-    if @singles_out(link) {
-      result.get(link) is some(size) and @has_fault(link, size)
-    } else if before.get(link) is some(size) and not @looks_mended(link, size) {
-      result.get(link) == size
-    } else {
-      not result.has(link)
-    }
-  }
-
-  // A loop that's too loose to have flagged a fault never clears it.
-  claim every link, size in before { result.has(link) or @could_show(link, size) }
-
-  var sizes = @fault_sizes()
-  for link, size in before {
-    if not sizes.has(link) and not @clears(link, size) { sizes[link] = size }
-  }
-
-  sizes
-}
-
-// Whether the link is checked, and on a loop that passed but would have flagged a total of this
-// size.
-fn Findings.clears(self, link: LinkId, size: Int) -> Bool {
-  @verdict(link) == :checked
-    and @loops.any(each => each.allowance < size and not each.is_flagged() and each.crosses(link))
-}
-
-spec fn Findings.looks_mended(self, link: LinkId, size: Int) -> Bool {
-  @verdict(link) == :checked and any each in @loops {
-    each.crosses(link) and each.total.abs() <= each.allowance < size
-  }
-}
-
-// Whether any loop through the link would be flagged, if its total were of this size.
-pub spec fn Findings.could_show(self, link: LinkId, size: Int) -> Bool {
-  any each in @loops { each.crosses(link) and size > each.allowance }
-}
 
 // Chooses the path with the fewest risks, and then the least jitter and tolerance, unless the best
 // one that begins with the preferred link wins over it. Returns none if the reference can't be
@@ -328,6 +247,7 @@ fn Findings.preference_wins(self, preferred: [LinkId], best: [LinkId], memory: M
 
   proof penalty_counts_risks(self, memory, best)
   proof penalty_counts_risks(self, memory, preferred)
+  proof no_risk_is_clean(self, memory, best)
   least = penalty_along(best, link => @penalty(link, memory))
   is_tied = penalty_along(preferred, link => @penalty(link, memory)) == least
   is_tied or (@verdict_on_path(preferred) == :checked and least != no_penalty)

@@ -1,76 +1,52 @@
 import random
-import ./testing/models { Ends, LinkError, discordant_fibers, probe_around, probe_everything }
+import ./testing/models {
+  Ends, LinkError, beside_the_first, discordant_fibers, probe_around, probe_everything, square,
+  square_findings,
+}
 import ./topology { Link }
 
-// A square with a diagonal from 0 to 2, a spur from 2 to 4, and a station 5 that's on its own.
-const ends: Ends = [(0, 1), (1, 2), (2, 3), (3, 0), (0, 2), (2, 4)]
-
 fn path_from(station: Size, findings: Findings, distrusted: [Size] = []) -> TimingPath? {
-  links = List.filled_by(ends.size, id => Link { id, ends: ends[id], weight: 10 })
-  memory = Memory { distrusted: findings.distrusted(Set.of(distrusted)) }
+  links = List.filled_by(square.size, id => Link { id, ends: square[id], weight: 10 })
+  memory = Memory { distrusted: Set.of(distrusted) }.after(findings)
   findings.timing_path(Topology.new(6, links), memory, station, 0)
 }
 
-fn findings_for(errors: [Int]) -> Findings { Findings.new(probe_everything(ends, errors)) }
-
 test "a spur is unverifiable, however biased it is" {
-  findings = findings_for([0, 0, 0, 0, 0, each(0, 1_000_000)])
+  findings = square_findings([0, 0, 0, 0, 0, each(0, 1_000_000)])
   expect findings.verdict(5) == :unverifiable
   expect findings.verdict(each(0..5)) == :checked
   expect path_from(4, findings) == TimingPath { links: [5, 4], verdict: :unverifiable }
 }
 
 test "the direct link is used until it's suspect" {
-  expect path_from(2, findings_for([0; 6])) == TimingPath { links: [4], verdict: :checked }
-  expect path_from(2, findings_for([0, 0, 0, 0, 500, 0]))
+  expect path_from(2, square_findings([0; 6])) == TimingPath { links: [4], verdict: :checked }
+  expect path_from(2, square_findings([0, 0, 0, 0, 500, 0]))
     == TimingPath { links: [1, 0], verdict: :checked }
 }
 
 test "a station in a suspect chain crosses as little of it as it can, and says so" {
-  expect path_from(1, findings_for([0, 500, 0, 0, 0, 0]))
+  expect path_from(1, square_findings([0, 500, 0, 0, 0, 0]))
     == TimingPath { links: [0], verdict: :suspect }
 }
 
 test "a checked detour beats a link that no probe got around" {
-  findings = Findings.new([probe_around(ends, [0; 6], [0, 1, 2, 3])])
+  findings = Findings.new([probe_around(square, [0; 6], [0, 1, 2, 3])])
   expect findings.verdict(4) == :unverifiable
   expect path_from(2, findings) == TimingPath { links: [1, 0], verdict: :checked }
 }
 
-test "a station that's cut off has no path" { expect path_from(5, findings_for([0; 6])) is none }
+test "a station that's cut off has no path" { expect path_from(5, square_findings([0; 6])) is none }
 
 test "a loop that two stations report counts once" {
-  results = [probe_around(ends, [0; 6], [0, 1, 4]), probe_around(ends, [0; 6], [4, 1, 0])]
+  results = [probe_around(square, [0; 6], [0, 1, 4]), probe_around(square, [0; 6], [4, 1, 0])]
   expect Findings.new(results).loops.size == 1
 }
 
-test "a link that was caught stays distrusted when its group widens, and is avoided" {
+test "a distrusted link is avoided when its group widens" {
   // Only the loop of links 0, 1 and 4 is left.
-  findings = Findings.new([probe_around(ends, [0, 0, 0, 0, 500, 0], [0, 1, 4])])
-  expect findings.distrusted(Set()) == Set.of([0, 1, 4])
-  expect findings.distrusted(Set.of([4])) == Set.of([4])
+  findings = Findings.new([probe_around(square, [0, 0, 0, 0, 500, 0], [0, 1, 4])])
   expect path_from(2, findings, [4]) == TimingPath { links: [2, 3], verdict: :unverifiable }
   expect path_from(2, Findings.new([]), [4]) == TimingPath { links: [1, 0], verdict: :unverifiable }
-}
-
-test "a link is trusted again once it's checked" {
-  expect findings_for([0; 6]).distrusted(Set.of([4])).is_empty()
-  expect findings_for([0, 0, 0, 0, 500, 0]).distrusted(Set.of([0, 1, 4])) == Set.of([4])
-}
-
-test "it takes as many known links as there are faults to account for a group" {
-  // Either the first two of these fibers are biased, or the last two are.
-  findings = Findings.new(probe_everything([(0, 1); 4], [500, 500, 0, 0]))
-  expect findings.groups == [Group { links: [0, 1, 2, 3], faults: 2 }]
-  expect findings.distrusted(Set.of([0])) == Set.of([0, 1, 2, 3])
-  expect findings.distrusted(Set.of([0, 9])) == Set.of([0, 1, 2, 3, 9])
-  expect findings.distrusted(Set.of([0, 1])) == Set.of([0, 1])
-}
-
-test "no known links account for a group that couldn't be narrowed" {
-  findings = Findings.new(discordant_fibers(45))
-  expect findings.groups is [group] and group.faults is none
-  expect findings.distrusted(Set.of(findings.groups[0].links[1..])).size == 45
 }
 
 // A ring of nine stations, where link n goes on from station n. The last link is the direct way
@@ -119,7 +95,7 @@ test "a caught link can be ranked however many stations there are" {
 }
 
 // The path from station 2, if no loop is flagged.
-fn path_preferring(preferred: LinkId?, caught: [Size], fibers: Ends = ends) -> List<Size>? {
+fn path_preferring(preferred: LinkId?, caught: [Size], fibers: Ends = square) -> List<Size>? {
   topology = Topology.new(6, List.filled_by(fibers.size, id => Link { id, ends: fibers[id] }))
   findings = Findings.new(probe_everything(fibers, fibers.map(_ => 0)))
   memory = Memory { caught: Map.of(caught, link => (link, 500)) }
@@ -134,12 +110,6 @@ test "a caught link anywhere on the preferred path gives way to a checked path w
 test "if every checked path has a caught link, the preferred one may have more" {
   expect path_preferring(none, [0, 1, 2, 4]) == [4]
   expect path_preferring(1, [0, 1, 2, 4]) == [1, 0]
-}
-
-// The findings for parallel fibers, if each is probed only together with the first.
-fn beside_the_first(errors: [Int]) -> Findings {
-  fibers: Ends = List.filled(errors.size, (Size(0), Size(1)))
-  Findings.new(List.filled_by(errors.size - 1, at => probe_around(fibers, errors, [0, at + 1])))
 }
 
 test "a fault's size is the total of its tightest loop, whatever its sign" {
@@ -194,10 +164,4 @@ test "whichever loops were probed, each lone suspect has a size above a loop's a
   expect sizes.keys()
     == findings.groups.filter(group => group.links.size == 1).map(group => group.links[0])
   expect sizes.all((_, size) => size > 20)
-}
-
-test "a second, equal fault clears a caught link, and the healthy one is caught instead" {
-  first = beside_the_first([500, 0, 0]).caught(Map())
-  expect first == Map.of_pairs([(0, 500)])
-  expect beside_the_first([500, 500, 0]).caught(first) == Map.of_pairs([(2, 500)])
 }

@@ -2,7 +2,8 @@
 // mend, anything may go out, and the period is often too short for the messages.
 import random
 import ./exchange { Reading, billion }
-import ./findings { Findings, Memory }
+import ./findings { Findings }
+import ./memory { Memory }
 import ./report { Reporter }
 import ./scenario { Fiber, Outages, Scenario, Way }
 import ./simulation { Round }

@@ -1,8 +1,9 @@
 // Runs the stations on simulated clocks and links, one round at a time.
 import random
 import ./exchange { billion }
-import ./findings { Findings, Memory }
+import ./findings { Findings }
 import ./layout { Layout, are_real, is_bridge }
+import ./memory { Memory }
 import ./probe { LinkId, StationId }
 import ./scenario { Scenario }
 import ./sharing { FindingsCache }

@@ -6,11 +6,12 @@
 // 3. Share what the probes found.
 // 4. Work out the suspects, and choose a path to the reference.
 import ./exchange { DriftBound, LocalClock, Reading, Stamp }
-import ./findings { Findings, Memory, TimingPath }
+import ./findings { Findings, TimingPath }
 import ./layout {
   Layout, are_real, connects, follows, has_link, joins, path_visits_none_twice, route_is_real,
   visits_none_twice,
 }
+import ./memory { Memory, could_show }
 import ./probe { LinkId, Loop, Probe, StationId }
 import ./topology { Link, Topology, begins_with, is_path, is_route }
 import ./sharing { FindingsCache, Results, loops_in }
@@ -269,7 +270,7 @@ fn Station.decide(self, edit cache: FindingsCache) -> Decision {
   }
 
   claim every link, size in @memory.caught {
-    result.memory.caught.has(link) or result.findings.could_show(link, size)
+    result.memory.caught.has(link) or could_show(result.findings, link, size)
   }
 
   found = cache.findings_from(@results)
@@ -279,11 +280,7 @@ fn Station.decide(self, edit cache: FindingsCache) -> Decision {
     if @fits(layout, @config) { are_real(found.loops, layout) }
   }
 
-  memory = Memory {
-    distrusted: found.distrusted(@memory.distrusted),
-    caught: found.caught(@memory.caught),
-  }
-
+  memory = @memory.after(found)
   known = @topology()
   path = found.timing_path(known, memory, @config.id, @config.reference, @config.preferred_link)
   if path is some(chosen) {

@@ -17,3 +17,9 @@ proof fn fewer_risks_are_as_safe(found: Findings, memory: Memory, best: [LinkId]
   require found.risks(best, memory) <= found.risks(other, memory)
   claim found.is_as_safe(best, other, memory)
 }
+
+proof fn no_risk_is_clean(found: Findings, memory: Memory, links: [LinkId]) {
+  claim (found.risks(links, memory) == (0, 0, 0, 0, 0)) == found.is_clean(links, memory)
+
+  if links.size > 0 { no_risk_is_clean(found, memory, links[..links.size - 1]) }
+}

@@ -72,6 +72,17 @@ pub fn all_explanations(ends: Ends, errors: [Int]) -> List<List<Size>> {
   sets.filter(faults => flagged.all(each => each.hops.any(hop => faults.has(hop.link))))
 }
 
+// A square with a diagonal from 0 to 2, a spur from 2 to 4, and a station 5 that's on its own.
+pub const square: Ends = [(0, 1), (1, 2), (2, 3), (3, 0), (0, 2), (2, 4)]
+
+pub fn square_findings(errors: [Int]) -> Findings { Findings.new(probe_everything(square, errors)) }
+
+// The findings for parallel fibers, if each is probed only together with the first.
+pub fn beside_the_first(errors: [Int]) -> Findings {
+  fibers: Ends = List.filled(errors.size, (Size(0), Size(1)))
+  Findings.new(List.filled_by(errors.size - 1, at => probe_around(fibers, errors, [0, at + 1])))
+}
+
 // The loops of parallel fibers that all disagree. The search takes 1,957 trials to explain 44 of
 // them, and 2,047 to explain 45.
 pub fn discordant_fibers(count: Size) -> List<Frozen<Loop>> {
