@@ -1,12 +1,13 @@
 // Words a round's outcome for the person who runs the simulation.
 import unicode
-import ./findings { Findings, TimingPath }
+import ./findings { Findings }
 import ./probe { LinkId, Loop, StationId }
 import ./protection { Reason, Status }
 import ./scenario { Pair, Scenario }
 import ./simulation { Round }
 import ./station { Decision }
 import ./suspects { Group }
+import ./timing { TimingPath }
 import ./topology { Link, Topology }
 import ./units { show_time }
 

@@ -6,15 +6,16 @@
 // 3. Share what the probes found.
 // 4. Work out the suspects, and choose a path to the reference.
 import ./exchange { DriftBound, LocalClock, Reading, Stamp }
-import ./findings { Findings, TimingPath }
+import ./findings { Findings }
 import ./layout {
   Layout, are_real, connects, follows, has_link, joins, path_visits_none_twice, route_is_real,
   visits_none_twice,
 }
 import ./memory { Memory, could_show }
 import ./probe { LinkId, Loop, Probe, StationId }
-import ./topology { Link, Topology, begins_with, is_path, is_route }
 import ./sharing { FindingsCache, Results, loops_in }
+import ./timing { TimingPath, Trust }
+import ./topology { Link, Topology, begins_with, is_path, is_route }
 
 part proofs/station
 
@@ -44,6 +45,8 @@ pub type Message =
 pub type Action = send(LinkId, Message) | set_timer(Size)
 
 pub data Decision { findings: Frozen<Findings>, path: TimingPath?, memory: Memory }
+
+spec fn Decision.trust(self) -> Trust { Trust { found: @findings.value, memory: @memory } }
 
 // Whether its loops are made of the network's links, and its path leads over them to the reference
 // without visiting a station twice.
@@ -248,8 +251,8 @@ fn Station.decide(self, edit cache: FindingsCache) -> Decision {
   claim if @topology() returns map {
     every other: List<LinkId> {
       if is_route(map.links, other, @config.id, @config.reference)
-          and result.findings.is_clean(other, result.memory) {
-        result.path is some(path) and result.findings.is_clean(path.links, result.memory)
+          and result.trust().is_clean(other) {
+        result.path is some(path) and result.trust().is_clean(path.links)
       }
     }
   }
@@ -259,7 +262,7 @@ fn Station.decide(self, edit cache: FindingsCache) -> Decision {
       if is_path(map.links, other, @config.id, @config.reference, [])
           and begins_with(other, @config.preferred_link) {
         result.path is some(path)
-          and result.findings.heeds(@config.preferred_link, path.links, other, result.memory)
+          and result.trust().heeds(@config.preferred_link, path.links, other)
       }
     }
   }
@@ -282,7 +285,8 @@ fn Station.decide(self, edit cache: FindingsCache) -> Decision {
 
   memory = @memory.after(found)
   known = @topology()
-  path = found.timing_path(known, memory, @config.id, @config.reference, @config.preferred_link)
+  trust = Trust { found: found.value, memory }
+  path = trust.timing_path(known, @config.id, @config.reference, @config.preferred_link)
   if path is some(chosen) {
     prove every layout: Layout {
       if @fits(layout, @config) {
