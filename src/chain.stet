@@ -1,58 +1,8 @@
 // The links through which two stations compare their clocks, and what their readings add up to.
 import ./exchange { Reading, is_close }
-import ./layout { Layout, connects, joins }
-import ./probe { Hop, LinkId, Loop, StationId, is_true_to }
-import ./scenario { Scenario }
-
-// A link in one direction. Unlike a Hop, it may have no reading.
-pub data Crossing { link: LinkId, from: StationId, to: StationId }
-
-pub spec fn lie_on(crossed: [Crossing], layout: Layout) -> Bool {
-  every crossing in crossed { joins(layout, crossing.link, crossing.from, crossing.to) }
-}
-
-// How far `to` is really ahead of `from`, if `leads` has how far each clock is ahead of true time.
-pub spec fn true_offset(from: StationId, to: StationId, leads: [Int]) -> Int {
-  (leads.get(to) else 0) - (leads.get(from) else 0)
-}
-
-pub spec fn true_total(crossed: [Crossing], leads: [Int]) -> Int {
-  crossed.sum(crossing => true_offset(crossing.from, crossing.to, leads))
-}
-
-// Whether these are real links, whose true offsets add up to that between the two stations.
-pub spec fn spans(crossed: [Crossing], layout: Layout, from: StationId, to: StationId) -> Bool {
-  lie_on(crossed, layout)
-    and every leads: List<Int> { true_total(crossed, leads) == true_offset(from, to, leads) }
-}
-
-pub fn crossings(scenario: Scenario, start: StationId, route: [LinkId]) -> List<Crossing> {
-  claim every crossing in result { route.has(crossing.link) }
-  claim every end: StationId {
-    if connects(scenario.layout(), route, start, end) {
-      spans(result, scenario.layout(), start, end)
-    }
-  }
-
-  var crossed = List<Crossing>(), station = start
-  for at, link in route {
-    invariant every leads: List<Int> {
-      true_total(crossed, leads) == true_offset(start, station, leads)
-    }
-
-    invariant every end: StationId {
-      if connects(scenario.layout(), route[..at], start, end) {
-        station == end and lie_on(crossed, scenario.layout())
-      }
-    }
-
-    to = scenario.fibers[link].far_end(station)
-    crossed.push(Crossing { link, from: station, to })
-    station = to
-  }
-
-  crossed
-}
+import ./layout { Layout }
+import ./probe { Hop, LinkId, Loop, is_true_to }
+import ./route { Crossing, lie_on, true_total }
 
 // Goes out along the first timing path, and back along the second. A link that both cross in the
 // same direction puts both clocks out alike, so it's left out. The paths may meet and part again,

@@ -12,7 +12,7 @@ fn doubled_row(station_count: Size) -> Ends {
 fn chain_of(ends: Ends, first: (Size, List<Size>), second: (Size, List<Size>)) -> List<Crossing> {
   var rng = random.new(1)
   scenario = healthy_scenario(ends.size / 2 + 1, ends, edit rng)
-  between(crossings(scenario, first.0, first.1), crossings(scenario, second.0, second.1))
+  between(scenario.crossings(first.0, first.1), scenario.crossings(second.0, second.1))
 }
 
 test "a chain leaves out what both paths share, even if they part again" {

@@ -1,8 +1,8 @@
 // Whether each pair's protection may run. This only reads a finished round, so nothing that it
 // decides can reach the stations.
-import ./chain { true_offset }
 import ./exchange { billion, keeps_bound }
 import ./probe { StationId }
+import ./route { true_offset }
 import ./scenario { Pair, Scenario, Site, Time }
 import ./simulation { Round }
 import ./survey { Estimate, Obstacle, Survey, is_healthy_outside }

@@ -167,10 +167,9 @@ fn Reporter.reason_text(self, reason: Reason, shows_times: Bool) -> Text {
 
 // Such as "A -cable- B -spur- C".
 fn Reporter.route_text(self, start: StationId, links: [LinkId]) -> Text {
-  var text = @scenario.sites[start].name, station = start
-  for link in links {
-    station = @scenario.fibers[link].far_end(station)
-    text.add(" -{@scenario.fibers[link].name}- {@scenario.sites[station].name}")
+  var text = @scenario.sites[start].name
+  for crossing in @scenario.crossings(start, links) {
+    text.add(" -{@scenario.fibers[crossing.link].name}- {@scenario.sites[crossing.to].name}")
   }
 
   text

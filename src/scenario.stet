@@ -1,8 +1,9 @@
 // The truth about a simulated network, most of which its stations never see. Times are in
 // nanoseconds, from the start of the simulation.
 import ./exchange { DriftBound }
-import ./layout { Layout }
+import ./layout { Layout, connects }
 import ./probe { LinkId, StationId }
+import ./route { Crossing, follow, spans }
 
 // The limits keep clocks and totals far from overflow. They're a year and an hour.
 pub const max_time = 31_536_000_000_000_000
@@ -26,15 +27,23 @@ pub fn Scenario.is_in_cable(self, link: LinkId, cable: Str) -> Bool {
   @fibers.get(link) is some(fiber) and fiber.cable() == cable
 }
 
+pub fn Scenario.crossings(self, start: StationId, route: [LinkId]) -> List<Crossing> {
+  claim every crossing in result { route.has(crossing.link) }
+  claim every end: StationId {
+    if connects(@layout(), route, start, end) { spans(result, @layout(), start, end) }
+  }
+
+  follow(route, start, link => @fibers.get(link)?.ends)
+}
+
 // How far ahead a station's clock would be if it took its time over these links, leaving out
 // jitter.
 pub fn Scenario.bias_along(self, start: StationId, links: [LinkId], time: Int) -> Int {
-  var skew = 0, near = start
-  for link in links {
+  var skew = 0
+  for crossing in @crossings(start, links) {
+    Crossing { link, from, to } = crossing
     fiber = @fibers[link]
-    far = fiber.far_end(near)
-    skew += fiber.way_from(near).delay_at(time) - fiber.way_from(far).delay_at(time)
-    near = far
+    skew += fiber.way_from(from).delay_at(time) - fiber.way_from(to).delay_at(time)
   }
 
   skew / 2

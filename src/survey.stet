@@ -2,10 +2,11 @@
 // faulty. If that cable is off their chain, the chain's allowance covers the error. Otherwise a
 // witness avoids it, and the error is at most the witness's allowance plus its distance from the
 // chain.
-import ./chain { Crossing, Readings, crossings, spans, true_offset }
+import ./chain { Readings }
 import ./exchange { Reading, is_close }
 import ./layout { connects, has_link }
 import ./probe { LinkId, StationId, is_true_to }
+import ./route { Crossing, lie_on, spans, true_offset, true_total }
 import ./scenario { Scenario }
 import ./simulation { Round }
 import ./topology { Link, Penalty, Topology, have_one_weight_each, is_route, rank_of }
@@ -123,15 +124,15 @@ fn Survey.timing_path(self, station: StationId) -> List<Crossing> {
   }
 
   path = @round.decisions[station]?.path else fail Obstacle.no_path(station)
-  crossings(@scenario, station, path.links)
+  @scenario.crossings(station, path.links)
 }
 
 fn Survey.read_along(self, crossed: [Crossing]) -> Reading {
   claim every faulty: Text, leads: List<Int> {
     if is_healthy_outside(faulty, @scenario, @round, leads)
-        and chain.lie_on(crossed, @scenario.layout())
+        and lie_on(crossed, @scenario.layout())
         and every crossing in crossed { not @scenario.is_in_cable(crossing.link, faulty) } {
-      is_close(result, chain.true_total(crossed, leads))
+      is_close(result, true_total(crossed, leads))
     }
   }
 
@@ -146,7 +147,7 @@ fn Survey.witness(self, from: StationId, to: StationId, cable: Str) -> Reading? 
     }
   }
 
-  @read_along(crossings(@scenario, from, try @witness_route(from, to, cable)))
+  @read_along(@scenario.crossings(from, try @witness_route(from, to, cable)))
 }
 
 // Whether the link is on a loop, and is neither a lone suspect nor caught earlier.
