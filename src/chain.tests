@@ -1,4 +1,6 @@
 import random
+import ./exchange { Reading }
+import ./readings { Readings }
 import ./testing/models { Ends, probe_around }
 import ./testing/networks { healthy_scenario }
 import ./scenario { max_time }

@@ -4,7 +4,9 @@
 // probed. That's safer than clearing each link of a loop that passed, since two biases can cancel,
 // and a long loop's allowance can hide a bias that a short one shows.
 import ./consistency
-import ./probe { Hop, LinkId, Loop, Probe, are_twins, is_lone_fault, is_true_to, keeps_twins }
+import ./probe { Hop, LinkId, Loop, are_twins, is_lone_fault, is_true_to, keeps_twins }
+import ./readings { Readings }
+import ./route { follow }
 import ./topology { Link, Topology, no_penalty }
 
 part proofs/explanations
@@ -16,7 +18,7 @@ pub type Evidence {
   pub readonly segments: List<Segment> = [],
   segment_of: Map<LinkId, Size> = Map(),
   flagged: List<List<Size>> = [],  // the segments of each flagged loop
-  hops: List<Hop> = [],            // one for each link, since every probe gets the same reading
+  readings: Readings,
 }
 
 // Whether the link is on every flagged loop, there is one, and the other readings are healthy.
@@ -26,7 +28,7 @@ pub spec fn Evidence.points_to(self, faulty: LinkId, leads: [Int]) -> Bool {
     and @segments[segment].has(faulty)
     and @flagged.size > 0
     and (every segments in @flagged { segments.has(segment) })
-    and every hop in @hops { hop.link == faulty or is_true_to(hop, leads) }
+    and every _, hop in @readings.hops { hop.link == faulty or is_true_to(hop, leads) }
 }
 
 pub spec fn Evidence.blames(self, found: [Explanation], link: LinkId) -> Bool {
@@ -42,7 +44,11 @@ pub fn Evidence.new(loops: [Frozen<Loop>]) -> Evidence {
   }
 
   segments = segments_in(loops)
-  var evidence = Evidence { segments, segment_of: index_of(segments), hops: first_hops(loops) }
+  var evidence = Evidence {
+    segments,
+    segment_of: index_of(segments),
+    readings: Readings.new(loops),
+  }
 
   // Short loops come first, since they leave the search the fewest choices.
   evidence.flagged = evidence.segments_of_flagged(loops).sorted_by(each => each.size)
@@ -109,19 +115,6 @@ fn index_of(segments: [Segment]) -> Map<LinkId, Size> {
   }
 
   segment_of
-}
-
-fn first_hops(loops: [Frozen<Loop>]) -> List<Hop> {
-  claim are_among(result, loops)
-
-  var seen = Set<LinkId>(), hops = List<Hop>()
-  for each in loops {
-    for hop in each.hops {
-      if seen.add(hop.link) { hops.push(hop) }
-    }
-  }
-
-  hops
 }
 
 fn Evidence.segments_of_flagged(self, loops: [Frozen<Loop>]) -> List<List<Size>> {
@@ -198,26 +191,13 @@ pub fn Evidence.fault_size(self, link: LinkId, smallest: [Explanation]) -> Int {
 // total of the tightest loop through the link that avoids the other faults. Some such loop would
 // have been flagged, so the size is more than the tightest one's allowance, even if it would pass.
 fn Evidence.size_among(self, link: LinkId, faults: Explanation) -> Int {
-  trusted = @hops.filter(hop => not faults.has(@segment_with(hop.link)))
-  start = @hop_over(link)
+  trusted = @readings.hops_where(id => not faults.has(@segment_with(id)))
+  start = @readings.hop_over(link)
   way_back = map_of(trusted).best_route(start.to, start.from, _ => no_penalty)
     else panic("without such a loop, a smaller explanation would leave the link out")
 
-  var around = Probe.new(start.from)
-  for id in [link] + way_back {
-    hop = @hop_over(id)
-    if around.position == hop.from {
-      around.cross(id, hop.to, hop.reading)
-    } else {
-      around.cross(id, hop.from, hop.reading.reversed())
-    }
-  }
-
-  max(around.total.abs(), around.allowance + 1)
-}
-
-fn Evidence.hop_over(self, link: LinkId) -> Hop {
-  @hops.first_where(hop => hop.link == link) else panic("each link of the evidence has a reading")
+  around = @readings.along(follow([link] + way_back, start.from, id => @readings.ends_of(id)))
+  max(around.offset.abs(), around.allowance() + 1)
 }
 
 // A map whose best routes have the least allowance, including that for drift.
@@ -347,7 +327,8 @@ fn Search.unprobed_conflict(self) -> List<Size>? {
     if @evidence.points_to(faulty, leads) and @takes_as_faulty(faulty) { result is none }
   }
 
-  trusted = @evidence.hops.filter(hop => @standings[@evidence.segment_with(hop.link)] != :faulty)
+  trusted =
+    @evidence.readings.hops_where(link => @standings[@evidence.segment_with(link)] != :faulty)
   @open_among(@evidence.segments_with(try consistency.find_contradiction(trusted)))
 }
 

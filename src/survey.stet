@@ -2,10 +2,11 @@
 // faulty. If that cable is off their chain, the chain's allowance covers the error. Otherwise a
 // witness avoids it, and the error is at most the witness's allowance plus its distance from the
 // chain.
-import ./chain { Readings }
+import ./chain
 import ./exchange { Reading, is_close }
 import ./layout { connects, has_link }
 import ./probe { LinkId, StationId, is_true_to }
+import ./readings { Readings }
 import ./route { Crossing, lie_on, spans, true_offset, true_total }
 import ./scenario { Scenario }
 import ./simulation { Round }

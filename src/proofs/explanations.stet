@@ -22,12 +22,6 @@ proof fn twins_have_same_places(loops: [Frozen<Loop>], first: LinkId, second: Li
   claim places(loops, first) == places(loops, second)
 }
 
-spec fn are_among(hops: [Hop], loops: [Frozen<Loop>]) -> Bool {
-  every hop in hops {
-    any each in loops { each.hops.has(hop) }
-  }
-}
-
 spec fn Search.is_all_open(self) -> Bool {
   @standings.size == @evidence.segments.size and every standing in @standings { standing == :open }
 }
