@@ -7,7 +7,7 @@ import ./consistency
 import ./probe { Hop, LinkId, Loop, are_twins, is_lone_fault, is_true_to, keeps_twins }
 import ./readings { Readings }
 import ./route { follow }
-import ./topology { Link, Topology, no_penalty }
+import ./topology { Link, Topology }
 
 part proofs/explanations
 
@@ -193,19 +193,19 @@ pub fn Evidence.fault_size(self, link: LinkId, smallest: [Explanation]) -> Int {
 fn Evidence.size_among(self, link: LinkId, faults: Explanation) -> Int {
   trusted = @readings.hops_where(id => not faults.has(@segment_with(id)))
   start = @readings.hop_over(link)
-  way_back = map_of(trusted).best_route(start.to, start.from, _ => no_penalty)
+  allowances = Map.of(trusted, hop => (hop.link, Size(hop.reading.allowance())))
+  way_back = map_of(trusted).best_route(start.to, start.from, id => [try allowances.get(id)])
     else panic("without such a loop, a smaller explanation would leave the link out")
 
   around = @readings.along(follow([link] + way_back, start.from, id => @readings.ends_of(id)))
   max(around.offset.abs(), around.allowance() + 1)
 }
 
-// A map whose best routes have the least allowance, including that for drift.
 fn map_of(hops: [Hop]) -> Topology {
   var station_count: Size = 0, links = List<Link>()
   for hop in hops {
     station_count = max(station_count, max(hop.from, hop.to) + 1)
-    links.push(Link { id: hop.link, ends: (hop.from, hop.to), weight: hop.reading.allowance() })
+    links.push(Link { id: hop.link, ends: (hop.from, hop.to) })
   }
 
   Topology.new(station_count, links)

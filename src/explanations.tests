@@ -5,7 +5,7 @@ import ./topology { Link, Topology }
 fn probe_as_planned(ends: Ends, errors: [Int]) -> List<Frozen<Loop>> {
   map = Topology.new(5, List.filled_by(ends.size, id => Link { id, ends: ends[id] }))
   planned = List
-    .filled_by(5, origin => map.loops_from(origin))
+    .filled_by(5, origin => map.loops_from(origin, _ => 0))
     .flat_map(routes => routes.map(route => route.sorted()))
   probe_everything(ends, errors).filter(each => planned.has(each.links()))
 }

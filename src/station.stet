@@ -32,12 +32,15 @@ pub data Config {
   preferred_link: LinkId? = none,
 }
 
+// The news that both ends of a link have its reading, and how large that reading's allowance is.
+pub data WorkingLink { link: Link, max_skew: Size, allowance: Size }
+
 pub type Message =
   | wake
   | ping
   | pong(Stamp)
   | measured(Reading)
-  | working(Link)
+  | working(WorkingLink)
   | probe(Probe, route: Frozen<List<LinkId>>)
   | results(origin: StationId, Results)
 
@@ -66,12 +69,13 @@ pub type Station {
   memory: Memory,
   step: Step = :measuring,
   readings: Map<LinkId, Reading> = Map(),
-  working_links: Map<LinkId, Link> = Map(),
+  working_links: Map<LinkId, WorkingLink> = Map(),
   own_loops: List<Frozen<Loop>> = [],
   results: Map<StationId, Results> = Map(),
   pub readonly decision: Decision? = none,
   pub readonly has_heard_late: Bool = false,  // whether any news missed the step that needed it
 }
+  claim every id, working in @working_links { working.link.id == id }
 
 // Joins a round. Only one end measures a link, and tells the other, so that every loop sees the
 // same error on it even if it's rerouted partway through the round. The other end wakes it, since
@@ -106,7 +110,7 @@ pub fn Station.on_timer(edit self, edit cache: FindingsCache, edit actions: List
   match @step {
     :measuring => {
       @step = :probing
-      for route in @topology().loops_from(@config.id) {
+      for route in @topology().loops_from(@config.id, link => @working_links.get(link)?.allowance) {
         @pass_on(Probe.new(@config.id), Frozen.of(route), edit actions)
       }
     }
@@ -151,12 +155,9 @@ pub fn Station.on_message(
     }
     :measured(reading) => {
       @readings[link] = reading.reversed()
-
-      // The allowance for drift varies from round to round, so weighing it would make paths flap.
-      working = Link {
-        id: link,
-        ends: (@port(link).neighbor, @config.id),
-        weight: @port(link).max_skew,
+      working = WorkingLink {
+        link: Link { id: link, ends: (@port(link).neighbor, @config.id) },
+        max_skew: @port(link).max_skew,
         allowance: reading.allowance(),
       }
 
@@ -201,11 +202,16 @@ fn Station.pass_on(
   actions.push(:send(link, :probe(onward, route)))
 }
 
-fn Station.spread_link(edit self, link: Link, came_by: LinkId?, edit actions: List<Action>) {
-  if @working_links.has(link.id) { return }
+fn Station.spread_link(
+  edit self,
+  working: WorkingLink,
+  came_by: LinkId?,
+  edit actions: List<Action>,
+) {
+  if @working_links.has(working.link.id) { return }
   if @step != :measuring { @has_heard_late = true }
-  @working_links[link.id] = link
-  @flood(:working(link), came_by, edit actions)
+  @working_links[working.link.id] = working
+  @flood(:working(working), came_by, edit actions)
 }
 
 fn Station.spread_results(
@@ -286,7 +292,15 @@ fn Station.decide(self, edit cache: FindingsCache) -> Decision {
   memory = @memory.after(found)
   known = @topology()
   trust = Trust { found: found.value, memory }
-  path = trust.timing_path(known, @config.id, @config.reference, @config.preferred_link)
+
+  // Paths go by skew and not by allowance, which varies with drift and would make them flap.
+  path = trust.timing_path(
+    known,
+    link => @working_links.get(link)?.max_skew,
+    @config.id,
+    @config.reference,
+    @config.preferred_link,
+  )
   if path is some(chosen) {
     prove every layout: Layout {
       if @fits(layout, @config) {
@@ -303,9 +317,9 @@ fn Station.decide(self, edit cache: FindingsCache) -> Decision {
 }
 
 fn Station.topology(self) -> Topology {
-  claim is_permutation(result.links, @working_links.values())
+  claim is_permutation(result.links, @working_links.map((_, working) => working.link))
 
-  Topology.new(@config.station_count, @working_links.values())
+  Topology.new(@config.station_count, @working_links.map((_, working) => working.link))
 }
 
 fn Station.port(self, link: LinkId) -> Port {

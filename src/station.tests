@@ -23,7 +23,7 @@ fn reading(offset: Int) -> Reading {
 }
 
 fn news_of(link: LinkId) -> Message {
-  :working(Link { id: link, ends: (0, 1), weight: 20, allowance: 11 })
+  :working(WorkingLink { link: Link { id: link, ends: (0, 1) }, max_skew: 20, allowance: 11 })
 }
 
 // Station 0, which has measured offsets of 500 and 800, and the probe that it has just sent out.
@@ -57,8 +57,8 @@ test "the higher end wakes the other, answers, and announces the link once it ha
 test "the news of a link has its exact skew, and the sum of its allowances" {
   var actions = List<Action>(), station = join_as(1, edit actions)
   measured = Reading { offset: 5, measurement_allowance: 11, drift_allowance: 7 }
-  expect station.hear(90, 0, :measured(measured)) is [:send(_, :working(link)), _]
-    and link == Link { id: 0, ends: (0, 1), weight: 20, allowance: 11 + 7 }
+  expect station.hear(90, 0, :measured(measured)) is [:send(_, :working(news)), _]
+    and news == WorkingLink { link: Link { id: 0, ends: (0, 1) }, max_skew: 20, allowance: 11 + 7 }
 }
 
 test "news is passed on once, and not back the way that it came" {

@@ -10,7 +10,7 @@ import ./readings { Readings }
 import ./route { Crossing, lie_on, spans, true_offset, true_total }
 import ./scenario { Scenario }
 import ./simulation { Round }
-import ./topology { Link, Penalty, Topology, have_one_weight_each, is_route, rank_of }
+import ./topology { Cost, Link, Topology, is_route, rank_of }
 
 part proofs/survey
 
@@ -30,10 +30,14 @@ pub type Survey {
   pub readonly scenario: read Scenario,
   pub readonly round: read Round,
   readings: Readings,
-  witness_map: Topology,  // the links that a witness may cross
+  witness_map: Topology,      // the links that a witness may cross
+  widths: Map<LinkId, Size>,  // of those links, in half nanoseconds so that nothing is rounded
 }
   claim @readings.come_from(@round.findings.loops)
-  claim is_witness_map(@witness_map.links, @scenario, @round, @readings)
+  claim is_witness_map(@witness_map.links, @round)
+  claim every link in @witness_map.links {
+    @widths.get(link.id) == width_of(link.id, @scenario, @readings)
+  }
   claim if @round.is_real(@scenario) {
     every link in @witness_map.links { has_link(@scenario.layout(), link) }
   }
@@ -60,11 +64,11 @@ pub fn Survey.new(scenario: read Scenario, round: read Round) -> Survey {
         and not caught_earlier.has(id))
   }
 
-  var links = List<Link>()
+  var links = List<Link>(), widths = Map<LinkId, Size>()
   for id, hop in readings.hops {
     invariant every link in links {
       is_usable(link.id, round)
-        and link.weight == width_of(link.id, scenario, readings)
+        and widths.get(link.id) == width_of(link.id, scenario, readings)
         and if round.is_real(scenario) { has_link(scenario.layout(), link) }
     }
 
@@ -73,13 +77,17 @@ pub fn Survey.new(scenario: read Scenario, round: read Round) -> Survey {
     }
 
     if round.findings.is_lone_suspect(id) or caught_earlier.has(id) { continue }
-
-    // This is the link's width in half nanoseconds, so that nothing is rounded.
-    weight = scenario.fibers[id].max_skew() + 2 * hop.reading.drift_allowance
-    links.push(Link { id, ends: (hop.from, hop.to), weight })
+    links.push(Link { id, ends: (hop.from, hop.to) })
+    widths[id] = scenario.fibers[id].max_skew() + 2 * hop.reading.drift_allowance
   }
 
-  Survey { scenario, round, readings, witness_map: Topology.new(scenario.sites.size, links) }
+  Survey {
+    scenario,
+    round,
+    readings,
+    witness_map: Topology.new(scenario.sites.size, links),
+    widths,
+  }
 }
 
 // The estimate is for the moments when the two stations joined the round. Fails with an Obstacle.
@@ -207,10 +215,10 @@ fn Survey.witness_route(self, from: StationId, to: StationId, cable: Str) -> Lis
     map_has_just_the_usable_routes(self, route, from, to)
   }
 
-  best = try @witness_map.best_route(from, to, link => @penalty(link, cable))
+  best = try @witness_map.best_route(from, to, link => @cost(link, cable))
   prove every other: List<LinkId> {
     if @round.is_real(@scenario) and is_route(@witness_map.links, other, from, to) {
-      @cost(best, cable) <= @cost(other, cable)
+      @search_rank(best, cable) <= @search_rank(other, cable)
     }
   } by {
     map_has_just_the_usable_routes(self, other, from, to)
@@ -221,8 +229,9 @@ fn Survey.witness_route(self, from: StationId, to: StationId, cable: Str) -> Lis
   if best.any(link => @scenario.is_in_cable(link, cable)) { none } else { best }
 }
 
-fn Survey.penalty(self, link: LinkId, cable: Str) -> Penalty {
-  (Int(@scenario.is_in_cable(link, cable)), Int(@round.findings.verdict(link) == :suspect), 0, 0, 0)
+fn Survey.cost(self, link: LinkId, cable: Str) -> Cost<3>? {
+  is_suspect = @round.findings.verdict(link) == :suspect
+  [Int(@scenario.is_in_cable(link, cable)), Int(is_suspect), try @widths.get(link)]
 }
 
 // The most by which an offset can be wrong, if the witness is healthy.

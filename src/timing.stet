@@ -3,8 +3,7 @@ import ./findings { Findings, Verdict }
 import ./memory { Memory }
 import ./probe { LinkId, StationId }
 import ./topology {
-  Counts, Penalty, Topology, begins_with, is_path, is_route, no_penalty, penalty_along,
-  total_penalty,
+  Cost, Topology, begins_with, is_path, is_route, route_is_on_the_map, total_cost,
 }
 
 part proofs/timing
@@ -21,10 +20,13 @@ pub data Trust { found: read Findings, memory: read Memory }
 pub fn Trust.timing_path(
   self,
   topology: Topology,
+  max_skew: fn(LinkId) -> Size?,
   station: StationId,
   reference: StationId,
   preferred_link: LinkId? = none,
 ) -> TimingPath? {
+  proved require every link in topology.links { max_skew(link.id) is not none }
+
   claim if result is some(path) { path.verdict == @found.verdict_on_path(path.links) }
   claim if result is some(path) { is_route(topology.links, path.links, station, reference) }
   claim if result is some(path) { is_path(topology.links, path.links, station, reference, []) }
@@ -56,11 +58,14 @@ pub fn Trust.timing_path(
     }
   }
 
-  var links = try topology.best_route(station, reference, link => @penalty(link))
+  var links = try topology.best_route(station, reference, link => @cost(link, max_skew(link)))
   prove every route: List<LinkId> {
-    total_penalty(route, link => @penalty(link)) == @risks(route)
+    if is_route(topology.links, route, station, reference) {
+      risks_in(total_cost(route, link => @cost(link, max_skew(link)))) == @risks(route)
+    }
   } by {
-    penalty_counts_risks(self, route)
+    route_is_on_the_map(topology.links, route, station, reference)
+    cost_counts_risks(self, max_skew, route)
   }
 
   prove every route: List<LinkId>, other: List<LinkId> {
@@ -72,7 +77,7 @@ pub fn Trust.timing_path(
   // If the best path already begins with that link, a second search might break a tie another way.
   if preferred_link is some(first)
       and links.first() != first
-      and topology.best_route_over(first, station, reference, link => @penalty(link))
+      and topology.best_route_over(first, station, reference, link => @cost(link, max_skew(link)))
         is some(preferred)
       and @preference_wins(preferred, links) {
     links = preferred
@@ -105,29 +110,53 @@ fn Trust.preference_wins(self, preferred: [LinkId], best: [LinkId]) -> Bool {
     == (@risks(preferred) == @risks(best)
       or (preferred.all(link => @found.verdict(link) == :checked) and not @is_clean(best)))
 
-  proof penalty_counts_risks(self, best)
-  proof penalty_counts_risks(self, preferred)
   proof no_risk_is_clean(self, best)
-  least = penalty_along(best, link => @penalty(link))
-  is_tied = penalty_along(preferred, link => @penalty(link)) == least
-  is_tied or (@found.verdict_on_path(preferred) == :checked and least != no_penalty)
+  fewest = @count_risks(best)
+  is_tied = @count_risks(preferred) == fewest
+  is_tied or (@found.verdict_on_path(preferred) == :checked and fewest != [0; 5])
 }
 
-fn Trust.penalty(self, link: LinkId) -> Penalty {
-  penalty_for(@found.verdict(link), @memory.caught.has(link), @memory.distrusted.has(link))
+// The kinds of link that are best avoided.
+type Risk = caught | distrusted | suspect | unverifiable | caught_though_checked
+
+table risk_for(verdict: Verdict, is_caught: Bool, is_distrusted: Bool) -> Risk? {
+  :suspect or :unverifiable | true  | _    => :caught
+  :suspect or :unverifiable | _     | true => :distrusted
+  :suspect                  | _     | _    => :suspect
+  :unverifiable             | _     | _    => :unverifiable
+  :checked                  | true  | _    => :caught_though_checked
+  :checked                  | false | _    => none
 }
 
-table penalty_for(verdict: Verdict, is_caught: Bool, is_distrusted: Bool) -> Penalty {
-  :suspect or :unverifiable | true  | _    => (1, 0, 0, 0, 0)
-  :suspect or :unverifiable | _     | true => (0, 1, 0, 0, 0)
-  :suspect                  | _     | _    => (0, 0, 1, 0, 0)
-  :unverifiable             | _     | _    => (0, 0, 0, 1, 0)
-  :checked                  | true  | _    => (0, 0, 0, 0, 1)
-  :checked                  | false | _    => no_penalty
+fn Trust.risk(self, link: LinkId) -> Risk? {
+  risk_for(@found.verdict(link), @memory.caught.has(link), @memory.distrusted.has(link))
+}
+
+fn Trust.count_risks(self, links: [LinkId]) -> [Int; 5] {
+  claim (result[0], result[1], result[2], result[3], result[4]) == @risks(links)
+
+  var counts = [0; 5]
+  for link in links {
+    if @risk(link) is some(kind) { counts[Int(kind)] += 1 }
+  }
+
+  counts
+}
+
+fn Trust.cost(self, link: LinkId, max_skew: Size?) -> Cost<6>? {
+  risk = @risk(link)
+  [
+    Int(risk == :caught),
+    Int(risk == :distrusted),
+    Int(risk == :suspect),
+    Int(risk == :unverifiable),
+    Int(risk == :caught_though_checked),
+    try max_skew,
+  ]
 }
 
 // How many of the links there are of each kind that NOTES.md ranks paths by.
-spec fn Trust.risks(self, links: [LinkId]) -> Counts {
+spec fn Trust.risks(self, links: [LinkId]) -> (Int, Int, Int, Int, Int) {
   Memory { distrusted, caught } = @memory
   (
     links.count(link => caught.has(link) and @found.verdict(link) != :checked),

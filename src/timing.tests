@@ -3,9 +3,9 @@ import ./findings { FaultSizes }
 import ./topology { Link }
 
 fn path_from(station: Size, findings: Findings, distrusted: [Size] = []) -> TimingPath? {
-  links = List.filled_by(square.size, id => Link { id, ends: square[id], weight: 10 })
+  links = List.filled_by(square.size, id => Link { id, ends: square[id] })
   memory = Memory { distrusted: Set.of(distrusted) }.after(findings)
-  Trust { found: findings, memory }.timing_path(Topology.new(6, links), station, 0)
+  Trust { found: findings, memory }.timing_path(Topology.new(6, links), _ => 10, station, 0)
 }
 
 test "a path over a spur is unverifiable, however biased that is" {
@@ -59,7 +59,7 @@ fn path_around_ring(
   findings = Findings.new(flagged.map(link => probe_around(ring, errors, [link, link + 9])))
   topology = Topology.new(9, List.filled_by(9, id => Link { id, ends: ring[id] }))
   memory = Memory { distrusted: Set.of(distrusted), caught }
-  Trust { found: findings, memory }.timing_path(topology, 8, 0)
+  Trust { found: findings, memory }.timing_path(topology, _ => 0, 8, 0)
 }
 
 test "any number of unverifiable links is better than one suspect" {
@@ -82,7 +82,7 @@ test "any number of distrusted links is better than one that was caught" {
 test "a caught link can be ranked however many stations there are" {
   topology = Topology.new(70_000, List.filled_by(2, id => Link { id, ends: (0, 1) }))
   memory = Memory { caught: Map.of_pairs([(0, 500)]) }
-  expect Trust { found: Findings.new([]), memory }.timing_path(topology, 1, 0)?.links == [1]
+  expect Trust { found: Findings.new([]), memory }.timing_path(topology, _ => 0, 1, 0)?.links == [1]
 }
 
 // The path from station 2, if no loop is flagged.
@@ -90,7 +90,7 @@ fn path_preferring(preferred: LinkId?, caught: [Size], fibers: Ends = square) ->
   topology = Topology.new(6, List.filled_by(fibers.size, id => Link { id, ends: fibers[id] }))
   findings = Findings.new(probe_everything(fibers, fibers.map(_ => 0)))
   memory = Memory { caught: Map.of(caught, link => (link, 500)) }
-  Trust { found: findings, memory }.timing_path(topology, 2, 0, preferred)?.links
+  Trust { found: findings, memory }.timing_path(topology, _ => 0, 2, 0, preferred)?.links
 }
 
 test "a caught link anywhere on the preferred path gives way to a checked path with none" {

@@ -1,15 +1,9 @@
-// A station's map of the links that are working, and the routes that it plans over them.
+// A map of links, and the best routes over them. Each caller says what crossing a link costs.
 import ./probe { LinkId, StationId }
 
 part proofs/topology
 
-// A link that has been measured in this round.
-pub data Link {
-  id: LinkId,
-  ends: (StationId, StationId),
-  weight: Size = 0,     // what routes with the same penalty are compared by
-  allowance: Size = 0,  // its reading's, which loops are planned by
-}
+pub data Link { id: LinkId, ends: (StationId, StationId) }
 
 fn Link.far_end(self, near: StationId) -> StationId {
   if @ends.0 == near { @ends.1 } else { @ends.0 }
@@ -69,82 +63,67 @@ pub fn Topology.new(station_count: Size, take links: List<Link>) -> Topology {
   Topology { links, links_at }
 }
 
-// How many links there are of each kind that's best avoided, with the worst kind first. No number
-// of a lesser kind outweighs one of a worse kind.
-pub type Penalty = (Size, Size, Size, Size, Size)
+// What it costs to cross a link: a number for each thing that routes are compared by, with the most
+// important first. No amount of a later one outweighs any of an earlier one.
+pub type Cost<n> = [Size; n]
 
-pub const no_penalty: Penalty = (0, 0, 0, 0, 0)
-
-pub spec fn total_penalty(route: [LinkId], penalty: fn(LinkId) -> Penalty) -> Counts {
-  last = route.last() else return no_penalty
-  added(total_penalty(route[..route.size - 1], penalty), penalty(last))
+pub spec fn total_cost<n>(route: [LinkId], cost: fn(LinkId) -> Cost<n>?) -> Counts {
+  last = route.last() else return as_counts([])
+  added(total_cost(route[..route.size - 1], cost), counts_in(cost(last)))
 }
 
-pub spec fn weight_of(id: LinkId, links: [Link]) -> Int {
-  links.first_where(link => link.id == id)?.weight else 0
-}
-
-// Whether no id is listed with two different weights.
-pub spec fn have_one_weight_each(links: [Link]) -> Bool {
-  every link in links { weight_of(link.id, links) == link.weight }
-}
-
-pub spec fn rank_of(route: [LinkId], penalty: fn(LinkId) -> Penalty, links: [Link]) -> Rank {
-  (total_penalty(route, penalty), route.sum(id => weight_of(id, links)), route.size)
+pub spec fn rank_of<n>(route: [LinkId], cost: fn(LinkId) -> Cost<n>?) -> Rank {
+  (total_cost(route, cost), route.size)
 }
 
 // Routes are compared by these fields, in order.
-data Cost { penalty: Penalty = no_penalty, weight: Int = 0, hops: Int = 0 }
-Cost is Ordered
+data Distance<n> { total: [Int; n], hops: Int }
+Distance is Ordered
 
-fn Cost.plus(self, other: Cost) -> Cost {
-  (a, b) = (@penalty, other.penalty)
-  Cost {
-    penalty: (a.0 + b.0, a.1 + b.1, a.2 + b.2, a.3 + b.3, a.4 + b.4),
-    weight: @weight + other.weight,
-    hops: @hops + other.hops,
-  }
-}
+fn Distance.plus<n>(self, step: Cost<n>) -> Distance<n> {
+  claim result.rank() == joined(@rank(), (counts_in<n>(step), 1))
 
-pub fn penalty_along(route: [LinkId], penalty: fn(LinkId) -> Penalty) -> Penalty {
-  claim result == total_penalty(route, penalty)
-
-  var total = Cost {}
-  for link in route { total = total.plus(Cost { penalty: penalty(link) }) }
-  total.penalty
+  var total = @total
+  for at in 0..n { total[at] += step[at] }
+  Distance { total, hops: @hops + 1 }
 }
 
 // The best way found from a root to a station. `last_link` is none at the root itself.
-data Arrival { cost: Cost, station: StationId, last_link: Link? }
+data Arrival<n> { distance: Distance<n>, station: StationId, last_link: Link? }
 
-fn is_before(a: Arrival, b: Arrival) -> Bool { (a.cost, a.station) < (b.cost, b.station) }
+fn is_before<n>(a: Arrival<n>, b: Arrival<n>) -> Bool {
+  claim result == ((a.distance.rank(), a.station) < (b.distance.rank(), b.station))
+
+  (a.distance, a.station) < (b.distance, b.station)
+}
 
 // The best route from one station to each that it can reach.
-type Tree { arrivals: List<Arrival?> }
+type Tree<n> { arrivals: List<Arrival<n>?> }
 
 // This is Dijkstra's search. The graph library's takes one u32 for a cost, which can't hold a Cost.
-fn Topology.tree_from(self, root: StationId, penalty: fn(LinkId) -> Penalty) -> Tree {
-  claim result.arrivals.size == @links_at.size and is_tree(result.arrivals, @links, root, penalty)
+fn Topology.tree_from<n>(self, root: StationId, cost: fn(LinkId) -> Cost<n>?) -> Tree<n> {
+  claim result.arrivals.size == @links_at.size and is_tree(result.arrivals, @links, root, cost)
   claim is_within(root, no_cost, result.arrivals, [])
   claim every station, listed in @links_at {
-    is_explored(station, listed, result.arrivals, [], penalty)
+    is_explored(station, listed, result.arrivals, [], cost)
   }
 
-  var arrivals = List<Arrival?>(), frontier = Heap<Arrival>()
+  var arrivals = List<Arrival<n>?>(), frontier = Heap<Arrival<n>>()
   arrivals.grow_to(@links_at.size, none)
-  frontier.push(Arrival { cost: Cost {}, station: root, last_link: none }, is_before)
+  frontier.push(
+    Arrival { distance: Distance { total: [0; n], hops: 0 }, station: root, last_link: none },
+    is_before,
+  )
   while frontier.pop(is_before) is some(arrival) {
     invariant arrivals.size == @links_at.size and is_heap(frontier.items(), is_before)
-    invariant is_tree(arrivals, @links, root, penalty)
-    invariant every waiting in frontier.items() {
-      is_linked(waiting, arrivals, @links, root, penalty)
-    }
+    invariant is_tree(arrivals, @links, root, cost)
+    invariant every waiting in frontier.items() { is_linked(waiting, arrivals, @links, root, cost) }
 
     invariant is_in_order(arrivals, frontier.items())
     invariant root < arrivals.size or (frontier.items() is [only] and only.station == root)
     invariant root >= arrivals.size or is_within(root, no_cost, arrivals, frontier.items())
     invariant every station, listed in @links_at {
-      is_explored(station, listed, arrivals, frontier.items(), penalty)
+      is_explored(station, listed, arrivals, frontier.items(), cost)
     }
 
     if arrivals[arrival.station] is not none { continue }
@@ -152,8 +131,8 @@ fn Topology.tree_from(self, root: StationId, penalty: fn(LinkId) -> Penalty) -> 
     for at, link in @links_at[arrival.station] {
       invariant is_heap(frontier.items(), is_before)
       invariant every waiting in frontier.items() {
-        is_linked(waiting, arrivals, @links, root, penalty)
-          and arrival.cost.rank() <= waiting.cost.rank()
+        is_linked(waiting, arrivals, @links, root, cost)
+          and arrival.distance.rank() <= waiting.distance.rank()
       }
 
       invariant root >= arrivals.size or is_within(root, no_cost, arrivals, frontier.items())
@@ -163,14 +142,15 @@ fn Topology.tree_from(self, root: StationId, penalty: fn(LinkId) -> Penalty) -> 
           if other == arrival.station { listed[..at] } else { listed },
           arrivals,
           frontier.items(),
-          penalty,
+          cost,
         )
       }
 
       station = link.far_end(arrival.station)
       if arrivals[station] is not none { continue }
-      step = Cost { penalty: penalty(link.id), weight: link.weight, hops: 1 }
-      frontier.push(Arrival { cost: arrival.cost.plus(step), station, last_link: link }, is_before)
+      step = cost(link.id) else panic("each link of the map has a cost")
+      distance = arrival.distance.plus(step)
+      frontier.push(Arrival { distance, station, last_link: link }, is_before)
     }
   }
 
@@ -200,38 +180,29 @@ fn Tree.route_to_root(self, start: StationId) -> List<LinkId>? {
   route
 }
 
-// The links from `from` to `to` with the least total penalty, then the least weight, and then the
-// fewest hops.
-pub fn Topology.best_route(
+// The links from `from` to `to` with the least total cost, and then the fewest hops.
+pub fn Topology.best_route<n>(
   self,
   from: StationId,
   to: StationId,
-  penalty: fn(LinkId) -> Penalty,
+  cost: fn(LinkId) -> Cost<n>?,
 ) -> List<LinkId>? {
   claim if result is some(route) { is_route(@links, route, from, to) }
   claim if result is some(route) { is_path(@links, route, from, to, []) }
   claim every other: List<LinkId> {
     if is_route(@links, other, from, to) {
-      result is some(route) and total_penalty(route, penalty) <= total_penalty(other, penalty)
+      result is some(route) and rank_of(route, cost) <= rank_of(other, cost)
     }
   }
 
-  claim every other: List<LinkId> {
-    if is_route(@links, other, from, to) and have_one_weight_each(@links) {
-      result is some(route) and rank_of(route, penalty, @links) <= rank_of(other, penalty, @links)
-    }
-  }
-
-  tree = @tree_from(to, penalty)
+  tree = @tree_from(to, cost)
   spec least = rank_at(tree.arrivals, from)
   prove every other: List<LinkId> {
     if is_route(@links, other, from, to) {
-      tree.arrivals.get(from) is some(some(_))
-        and least.0 <= total_penalty(other, penalty)
-        and if have_one_weight_each(@links) { least <= rank_of(other, penalty, @links) }
+      tree.arrivals.get(from) is some(some(_)) and least <= rank_of(other, cost)
     }
   } by {
-    no_route_is_better(tree.arrivals, self, penalty, other, from, to)
+    no_route_is_better(tree.arrivals, self, cost, other, from, to)
   }
 
   best = try tree.route_to_root(from)
@@ -239,26 +210,23 @@ pub fn Topology.best_route(
     if climbs(tree.arrivals, best, from, top) {
       is_route(@links, best, from, top)
         and is_path(@links, best, from, top, [])
-        and least.0 == added(rank_at(tree.arrivals, top).0, total_penalty(best, penalty))
-        and if have_one_weight_each(@links) {
-          least == joined(rank_at(tree.arrivals, top), rank_of(best, penalty, @links))
-        }
+        and least == joined(rank_at(tree.arrivals, top), rank_of(best, cost))
     }
   } by {
-    climb_is_route(tree.arrivals, @links, to, penalty, best, from, top)
-    climb_is_path(tree.arrivals, @links, to, penalty, best, from, top, [])
+    climb_is_route(tree.arrivals, @links, to, cost, best, from, top)
+    climb_is_path(tree.arrivals, @links, to, cost, best, from, top, [])
   }
 
   best
 }
 
 // The best of the routes that begin with the link `first`, and don't come back through `from`.
-pub fn Topology.best_route_over(
+pub fn Topology.best_route_over<n>(
   self,
   first: LinkId,
   from: StationId,
   to: StationId,
-  penalty: fn(LinkId) -> Penalty,
+  cost: fn(LinkId) -> Cost<n>?,
 ) -> List<LinkId>? {
   claim if result is some(route) {
     is_route(@links, route, from, to) and (route.is_empty() or begins_with(route, first))
@@ -269,7 +237,7 @@ pub fn Topology.best_route_over(
     if is_path(@links, other, from, to, []) and begins_with(other, first) {
       result is some(route)
         and begins_with(route, first)
-        and total_penalty(route, penalty) <= total_penalty(other, penalty)
+        and total_cost(route, cost) <= total_cost(other, cost)
     }
   }
 
@@ -283,7 +251,7 @@ pub fn Topology.best_route_over(
     narrowing_keeps_a_path(@links, narrowed.links, first, other, from, to, [])
   }
 
-  best = try narrowed.best_route(from, to, penalty)
+  best = try narrowed.best_route(from, to, cost)
   proof narrowed_route_is_real(@links, narrowed.links, first, best, from, to)
   proof more_links_keep_a_path(@links, narrowed.links, best, from, to, [])
   best
@@ -291,21 +259,19 @@ pub fn Topology.best_route_over(
 
 pub fn Topology.has_loop_through(self, id: LinkId) -> Bool {
   link = @links.first_where(link => link.id == id) else return false
-  detour = @best_route(link.ends.0, link.ends.1, other => if other == id {
-    (1, 0, 0, 0, 0)
-  } else {
-    no_penalty
-  })
-
+  detour = @best_route(link.ends.0, link.ends.1, other => [Size(Int(other == id))])
   detour is some(route) and not route.has(id)
 }
 
 // The loops that `origin` should probe: out by a best route, over one more link, and home by
 // another. Taken over all stations, these are Horton's cycles. Any other loop is a sum of them, and
 // they include the most sensitive loop through each link.
-pub fn Topology.loops_from(self, origin: StationId) -> List<List<LinkId>> {
-  by_allowance = @links.map(link => Link { ..link, weight: link.allowance })
-  tree = Topology.new(@links_at.size, by_allowance).tree_from(origin, _ => no_penalty)
+pub fn Topology.loops_from(
+  self,
+  origin: StationId,
+  allowance: fn(LinkId) -> Size?,
+) -> List<List<LinkId>> {
+  tree = @tree_from(origin, link => [try allowance(link)])
   routes_home = List.filled_by(@links_at.size, station => tree.route_to_root(station))
   @links.filter_map(link => {
     out = try routes_home[link.ends.0]

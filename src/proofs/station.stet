@@ -7,7 +7,7 @@ pub spec fn Config.fits(self, layout: Layout) -> Bool {
 }
 
 pub spec fn Station.fits(self, layout: Layout, config: Config) -> Bool {
-  knows_real_links = every _, link in @working_links { has_link(layout, link) }
+  knows_real_links = every _, working in @working_links { has_link(layout, working.link) }
   knows_real_loops = every _, shared in @results { are_real(shared.value, layout) }
   @config == config
     and config.fits(layout)
@@ -22,7 +22,7 @@ pub spec fn Message.fits(self, layout: Layout, receiver: Int) -> Bool {
   match self {
     :probe(sent, _) => follows(sent.hops, layout) and sent.position == receiver
     :results(_, shared) => are_real(shared.value, layout)
-    :working(link) => has_link(layout, link)
+    :working(working) => has_link(layout, working.link)
     :wake | :ping | :pong(_) | :measured(_) => true
   }
 }

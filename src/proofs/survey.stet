@@ -1,21 +1,13 @@
 // Why the best route on the map of usable links is the witness that the rules ask for.
 part of survey
 
-// Whether these are just the usable links, and each one's weight is its width.
-spec fn is_witness_map(
-  links: [Link],
-  scenario: Scenario,
-  round: Round,
-  readings: Readings,
-) -> Bool {
-  (every link in links {
-    is_usable(link.id, round) and link.weight == width_of(link.id, scenario, readings)
-  })
-    and every id: LinkId {
-      if is_usable(id, round) {
-        any link in links { link.id == id }
-      }
+// Whether these are just the usable links.
+spec fn is_witness_map(links: [Link], round: Round) -> Bool {
+  (every link in links { is_usable(link.id, round) }) and every id: LinkId {
+    if is_usable(id, round) {
+      any link in links { link.id == id }
     }
+  }
 }
 
 proof fn map_has_just_the_usable_routes(
@@ -40,15 +32,15 @@ proof fn map_has_just_the_usable_routes(
 }
 
 // The search counts a route's links in the cable first, and then goes by its rank.
-spec fn Survey.cost(self, route: [LinkId], cable: Str) -> topology.Rank {
+spec fn Survey.search_rank(self, route: [LinkId], cable: Str) -> topology.Rank {
   (suspects, width, hops) = @rank(route)
-  ((route.count(link => @scenario.is_in_cable(link, cable)), suspects, 0, 0, 0), width, hops)
+  in_cable = route.count(link => @scenario.is_in_cable(link, cable))
+  (topology.as_counts([in_cable, suspects, width]), hops)
 }
 
 proof fn cost_is_rank(surveyed: Survey, route: [LinkId], cable: Str) {
   require every link in route { is_usable(link, surveyed.round) }
-  claim rank_of(route, link => surveyed.penalty(link, cable), surveyed.witness_map.links)
-    == surveyed.cost(route, cable)
+  claim rank_of(route, link => surveyed.cost(link, cable)) == surveyed.search_rank(route, cable)
 
   if route.size > 0 { cost_is_rank(surveyed, route[..route.size - 1], cable) }
 }

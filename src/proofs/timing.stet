@@ -1,10 +1,15 @@
-// Why the least penalty is the fewest risks, and a path with no risk beats any other.
+// Why the least cost is the fewest risks, and a path with no risk beats any other.
 part of timing
 
-proof fn penalty_counts_risks(trust: Trust, links: [LinkId]) {
-  claim total_penalty(links, link => trust.penalty(link)) == trust.risks(links)
+spec fn risks_in(total: topology.Counts) -> (Int, Int, Int, Int, Int) {
+  (total.0, total.1, total.2, total.3, total.4)
+}
 
-  if links.size > 0 { penalty_counts_risks(trust, links[..links.size - 1]) }
+proof fn cost_counts_risks(trust: Trust, max_skew: fn(LinkId) -> Size?, links: [LinkId]) {
+  require every link in links { max_skew(link) is not none }
+  claim risks_in(total_cost(links, link => trust.cost(link, max_skew(link)))) == trust.risks(links)
+
+  if links.size > 0 { cost_counts_risks(trust, max_skew, links[..links.size - 1]) }
 }
 
 spec fn Trust.is_as_safe(self, best: [LinkId], other: [LinkId]) -> Bool {

@@ -1,21 +1,51 @@
 // Why Dijkstra's search finds a real route with the least cost, whenever there is one.
 part of topology
 
-// A penalty with no limit on its numbers.
-pub type Counts = (Int, Int, Int, Int, Int)
+// A cost with no limit on its numbers. The prover compares tuples far better than it does arrays,
+// so this has room for the longest Cost in use. A longer one would fail the proofs until this
+// grows.
+pub type Counts = (Int, Int, Int, Int, Int, Int)
 
-spec fn added(a: Counts, b: Counts) -> Counts {
-  (a.0 + b.0, a.1 + b.1, a.2 + b.2, a.3 + b.3, a.4 + b.4)
+pub spec fn as_counts(numbers: [Int]) -> Counts {
+  (
+    numbers.get(0) else 0,
+    numbers.get(1) else 0,
+    numbers.get(2) else 0,
+    numbers.get(3) else 0,
+    numbers.get(4) else 0,
+    numbers.get(5) else 0,
+  )
 }
 
-// A cost with no limit on its numbers.
-pub type Rank = (Counts, Int, Int)
+spec fn counts_in<n>(cost: Cost<n>?) -> Counts {
+  if cost is some(numbers) { as_counts(numbers) } else { as_counts([]) }
+}
 
-const no_cost: Rank = ((0, 0, 0, 0, 0), 0, 0)
+spec fn added(a: Counts, b: Counts) -> Counts {
+  (a.0 + b.0, a.1 + b.1, a.2 + b.2, a.3 + b.3, a.4 + b.4, a.5 + b.5)
+}
 
-spec fn Cost.rank(self) -> Rank { (@penalty, @weight, @hops) }
+// A route's total cost, and its hops.
+pub type Rank = (Counts, Int)
 
-spec fn joined(a: Rank, b: Rank) -> Rank { (added(a.0, b.0), a.1 + b.1, a.2 + b.2) }
+const no_cost: Rank = ((0, 0, 0, 0, 0, 0), 0)
+
+spec fn Distance.rank<n>(self) -> Rank { (as_counts(@total), @hops) }
+
+spec fn joined(a: Rank, b: Rank) -> Rank { (added(a.0, b.0), a.1 + b.1) }
+
+pub proof fn route_is_on_the_map(links: [Link], route: [LinkId], from: StationId, to: StationId) {
+  require is_route(links, route, from, to)
+  claim every id in route { links.any(link => link.id == id) }
+
+  if route.last() is some(last) {
+    rest = route[..route.size - 1]
+    crossed = links.first_where(
+      link => link.id == last and link.ends_at(to) and is_route(links, rest, from, link.far_end(to))
+    )
+    if crossed is some(link) { route_is_on_the_map(links, rest, from, link.far_end(to)) }
+  }
+}
 
 // Whether each station lists just the links that end at it.
 spec fn is_indexed(links: [Link], links_at: [List<Link>]) -> Bool {
@@ -32,70 +62,73 @@ spec fn is_indexed(links: [Link], links_at: [List<Link>]) -> Bool {
 }
 
 // Whether an arrival is the root's, or is one link on from a station that has been reached.
-spec fn is_linked(
-  arrival: Arrival,
-  arrivals: [Arrival?],
+spec fn is_linked<n>(
+  arrival: Arrival<n>,
+  arrivals: [Arrival<n>?],
   links: [Link],
   root: StationId,
-  penalty: fn(LinkId) -> Penalty,
+  cost: fn(LinkId) -> Cost<n>?,
 ) -> Bool {
-  link = arrival.last_link else return arrival.station == root and arrival.cost.rank() == no_cost
+  link =
+    arrival.last_link else return arrival.station == root and arrival.distance.rank() == no_cost
   near = link.far_end(arrival.station)
   links.has(link)
     and link.ends_at(arrival.station)
     and near < arrivals.size
     and arrivals[near] is some(before)
-    and arrival.cost.rank() == joined(before.cost.rank(), (penalty(link.id), link.weight, 1))
+    and arrival.distance.rank() == joined(before.distance.rank(), (counts_in(cost(link.id)), 1))
 }
 
-spec fn is_tree(
-  arrivals: [Arrival?],
+spec fn is_tree<n>(
+  arrivals: [Arrival<n>?],
   links: [Link],
   root: StationId,
-  penalty: fn(LinkId) -> Penalty,
+  cost: fn(LinkId) -> Cost<n>?,
 ) -> Bool {
   every station, found in arrivals {
     if found is some(arrival) {
-      arrival.station == station and is_linked(arrival, arrivals, links, root, penalty)
+      arrival.station == station and is_linked(arrival, arrivals, links, root, cost)
     }
   }
 }
 
 // Whether no arrival that's waiting has a smaller cost than one that's done.
-spec fn is_in_order(arrivals: [Arrival?], waiting: [Arrival]) -> Bool {
+spec fn is_in_order<n>(arrivals: [Arrival<n>?], waiting: [Arrival<n>]) -> Bool {
   every found in arrivals {
     every later in waiting {
-      if found is some(done) { done.cost.rank() <= later.cost.rank() }
+      if found is some(done) { done.distance.rank() <= later.distance.rank() }
     }
   }
 }
 
 // Whether a station has been reached at a cost of at most `most`, or is waiting to be.
-spec fn is_within(
+spec fn is_within<n>(
   station: StationId,
   most: Rank,
-  arrivals: [Arrival?],
-  waiting: [Arrival],
+  arrivals: [Arrival<n>?],
+  waiting: [Arrival<n>],
 ) -> Bool {
   station < arrivals.size and match arrivals[station] {
-    some(arrival) => arrival.cost.rank() <= most
-    none => any arrival in waiting { arrival.station == station and arrival.cost.rank() <= most }
+    some(arrival) => arrival.distance.rank() <= most
+    none => any arrival in waiting {
+      arrival.station == station and arrival.distance.rank() <= most
+    }
   }
 }
 
 // Whether each of these links has been tried from the station, if it has been reached.
-spec fn is_explored(
+spec fn is_explored<n>(
   station: StationId,
   links: [Link],
-  arrivals: [Arrival?],
-  waiting: [Arrival],
-  penalty: fn(LinkId) -> Penalty,
+  arrivals: [Arrival<n>?],
+  waiting: [Arrival<n>],
+  cost: fn(LinkId) -> Cost<n>?,
 ) -> Bool {
   if arrivals.get(station) is some(some(arrival)) {
     every link in links {
       is_within(
         link.far_end(station),
-        joined(arrival.cost.rank(), (penalty(link.id), link.weight, 1)),
+        joined(arrival.distance.rank(), (counts_in(cost(link.id)), 1)),
         arrivals,
         waiting,
       )
@@ -104,7 +137,7 @@ spec fn is_explored(
 }
 
 // Whether each station's last link leads back to one that has been reached.
-spec fn has_no_dead_end(arrivals: [Arrival?]) -> Bool {
+spec fn has_no_dead_end<n>(arrivals: [Arrival<n>?]) -> Bool {
   every station, found in arrivals {
     if found is some(arrival) and arrival.last_link is some(link) {
       arrivals.get(link.far_end(station)) is some(some(_))
@@ -112,7 +145,7 @@ spec fn has_no_dead_end(arrivals: [Arrival?]) -> Bool {
   }
 }
 
-spec fn steps_to(arrivals: [Arrival?], station: Int, id: LinkId, next: Int) -> Bool {
+spec fn steps_to<n>(arrivals: [Arrival<n>?], station: Int, id: LinkId, next: Int) -> Bool {
   0 <= station < arrivals.size
     and arrivals[station] is some(arrival)
     and arrival.last_link is some(link)
@@ -121,7 +154,7 @@ spec fn steps_to(arrivals: [Arrival?], station: Int, id: LinkId, next: Int) -> B
 }
 
 // Whether following each station's last link gives this route.
-spec fn climbs(arrivals: [Arrival?], route: [LinkId], start: StationId, end: Int) -> Bool {
+spec fn climbs<n>(arrivals: [Arrival<n>?], route: [LinkId], start: StationId, end: Int) -> Bool {
   last = route.last() else return start == end
   any station in 0..arrivals.size {
     steps_to(arrivals, station, last, end)
@@ -129,25 +162,22 @@ spec fn climbs(arrivals: [Arrival?], route: [LinkId], start: StationId, end: Int
   }
 }
 
-spec fn rank_at(arrivals: [Arrival?], station: StationId) -> Rank {
-  if arrivals.get(station) is some(some(arrival)) { arrival.cost.rank() } else { no_cost }
+spec fn rank_at<n>(arrivals: [Arrival<n>?], station: StationId) -> Rank {
+  if arrivals.get(station) is some(some(arrival)) { arrival.distance.rank() } else { no_cost }
 }
 
-proof fn climb_is_route(
-  arrivals: [Arrival?],
+proof fn climb_is_route<n>(
+  arrivals: [Arrival<n>?],
   links: [Link],
   root: StationId,
-  penalty: fn(LinkId) -> Penalty,
+  cost: fn(LinkId) -> Cost<n>?,
   route: [LinkId],
   start: StationId,
   end: StationId,
 ) {
-  require is_tree(arrivals, links, root, penalty), climbs(arrivals, route, start, end)
+  require is_tree(arrivals, links, root, cost), climbs(arrivals, route, start, end)
   claim is_route(links, route, start, end)
-  claim rank_at(arrivals, start).0 == added(rank_at(arrivals, end).0, total_penalty(route, penalty))
-  claim if have_one_weight_each(links) {
-    rank_at(arrivals, start) == joined(rank_at(arrivals, end), rank_of(route, penalty, links))
-  }
+  claim rank_at(arrivals, start) == joined(rank_at(arrivals, end), rank_of(route, cost))
 
   if route.last() is some(last) {
     rest = route[..route.size - 1]
@@ -155,25 +185,27 @@ proof fn climb_is_route(
       station => steps_to(arrivals, station, last, end) and climbs(arrivals, rest, start, station)
     )
     if before is some(station) {
-      climb_is_route(arrivals, links, root, penalty, rest, start, station)
+      climb_is_route(arrivals, links, root, cost, rest, start, station)
     }
   }
 }
 
-spec fn hops_to(arrivals: [Arrival?], station: StationId) -> Int { rank_at(arrivals, station).2 }
+spec fn hops_to<n>(arrivals: [Arrival<n>?], station: StationId) -> Int {
+  rank_at(arrivals, station).1
+}
 
 // Each step of a climb is one hop nearer to the root, so it can't come back to a station.
-proof fn climb_is_path(
-  arrivals: [Arrival?],
+proof fn climb_is_path<n>(
+  arrivals: [Arrival<n>?],
   links: [Link],
   root: StationId,
-  penalty: fn(LinkId) -> Penalty,
+  cost: fn(LinkId) -> Cost<n>?,
   route: [LinkId],
   start: StationId,
   end: StationId,
   later: [StationId],
 ) {
-  require is_tree(arrivals, links, root, penalty), climbs(arrivals, route, start, end)
+  require is_tree(arrivals, links, root, cost), climbs(arrivals, route, start, end)
   require every station in later { hops_to(arrivals, station) < hops_to(arrivals, end) }
   claim is_path(links, route, start, end, later)
 
@@ -183,31 +215,27 @@ proof fn climb_is_path(
       station => steps_to(arrivals, station, last, end) and climbs(arrivals, rest, start, station)
     )
     if before is some(station) {
-      climb_is_path(arrivals, links, root, penalty, rest, start, station, later + [end])
+      climb_is_path(arrivals, links, root, cost, rest, start, station, later + [end])
     }
   }
 }
 
 // Once every link has been tried, no route can beat the tree.
-proof fn no_route_is_better(
-  arrivals: [Arrival?],
+proof fn no_route_is_better<n>(
+  arrivals: [Arrival<n>?],
   topology: Topology,
-  penalty: fn(LinkId) -> Penalty,
+  cost: fn(LinkId) -> Cost<n>?,
   route: [LinkId],
   start: StationId,
   end: StationId,
 ) {
   require every station, listed in topology.links_at {
-    is_explored(station, listed, arrivals, [], penalty)
+    is_explored(station, listed, arrivals, [], cost)
   }
 
   require is_route(topology.links, route, start, end), arrivals.get(end) is some(some(_))
   claim arrivals.get(start) is some(some(_))
-  claim rank_at(arrivals, start).0 <= added(rank_at(arrivals, end).0, total_penalty(route, penalty))
-  claim if have_one_weight_each(topology.links) {
-    rank_at(arrivals, start)
-      <= joined(rank_at(arrivals, end), rank_of(route, penalty, topology.links))
-  }
+  claim rank_at(arrivals, start) <= joined(rank_at(arrivals, end), rank_of(route, cost))
 
   if route.last() is some(last) {
     rest = route[..route.size - 1]
@@ -217,7 +245,7 @@ proof fn no_route_is_better(
         and is_route(topology.links, rest, start, link.far_end(end))
     )
     if crossed is some(link) {
-      no_route_is_better(arrivals, topology, penalty, rest, start, link.far_end(end))
+      no_route_is_better(arrivals, topology, cost, rest, start, link.far_end(end))
     }
   }
 }
