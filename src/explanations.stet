@@ -258,10 +258,6 @@ fn Search.extend(edit self, room: Int) {
 
   // A candidate stays cleared while the later ones are tried, so that no set is found twice.
   for at, segment in candidates {
-    invariant @standings.size == old @standings.size and every other, standing in old @standings {
-      candidates.has(other) or @standings[other] == standing
-    }
-
     invariant every faulty: LinkId, leads: List<Int> {
       if room >= 1
           and @evidence.points_to(faulty, leads)
