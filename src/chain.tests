@@ -1,9 +1,9 @@
 import random
 import ./exchange { Reading }
 import ./readings { Readings }
+import ./scenario { max_time }
 import ./testing/models { Ends, probe_around }
 import ./testing/networks { healthy_scenario }
-import ./scenario { max_time }
 
 // Stations in a row. Links 2n and 2n + 1 both go from station n to the next.
 fn doubled_row(station_count: Size) -> Ends {

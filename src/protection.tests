@@ -1,5 +1,5 @@
-import ./testing/networks { bad_cable_run, loose_run, play, random_run, with_pairs }
 import ./scenario_file
+import ./testing/networks { bad_cable_run, loose_run, play, random_run, with_pairs }
 
 // The witness's margin is 501ns, and the growth is 1ns for A and 100ns for B.
 const drifting_ends = """

@@ -5,7 +5,6 @@ import ./probe { LinkId, Loop, StationId }
 import ./protection { Reason, Status }
 import ./scenario { Pair, Scenario }
 import ./simulation { Round }
-import ./station { Decision }
 import ./suspects { Group }
 import ./timing { TimingPath }
 import ./topology { Link, Topology }

@@ -1,9 +1,9 @@
 import ./findings { Verdict }
-import ./testing/models { Ends, SmallEnds, all_loops_through, all_routes, ends_of }
-import ./testing/networks { add_outage, healthy_scenario, second, slow_down }
 import ./scenario { Outage, Way }
 import ./scenario_file
 import ./suspects { Group }
+import ./testing/models { SmallEnds, all_loops_through, all_routes, ends_of }
+import ./testing/networks { add_outage, healthy_scenario, second, slow_down }
 import ./timing { TimingPath }
 
 // A square with a diagonal, which is link 4.

@@ -1,8 +1,8 @@
+import ./scenario_file
 import ./testing/models { all_routes, lone_suspects, read_along }
 import ./testing/networks {
   close_run, loose_run, play, random_run, with_pairs, with_preferences, worsening_run,
 }
-import ./scenario_file
 
 // The estimate from A to B, in the scenario's last round.
 fn estimate_in(text: Str) -> Estimate {

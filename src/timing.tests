@@ -1,5 +1,5 @@
-import ./testing/models { Ends, probe_around, probe_everything, square, square_findings }
 import ./findings { FaultSizes }
+import ./testing/models { Ends, probe_around, probe_everything, square, square_findings }
 import ./topology { Link }
 
 fn path_from(station: Size, findings: Findings, distrusted: [Size] = []) -> TimingPath? {

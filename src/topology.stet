@@ -64,7 +64,8 @@ pub fn Topology.new(station_count: Size, take links: List<Link>) -> Topology {
 }
 
 // What it costs to cross a link: a number for each thing that routes are compared by, with the most
-// important first. No amount of a later one outweighs any of an earlier one.
+// important first. No amount of a later one outweighs any of an earlier one. A function that looks
+// up costs may give none for a link that isn't on the map, and mustn't panic, since claims call it.
 pub type Cost<n> = [Size; n]
 
 pub spec fn total_cost<n>(route: [LinkId], cost: fn(LinkId) -> Cost<n>?) -> Counts {

@@ -2,8 +2,7 @@
 part of topology
 
 // A cost with no limit on its numbers. The prover compares tuples far better than it does arrays,
-// so this has room for the longest Cost in use. A longer one would fail the proofs until this
-// grows.
+// so this has room for the longest Cost in use. A longer one fails the proofs until this grows.
 pub type Counts = (Int, Int, Int, Int, Int, Int)
 
 pub spec fn as_counts(numbers: [Int]) -> Counts {

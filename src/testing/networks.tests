@@ -1,8 +1,8 @@
 // Random scenarios, for the tests that run the stations.
 import random
-import ./models { Ends }
 import ../scenario { Fiber, Outage, Outages, Pair, Reroute, Scenario, Site, Way }
 import ../simulation { Round, Simulation }
+import ./models { Ends }
 
 pub const second = 1_000_000_000
 pub const round_count = 8
