@@ -1,91 +1,77 @@
 # Clock errors around loops
 
-If a fiber is slower one way than the other, the clocks at its ends disagree by half of the
-difference, and no exchange over that fiber can show it. Around a loop, though, true offsets add up
-to zero. This command simulates substations that send probes around loops, share the results,
-isolate the suspect links, and choose timing paths that avoid them. It also says when a power link's
-protection may run.
+The two ends of a power link compare measurements that were taken at the same instant, so its
+protection can trip falsely if their clocks disagree. If the fiber that carries the time is slower
+one way than the other, the clocks disagree by half of the difference, and no exchange over that
+fiber can show it. Around a loop, though, the true offsets add up to zero.
+
+This command simulates substations that send probes around loops, and share the results. You give it
+a scenario, which describes a network and what goes wrong in it. It tells you which links are suspect,
+which can't be checked, which path each station takes its time over, and whether protection may run.
+
+## An example
+This scenario is in examples/island.txt:
+
+    # Three fibers join the ends of a power link. Island would rather use the one that it owns.
+    station Shore reference
+    station Island offset=1.2s drift-bound=2ppm
+    link leased Shore Island delay=3ms tolerance=100ns
+    link owned  Shore Island delay=3ms tolerance=200ns
+    link spare  Shore Island delay=4ms tolerance=300ns
+    prefer Island owned
+    protect hvdc Shore Island limit=10us
+    reroute owned at=1s out=3.4ms  # One direction is now 400us slower.
+    outage spare from=2s
+    run until=3s
+
+Build the program, and run it on that file:
 
     stet build
-    tmp/main examples/undersea.txt
+    tmp/main examples/island.txt
 
-In that example, one direction of `sea1` gets 400us slower after two seconds:
+It prints this report:
+
+    Round 1, at 0s
+      Loops: 2 probed, 0 flagged
+      Suspect links: none
+      Unverifiable links: none
+      Timing paths to Shore:
+        Island  checked  true bias 0s  Island -owned- Shore
+      Protection hvdc: run, bound 4.102us, true error 82ns
+
+    Round 2, at 1s
+      Loops: 2 probed, 1 flagged
+        flagged  total 200us  allowance 163ns  Shore -owned- Island -leased- Shore
+      Suspect links:
+        owned
+      Unverifiable links: none
+      Timing paths to Shore:
+        Island  checked  true bias 0s  Island -leased- Shore
+      Protection hvdc: run, bound 4.158us, true error 81ns
 
     Round 3, at 2s
-      Loops: 4 probed, 3 flagged, including
-        flagged  total -200.089us  allowance 285ns  Shore -sea2- Island -sea1- Shore
+      Loops: 1 probed, 1 flagged
+        flagged  total 200us  allowance 157ns  Shore -owned- Island -leased- Shore
       Suspect links:
-        sea1
+        at least 1 of leased, owned (can't be told apart)
       Unverifiable links:
-        spur  on no loop
-      Timing paths to Grid:
-        Shore   checked       true bias 0s  Shore -feeder- Grid
-        Coast   checked       true bias 0s  Coast -inland- Grid
-        Island  checked       true bias 0s  Island -sea2- Shore -feeder- Grid
-        Wind    unverifiable  true bias 0s  Wind -spur- Island -sea2- Shore -feeder- Grid
+        spare  didn't answer
+      Caught earlier: owned
+      Timing paths to Shore:
+        Island  suspect  true bias 0s  Island -leased- Shore
+      Protection hvdc: holdover, bound 6.158us, true error 163ns (no witness for leased)
 
-A round is printed when its conclusions change, and `--loops` prints every loop of every round.
-`--seed N` picks other random numbers. With no file, the scenario is read from standard input. The
-exit code is 0 whatever is found, 2 for bad input, and 3 if output was lost.
+In round 1, Island takes its time over the link that it prefers. In round 2, the loops single that
+link out, so Island moves to another. In round 3, the one loop that's left can't say which of its two
+links is at fault, but Island remembers which one it caught. No trusted route is left to compare
+`leased` with, so the protection carries on with the offset that it last measured.
 
-- **Suspect** links are those in any smallest set of faults that would explain the totals. Links
-  that the evidence can't tell apart share a line. Such a group may hold faults in different places,
-  if which link is to blame in one place depends on which is in another. If there are too many faults
-  to work that out, the report says so, and every link in that part of the network is suspect.
-- **Unverifiable** links are on no loop that a probe got around.
-- **Checked** links are the rest. A bias that's within the allowances can still hide on one, and so
-  can faults that cancel, or that look just like fewer faults elsewhere, as when two fibers in one
-  cable are rerouted alike.
-- **Caught earlier** names the links that a running station has found to be lone suspects, and
-  hasn't cleared, unless they're lone suspects in this round too. A station clears a link once it's
-  checked, on a passed loop whose allowance is less than the fault's size. Until then it prefers any
-  checked path without such a link, but takes a checked path over one before an unchecked path. The
-  size comes from the tightest loop around the other faults, and is only as exact as that loop, so
-  a fault that was caught on a loose loop, or is close to a loop's allowance, can be cleared
-  unmended. A second, equal fault can clear a caught link too, and a station that goes down forgets
-  what it caught.
-- **True bias** is how far ahead a path would put the station's clock, as the round starts. Only
-  the simulator knows it. A round with a change isn't marked, and may show a bias that was just
-  mended, or a path to a reference that's down.
+examples/undersea.txt is a larger scenario. With no file, the command reads standard input. A round
+is only printed if its conclusions have changed, unless you give `--loops`, which prints every loop of
+every round. `--seed N` picks other random numbers. The exit code is 0 whatever is found, 2 for bad
+input, and 3 if output was lost.
 
-## Preferred links
-A station takes the tightest path that it trusts. A line such as `prefer Island owned` has it take a
-checked path that begins with that link instead, however long or loose. If it knows no such path,
-the preference only breaks a tie between paths that it trusts alike. A route that would come back
-through the station isn't a path, so preferring a dead end has no effect.
-
-**A preference doesn't take a station over a link that it holds as caught,** if it knows a checked
-path without one.
-
-Other stations choose as before, even if their paths run through this one. A pair's chain follows
-the paths that its ends took, so a loose preferred link can widen its bound, and even block it.
-
-## Protection
-A power link's protection trips falsely if the clocks at its ends disagree. A `protect` line declares
-such a pair, A and B, and the most that they may disagree by. Each pair gets a line in the report:
-
-    Protection hvdc: run, bound 4.51us, true error 10ns
-    Protection hvdc: holdover, bound 6.51us, true error 20ns (no witness for sea)
-    Protection hvdc: blocked (no witness for sea)
-
-The pair's *offset*, how far B is ahead of A, is read along its *chain*: both ends' timing paths,
-less what they share. Each cable in the chain needs a *witness*, a route from A to B that avoids it.
-The *bound* covers the offset's error whichever one cable is faulty, and what the clocks can drift
-until the next round ends. NOTES.md has the rules.
-
-- **Run** means that the bound is at most the limit, and the pair adopts the offset.
-- **Holdover** means that it keeps its last offset, and its bound grows by a round's drift.
-- **Blocked** means that it can't run, and that an end is down, or it has no last offset whose bound
-  is still within the limit.
-- **True error** is how far B is really ahead of A as the next round starts, less the pair's offset.
-  Only the simulator knows it.
-
-A change of decision or reason prints the round, and a change in these lines' times alone doesn't.
-
-**Two faulty cables can break a bound,** since a chain and its witness may then be wrong alike. So
-give links that may fail together the same `cable=`. Any other link is a cable by itself.
-
-## Scenarios
+## Writing a scenario
 Each line is one of these. `#` starts a comment, and a name has to be declared before it's used.
 Stations, links, pairs and named cables can't share a name.
 
@@ -104,116 +90,113 @@ Times are in `ns`, `us`, `ms` or `s`, up to a year, or an hour for a link's. Rat
 the report says so if that's too short.
 
 A station knows its drift bound, and its own links' jitter and tolerance, but no delay, offset or
-outage. src/station.stet has the rules that it follows. With a few faults, a round takes under a
-second to simulate for 100 stations, and up to about five seconds for 400. It can take longer if late
-or lost messages leave many stations with different results, since each set is worked through
-separately. Every round is simulated, even if nothing changes, so give a scenario that spans months a
-long period.
+outage.
 
-## What's proved, and what's tested
-The proofs cover every call that returns. That the program never panics or hangs is only tested.
+With a few faults, a round takes under a second to simulate for 100 stations, and up to about five
+seconds for 400. It can take longer if late or lost messages leave many stations with different
+results. Every round is simulated, so give a scenario that spans months a long period.
 
-A station's *findings* are the loops that it has heard of when it decides, and the labels that they
-give each link. The report pools the findings of all running stations. That the pooling leaves
-nothing out is only tested.
+## Reading the report
+NOTES.md has the exact rules behind these words.
 
-**Alarms**
-- Proved: if both clocks keep within their drift bounds, and a link's trips differ by no more than
-  its jitter and tolerance, its reading is within its allowance of the true offset. Such a reading
-  is called healthy below.
-- Proved: a loop is flagged exactly when the size of its readings' total exceeds the sum of their
-  allowances. A loop of healthy readings is never flagged, and one that's healthy but for one
-  biased link always is, if the bias is more than twice the loop's allowance.
-- Proved: if no loop is flagged, no link is suspect.
-- Only tested: stations give those functions the right stamps and readings, and every probe in a
-  round gets the same reading of a link.
-- Only tested: the allowances aren't needlessly large. Unless an outage begins or ends in the round,
-  a link's is at most half of its jitter and tolerance, plus about what its two clocks can drift in
-  one round trip, however long the period is.
+### Links
+Each link is measured once in a round. That *reading* says how far one end's clock is ahead of the
+other's, and its *allowance* is the most that it can be wrong by while the link is healthy. A loop is
+*flagged* if its readings add up to more than their allowances do.
 
-**Unverifiable links**
-- Proved: in every round, whatever goes out or comes late, each loop in anyone's findings is made of
-  the scenario's links. A link that's on no loop of the scenario is unverifiable, both to each
-  station and in the pooled findings that are reported.
-- Proved: the findings keep a result for each loop that they're given, and add none. A link is
-  unverifiable exactly when it's on none of those loops.
-- Checked at run time, for every probe that counts: it ends where it began, and crosses no link
-  twice. The proofs above rely on that check.
-- Only tested: if no message is late and no outage begins or ends in a round, every link that's on a
-  loop of working links is probed.
+- **Suspect** links are those in any smallest set of faults that would explain the totals. Links
+  that the evidence can't tell apart share a line, even if they're in different places, and a link
+  with a line to itself is a *lone suspect*. If there are too many faults to work that out, the
+  report says so, and every link in that part of the network is suspect.
+- **Unverifiable** links are on no loop that a probe got around.
+- **Checked** links are the rest. A bias that's within the allowances can still hide on one, and so
+  can faults that cancel, or that look just like fewer faults elsewhere, as when two fibers in one
+  cable are rerouted alike.
+- **Caught earlier** names the links that a running station remembers as lone suspects, unless
+  they're lone suspects in this round too. A station clears such a link once it's checked, on a loop
+  that's tight enough to have shown the fault. A link can still be cleared unmended if it was caught
+  on a loose loop, if its fault is close to a loop's allowance, or if a second, equal fault hides it.
 
-**Suspects**
-- Proved: if a loop in the findings is flagged, and all of their readings but one link's are
-  healthy, that link is suspect, even if the search runs out of trials.
-- Proved: links that lie on exactly the same loops of the findings get the same label, and a group
-  of suspects that has one of them has them all.
-- Only tested: the suspects are just the links of the smallest explanations, so a lone fault is
-  narrowed as far as it can be. The groups are those that NOTES.md's rule gives, in whatever order
-  the explanations are found. Each group's number of faults is right, and no link is in two groups. A
-  search that runs out of trials clears no link that a full one would suspect.
+### Timing paths
+A timing path leads from a station to the reference, and has the worst label of its links. Its **true
+bias** is how far ahead it would put the station's clock as the round starts, which only the simulator
+knows. A round with a change in it may show a bias that was just mended, or a path to a reference
+that's down.
 
-**Caught links**
-- Proved: a station holds each of its lone suspects as caught, and only clears a caught link if some
-  loop through it allows less than the size that it remembers. That size is a loop's total, and can
-  be far more than the real fault. So a link that was caught on loose loops can be cleared unmended.
-- Proved of the function that updates the caught links: it catches and clears just as NOTES.md says,
-  and remembers the size that the findings give each fault.
-- Proved: the links chosen for "Caught earlier" are just those that a running station holds as
-  caught, apart from the lone suspects of the pooled findings.
-- Only tested: a fault's size comes from the tightest loop around the other faults. A station carries
-  its caught links from round to round until it's down, and the report prints their names, in order.
+A station takes the tightest of the paths that it trusts most. With a `prefer` line, it takes a
+checked path that begins with that link instead, however long or loose, and otherwise the preference
+only breaks ties. **A preference doesn't take a station over a link that it caught,** if it knows a
+checked path without one.
 
-**Timing paths**
+The report pools the evidence of all running stations, but each chooses by what it has heard itself.
+One that missed some results can take a path that the report calls suspect, even when there's a
+checked one, and its line then says what it believes.
 
-These go by the links that a station has heard of, and by its own findings. One that missed some
-results can take a path that the report calls suspect, even when there's a checked one. A path is
-*safer* if it ranks better by the five kinds of link in NOTES.md, such as caught and suspect.
+### Protection
+A `protect` line declares a *pair*, the two ends of a power link. The pair's *offset*, how far B is
+ahead of A, is read along its *chain*, which is both ends' timing paths less what they share. So a
+loose preferred link can block a pair. Each cable in the chain needs a *witness*, a route from A to B
+that avoids it. The *bound* covers the offset's error whichever one cable is faulty, and what the
+clocks can drift until the next round ends.
 
-- Proved: a station's path leads from it to the reference, over the scenario's links, and visits no
-  station twice. The station labels it checked exactly when all of its links are, and suspect
-  exactly when one is.
-- Proved: if a station knows a checked path, it takes one. If it knows a checked path with no link
-  that it holds as caught, it takes one of those.
-- Proved: if it knows a checked path that begins with its preferred link, it takes such a path,
-  unless they all have a caught link and another checked path has none.
-- Proved: if the paths that begin with its preferred link are all unchecked, it still takes one,
-  unless another path is safer. Whenever it takes that link, it takes the safest path that begins so.
-- Proved of the function that chooses a path: it finds one whenever the known links have one. No
-  other path is safer, unless it chose a checked path that begins with the preferred link.
-- Proved of the function that updates the distrusted links: it does just what NOTES.md says, and
-  never leaves a checked link among them.
-- Only tested: stations hear of the links that work, give those two functions what they remember,
-  and forget it when they're down.
-- Only tested: a station's other ties go to the least exact total of jitter and tolerance, and then
-  the fewest hops.
-- Only tested: each station is given the preference that the scenario names, and that changes no
-  loop, suspect or caught link, and no other station's path.
+- **Run** means that the bound is at most the limit, and the pair adopts the offset.
+- **Holdover** means that it can't run, but keeps its last offset, whose bound grows by a round's drift.
+- **Blocked** means that an end is down, or that it can't run and has no last offset whose bound is
+  still within the limit.
+- **True error** is how far B is really ahead of A as the next round starts, less the pair's offset.
+  Only the simulator knows it.
 
-**Protection**
-- Proved: a pair never runs or holds over with a bound above its limit, or with an end that's down.
-- Proved: if a pair runs, and all of the pooled readings outside one cable are healthy, its real
-  error stays within the bound for two periods from when its ends joined the round, however their
-  clocks wander within their drift bounds. Each holdover keeps the offset, and gives a bound that
-  lasts one period longer.
-- Proved of the function that decides: given a round's bound and the growth, a pair runs exactly
-  when its limit allows. If it ran or held over last round, it's only blocked if an end is down or
-  the grown bound is over the limit.
-- Proved of the function that chooses a cable's witness: it finds a route that the rules allow,
-  whenever the scenario has one. No other such route has fewer suspects, or as few and is narrower,
-  or ties on both and has fewer hops.
-- Only tested: the chain, the margins, the growth and the reason are just those that the rules
-  give, so a bound is found whenever there is one, and isn't needlessly large. Each decision is
-  carried into the next round, and the true error is right.
-- Only tested: links that name the same cable count as one cable. Pairs and cables change no loop,
-  suspect, caught link or timing path.
+A change of decision or reason prints the round, and a change in these times alone doesn't.
 
-**Agreement**
-- Proved: a station's findings come from all of the results that it has heard when it decides, and
-  don't depend on the order in which it heard them. The simulator works them out once for stations
-  that heard the same results, and each gets just what it would have found alone.
-- Only tested: if no outage begins or ends in a round, connected stations agree, or else the report
-  says that messages came too late.
+**Two faulty cables can break a bound,** since a chain and its witness may then be wrong alike. So
+give links that may fail together the same `cable=`. Any other link is a cable by itself.
 
-Reading scenarios, the simulated clocks, delays and outages, and the wording of the report are only
-tested. Most of the tests above compare with slow models, on generated runs of eight rounds and up
-to twelve stations (src/rounds.tests) or on networks of five. The longer proofs are in src/proofs/.
+## What's proved, and what's only tested
+These rules are proved for every input. That the program never panics or hangs is only tested.
+
+- **Alarms.** If a link keeps within its jitter and tolerance, and its clocks within their drift
+  bounds, its reading is *healthy*, which is to say within its allowance. A loop is flagged exactly
+  when its total exceeds its allowance. A loop of healthy readings is never flagged, and one with a
+  single bias of more than twice its allowance always is. If no loop is flagged, no link is suspect.
+- **Unverifiable links.** A link that's on no loop of the scenario is always unverifiable, whatever
+  goes out or comes late. The proof relies on a check that's made as each probe comes home, that it
+  ended where it began and crossed no link twice.
+- **Suspects.** If a loop is flagged, and only one link's readings are unhealthy, that link is
+  suspect. Links that lie on just the same probed loops get the same label and the same group.
+- **Caught links.** A station catches each of its lone suspects. It only clears one if a loop through
+  it allows less than the fault's size as it was measured, which can be far more than the real fault.
+- **Timing paths.** A path leads to the reference over real links, and visits no station twice. A
+  station calls it checked exactly when all of its links are. If it knows a checked path it takes
+  one, and one without a caught link if it can. Within that rule, it takes a checked path that begins
+  with its preferred link whenever it knows one.
+- **Protection.** A pair never runs or holds over with a bound above its limit, or with an end down.
+  If all readings outside one cable are healthy when it runs, its real error stays within the bound
+  for two periods from when its ends joined the round. Each holdover's bound lasts one period more.
+  A witness is found whenever the rules allow one, and no other route ranks better.
+- **Agreement.** Stations that heard the same results, in any order, label the links alike.
+
+The rest is only tested, mostly against slow models on random networks of up to twelve stations:
+
+- Scenarios are read correctly, the simulated clocks, delays and outages follow them, and the report
+  says what was found, with no station's evidence left out.
+- Stations measure with the right timestamps, and the allowances aren't needlessly large.
+- If nothing is late and no outage begins or ends in a round, every link on a working loop is probed,
+  and connected stations agree.
+- The suspects are no more than the smallest sets of faults call for, they're grouped by the rules,
+  and each fault's size is measured on the tightest loop that avoids the others.
+- Stations and pairs carry what they remember from round to round, and a station that's down forgets.
+- Of the paths that a station trusts alike, it takes the tightest.
+- A pair gets a bound whenever the rules give one, and it's no larger than they say.
+- Pairs and cables change nothing that the stations do, and a preference changes no label or other path.
+
+## Working on the code
+`stet prove --thorough` checks the proofs, and `stet test --thorough --scripts` runs the tests.
+
+Start at src/station.stet, which has the rules that one station follows. It labels links with
+findings.stet, remembers them with memory.stet, and chooses its path with timing.stet. simulation.stet
+runs the stations, and protection.stet decides for the pairs. Claims sit with their functions, and the
+longer proofs are in src/proofs/.
+
+A module's tests are beside it, and src/rounds.tests tries the rules on random runs. src/cases/ runs
+the whole command, in a file for each topic, and compares its output with src/cases/reports/. The
+helpers that tests share are in src/testing/, and the scripts in test/ try the built program.

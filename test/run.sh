@@ -3,8 +3,15 @@
 set -eu
 examples=$(dirname "$0")/../examples
 
-"$PROGRAM" "$examples/undersea.txt" > out
-diff "$examples/undersea.out" out
+for name in island undersea; do
+  "$PROGRAM" "$examples/$name.txt" > out
+  diff "$examples/$name.out" out
+done
+
+# README.md's indented lines are the first example, the commands that run it, and its report.
+printf 'stet build\ntmp/main examples/island.txt\n' > commands
+grep -h . "$examples/island.txt" commands "$examples/island.out" > expected
+sed -n 's/^    //p' "$examples/../README.md" | diff expected -
 
 code=0
 echo 'station A' | "$PROGRAM" > out 2> err || code=$?
