@@ -44,7 +44,10 @@ pub fn Readings.hop_over(self, link: LinkId) -> Hop {
 }
 
 pub fn Readings.hops_where(self, is_wanted: fn(LinkId) -> Bool) -> List<Hop> {
-  @hops.filter_map((_, hop) => if is_wanted(hop.link) { hop } else { none })
+  // The search asks this in most of its trials, and filter_map would grow its list by steps.
+  var hops = @hops.values()
+  hops.retain(hop => is_wanted(hop.link))
+  hops
 }
 
 pub fn Readings.ends_of(self, link: LinkId) -> (StationId, StationId)? {
