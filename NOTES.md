@@ -16,8 +16,9 @@ None.
    remembers never clears a link that it caught.
 7. Every link that a running station holds as caught is named in that round's conclusions, as a lone
    suspect or as caught earlier.
-8. A station never takes its time over a suspect link if it knows a checked path, or over a link that
-   it holds as caught if it knows a checked path with no such link. This wins over a preference.
+8. A station never takes its time over a suspect link if it knows a checked path, or over a link
+   that it holds as caught if it knows a checked path with no such link. This wins over a
+   preference.
 9. A timing path never visits a station twice, and is only called checked if every link on it is.
 10. A pair never runs or holds over with a bound above its limit.
 11. If all faulty readings were in one cable when a pair adopted its offset, its real error stays
@@ -33,10 +34,10 @@ None.
 - One bad reading raises an alarm. A reroute that falls between a ping and its reply biases that
   reading, even if it slows both ways alike, so the link counts as faulty for that round.
 - A station that joins a round wakes its neighbors, so a longer period doesn't widen the allowances.
-  Unless an outage begins or ends in the round, a link's is at most half of its jitter and tolerance,
-  plus about what its two clocks can drift in one round trip.
-- A message is lost if its link is out at any moment of its trip, and isn't sent again. If it's still
-  on its way when the round ends, the report says that messages came too late.
+  Unless an outage begins or ends in the round, a link's is at most half of its jitter and
+  tolerance, plus about what its two clocks can drift in one round trip.
+- A message is lost if its link is out at any moment of its trip, and isn't sent again. If it's
+  still on its way when the round ends, the report says that messages came too late.
 - A station that's out for any part of a round takes no further part in it, is reported as down, and
   forgets which links it distrusted or caught.
 - Clocks run free. Stations choose a path, but the simulation doesn't steer their clocks by it.
@@ -48,12 +49,12 @@ None.
 - Two suspects are joined if swapping one for the other turns a smallest explanation into another.
   Links joined in this way, or a link joined to none, make a group if every smallest explanation has
   the same number of them. The remaining suspects make as many groups as are independent. That is,
-  among these links, one group's part of any smallest explanation can go with the other groups' parts
-  of any other.
+  among these links, one group's part of any smallest explanation can go with the other groups'
+  parts of any other.
 
 ### What a station remembers
-- A station catches each lone suspect of its own findings, and remembers the fault's size. That's the
-  total, ignoring sign, of the tightest loop that the round's readings make through the link and
+- A station catches each lone suspect of its own findings, and remembers the fault's size. That's
+  the total, ignoring sign, of the tightest loop that the round's readings make through the link and
   around the other faults, probed or not, or 1ns over that loop's allowance if that's more. If the
   smallest explanations differ on which are the other faults, the least size counts. Catching the
   link again replaces the size.
@@ -63,11 +64,11 @@ None.
   distrusted already account for its group.
 
 ### Timing paths
-- Paths are ranked by the fewest links that are caught and not checked, then distrusted, then suspect,
-  then unverifiable, and then caught though checked. A link counts under the first kind that it fits.
-  Ties go to a path that begins with the station's preferred link, then to the least exact total of
-  jitter and tolerance, and then the fewest hops. Drift doesn't count. The best is taken even if it's
-  suspect.
+- Paths are ranked by the fewest links that are caught and not checked, then distrusted, then
+  suspect, then unverifiable, and then caught though checked. A link counts under the first kind
+  that it fits. Ties go to a path that begins with the station's preferred link, then to the least
+  exact total of jitter and tolerance, and then the fewest hops. Drift doesn't count. The best is
+  taken even if it's suspect.
 - A station that knows a checked path that begins with its preferred link takes the best ranked of
   those, unless rule 8 forbids it. If every checked path has a caught link, the preferred one wins
   even if it has more of them.
@@ -78,17 +79,18 @@ None.
 - A pair's chain leaves out any link that both timing paths cross in the same direction. A link that
   they cross in opposite directions counts twice, in the offset and in the allowance.
 - A witness avoids its cable, unverifiable links, lone suspects and links caught earlier, all as the
-  report has them. It's the route with the fewest suspects, then the least width, and then the fewest
-  hops, whatever any station prefers, and even if another would give a smaller bound. A route's width
-  is half of its links' jitter and tolerance, unrounded, plus its readings' allowances for drift.
+  report has them. It's the route with the fewest suspects, then the least width, and then the
+  fewest hops, whatever any station prefers, and even if another would give a smaller bound. A
+  route's width is half of its links' jitter and tolerance, unrounded, plus its readings' allowances
+  for drift.
 - A pair's bound is the greatest of its witnesses' margins and its chain's allowance, plus twice its
-  growth. A witness's margin is its readings' allowances, plus the distance between its offset and the
-  chain's. The growth is each end's drift bound times the period, rounded up, and then added.
-- Each holdover adds one growth to the last bound. Once blocked, a pair has to run before it can hold
-  over again.
-- If a pair doesn't run, its reason is the first of these: an end is down, an end has no path, a link
-  of the chain is unverifiable, a cable has no witness, or the bound is too large. A comes before B,
-  and links go in the order in which they were declared.
+  growth. A witness's margin is its readings' allowances, plus the distance between its offset and
+  the chain's. The growth is each end's drift bound times the period, rounded up, and then added.
+- Each holdover adds one growth to the last bound. Once blocked, a pair has to run before it can
+  hold over again.
+- If a pair doesn't run, its reason is the first of these: an end is down, an end has no path, a
+  link of the chain is unverifiable, a cable has no witness, or the bound is too large. A comes
+  before B, and links go in the order in which they were declared.
 
 ### Scenarios
 - A clock whose drift is beyond its own bound is refused, since no allowance would then be honest.

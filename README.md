@@ -6,8 +6,9 @@ one way than the other, the clocks disagree by half of the difference, and no ex
 fiber can show it. Around a loop, though, the true offsets add up to zero.
 
 This command simulates substations that send probes around loops, and share the results. You give it
-a scenario, which describes a network and what goes wrong in it. It tells you which links are suspect,
-which can't be checked, which path each station takes its time over, and whether protection may run.
+a scenario, which describes a network and what goes wrong in it. It tells you which links are
+suspect, which can't be checked, which path each station takes its time over, and whether protection
+may run.
 
 ## An example
 This scenario is in examples/island.txt:
@@ -62,14 +63,14 @@ It prints this report:
       Protection hvdc: holdover, bound 6.158us, true error 163ns (no witness for leased)
 
 In round 1, Island takes its time over the link that it prefers. In round 2, the loops single that
-link out, so Island moves to another. In round 3, the one loop that's left can't say which of its two
-links is at fault, but Island remembers which one it caught. No trusted route is left to compare
+link out, so Island moves to another. In round 3, the one loop that's left can't say which of its
+two links is at fault, but Island remembers which one it caught. No trusted route is left to compare
 `leased` with, so the protection carries on with the offset that it last measured.
 
 examples/undersea.txt is a larger scenario. With no file, the command reads standard input. A round
-is only printed if its conclusions have changed, unless you give `--loops`, which prints every loop of
-every round. `--seed N` picks other random numbers. The exit code is 0 whatever is found, 2 for bad
-input, and 3 if output was lost.
+is only printed if its conclusions have changed, unless you give `--loops`, which prints every loop
+of every round. `--seed N` picks other random numbers. The exit code is 0 whatever is found, 2 for
+bad input, and 3 if output was lost.
 
 ## Writing a scenario
 Each line is one of these. `#` starts a comment, and a name has to be declared before it's used.
@@ -101,8 +102,8 @@ NOTES.md has the exact rules behind these words.
 
 ### Links
 Each link is measured once in a round. That *reading* says how far one end's clock is ahead of the
-other's, and its *allowance* is the most that it can be wrong by while the link is healthy. A loop is
-*flagged* if its readings add up to more than their allowances do.
+other's, and its *allowance* is the most that it can be wrong by while the link is healthy. A loop
+is *flagged* if its readings add up to more than their allowances do.
 
 - **Suspect** links are those in any smallest set of faults that would explain the totals. Links
   that the evidence can't tell apart share a line, even if they're in different places, and a link
@@ -115,13 +116,14 @@ other's, and its *allowance* is the most that it can be wrong by while the link 
 - **Caught earlier** names the links that a running station remembers as lone suspects, unless
   they're lone suspects in this round too. A station clears such a link once it's checked, on a loop
   that's tight enough to have shown the fault. A link can still be cleared unmended if it was caught
-  on a loose loop, if its fault is close to a loop's allowance, or if a second, equal fault hides it.
+  on a loose loop, if its fault is close to a loop's allowance, or if a second, equal fault hides
+  it.
 
 ### Timing paths
-A timing path leads from a station to the reference, and has the worst label of its links. Its **true
-bias** is how far ahead it would put the station's clock as the round starts, which only the simulator
-knows. A round with a change in it may show a bias that was just mended, or a path to a reference
-that's down.
+A timing path leads from a station to the reference, and has the worst label of its links. Its
+**true bias** is how far ahead it would put the station's clock as the round starts, which only the
+simulator knows. A round with a change in it may show a bias that was just mended, or a path to a
+reference that's down.
 
 A station takes the tightest of the paths that it trusts most. With a `prefer` line, it takes a
 checked path that begins with that link instead, however long or loose, and otherwise the preference
@@ -135,12 +137,13 @@ checked one, and its line then says what it believes.
 ### Protection
 A `protect` line declares a *pair*, the two ends of a power link. The pair's *offset*, how far B is
 ahead of A, is read along its *chain*, which is both ends' timing paths less what they share. So a
-loose preferred link can block a pair. Each cable in the chain needs a *witness*, a route from A to B
-that avoids it. The *bound* covers the offset's error whichever one cable is faulty, and what the
+loose preferred link can block a pair. Each cable in the chain needs a *witness*, a route from A to
+B that avoids it. The *bound* covers the offset's error whichever one cable is faulty, and what the
 clocks can drift until the next round ends.
 
 - **Run** means that the bound is at most the limit, and the pair adopts the offset.
-- **Holdover** means that it can't run, but keeps its last offset, whose bound grows by a round's drift.
+- **Holdover** means that it can't run, but keeps its last offset, whose bound grows by a round's
+  drift.
 - **Blocked** means that an end is down, or that it can't run and has no last offset whose bound is
   still within the limit.
 - **True error** is how far B is really ahead of A as the next round starts, less the pair's offset.
@@ -163,12 +166,13 @@ These rules are proved for every input. That the program never panics or hangs i
   ended where it began and crossed no link twice.
 - **Suspects.** If a loop is flagged, and only one link's readings are unhealthy, that link is
   suspect. Links that lie on just the same probed loops get the same label and the same group.
-- **Caught links.** A station catches each of its lone suspects. It only clears one if a loop through
-  it allows less than the fault's size as it was measured, which can be far more than the real fault.
+- **Caught links.** A station catches each of its lone suspects. It only clears one if a loop
+  through it allows less than the fault's size as it was measured, which can be far more than the
+  real fault.
 - **Timing paths.** A path leads to the reference over real links, and visits no station twice. A
   station calls it checked exactly when all of its links are. If it knows a checked path it takes
-  one, and one without a caught link if it can. Within that rule, it takes a checked path that begins
-  with its preferred link whenever it knows one.
+  one, and one without a caught link if it can. Within that rule, it takes a checked path that
+  begins with its preferred link whenever it knows one.
 - **Protection.** A pair never runs or holds over with a bound above its limit, or with an end down.
   If all readings outside one cable are healthy when it runs, its real error stays within the bound
   for two periods from when its ends joined the round. Each holdover's bound lasts one period more.
@@ -179,23 +183,28 @@ The rest is only tested, mostly against slow models on random networks of up to 
 
 - Scenarios are read correctly, the simulated clocks, delays and outages follow them, and the report
   says what was found, with no station's evidence left out.
-- Stations measure with the right timestamps, and the allowances aren't needlessly large.
-- If nothing is late and no outage begins or ends in a round, every link on a working loop is probed,
-  and connected stations agree.
+- Each station gets the preference that the scenario names, and links that name one cable count as
+  one.
+- Stations measure with the right timestamps, every probe in a round gets the same reading of a
+  link, and the allowances aren't needlessly large.
+- If nothing is late and no outage begins or ends in a round, every link on a working loop is
+  probed, and connected stations agree.
 - The suspects are no more than the smallest sets of faults call for, they're grouped by the rules,
   and each fault's size is measured on the tightest loop that avoids the others.
-- Stations and pairs carry what they remember from round to round, and a station that's down forgets.
+- Stations and pairs carry what they remember from round to round, and a station that's down
+  forgets.
 - Of the paths that a station trusts alike, it takes the tightest.
 - A pair gets a bound whenever the rules give one, and it's no larger than they say.
-- Pairs and cables change nothing that the stations do, and a preference changes no label or other path.
+- Pairs and cables change nothing that the stations do, and a preference changes no label or other
+  path.
 
 ## Working on the code
 `stet prove --thorough` checks the proofs, and `stet test --thorough --scripts` runs the tests.
 
 Start at src/station.stet, which has the rules that one station follows. It labels links with
-findings.stet, remembers them with memory.stet, and chooses its path with timing.stet. simulation.stet
-runs the stations, and protection.stet decides for the pairs. Claims sit with their functions, and the
-longer proofs are in src/proofs/.
+findings.stet, remembers them with memory.stet, and chooses its path with timing.stet.
+simulation.stet runs the stations, and protection.stet decides for the pairs. Claims sit with their
+functions, and the longer proofs are in src/proofs/.
 
 A module's tests are beside it, and src/rounds.tests tries the rules on random runs. src/cases/ runs
 the whole command, in a file for each topic, and compares its output with src/cases/reports/. The
